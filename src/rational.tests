@@ -1,0 +1,25 @@
+fn fraction(top: Int, bottom: Int) -> Rational {
+  inverse = Rational.from_int(bottom).reciprocal() else panic("the test divides by zero")
+  Rational.from_int(top).mul(inverse)
+}
+
+expect "{fraction(6, -4)}" == "-3/2"
+expect "{fraction(0, 7)}" == "0"
+expect "{fraction(1, 6).add(fraction(5, 6))}" == "1"
+expect fraction(1, 10).add(fraction(2, 10)) == fraction(3, 10)
+expect fraction(-1, 8).to_float() == -0.125
+expect Rational.from_int(0).reciprocal() is none
+
+test "numbers outgrow an Int" {
+  large = Rational.from_int(Int.max_value())
+  expect "{large.mul(large).neg()}" == "-85070591730234615847396907784232501249"
+}
+
+test "a fraction is kept in lowest terms" (top: i16, bottom: u8, scale: u8) {
+  divisor = Int(bottom) + 1
+  factor = Int(scale) + 1
+  number = fraction(Int(top) * factor, divisor * factor)
+  common = Int(top).gcd(divisor)
+  expect number.numerator.to_int() == Int(top) / common
+  expect number.denominator.to_int() == divisor / common
+}
