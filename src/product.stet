@@ -1,0 +1,65 @@
+// Products of powers, such as X^2*Y.
+
+import ./problem { Problem }
+
+pub type Exponent = Int where it >= 1
+
+pub data Factor<Base: Owned> { base: Base, exponent: Exponent }
+
+Factor is Ordered
+
+// The factors are sorted and no base comes twice, so X*Y*X and X^2*Y are the same value. That's
+// what makes two uses of a random symbol the same draw.
+pub type Product<Base: Owned + Ordered + Copy> { pub readonly factors: List<Factor<Base>> }
+  claim every j in 0..@factors.size {
+    every i in 0..j { @factors[i].base < @factors[j].base }
+  }
+
+Product is Ordered
+
+Product<Base: Owned + Ordered + Copy + Shown> is Shown {
+  fn text(self) -> Text {
+    if @is_one() { return "1" }
+    @factors.map(factor => power_text("{factor.base}", factor.exponent)).join("*")
+  }
+}
+
+pub fn power_text(base: Str, exponent: Exponent) -> Text {
+  if exponent == 1 { base } else { "{base}^{exponent}" }
+}
+
+// The power to which some factors raise a base, which is 0 if they don't have it.
+pub spec fn exponent_in<Base: Owned + Equal>(factors: [Factor<Base>], base: Base) -> Int {
+  factors.sum(factor => if factor.base == base { factor.exponent } else { 0 })
+}
+
+pub fn Product.one() -> Product<Base> { Product { factors: [] } }
+
+pub fn Product.of(take base: Base, exponent: Exponent = 1) -> Product<Base> {
+  Product { factors: [Factor { base, exponent }] }
+}
+
+pub fn Product.is_one(self) -> Bool { @factors.is_empty() }
+
+pub fn Product.mul(self, other: Product<Base>) -> Product<Base> {
+  claim if succeeds {
+    every base: Base {
+      exponent_in(result.factors, base)
+        == exponent_in(@factors, base) + exponent_in(other.factors, base)
+    }
+  }
+
+  var factors = copy @factors
+  for factor in other.factors {
+    at = factors.partition_point(each => each.base < factor.base)
+    if at < factors.size and factors[at].base == factor.base {
+      exponent =
+        factors[at].exponent.checked_add(factor.exponent) else fail Problem.exponent_too_large
+      factors[at].exponent = exponent
+    } else {
+      factors.insert(at, factor)
+    }
+  }
+
+  Product { factors }
+}
