@@ -24,7 +24,7 @@ Product<Base: Owned + Ordered + Copy + Shown> is Shown {
   }
 }
 
-pub fn power_text(base: Str, exponent: Exponent) -> Text {
+fn power_text(base: Str, exponent: Exponent) -> Text {
   if exponent == 1 { base } else { "{base}^{exponent}" }
 }
 
@@ -40,6 +40,8 @@ pub fn Product.of(take base: Base, exponent: Exponent = 1) -> Product<Base> {
 }
 
 pub fn Product.is_one(self) -> Bool { @factors.is_empty() }
+
+pub fn Product.degree(self) -> i128 { @factors.sum(factor => i128(factor.exponent)) }
 
 pub fn Product.mul(self, other: Product<Base>) -> Product<Base> {
   claim if succeeds {

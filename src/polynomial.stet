@@ -1,0 +1,157 @@
+// Polynomials in constants, unknown moments and random symbols, kept fully expanded.
+
+import ./product { Product }
+import ./rational { Rational }
+
+// The average of a product of random symbols, such as E[X^2*Y].
+pub data RawMoment { product: Product<Text> }
+
+RawMoment is Ordered
+
+RawMoment is Shown {
+  fn text(self) -> Text { "E[{@product}]" }
+}
+
+// A term without its coefficient. Only `random` varies from one draw to the next, so the other two
+// can be moved outside an average.
+pub data Monomial {
+  constants: Product<Text> = Product.one(),
+  moments: Product<RawMoment> = Product.one(),
+  random: Product<Text> = Product.one(),
+}
+
+fn Monomial.mul(self, other: Monomial) -> Monomial {
+  Monomial {
+    constants: @constants.mul(other.constants),
+    moments: @moments.mul(other.moments),
+    random: @random.mul(other.random),
+  }
+}
+
+// A term that cancels is removed, so equal polynomials have the same terms, and a moment that
+// cancels is never asked for.
+pub type Polynomial { pub readonly terms: Map<Monomial, Rational> }
+  claim every _, coefficient in @terms { coefficient.numerator.value() != 0 }
+
+Polynomial is Equal
+
+pub fn Polynomial.zero() -> Polynomial { Polynomial { terms: Map() } }
+
+pub fn Polynomial.of(take monomial: Monomial, take coefficient: Rational) -> Polynomial {
+  var polynomial = Polynomial.zero()
+  polynomial.add_term(monomial, coefficient)
+  polynomial
+}
+
+pub fn Polynomial.number(take value: Rational) -> Polynomial { Polynomial.of(Monomial {}, value) }
+
+pub fn Polynomial.one() -> Polynomial { Polynomial.number(Rational.from_int(1)) }
+
+pub fn Polynomial.constant(name: Str) -> Polynomial {
+  Polynomial.of(Monomial { constants: Product<Text>.of(name) }, Rational.from_int(1))
+}
+
+pub fn Polynomial.random(name: Str) -> Polynomial {
+  Polynomial.of(Monomial { random: Product<Text>.of(name) }, Rational.from_int(1))
+}
+
+pub fn Polynomial.unknown(take moment: RawMoment) -> Polynomial {
+  Polynomial.of(Monomial { moments: Product.of(moment) }, Rational.from_int(1))
+}
+
+// Returns none if any symbol or unknown moment is left.
+pub fn Polynomial.to_number(self) -> Rational? {
+  if @terms.is_empty() { return Rational.from_int(0) }
+  if @terms.size > 1 { return none }
+  try @terms.get(Monomial {})
+}
+
+fn Polynomial.add_term(edit self, take monomial: Monomial, take coefficient: Rational) {
+  total = if @terms.get(monomial) is some(before) { before.add(coefficient) } else { coefficient }
+  if total.is_zero() { _ = @terms.swap_remove(monomial) } else { @terms[monomial] = total }
+}
+
+pub fn Polynomial.add(edit self, other: Polynomial) {
+  for monomial, coefficient in other.terms { @add_term(monomial, coefficient) }
+}
+
+pub fn Polynomial.subtract(edit self, other: Polynomial) {
+  for monomial, coefficient in other.terms { @add_term(monomial, coefficient.neg()) }
+}
+
+pub fn Polynomial.neg(self) -> Polynomial {
+  var negation = Polynomial.zero()
+  negation.subtract(self)
+  negation
+}
+
+pub fn Polynomial.mul(self, other: Polynomial) -> Polynomial {
+  var product = Polynomial.zero()
+  for left, left_coefficient in @terms {
+    for right, right_coefficient in other.terms {
+      product.add_term(left.mul(right), left_coefficient.mul(right_coefficient))
+    }
+  }
+
+  product
+}
+
+pub fn Polynomial.pow(self, exponent: Int) -> Polynomial {
+  require exponent >= 0
+
+  var power = Polynomial.one(), square = copy self, left = exponent
+  while left > 0 {
+    if left % 2 == 1 { power = power.mul(square) }
+    left /= 2
+    if left > 0 { square = square.mul(square) }
+  }
+
+  power
+}
+
+Polynomial is Shown {
+  fn text(self) -> Text {
+    if @terms.is_empty() { return "0" }
+    var text = ""
+    for monomial in @terms.keys().sorted_by(print_order) {
+      coefficient = @terms[monomial]
+      if coefficient.is_negative() {
+        text.add(if text.is_empty() { "-" } else { " - " })
+        text.add(term_text(coefficient.neg(), monomial))
+      } else {
+        if not text.is_empty() { text.add(" + ") }
+        text.add(term_text(coefficient, monomial))
+      }
+    }
+
+    text
+  }
+}
+
+fn term_text(coefficient: Rational, monomial: Monomial) -> Text {
+  parts: List<Text> = [
+    "{coefficient}",
+    "{monomial.constants}",
+    "{monomial.moments}",
+    "{monomial.random}",
+  ]
+  shown = parts.filter(part => part != "1")
+  if shown.is_empty() { "1" } else { shown.join("*") }
+}
+
+type PowerOrder = (i128, List<(Text, Int)>)
+
+// What's known comes first, and E[X^2] comes before E[X]^2.
+fn print_order(monomial: Monomial) -> (PowerOrder, i128, Product<RawMoment>, PowerOrder) {
+  (
+    power_order(monomial.random),
+    monomial.moments.degree(),
+    monomial.moments,
+    power_order(monomial.constants),
+  )
+}
+
+// The textbook order, as in a^2 + a*b + b^2 + a + 1.
+fn power_order(product: Product<Text>) -> PowerOrder {
+  (-product.degree(), product.factors.map(factor => (factor.base, -factor.exponent)))
+}
