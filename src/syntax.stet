@@ -1,0 +1,151 @@
+// Reads a formula from text.
+//
+//     sum     = product { ("+" | "-") product }
+//     product = signed { ("*" | "/") signed }
+//     signed  = { "+" | "-" } operand [ "^" digits ]
+//     operand = number | name | "(" sum ")"
+
+import big { Integer }
+import scan { Scanner }
+import system
+import unicode
+import ./problem { Problem, SyntaxError, max_nesting }
+import ./rational { Rational }
+
+pub type Expression =
+  | number(Rational)
+  | symbol(Text)
+  | sum(List<Expression>)
+  | product(List<Expression>)
+  | negation(Expression)
+  | reciprocal(Expression)
+  | power(Expression, Int)
+
+const digits = ascii_set("0123456789")
+
+pub fn parse(formula: Str) -> Expression fails Problem {
+  parse_whole(formula) catch failure {
+    fail match failure {
+      scan.ParseError(error) => Problem.syntax(SyntaxError {
+        formula,
+        line: error.line,
+        column: error.column,
+        message: error.message,
+      })
+      TooDeep(_) => Problem.too_deep
+      Problem(problem) => problem
+    }
+  }
+}
+
+fn parse_whole(formula: Str) -> Expression {
+  var input = scan.new(formula)
+  expression = parse_sum(edit input)
+  if input.skip_to_token() is not none { fail input.error("expected an operator") }
+  expression
+}
+
+fn parse_sum(edit input: Scanner) -> Expression {
+  max_depth max_nesting + 1
+  claim input.remaining() <= (old input).remaining()
+
+  var terms: List<Expression> = [parse_product(edit input)]
+  loop {
+    if input.eat_token("+") {
+      terms.push(parse_product(edit input))
+    } else if input.eat_token("-") {
+      terms.push(:negation(parse_product(edit input)))
+    } else {
+      return if terms.size == 1 { terms.remove(0) } else { :sum(terms) }
+    }
+  }
+}
+
+fn parse_product(edit input: Scanner) -> Expression {
+  claim input.remaining() <= (old input).remaining()
+
+  var factors: List<Expression> = [parse_signed(edit input)]
+  loop {
+    if input.eat_token("*") {
+      factors.push(parse_signed(edit input))
+    } else if input.eat_token("/") {
+      factors.push(:reciprocal(parse_signed(edit input)))
+    } else {
+      return if factors.size == 1 { factors.remove(0) } else { :product(factors) }
+    }
+  }
+}
+
+// A sign applies after a power, so -X^2 is -(X^2).
+fn parse_signed(edit input: Scanner) -> Expression {
+  claim input.remaining() <= (old input).remaining()
+
+  var is_negated = false
+  loop {
+    if input.eat_token("-") {
+      is_negated = not is_negated
+    } else if not input.eat_token("+") {
+      break
+    }
+  }
+
+  var value = parse_operand(edit input)
+  if input.eat_token("^") {
+    _ = input.skip_to_token()
+    value = :power(value, parse_exponent(edit input))
+  }
+
+  if is_negated { :negation(value) } else { value }
+}
+
+fn parse_exponent(edit input: Scanner) -> Int {
+  start = input.offset()
+  text = input.eat_while(digits)
+  if text.is_empty() or input.peek() == '.' {
+    fail input.error_at(start, "expected a whole exponent of 0 or more")
+  }
+
+  text.to_int() else fail Problem.exponent_too_large
+}
+
+fn parse_operand(edit input: Scanner) -> Expression {
+  claim input.remaining() <= (old input).remaining()
+
+  if input.eat_token("(") {
+    inner = parse_sum(edit input)
+    input.expect_token(")")
+    return inner
+  }
+
+  if input.peek() is some('0'..='9' | '.') { return :number(parse_number(edit input)) }
+  name = input.eat_chars_while(is_name_char)
+  if name.is_empty() { fail input.error("expected a number, a name or a bracket") }
+  :symbol(name)
+}
+
+// Reads 12, 0.1 or 4.7e-3 exactly.
+fn parse_number(edit input: Scanner) -> Rational {
+  start = input.offset()
+  whole = input.eat_while(digits)
+  fraction = if input.eat(".") { input.eat_while(digits) } else { "" }
+  significand = Integer.parse_decimal(whole + fraction, system.no_limit)
+    else fail input.error_at(start, "expected a number")
+  number = Rational.from_integer(significand).mul(power_of_ten(-fraction.size))
+  if not (input.eat("e") or input.eat("E")) { return number }
+
+  if input.eat("-") { return number.mul(power_of_ten(-parse_exponent(edit input))) }
+  _ = input.eat("+")
+  number.mul(power_of_ten(parse_exponent(edit input)))
+}
+
+fn power_of_ten(exponent: Int) -> Rational {
+  zeros = Size.of(exponent.abs()) else fail Problem.exponent_too_large
+  power = Rational.from_integer(Integer.from_int(10).pow(zeros))
+  if exponent >= 0 { power } else { power.reciprocal() else panic("a power of ten isn't zero") }
+}
+
+fn is_name_char(char: Char) -> Bool { unicode.is_letter(char) or char is '0'..='9' | '_' }
+
+pub fn is_name(text: Str) -> Bool {
+  text.get(0) is some(first) and not first.is_digit() and text.char_list().all(is_name_char)
+}

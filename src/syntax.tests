@@ -1,0 +1,42 @@
+fn tree(formula: Str) -> Text { "{parse(formula)}" }
+
+fn complaint(formula: Str) -> Text {
+  _ = parse(formula) catch problem { return "{problem}" }
+  "accepted"
+}
+
+expect tree("a + b*X - 2")
+  == `sum([symbol("a"), product([symbol("b"), symbol("X")]), negation(number(2))])`
+
+expect tree("1/2*σ_1") == `product([number(1), reciprocal(number(2)), symbol("σ_1")])`
+expect tree("-X ^ 2") == `negation(power(symbol("X"), 2))`
+expect tree("(-X)^2") == `power(negation(symbol("X")), 2)`
+expect tree("- + -X") == `symbol("X")`
+
+test "decimals are read exactly" {
+  expect tree("0.1") == "number(1/10)" and tree(".50") == "number(1/2)"
+  expect tree("4.7e3") == "number(4700)" and tree("25E-3") == "number(1/40)"
+  expect tree("1e+20") == "number(100000000000000000000)"
+  expect tree("7".repeat(6000)) == "number({"7".repeat(6000)})"
+}
+
+test "a mistake is reported with its place" {
+  expect complaint("2X") == `expected an operator at 1:2 of "2X"`
+  expect complaint("X^2^3") == `expected an operator at 1:4 of "X^2^3"`
+  expect complaint("X^-1") == `expected a whole exponent of 0 or more at 1:3 of "X^-1"`
+  expect complaint("X^0.5") == `expected a whole exponent of 0 or more at 1:3 of "X^0.5"`
+  expect complaint("X +") == `expected a number, a name or a bracket at 1:4 of "X +"`
+  expect complaint(".") == `expected a number at 1:1 of "."`
+  expect parse(each("", "(X", "X)", "1e", "1.2.3")) fails :syntax(_)
+  expect parse("X^99999999999999999999") fails :exponent_too_large
+}
+
+test "brackets can be nested up to the limit" {
+  expect tree("(".repeat(200) + "X" + ")".repeat(200)) == `symbol("X")`
+  expect parse("(".repeat(201) + "X" + ")".repeat(201)) fails :too_deep
+}
+
+test "a name is just what the parser reads as one" (text: Text) {
+  is_read_back = (parse(text) == :symbol(text)) catch _ { false }
+  expect is_name(text) == is_read_back
+}
