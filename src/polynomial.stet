@@ -4,12 +4,17 @@ import ./product { Product }
 import ./rational { Rational }
 
 // The average of a product of random symbols, such as E[X^2*Y].
-pub data RawMoment { product: Product<Text> }
+pub type RawMoment { internal product: Product<Text> }
 
 RawMoment is Ordered
 
 RawMoment is Shown {
   fn text(self) -> Text { "E[{@product}]" }
+}
+
+// Returns each symbol with its exponent, in order of their names.
+pub fn RawMoment.powers(self) -> List<(Text, Int)> {
+  @product.factors.map(factor => (factor.base, Int(factor.exponent)))
 }
 
 // A term without its coefficient. Only `random` varies from one draw to the next, so the other two

@@ -3,7 +3,15 @@
 // `column` counts the characters of `formula` from 1, within `line`.
 pub data SyntaxError { formula: Text, line: Int, column: Int, message: Text }
 
-pub type Problem = syntax(SyntaxError) | too_deep | exponent_too_large
+pub type Problem =
+  | syntax(SyntaxError)
+  | too_deep
+  | exponent_too_large
+  | invalid_name(Text)
+  | repeated(Text)
+  | undeclared(Text)
+  | division_by_zero
+  | symbolic_divisor(Text)
 
 // Each level of brackets takes stack space.
 pub const max_nesting = 200
@@ -14,6 +22,11 @@ Problem is Shown {
       :syntax(error) => "{error.message} at {error.line}:{error.column} of \"{error.formula}\""
       :too_deep => "brackets are nested more than {max_nesting} deep"
       :exponent_too_large => "an exponent is too large"
+      :invalid_name(name) => "\"{name}\" can't be the name of a symbol"
+      :repeated(name) => "{name} is listed twice"
+      :undeclared(name) => "{name} isn't declared as random or as a constant"
+      :division_by_zero => "the formula divides by zero"
+      :symbolic_divisor(divisor) => "a polynomial can only be divided by a number, not by {divisor}"
     }
   }
 }

@@ -1,0 +1,43 @@
+// The answer to a question about a model.
+
+import ./polynomial { Monomial, Polynomial, RawMoment }
+
+// An exact formula in constants and unknown moments. It prints in the notation that a model reads.
+pub type Formula { polynomial: Polynomial }
+
+Formula is Equal
+
+Formula is Shown {
+  fn text(self) -> Text { "{@polynomial}" }
+}
+
+pub fn from_polynomial(take polynomial: Polynomial) -> Formula { Formula { polynomial } }
+
+// Returns the moments that would finish the formula, in order, each of them once.
+pub fn Formula.needs(self) -> List<RawMoment> {
+  spec monomials = @polynomial.terms.keys()
+
+  claim every monomial in monomials {
+    every factor in monomial.moments.factors { result.has(factor.base) }
+  }
+
+  claim every moment in result { is_mentioned(moment, monomials) }
+
+  Set.of(moments_in(@polynomial.terms.keys())).keys().sorted()
+}
+
+fn moments_in(monomials: [Monomial]) -> List<RawMoment> {
+  claim every monomial in monomials {
+    every factor in monomial.moments.factors { result.has(factor.base) }
+  }
+
+  claim every moment in result { is_mentioned(moment, monomials) }
+
+  monomials.flat_map(monomial => monomial.moments.factors.map(factor => factor.base))
+}
+
+spec fn is_mentioned(moment: RawMoment, monomials: [Monomial]) -> Bool {
+  any monomial in monomials {
+    any factor in monomial.moments.factors { factor.base == moment }
+  }
+}

@@ -1,0 +1,21 @@
+// The names that a model declares, and which of them are random.
+
+import ./problem { Problem }
+import ./syntax
+
+pub type Kind = constant | random
+
+pub type Symbols { kinds: Map<Text, Kind> }
+
+pub fn Symbols.new() -> Symbols { Symbols { kinds: Map() } }
+
+pub fn Symbols.declare(edit self, names: [Text], kind: Kind) {
+  for name in names {
+    if not syntax.is_name(name) { fail Problem.invalid_name(name) }
+    if @kinds.has(name) { fail Problem.repeated(name) }
+    @kinds[name] = kind
+  }
+}
+
+// There's no default, since a misspelled random symbol would otherwise lose its variance.
+pub fn Symbols.kind(self, name: Str) -> Kind { @kinds.get(name) else fail Problem.undeclared(name) }

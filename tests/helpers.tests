@@ -1,0 +1,13 @@
+import moments { Declaration, Formula, Model }
+
+// A model with the constants a, b and c and the random symbols X, Y and Z.
+pub fn model_with(declarations: [Declaration]) -> Model {
+  symbols: List<Declaration> = [:constants(["a", "b", "c"]), :random(["X", "Y", "Z"])]
+  Model(symbols + declarations)
+}
+
+pub fn mean(text: Str, declarations: [Declaration] = []) -> Text {
+  "{model_with(declarations).mean(text)}"
+}
+
+pub fn needs(formula: Formula) -> Text { formula.needs().map(moment => "{moment}").join(", ") }

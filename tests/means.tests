@@ -1,0 +1,40 @@
+import moments { Model }
+import ./helpers { mean, model_with, needs }
+
+test "constants move outside the average" {
+  expect mean("a*X + b") == "b + a*E[X]"
+  expect mean("(a + X)^2 / 4") == "1/4*a^2 + 1/2*a*E[X] + 1/4*E[X^2]"
+  expect mean("0.1 + 0.2") == "3/10"
+}
+
+test "two uses of a symbol are the same draw" {
+  expect mean("X*Y*X") == "E[X^2*Y]"
+  expect mean("X - X") == "0"
+}
+
+test "the moments that are left are listed once, and those that cancel aren't" {
+  expect needs(model_with([]).mean("(X + Y)^2 - Y^2 + a*Z + b*Z")) == "E[X*Y], E[X^2], E[Z]"
+  expect needs(model_with([]).mean("a")) == ""
+}
+
+test "a name has to be declared, and only once" {
+  expect mean("X + 0*x") fails :undeclared("x")
+  expect model_with([:constants(["X"])]) fails :repeated("X")
+  expect Model([:random([each("", "1X", "X Y", "X^2")])]) fails :invalid_name(_)
+}
+
+test "a divisor has to be a number other than zero" {
+  expect mean("X / (a - a + 2)") == "1/2*E[X]"
+  expect mean("X / (1 - 1)") fails :division_by_zero
+  expect mean("X / X") fails :symbolic_divisor("X")
+  expect mean("X / a") fails :symbolic_divisor("a")
+}
+
+test "an exponent can't overflow" {
+  expect mean("X^9223372036854775807 * X") fails :exponent_too_large
+  expect mean("(a^4000000000)^4000000000") fails :exponent_too_large
+}
+
+test "a program can read which powers a moment is of" {
+  expect model_with([]).mean("Y*X^2").needs()[0].powers() == [("X", 2), ("Y", 1)]
+}
