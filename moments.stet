@@ -44,6 +44,14 @@ pub fn Model.mean(self, text: Str) -> Formula fails Problem {
   formula.from_polynomial(@knowledge.mean(@read(text)))
 }
 
+pub fn Model.variance(self, text: Str) -> Formula fails Problem {
+  formula.from_polynomial(@knowledge.variance(@read(text)))
+}
+
+pub fn Model.covariance(self, left: Str, right: Str) -> Formula fails Problem {
+  formula.from_polynomial(@knowledge.covariance(@read(left), @read(right)))
+}
+
 fn Model.read(self, text: Str) -> Polynomial { @expand(syntax.parse(text)) }
 
 fn Model.expand(self, expression: Expression) -> Polynomial {
@@ -66,6 +74,9 @@ fn Model.expand(self, expression: Expression) -> Polynomial {
     :negation(inner) => @expand(inner).neg()
     :reciprocal(divisor) => reciprocal(@expand(divisor))
     :power(base, exponent) => @expand(base).pow(exponent)
+    :mean(inner) => @knowledge.mean(@expand(inner))
+    :variance(inner) => @knowledge.variance(@expand(inner))
+    :covariance(left, right) => @knowledge.covariance(@expand(left), @expand(right))
   }
 }
 

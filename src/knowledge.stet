@@ -18,6 +18,16 @@ pub fn Knowledge.mean(self, polynomial: Polynomial) -> Polynomial {
   total
 }
 
+pub fn Knowledge.variance(self, polynomial: Polynomial) -> Polynomial {
+  @covariance(polynomial, polynomial)
+}
+
+pub fn Knowledge.covariance(self, left: Polynomial, right: Polynomial) -> Polynomial {
+  var total = @mean(left.mul(right))
+  total.subtract(@mean(left).mul(@mean(right)))
+  total
+}
+
 fn Knowledge.moment(self, product: Product<Text>) -> Polynomial {
   if product.is_one() { Polynomial.one() } else { Polynomial.unknown(RawMoment { product }) }
 }

@@ -3,7 +3,9 @@
 //     sum     = product { ("+" | "-") product }
 //     product = signed { ("*" | "/") signed }
 //     signed  = { "+" | "-" } operand [ "^" digits ]
-//     operand = number | name | "(" sum ")"
+//     operand = number | name | "(" sum ")" | "E[" sum "]" | "Var[" sum "]" | "Cov[" sum "," sum "]"
+//
+// Only the square bracket makes E, Var or Cov special, so they can also be names.
 
 import big { Integer }
 import scan { Scanner }
@@ -20,6 +22,9 @@ pub type Expression =
   | negation(Expression)
   | reciprocal(Expression)
   | power(Expression, Int)
+  | mean(Expression)
+  | variance(Expression)
+  | covariance(Expression, Expression)
 
 const digits = ascii_set("0123456789")
 
@@ -118,9 +123,24 @@ fn parse_operand(edit input: Scanner) -> Expression {
   }
 
   if input.peek() is some('0'..='9' | '.') { return :number(parse_number(edit input)) }
+  start = input.offset()
   name = input.eat_chars_while(is_name_char)
   if name.is_empty() { fail input.error("expected a number, a name or a bracket") }
-  :symbol(name)
+  if not input.eat_token("[") { return :symbol(name) }
+
+  statistic: Expression = match name {
+    "E" => :mean(parse_sum(edit input))
+    "Var" => :variance(parse_sum(edit input))
+    "Cov" => {
+      left = parse_sum(edit input)
+      input.expect_token(",")
+      :covariance(left, parse_sum(edit input))
+    }
+    else => fail input.error_at(start, "expected E, Var or Cov before [")
+  }
+
+  input.expect_token("]")
+  statistic
 }
 
 // Reads 12, 0.1 or 4.7e-3 exactly.

@@ -12,6 +12,8 @@ expect tree("1/2*Ïƒ_1") == `product([number(1), reciprocal(number(2)), symbol("Ï
 expect tree("-X ^ 2") == `negation(power(symbol("X"), 2))`
 expect tree("(-X)^2") == `power(negation(symbol("X")), 2)`
 expect tree("- + -X") == `symbol("X")`
+expect tree("E*E[X]^2") == `product([symbol("E"), power(mean(symbol("X")), 2)])`
+expect tree("Cov[X, Var[Y]]") == `covariance(symbol("X"), variance(symbol("Y")))`
 
 test "decimals are read exactly" {
   expect tree("0.1") == "number(1/10)" and tree(".50") == "number(1/2)"
@@ -27,7 +29,8 @@ test "a mistake is reported with its place" {
   expect complaint("X^0.5") == `expected a whole exponent of 0 or more at 1:3 of "X^0.5"`
   expect complaint("X +") == `expected a number, a name or a bracket at 1:4 of "X +"`
   expect complaint(".") == `expected a number at 1:1 of "."`
-  expect parse(each("", "(X", "X)", "1e", "1.2.3")) fails :syntax(_)
+  expect complaint("1 + Sd[X]") == `expected E, Var or Cov before [ at 1:5 of "1 + Sd[X]"`
+  expect parse(each("", "(X", "X)", "1e", "1.2.3", "E[X", "E[X, Y]", "Cov[X]")) fails :syntax(_)
   expect parse("X^99999999999999999999") fails :exponent_too_large
 }
 

@@ -10,4 +10,12 @@ pub fn mean(text: Str, declarations: [Declaration] = []) -> Text {
   "{model_with(declarations).mean(text)}"
 }
 
+pub fn variance(text: Str, declarations: [Declaration] = []) -> Text {
+  "{model_with(declarations).variance(text)}"
+}
+
+pub fn covariance(left: Str, right: Str, declarations: [Declaration] = []) -> Text {
+  "{model_with(declarations).covariance(left, right)}"
+}
+
 pub fn needs(formula: Formula) -> Text { formula.needs().map(moment => "{moment}").join(", ") }
