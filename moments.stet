@@ -3,6 +3,7 @@
 pub module
 
 import ./src/formula
+import ./src/independence { Independence }
 import ./src/knowledge { Knowledge }
 import ./src/polynomial { Polynomial }
 import ./src/problem
@@ -22,21 +23,41 @@ pub type Declaration =
   | constants(List<Text>)
   // Symbols that each stand for one draw of an uncertain quantity.
   | random(List<Text>)
+  // Groups that are mutually independent. Symbols in one group may depend on each other.
+  | independent(List<List<Text>>)
 
 // Some symbols, and what's known about them.
 pub type Model { symbols: Symbols, knowledge: Knowledge }
 
 // The declarations may come in any order.
 pub fn Model.new(declarations: [Declaration]) -> Model fails Problem {
-  var model = Model { symbols: Symbols.new(), knowledge: Knowledge.new() }
+  symbols = declared_symbols(declarations)
+  knowledge = Knowledge.new(declared_independence(declarations, symbols))
+  Model { symbols, knowledge }
+}
+
+fn declared_symbols(declarations: [Declaration]) -> Symbols {
+  var symbols = Symbols.new()
   for declaration in declarations {
-    match declaration {
-      :constants(names) => model.symbols.declare(names, :constant)
-      :random(names) => model.symbols.declare(names, :random)
-    }
+    if declaration is :constants(names) { symbols.declare(names, :constant) }
+    if declaration is :random(names) { symbols.declare(names, :random) }
   }
 
-  model
+  symbols
+}
+
+fn declared_independence(declarations: [Declaration], symbols: Symbols) -> List<Independence> {
+  var independence = List<Independence>()
+  for declaration in declarations {
+    :independent(groups) = declaration else continue
+    for group in groups {
+      for name in group { symbols.check_random(name) }
+    }
+
+    independence.push(Independence.new(groups))
+  }
+
+  independence
 }
 
 // Returns the average of a formula, such as "a*X + Y^2".

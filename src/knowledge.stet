@@ -1,11 +1,14 @@
 // What's known about the random symbols, and the averages that follow from it.
 
+import ./independence { Independence, independent_parts }
 import ./polynomial { Monomial, Polynomial, RawMoment }
 import ./product { Product }
 
-pub type Knowledge {}
+pub type Knowledge { independence: List<Independence> }
 
-pub fn Knowledge.new() -> Knowledge { Knowledge {} }
+pub fn Knowledge.new(take independence: List<Independence>) -> Knowledge {
+  Knowledge { independence }
+}
 
 // Averages each term, with its constants moved outside.
 pub fn Knowledge.mean(self, polynomial: Polynomial) -> Polynomial {
@@ -29,5 +32,11 @@ pub fn Knowledge.covariance(self, left: Polynomial, right: Polynomial) -> Polyno
 }
 
 fn Knowledge.moment(self, product: Product<Text>) -> Polynomial {
-  if product.is_one() { Polynomial.one() } else { Polynomial.unknown(RawMoment { product }) }
+  var moment = Polynomial.one()
+  if product.is_one() { return moment }
+  for part in independent_parts(product, @independence) {
+    moment = moment.mul(Polynomial.unknown(RawMoment { product: part }))
+  }
+
+  moment
 }

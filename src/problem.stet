@@ -10,6 +10,7 @@ pub type Problem =
   | invalid_name(Text)
   | repeated(Text)
   | undeclared(Text)
+  | not_random(Text)
   | division_by_zero
   | symbolic_divisor(Text)
 
@@ -25,6 +26,7 @@ Problem is Shown {
       :invalid_name(name) => "\"{name}\" can't be the name of a symbol"
       :repeated(name) => "{name} is listed twice"
       :undeclared(name) => "{name} isn't declared as random or as a constant"
+      :not_random(name) => "{name} is a constant, where a random symbol is needed"
       :division_by_zero => "the formula divides by zero"
       :symbolic_divisor(divisor) => "a polynomial can only be divided by a number, not by {divisor}"
     }

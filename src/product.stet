@@ -65,3 +65,10 @@ pub fn Product.mul(self, other: Product<Base>) -> Product<Base> {
 
   Product { factors }
 }
+
+// Returns the factors whose bases pass a test, and then the others.
+pub fn Product.partition(self, passes: pure fn(Base) -> Bool) -> (Product<Base>, Product<Base>) {
+  passed = @factors.filter(factor => passes(factor.base))
+  others = @factors.filter(factor => not passes(factor.base))
+  (Product { factors: passed }, Product { factors: others })
+}

@@ -19,3 +19,7 @@ pub fn Symbols.declare(edit self, names: [Text], kind: Kind) {
 
 // There's no default, since a misspelled random symbol would otherwise lose its variance.
 pub fn Symbols.kind(self, name: Str) -> Kind { @kinds.get(name) else fail Problem.undeclared(name) }
+
+pub fn Symbols.check_random(self, name: Str) {
+  if @kind(name) != :random { fail Problem.not_random(name) }
+}
