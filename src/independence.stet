@@ -1,7 +1,7 @@
 // Decides where the average of a product may be split.
 
 import ./problem { Problem }
-import ./product { Product }
+import ./product { Product, exponent_in }
 
 // One declaration that some groups of symbols are mutually independent. It says nothing about two
 // symbols in one group, or about a symbol that it doesn't list.
@@ -38,6 +38,14 @@ spec fn Independence.separates(self, left: Product<Text>, right: Product<Text>) 
   }
 }
 
+// Whether this declaration lists every symbol of a product, and not all in one group.
+spec fn Independence.can_split(self, product: Product<Text>) -> Bool {
+  (every factor in product.factors { @group_of.has(factor.base) })
+    and any factor in product.factors {
+      @group_of[factor.base] != @group_of[product.factors[0].base]
+    }
+}
+
 // Splits the first symbol's group from the rest of a product, if this declaration allows it.
 fn Independence.split(self, product: Product<Text>) -> (Product<Text>, Product<Text>)? {
   claim if result is some((left, right)) {
@@ -46,6 +54,8 @@ fn Independence.split(self, product: Product<Text>) -> (Product<Text>, Product<T
       and not right.is_one()
       and is_permutation(left.factors + right.factors, product.factors)
   }
+
+  claim (result is not none) == @can_split(product)
 
   // A symbol that isn't listed may depend on several groups at once, so it holds them together.
   if not product.factors.all(factor => @group_of.has(factor.base)) { return none }
@@ -58,13 +68,32 @@ fn Independence.split(self, product: Product<Text>) -> (Product<Text>, Product<T
 // Returns the parts whose averages multiply to give this product's. A declaration that splits a
 // product also covers its parts, so it doesn't matter which one is tried first.
 pub fn independent_parts(product: Product<Text>, declared: [Independence]) -> List<Product<Text>> {
-  var parts = List<Product<Text>>(), pending: List<Product<Text>> = [product]
-  while pending.pop() is some(part) {
-    if split_by_any(part, declared) is some((left, right)) {
-      pending.push(right)
-      pending.push(left)
+  claim every name: Text {
+    total_exponent(result, name) == exponent_in(product.factors, name)
+  }
+
+  claim are_all_apart(result, declared)
+  claim every part in result {
+    every independence in declared { not independence.can_split(part) }
+  }
+
+  var parts: List<Product<Text>> = [product], done: Size = 0
+  while done < parts.size {
+    invariant every name: Text {
+      total_exponent(parts, name) == exponent_in(product.factors, name)
+    }
+
+    invariant are_all_apart(parts, declared)
+    invariant every part in parts[..done] {
+      every independence in declared { not independence.can_split(part) }
+    }
+
+    if split_by_any(parts[done], declared) is some((left, right)) {
+      proof split_keeps_parts_apart(parts, done, left, right, declared)
+      parts[done] = left
+      parts.push(right)
     } else {
-      parts.push(part)
+      done += 1
     }
   }
 
@@ -75,9 +104,67 @@ fn split_by_any(
   product: Product<Text>,
   declared: [Independence],
 ) -> (Product<Text>, Product<Text>)? {
+  claim (result is not none) == declared.any(independence => independence.can_split(product))
+  claim if result is some((left, right)) {
+    are_apart(left, right, declared)
+      and is_permutation(left.factors + right.factors, product.factors)
+  }
+
   for independence in declared {
     if independence.split(product) is some(halves) { return halves }
   }
 
   none
+}
+
+spec fn total_exponent(parts: [Product<Text>], name: Text) -> Int {
+  parts.sum(part => exponent_in(part.factors, name))
+}
+
+spec fn are_apart(left: Product<Text>, right: Product<Text>, declared: [Independence]) -> Bool {
+  any independence in declared { independence.separates(left, right) }
+}
+
+spec fn are_all_apart(parts: [Product<Text>], declared: [Independence]) -> Bool {
+  every i in 0..parts.size {
+    every j in 0..parts.size { i == j or are_apart(parts[i], parts[j], declared) }
+  }
+}
+
+proof fn split_keeps_parts_apart(
+  parts: [Product<Text>],
+  at: Size,
+  left: Product<Text>,
+  right: Product<Text>,
+  declared: [Independence],
+) {
+  require at < parts.size, are_all_apart(parts, declared), are_apart(left, right, declared)
+  require is_permutation(left.factors + right.factors, parts[at].factors)
+  claim are_all_apart(parts.with_item_at(at, left) + [right], declared)
+
+  prove are_apart(right, left, declared)
+  prove every factor in left.factors { parts[at].factors.has(factor) }
+  prove every factor in right.factors { parts[at].factors.has(factor) }
+  prove every i in 0..parts.size {
+    i == at or (are_apart(left, parts[i], declared) and are_apart(parts[i], left, declared))
+  } by {
+    if i != at { piece_stays_apart(left, parts[at], parts[i], declared) }
+  }
+
+  prove every i in 0..parts.size {
+    i == at or (are_apart(right, parts[i], declared) and are_apart(parts[i], right, declared))
+  } by {
+    if i != at { piece_stays_apart(right, parts[at], parts[i], declared) }
+  }
+}
+
+proof fn piece_stays_apart(
+  piece: Product<Text>,
+  whole: Product<Text>,
+  other: Product<Text>,
+  declared: [Independence],
+) {
+  require are_apart(whole, other, declared)
+  require every factor in piece.factors { whole.factors.has(factor) }
+  claim are_apart(piece, other, declared) and are_apart(other, piece, declared)
 }
