@@ -4,13 +4,15 @@ pub module
 
 import ./src/formula
 import ./src/independence { Independence }
-import ./src/knowledge { Knowledge }
+import ./src/knowledge { Fact, Knowledge }
 import ./src/polynomial { Polynomial }
 import ./src/problem
+import ./src/product { Product }
 import ./src/rational
 import ./src/symbols { Symbols }
 import ./src/syntax { Expression }
 
+pub type Conflict = problem.Conflict
 pub type Formula = formula.Formula
 pub type Problem = problem.Problem
 pub type Rational = rational.Rational
@@ -25,6 +27,9 @@ pub type Declaration =
   | random(List<Text>)
   // Groups that are mutually independent. Symbols in one group may depend on each other.
   | independent(List<List<Text>>)
+  // The average of a product of powers, as in :mean("X", "mu") or :mean("X^2*Y", "3*a"). A value
+  // may use numbers and constants.
+  | mean(Text, Text)
 
 // Some symbols, and what's known about them.
 pub type Model { symbols: Symbols, knowledge: Knowledge }
@@ -33,7 +38,10 @@ pub type Model { symbols: Symbols, knowledge: Knowledge }
 pub fn Model.new(declarations: [Declaration]) -> Model fails Problem {
   symbols = declared_symbols(declarations)
   knowledge = Knowledge.new(declared_independence(declarations, symbols))
-  Model { symbols, knowledge }
+  var model = Model { symbols, knowledge }
+  facts = declarations.flat_map(declaration => model.facts_in(declaration))
+  model.knowledge.learn_all(facts)
+  model
 }
 
 fn declared_symbols(declarations: [Declaration]) -> Symbols {
@@ -58,6 +66,25 @@ fn declared_independence(declarations: [Declaration], symbols: Symbols) -> List<
   }
 
   independence
+}
+
+fn Model.facts_in(self, declaration: Declaration) -> List<Fact> {
+  match declaration {
+    :constants(_) | :random(_) | :independent(_) => []
+    :mean(product, value) => [Fact { product: @read_product(product), value: @read_value(value) }]
+  }
+}
+
+fn Model.read_product(self, text: Str) -> Product<Text> {
+  product = syntax.parse(text).to_product() else fail Problem.not_a_product(text)
+  for factor in product.factors { @symbols.check_random(factor.base) }
+  product
+}
+
+fn Model.read_value(self, text: Str) -> Polynomial {
+  value = @read(text)
+  if not value.is_constant() { fail Problem.not_constant(text) }
+  value
 }
 
 // Returns the average of a formula, such as "a*X + Y^2".

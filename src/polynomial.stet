@@ -71,6 +71,11 @@ pub fn Polynomial.to_number(self) -> Rational? {
   try @terms.get(Monomial {})
 }
 
+// Whether this has only numbers and constants.
+pub fn Polynomial.is_constant(self) -> Bool {
+  @terms.all((monomial, _) => monomial.moments.is_one() and monomial.random.is_one())
+}
+
 fn Polynomial.add_term(edit self, take monomial: Monomial, take coefficient: Rational) {
   total = if @terms.get(monomial) is some(before) { before.add(coefficient) } else { coefficient }
   if total.is_zero() { _ = @terms.swap_remove(monomial) } else { @terms[monomial] = total }

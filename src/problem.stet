@@ -3,6 +3,9 @@
 // `column` counts the characters of `formula` from 1, within `line`.
 pub data SyntaxError { formula: Text, line: Int, column: Int, message: Text }
 
+// A statistic, such as E[X*Y], whose declared value isn't the one that the other declarations give.
+pub data Conflict { statistic: Text, declared: Text, implied: Text }
+
 pub type Problem =
   | syntax(SyntaxError)
   | too_deep
@@ -11,6 +14,9 @@ pub type Problem =
   | repeated(Text)
   | undeclared(Text)
   | not_random(Text)
+  | not_a_product(Text)
+  | not_constant(Text)
+  | conflict(Conflict)
   | division_by_zero
   | symbolic_divisor(Text)
 
@@ -27,6 +33,10 @@ Problem is Shown {
       :repeated(name) => "{name} is listed twice"
       :undeclared(name) => "{name} isn't declared as random or as a constant"
       :not_random(name) => "{name} is a constant, where a random symbol is needed"
+      :not_a_product(text) => "\"{text}\" isn't a product of powers of symbols, such as X^2*Y"
+      :not_constant(text) => "the value \"{text}\" may only use numbers and constants"
+      :conflict(Conflict { statistic, declared, implied }) =>
+        "{statistic} is declared to be {declared}, but the other declarations make it {implied}"
       :division_by_zero => "the formula divides by zero"
       :symbolic_divisor(divisor) => "a polynomial can only be divided by a number, not by {divisor}"
     }

@@ -12,6 +12,7 @@ import scan { Scanner }
 import system
 import unicode
 import ./problem { Problem, SyntaxError, max_nesting }
+import ./product { Product }
 import ./rational { Rational }
 
 pub type Expression =
@@ -25,6 +26,20 @@ pub type Expression =
   | mean(Expression)
   | variance(Expression)
   | covariance(Expression, Expression)
+
+// Returns none unless this is written as a product of powers of symbols, such as X^2*Y.
+pub fn Expression.to_product(self) -> Product<Text>? {
+  match self {
+    :symbol(name) => Product<Text>.of(name)
+    :power(:symbol(name), exponent) if exponent >= 1 => Product<Text>.of(name, exponent)
+    :product(factors) => {
+      var product = Product<Text>.one()
+      for factor in factors { product = product.mul(try factor.to_product()) }
+      product
+    }
+    else => none
+  }
+}
 
 const digits = ascii_set("0123456789")
 

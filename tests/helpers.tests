@@ -18,4 +18,10 @@ pub fn covariance(left: Str, right: Str, declarations: [Declaration] = []) -> Te
   "{model_with(declarations).covariance(left, right)}"
 }
 
+// Returns the message with which some declarations are refused.
+pub fn refusal(declarations: [Declaration]) -> Text {
+  _ = model_with(declarations) catch problem { return "{problem}" }
+  "accepted"
+}
+
 pub fn needs(formula: Formula) -> Text { formula.needs().map(moment => "{moment}").join(", ") }
