@@ -2,9 +2,10 @@
 
 pub module
 
+import ./src/fact { Fact }
 import ./src/formula
 import ./src/independence { Independence }
-import ./src/knowledge { Fact, Knowledge }
+import ./src/knowledge { Knowledge }
 import ./src/polynomial { Polynomial }
 import ./src/problem
 import ./src/product { Product }
@@ -30,6 +31,14 @@ pub type Declaration =
   // The average of a product of powers, as in :mean("X", "mu") or :mean("X^2*Y", "3*a"). A value
   // may use numbers and constants.
   | mean(Text, Text)
+  // A symbol's variance, as in :variance("X", "sigma^2"). Its mean needn't be known.
+  | variance(Text, Text)
+  // Two symbols' covariance, as in :covariance("X", "Y", "c").
+  | covariance(Text, Text, Text)
+  // A moment about the means, so :central_moment("X^3", "0") says that E[(X - E[X])^3] is 0.
+  | central_moment(Text, Text)
+  // Each two of these symbols have a covariance of 0. That doesn't make them independent.
+  | uncorrelated(List<Text>)
 
 // Some symbols, and what's known about them.
 pub type Model { symbols: Symbols, knowledge: Knowledge }
@@ -71,8 +80,31 @@ fn declared_independence(declarations: [Declaration], symbols: Symbols) -> List<
 fn Model.facts_in(self, declaration: Declaration) -> List<Fact> {
   match declaration {
     :constants(_) | :random(_) | :independent(_) => []
-    :mean(product, value) => [Fact { product: @read_product(product), value: @read_value(value) }]
+    :mean(product, value) => [Fact.raw(@read_product(product), @read_value(value))]
+    :variance(name, value) => [Fact.central(@pair(name, name), @read_value(value))]
+    :covariance(left, right, value) => [Fact.central(@pair(left, right), @read_value(value))]
+    :central_moment(product, value) => [Fact.central(@read_product(product), @read_value(value))]
+    :uncorrelated(names) => @zero_covariances(names)
   }
+}
+
+fn Model.zero_covariances(self, names: [Text]) -> List<Fact> {
+  var facts = List<Fact>()
+  for index, name in names {
+    @symbols.check_random(name)
+    for earlier in names[..index] {
+      if earlier == name { fail Problem.repeated(name) }
+      facts.push(Fact.central(@pair(earlier, name), Polynomial.zero()))
+    }
+  }
+
+  facts
+}
+
+fn Model.pair(self, left: Str, right: Str) -> Product<Text> {
+  @symbols.check_random(left)
+  @symbols.check_random(right)
+  Product<Text>.of(left).mul(Product<Text>.of(right))
 }
 
 fn Model.read_product(self, text: Str) -> Product<Text> {

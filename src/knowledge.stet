@@ -1,12 +1,10 @@
 // What's known about the random symbols, and the averages that follow from it.
 
+import ./fact { Fact }
 import ./independence { Independence, independent_parts }
 import ./polynomial { Monomial, Polynomial, RawMoment }
 import ./problem { Conflict, Problem }
 import ./product { Product }
-
-// The declared value of a product's average.
-pub data Fact { product: Product<Text>, value: Polynomial }
 
 // `known` only has products that independence doesn't split.
 pub type Knowledge { independence: List<Independence>, known: Map<Product<Text>, Polynomial> }
@@ -22,17 +20,24 @@ pub fn Knowledge.learn_all(edit self, take facts: List<Fact>) {
   for fact in facts { @learn(fact) }
 }
 
+// A fact settles the average of its own product, and no other. Where that's already settled, by
+// independence or by another fact, the two have to agree.
 fn Knowledge.learn(edit self, fact: Fact) {
-  implied = @moment(fact.product)
-  if implied == Polynomial.unknown(RawMoment { product: fact.product }) {
-    @known[fact.product] = fact.value
-  } else if implied != fact.value {
+  implied = if fact.is_central { @central_moment(fact.product) } else { @moment(fact.product) }
+  if not implied.has_term(RawMoment { product: fact.product }) {
+    if implied == fact.value { return }
     fail Problem.conflict(Conflict {
-      statistic: "E[{fact.product}]",
+      statistic: fact.statistic(),
       declared: "{fact.value}",
       implied: "{implied}",
     })
   }
+
+  // `implied` is the moment plus some lower terms, so this solves for the moment.
+  var moment = Polynomial.unknown(RawMoment { product: fact.product })
+  moment.subtract(implied)
+  moment.add(fact.value)
+  @known[fact.product] = moment
 }
 
 // Averages each term, with its constants moved outside.
@@ -54,6 +59,17 @@ pub fn Knowledge.covariance(self, left: Polynomial, right: Polynomial) -> Polyno
   var total = @mean(left.mul(right))
   total.subtract(@mean(left).mul(@mean(right)))
   total
+}
+
+fn Knowledge.central_moment(self, product: Product<Text>) -> Polynomial {
+  var centered = Polynomial.one()
+  for factor in product.factors {
+    var deviation = Polynomial.random(factor.base)
+    deviation.subtract(@moment(Product<Text>.of(factor.base)))
+    centered = centered.mul(deviation.pow(factor.exponent))
+  }
+
+  @mean(centered)
 }
 
 fn Knowledge.moment(self, product: Product<Text>) -> Polynomial {

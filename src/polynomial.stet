@@ -76,6 +76,11 @@ pub fn Polynomial.is_constant(self) -> Bool {
   @terms.all((monomial, _) => monomial.moments.is_one() and monomial.random.is_one())
 }
 
+// Whether some term is this moment times a number.
+pub fn Polynomial.has_term(self, moment: RawMoment) -> Bool {
+  @terms.has(Monomial { moments: Product.of(moment) })
+}
+
 fn Polynomial.add_term(edit self, take monomial: Monomial, take coefficient: Rational) {
   total = if @terms.get(monomial) is some(before) { before.add(coefficient) } else { coefficient }
   if total.is_zero() { _ = @terms.swap_remove(monomial) } else { @terms[monomial] = total }

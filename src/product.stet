@@ -24,7 +24,7 @@ Product<Base: Owned + Ordered + Copy + Shown> is Shown {
   }
 }
 
-fn power_text(base: Str, exponent: Exponent) -> Text {
+pub fn power_text(base: Str, exponent: Exponent) -> Text {
   if exponent == 1 { base } else { "{base}^{exponent}" }
 }
 

@@ -1,0 +1,29 @@
+// A declared value for one moment.
+
+import ./polynomial { Polynomial }
+import ./product { Product, power_text }
+
+// The average of a product. If it's central, each symbol has its mean subtracted first, so the
+// central fact about X^2 is a variance, and the one about X*Y is a covariance.
+pub data Fact { product: Product<Text>, is_central: Bool, value: Polynomial }
+
+pub fn Fact.raw(take product: Product<Text>, take value: Polynomial) -> Fact {
+  Fact { product, is_central: false, value }
+}
+
+pub fn Fact.central(take product: Product<Text>, take value: Polynomial) -> Fact {
+  Fact { product, is_central: true, value }
+}
+
+// What the fact gives the value of, as a formula would write it.
+pub fn Fact.statistic(self) -> Text {
+  if not @is_central { return "E[{@product}]" }
+  match @product.factors {
+    [x] if x.exponent == 2 => "Var[{x.base}]"
+    [x, y] if @product.degree() == 2 => "Cov[{x.base}, {y.base}]"
+    else => {
+      powers = @product.factors.map(x => power_text("({x.base} - E[{x.base}])", x.exponent))
+      "E[{powers.join("*")}]"
+    }
+  }
+}
