@@ -17,7 +17,12 @@ pub fn Knowledge.new(take independence: List<Independence>) -> Knowledge {
 // and this order puts those first.
 pub fn Knowledge.learn_all(edit self, take facts: List<Fact>) {
   facts.sort_by(fact => (fact.product.degree(), fact.product))
-  for fact in facts { @learn(fact) }
+  for fact in facts {
+    @learn(fact)
+
+    // This catches the common slip of giving a variance as E[X^2].
+    if fact.product.factors is [x] and x.exponent == 2 { _ = @variance(Polynomial.random(x.base)) }
+  }
 }
 
 // A fact settles the average of its own product, and no other. Where that's already settled, by
@@ -52,7 +57,12 @@ pub fn Knowledge.mean(self, polynomial: Polynomial) -> Polynomial {
 }
 
 pub fn Knowledge.variance(self, polynomial: Polynomial) -> Polynomial {
-  @covariance(polynomial, polynomial)
+  variance = @covariance(polynomial, polynomial)
+  if variance.to_number() is some(number) and number.is_negative() {
+    fail Problem.negative_variance("{polynomial}")
+  }
+
+  variance
 }
 
 pub fn Knowledge.covariance(self, left: Polynomial, right: Polynomial) -> Polynomial {

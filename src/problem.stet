@@ -17,6 +17,7 @@ pub type Problem =
   | not_a_product(Text)
   | not_constant(Text)
   | conflict(Conflict)
+  | negative_variance(Text)
   | division_by_zero
   | symbolic_divisor(Text)
 
@@ -37,6 +38,8 @@ Problem is Shown {
       :not_constant(text) => "the value \"{text}\" may only use numbers and constants"
       :conflict(Conflict { statistic, declared, implied }) =>
         "{statistic} is declared to be {declared}, but the other declarations make it {implied}"
+      :negative_variance(of) =>
+        "the declared moments are impossible, since they make Var[{of}] negative"
       :division_by_zero => "the formula divides by zero"
       :symbolic_divisor(divisor) => "a polynomial can only be divided by a number, not by {divisor}"
     }

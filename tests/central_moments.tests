@@ -57,3 +57,16 @@ test "these facts are about random symbols" {
   expect model_with([:uncorrelated(["W"])]) fails :undeclared("W")
   expect model_with([:uncorrelated(["X", "Y", "X"])]) fails :repeated("X")
 }
+
+test "a variance that comes out as a negative number is refused" {
+  expect model_with([:variance("X", "-1")]) fails :negative_variance("X")
+  expect model_with([:mean("X^2", "1"), :mean("X", "2")]) fails :negative_variance("X")
+  expect variance("X", [:mean("X^2", "4"), :mean("X", "2")]) == "0"
+
+  too_close: List<Declaration> = [
+    :variance("X", "1"),
+    :variance("Y", "1"),
+    :covariance("X", "Y", "2"),
+  ]
+  expect variance("X - Y", too_close) fails :negative_variance("X - Y")
+}
