@@ -6,7 +6,7 @@ import ./src/fact { Fact }
 import ./src/formula
 import ./src/independence { Independence }
 import ./src/knowledge { Knowledge }
-import ./src/polynomial { Polynomial }
+import ./src/polynomial { Monomial, Polynomial }
 import ./src/problem
 import ./src/product { Product }
 import ./src/rational
@@ -130,6 +130,27 @@ pub fn Model.variance(self, text: Str) -> Formula fails Problem {
 
 pub fn Model.covariance(self, left: Str, right: Str) -> Formula fails Problem {
   formula.from_polynomial(@knowledge.covariance(@read(left), @read(right)))
+}
+
+// Gives values to some constants and unknown moments, as in [("a", "2*b"), ("E[X^3]", "0.5")], and
+// leaves the rest. They're all replaced at once, and the formula needn't use every one.
+pub fn Model.substitute(self, original: Formula, values: [(Text, Text)]) -> Formula fails Problem {
+  var replacements = Map<Monomial, Polynomial>()
+  for (name, value) in values {
+    // A moment that's already known is refused, since its new value would have no effect.
+    variable = @read(name).to_variable() else fail Problem.not_replaceable(name)
+    if replacements.has(variable) { fail Problem.repeated(name) }
+    replacements[variable] = @read_value(value)
+  }
+
+  formula.substitute(original, replacements)
+}
+
+// Like `substitute`, but the values have to leave just a number.
+pub fn Model.evaluate(self, original: Formula, values: [(Text, Text)]) -> Rational fails Problem {
+  rest = @substitute(original, values)
+  rest.to_number()
+    else fail Problem.missing_values(rest.constants() + rest.needs().map(moment => "{moment}"))
 }
 
 fn Model.read(self, text: Str) -> Polynomial { @expand(syntax.parse(text)) }

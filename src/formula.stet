@@ -1,6 +1,7 @@
 // The answer to a question about a model.
 
 import ./polynomial { Monomial, Polynomial, RawMoment }
+import ./rational { Rational }
 
 // An exact formula in constants and unknown moments. It prints in the notation that a model reads.
 pub type Formula { polynomial: Polynomial }
@@ -12,6 +13,19 @@ Formula is Shown {
 }
 
 pub fn from_polynomial(take polynomial: Polynomial) -> Formula { Formula { polynomial } }
+
+pub fn substitute(formula: Formula, values: Map<Monomial, Polynomial>) -> Formula {
+  Formula { polynomial: formula.polynomial.substitute(values) }
+}
+
+// Returns none if any constant or unknown moment is left.
+pub fn Formula.to_number(self) -> Rational? { @polynomial.to_number() }
+
+// Returns the names of the constants that are in the formula, in order, each of them once.
+pub fn Formula.constants(self) -> List<Text> {
+  factors = @polynomial.terms.keys().flat_map(monomial => monomial.constants.factors)
+  Set.of(factors.map(factor => factor.base)).keys().sorted()
+}
 
 // Returns the moments that would finish the formula, in order, each of them once.
 pub fn Formula.needs(self) -> List<RawMoment> {

@@ -1,6 +1,6 @@
 // Polynomials in constants, unknown moments and random symbols, kept fully expanded.
 
-import ./product { Product }
+import ./product { Exponent, Product }
 import ./rational { Rational }
 
 // The average of a product of random symbols, such as E[X^2*Y].
@@ -31,6 +31,13 @@ fn Monomial.mul(self, other: Monomial) -> Monomial {
     moments: @moments.mul(other.moments),
     random: @random.mul(other.random),
   }
+}
+
+// Returns each constant and each unknown moment, with its exponent.
+fn Monomial.variables(self) -> List<(Monomial, Exponent)> {
+  constants = @constants.factors.map(x => (Monomial { constants: Product.of(x.base) }, x.exponent))
+  moments = @moments.factors.map(x => (Monomial { moments: Product.of(x.base) }, x.exponent))
+  constants + moments
 }
 
 // A term that cancels is removed, so equal polynomials have the same terms, and a moment that
@@ -69,6 +76,14 @@ pub fn Polynomial.to_number(self) -> Rational? {
   if @terms.is_empty() { return Rational.from_int(0) }
   if @terms.size > 1 { return none }
   try @terms.get(Monomial {})
+}
+
+// Returns none unless this is just one constant or one unknown moment.
+pub fn Polynomial.to_variable(self) -> Monomial? {
+  [monomial] = @terms.keys() else return none
+  is_variable =
+    monomial.random.is_one() and monomial.constants.degree() + monomial.moments.degree() == 1
+  if is_variable and @terms[monomial] == Rational.from_int(1) { monomial } else { none }
 }
 
 // Whether this has only numbers and constants.
@@ -122,6 +137,22 @@ pub fn Polynomial.pow(self, exponent: Int) -> Polynomial {
   }
 
   power
+}
+
+// Replaces some variables, as `to_variable` returns them, all at once.
+pub fn Polynomial.substitute(self, values: Map<Monomial, Polynomial>) -> Polynomial {
+  var total = Polynomial.zero()
+  for monomial, coefficient in @terms {
+    var term = Polynomial.of(Monomial { random: monomial.random }, coefficient)
+    for (variable, exponent) in monomial.variables() {
+      value = values.get(variable) else Polynomial.of(variable, Rational.from_int(1))
+      term = term.mul(value.pow(exponent))
+    }
+
+    total.add(term)
+  }
+
+  total
 }
 
 Polynomial is Shown {

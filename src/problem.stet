@@ -18,6 +18,8 @@ pub type Problem =
   | not_constant(Text)
   | conflict(Conflict)
   | negative_variance(Text)
+  | not_replaceable(Text)
+  | missing_values(List<Text>)
   | division_by_zero
   | symbolic_divisor(Text)
 
@@ -40,6 +42,9 @@ Problem is Shown {
         "{statistic} is declared to be {declared}, but the other declarations make it {implied}"
       :negative_variance(of) =>
         "the declared moments are impossible, since they make Var[{of}] negative"
+      :not_replaceable(text) =>
+        "{text} isn't a constant or an unknown moment, so it can't be given a value"
+      :missing_values(names) => "no value was given for {names.join(", ")}"
       :division_by_zero => "the formula divides by zero"
       :symbolic_divisor(divisor) => "a polynomial can only be divided by a number, not by {divisor}"
     }

@@ -1,0 +1,40 @@
+import moments { Declaration }
+import ./helpers { model_with }
+
+fn substituted(text: Str, values: [(Text, Text)], declarations: [Declaration] = []) -> Text {
+  model = model_with(declarations)
+  "{model.substitute(model.mean(text), values)}"
+}
+
+test "one formula can be evaluated with different values" {
+  model = model_with([:variance("X", "b^2")])
+  spread = model.variance("a*X")
+  expect spread.constants() == ["a", "b"]
+  expect "{model.evaluate(spread, [("a", "3"), ("b", "0.1")])}" == "9/100"
+  expect model.evaluate(spread, [("a", "-1/2"), ("b", "1"), ("c", "7")]).to_float() == 0.25
+}
+
+test "what isn't given a value stays in the formula" {
+  expect substituted("a*X^2*Y + b*Z", [("E[Y*X^2]", "2*c")]) == "2*a*c + b*E[Z]"
+}
+
+test "values are all put in at once" {
+  expect substituted("a - 2*b", [("a", "b"), ("b", "a")]) == "-2*a + b"
+}
+
+test "evaluating never takes a missing value as zero" {
+  model = model_with([])
+  expect model.evaluate(model.variance("a*X"), [("E[X]", "1")]) fails :missing_values([
+    "a", "E[X^2]",
+  ])
+}
+
+test "only a constant or an unknown moment takes a value, and only one" {
+  expect substituted("X", [
+    (each("X", "2*a", "a*b", "a^2", "Var[X]", "1"), "1"),
+  ]) fails :not_replaceable(_)
+  expect substituted("X", [("E[X]", "1")], [:mean("X", "2")]) fails :not_replaceable("E[X]")
+  expect substituted("X", [("E[X]", "1"), ("a", "2")], [:mean("X", "a")]) fails :repeated("a")
+  expect substituted("X", [("d", "1")]) fails :undeclared("d")
+  expect substituted("a", [("a", "X")]) fails :not_constant("X")
+}
