@@ -65,6 +65,21 @@ fn Independence.split(self, product: Product<Text>) -> (Product<Text>, Product<T
   product.partition(name => @group_of[name] == group)
 }
 
+// Whether one declaration makes these two products independent of each other.
+pub fn are_independent(
+  left: Product<Text>,
+  right: Product<Text>,
+  declared: [Independence],
+) -> Bool {
+  claim result == are_apart(left, right, declared)
+
+  declared.any(independence => left.factors.all(a => right.factors.all(b => {
+    independence.group_of.get(a.base) is some(a_group)
+      and independence.group_of.get(b.base) is some(b_group)
+      and a_group != b_group
+  })))
+}
+
 // Returns the parts whose averages multiply to give this product's. A declaration that splits a
 // product also covers its parts, so it doesn't matter which one is tried first.
 pub fn independent_parts(product: Product<Text>, declared: [Independence]) -> List<Product<Text>> {

@@ -1,7 +1,7 @@
 // What's known about the random symbols, and the averages that follow from it.
 
 import ./fact { Fact }
-import ./independence { Independence, independent_parts }
+import ./independence { Independence, are_independent, independent_parts }
 import ./polynomial { Monomial, Polynomial, RawMoment }
 import ./problem { Conflict, Problem }
 import ./product { Product }
@@ -50,7 +50,7 @@ pub fn Knowledge.mean(self, polynomial: Polynomial) -> Polynomial {
   var total = Polynomial.zero()
   for monomial, coefficient in polynomial.terms {
     outside = Polynomial.of(Monomial { ..monomial, random: Product.one() }, coefficient)
-    total.add(outside.mul(@moment(monomial.random)))
+    total.add_product(outside, @moment(monomial.random))
   }
 
   total
@@ -65,10 +65,31 @@ pub fn Knowledge.variance(self, polynomial: Polynomial) -> Polynomial {
   variance
 }
 
+// Adds up E[s*t] - E[s]*E[t] for each term s on the left and t on the right. Independent pairs add
+// nothing, and skipping them saves expanding the square of a long sum.
 pub fn Knowledge.covariance(self, left: Polynomial, right: Polynomial) -> Polynomial {
-  var total = @mean(left.mul(right))
-  total.subtract(@mean(left).mul(@mean(right)))
-  total
+  right_terms = @averaged_terms(right)
+  var products = Polynomial.zero(), products_of_means = Polynomial.zero()
+  for s in @averaged_terms(left) {
+    for t in right_terms {
+      if are_independent(s.random, t.random, @independence) { continue }
+      products.add_product(s.value, t.value)
+      products_of_means.add_product(s.mean, t.mean)
+    }
+  }
+
+  var covariance = @mean(products)
+  covariance.subtract(products_of_means)
+  covariance
+}
+
+data AveragedTerm { random: Product<Text>, value: Polynomial, mean: Polynomial }
+
+fn Knowledge.averaged_terms(self, polynomial: Polynomial) -> List<AveragedTerm> {
+  polynomial.terms.map((monomial, coefficient) => {
+    value = Polynomial.of(monomial, coefficient)
+    AveragedTerm { random: monomial.random, mean: @mean(value), value }
+  })
 }
 
 fn Knowledge.central_moment(self, product: Product<Text>) -> Polynomial {

@@ -115,14 +115,15 @@ pub fn Polynomial.neg(self) -> Polynomial {
   negation
 }
 
+pub fn Polynomial.add_product(edit self, left: Polynomial, right: Polynomial) {
+  for s, s_coefficient in left.terms {
+    for t, t_coefficient in right.terms { @add_term(s.mul(t), s_coefficient.mul(t_coefficient)) }
+  }
+}
+
 pub fn Polynomial.mul(self, other: Polynomial) -> Polynomial {
   var product = Polynomial.zero()
-  for left, left_coefficient in @terms {
-    for right, right_coefficient in other.terms {
-      product.add_term(left.mul(right), left_coefficient.mul(right_coefficient))
-    }
-  }
-
+  product.add_product(self, other)
   product
 }
 

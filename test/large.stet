@@ -31,8 +31,8 @@ fn independent_model(names: [Text]) -> Model {
 }
 
 fn main() {
-  check("variance of 1,000 independent terms", "1000*v", () => {
-    names = numbered(1000)
+  check("variance of 5,000 independent terms", "5000*v", () => {
+    names = numbered(5000)
     "{independent_model(names).variance(names.join(" + "))}"
   })
 
