@@ -137,7 +137,7 @@ fn parse_operand(edit input: Scanner) -> Expression {
     return inner
   }
 
-  if input.peek() is some('0'..='9' | '.') { return :number(parse_number(edit input)) }
+  if input.peek() is some('0'..='9' | '.') { return parse_number(edit input) }
   start = input.offset()
   name = input.eat_chars_while(is_name_char)
   if name.is_empty() { fail input.error("expected a number, a name or a bracket") }
@@ -158,25 +158,22 @@ fn parse_operand(edit input: Scanner) -> Expression {
   statistic
 }
 
-// Reads 12, 0.1 or 4.7e-3 exactly.
-fn parse_number(edit input: Scanner) -> Rational {
+// Reads 12, 0.1 or 4.7e-3 exactly. The power after an e is left to be expanded like any other, so
+// that reading a short text never takes long.
+fn parse_number(edit input: Scanner) -> Expression {
   start = input.offset()
   whole = input.eat_while(digits)
   fraction = if input.eat(".") { input.eat_while(digits) } else { "" }
   significand = Integer.parse_decimal(whole + fraction, system.no_limit)
     else fail input.error_at(start, "expected a number")
-  number = Rational.from_integer(significand).mul(power_of_ten(-fraction.size))
+  scale = Rational.from_integer(Integer.from_int(10).pow(fraction.size)).reciprocal()
+    else panic("a power of ten isn't zero")
+  number = Expression.number(Rational.from_integer(significand).mul(scale))
   if not (input.eat("e") or input.eat("E")) { return number }
 
-  if input.eat("-") { return number.mul(power_of_ten(-parse_exponent(edit input))) }
-  _ = input.eat("+")
-  number.mul(power_of_ten(parse_exponent(edit input)))
-}
-
-fn power_of_ten(exponent: Int) -> Rational {
-  zeros = Size.of(exponent.abs()) else fail Problem.exponent_too_large
-  power = Rational.from_integer(Integer.from_int(10).pow(zeros))
-  if exponent >= 0 { power } else { power.reciprocal() else panic("a power of ten isn't zero") }
+  is_negative = not input.eat("+") and input.eat("-")
+  power = Expression.power(:number(Rational.from_int(10)), parse_exponent(edit input))
+  :product([number, if is_negative { :reciprocal(power) } else { power }])
 }
 
 fn is_name_char(char: Char) -> Bool { unicode.is_letter(char) or char is '0'..='9' | '_' }

@@ -17,9 +17,11 @@ expect tree("Cov[X, Var[Y]]") == `covariance(symbol("X"), variance(symbol("Y")))
 
 test "decimals are read exactly" {
   expect tree("0.1") == "number(1/10)" and tree(".50") == "number(1/2)"
-  expect tree("4.7e3") == "number(4700)" and tree("25E-3") == "number(1/40)"
-  expect tree("1e+20") == "number(100000000000000000000)"
   expect tree("7".repeat(6000)) == "number({"7".repeat(6000)})"
+}
+
+test "a huge power of ten is read without working it out" {
+  expect tree("5162e0477592003") == "product([number(5162), power(number(10), 477592003)])"
 }
 
 test "a mistake is reported with its place" {

@@ -7,6 +7,12 @@ test "constants move outside the average" {
   expect mean("0.1 + 0.2") == "3/10"
 }
 
+test "scientific notation is exact" {
+  expect mean("4.7e3") == "4700" and mean("25E-3") == "1/40"
+  expect mean("1e+20") == "100000000000000000000"
+  expect mean("1/2e1^2") == "1/400"
+}
+
 test "two uses of a symbol are the same draw" {
   expect mean("X*Y*X") == "E[X^2*Y]"
   expect mean("X - X") == "0"
