@@ -2,7 +2,6 @@
 // three coins, and each symbol is a function of some of the coins. The model is told only things
 // that are true there, so its formulas have to give the averages that counting does.
 
-import arrays
 import moments { Declaration, Formula, Model }
 
 const outcomes = 8
@@ -186,7 +185,8 @@ test "no product is split wrongly in worlds of parities" {
 
   var declarations: List<Declaration> = [:random(names), :constants(["a"])]
   for code in 0..625 {
-    group_of = arrays.map([1, 5, 25, 125], place => Symbol.of(code / place % 5))
+    var group_of: [Symbol?; 4] = [none; 4]
+    for symbol in 0..4 { group_of[symbol] = Symbol.of(code / 5.pow(symbol) % 5) }
     declarations.append(world.truths(:grouping(group_of)))
   }
 
