@@ -63,6 +63,10 @@ fn main() {
     "{Model([:random(names)]).variance("({names.join(" + ")})^6").needs().size}"
   })
 
+  check("needs of a 923rd power of 2 terms", "924", () => {
+    "{Model([:random(["X", "Y"])]).mean("(X + Y)^923").needs().size}"
+  })
+
   check("mean nested 200 deep", "m", () => {
     "{independent_model(["X"]).mean("E[0 + 1*-".repeat(200) + "X" + "]^1".repeat(200))}"
   })

@@ -44,3 +44,15 @@ test "an exponent can't overflow" {
 test "a program can read which powers a moment is of" {
   expect model_with([]).mean("Y*X^2").needs()[0].powers() == [("X", 2), ("Y", 1)]
 }
+
+const tokens: List<Text> = [
+  "X", "Y", "a", "W", "0", "2 ", ".5 ", "+", "-", "*", "/", "^", "(", ")", "E[", "Var[", "Cov[",
+  ",", "]",
+]
+
+test "any run of tokens is refused, or gives a formula that reads back" (picks: List<u8>) {
+  model = model_with([])
+  text = picks.map(pick => tokens[Int(pick) % tokens.size]).join("")
+  formula = model.mean(text) catch _ { return }
+  expect model.mean("{formula}") == formula
+}
