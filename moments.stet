@@ -124,10 +124,12 @@ pub fn Model.mean(self, text: Str) -> Formula fails Problem {
   formula.from_polynomial(@knowledge.mean(@read(text)))
 }
 
+// Returns the variance of a formula. It fails if the declared moments make that a negative number.
 pub fn Model.variance(self, text: Str) -> Formula fails Problem {
   formula.from_polynomial(@knowledge.variance(@read(text)))
 }
 
+// Returns the covariance of two formulas, in which a shared symbol is the same draw.
 pub fn Model.covariance(self, left: Str, right: Str) -> Formula fails Problem {
   formula.from_polynomial(@knowledge.covariance(@read(left), @read(right)))
 }
