@@ -92,6 +92,11 @@ pub fn independent_parts(product: Product<Text>, declared: [Independence]) -> Li
     every independence in declared { not independence.can_split(part) }
   }
 
+  // Independence in pairs isn't enough to split a product of three.
+  claim if result.size > 1 {
+    declared.any(independence => independence.can_split(product))
+  }
+
   var parts: List<Product<Text>> = [product], done: Size = 0
   while done < parts.size {
     invariant every name: Text {
@@ -99,6 +104,7 @@ pub fn independent_parts(product: Product<Text>, declared: [Independence]) -> Li
     }
 
     invariant are_all_apart(parts, declared)
+    invariant parts == [product] or declared.any(independence => independence.can_split(product))
     invariant every part in parts[..done] {
       every independence in declared { not independence.can_split(part) }
     }
