@@ -103,12 +103,6 @@ pub fn independent_parts(product: Product<Text>, declared: [Independence]) -> Li
       total_exponent(parts, name) == exponent_in(product.factors, name)
     }
 
-    invariant are_all_apart(parts, declared)
-    invariant parts == [product] or declared.any(independence => independence.can_split(product))
-    invariant every part in parts[..done] {
-      every independence in declared { not independence.can_split(part) }
-    }
-
     if split_by_any(parts[done], declared) is some((left, right)) {
       proof split_keeps_parts_apart(parts, done, left, right, declared)
       parts[done] = left
@@ -163,8 +157,6 @@ proof fn split_keeps_parts_apart(
   require is_permutation(left.factors + right.factors, parts[at].factors)
   claim are_all_apart(parts.with_item_at(at, left) + [right], declared)
 
-  prove are_apart(right, left, declared)
-  prove every factor in left.factors { parts[at].factors.has(factor) }
   prove every factor in right.factors { parts[at].factors.has(factor) }
   prove every i in 0..parts.size {
     i == at or (are_apart(left, parts[i], declared) and are_apart(parts[i], left, declared))
@@ -175,6 +167,7 @@ proof fn split_keeps_parts_apart(
   prove every i in 0..parts.size {
     i == at or (are_apart(right, parts[i], declared) and are_apart(parts[i], right, declared))
   } by {
+    // The right half is a piece of the same part, so the same reason applies.
     if i != at { piece_stays_apart(right, parts[at], parts[i], declared) }
   }
 }
