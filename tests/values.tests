@@ -38,3 +38,22 @@ test "only a constant or an unknown moment takes a value, and only one" {
   expect substituted("X", [("d", "1")]) fails :undeclared("d")
   expect substituted("a", [("a", "X")]) fails :not_constant("X")
 }
+
+test "an unknown moment is refused a second value, however it's written" {
+  (first, second) =
+    each(("E[X]", "E[X]"), ("E[X^2*Y*Z]", "E[Z*X*Y*X]"), ("E[X^2]", "Var[X] + E[X]^2"), ("a", " a"))
+
+  // It doesn't matter whether the formula uses the moment, or what comes between the two.
+  model = model_with([])
+  formula = model.mean(each("a + X + X^2 + X^2*Y*Z", "1"))
+  values: List<(Text, Text)> = [(first, "1"), ("b", "3"), (second, "2")]
+  expect model.substitute(formula, values) fails :repeated(second)
+  expect model.evaluate(formula, values) fails :repeated(second)
+}
+
+test "a moment that the model settles is refused another value" {
+  settled: List<Declaration> = [:mean("X*Y*Z", "2"), :variance("Z", "1"), :uncorrelated(["X", "Z"])]
+  name = each("E[X*Y*Z]", "E[Z^2]", "E[X*Z]", "E[X*Y^2]")
+  declarations = settled + [Declaration.independent([["X"], ["Y"]])]
+  expect substituted("X", [(name, "3")], declarations) fails :not_replaceable(name)
+}
