@@ -1,10 +1,43 @@
 // Exact fractions of any size.
 
-import big { Integer }
+import big { Integer, Nat }
+import ./spec/divisors {
+  gcd, is_lowest, lowest_is_unique, quotients_are_lowest, reciprocal_is_lowest,
+}
 
 // A fraction in lowest terms, so two that have the same value are equal.
 pub type Rational { pub readonly numerator: Integer, pub readonly denominator: Integer }
   claim @denominator.value() > 0
+  claim if library_gcd_is_right() { is_lowest(@numerator.value(), @denominator.value()) }
+
+// The library's gcd is tested but not proved, so lowest terms are proved on this condition. It's
+// kept because Euclid's algorithm, which could be proved, is ten times slower on long numbers.
+spec fn library_gcd_is_right() -> Bool {
+  opaque
+  every a: Nat {
+    every b: Nat {
+      if a.gcd(b) returns common { common.value() == gcd(a.value(), b.value()) }
+    }
+  }
+}
+
+// Comparing formulas, and so finding conflicts, relies on this.
+pub proof fn equal_values_are_equal(a: Rational, b: Rational) {
+  claim if library_gcd_is_right() {
+    (a == b) == a.is_ratio(b.numerator.value(), b.denominator.value())
+  }
+
+  a.numerator.equals_by_value(b.numerator)
+  a.denominator.equals_by_value(b.denominator)
+  if library_gcd_is_right() and a.is_ratio(b.numerator.value(), b.denominator.value()) {
+    lowest_is_unique(
+      a.numerator.value(),
+      a.denominator.value(),
+      b.numerator.value(),
+      b.denominator.value(),
+    )
+  }
+}
 
 Rational is Equal
 
@@ -71,6 +104,10 @@ pub fn Rational.reciprocal(self) -> Rational? {
   claim if result is some(inverse) { inverse.is_ratio(@denominator.value(), @numerator.value()) }
 
   if @is_zero() { return none }
+  proof if library_gcd_is_right() {
+    reciprocal_is_lowest(@numerator.value(), @denominator.value())
+  }
+
   if @is_negative() {
     return Rational { numerator: @denominator.neg(), denominator: @numerator.neg() }
   }
@@ -84,7 +121,14 @@ fn reduced(take top: Integer, take bottom: Integer) -> Rational {
 
   if bottom.to_int() == 1 { return Rational { numerator: top, denominator: bottom } }
   common = top.magnitude.gcd(bottom.magnitude).to_integer()
-  Rational { numerator: exact_quotient(top, common), denominator: exact_quotient(bottom, common) }
+  numerator = exact_quotient(top, common)
+  denominator = exact_quotient(bottom, common)
+  proof if library_gcd_is_right() {
+    unfold library_gcd_is_right()
+    quotients_are_lowest(top.value(), bottom.value(), numerator.value(), denominator.value())
+  }
+
+  Rational { numerator, denominator }
 }
 
 // The library's gcd isn't proved, so this checks that it really is a divisor.

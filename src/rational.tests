@@ -23,3 +23,26 @@ test "a fraction is kept in lowest terms" (top: i16, bottom: u8, scale: u8) {
   expect number.numerator.to_int() == Int(top) / common
   expect number.denominator.to_int() == divisor / common
 }
+
+fn euclid(a: Nat, b: Nat) -> Nat {
+  if a.div_rem(b) is some(division) { euclid(b, division.remainder) } else { a }
+}
+
+// The proof of lowest terms supposes this.
+test "the library's gcd agrees with Euclid's" (a: [u64; 5], b: [u64; 3], shared: [u64; 2]) {
+  for size in 0..=a.size {
+    factor = Nat.from_limbs(shared[..size % 3])
+    for scale in [Nat.from_u64(1), factor] {
+      (x, y) =
+        (Nat.from_limbs(a[..size]).mul(scale), Nat.from_limbs(b.first_items(size)).mul(scale))
+      expect x.gcd(y) == euclid(x, y) and y.gcd(x) == euclid(x, y)
+    }
+  }
+}
+
+test "long fractions of one value are equal, however they're reached" (a: Int, b: u64, c: u64) {
+  x = fraction(a, Int(b / 4) + 1)
+  y = fraction(Int(c / 4) + 1, Int(b / 4) + 2)
+  inverse = y.mul(y).reciprocal() else panic("y isn't zero")
+  expect x.add(y).mul(y).mul(y).mul(inverse).add(y.neg()) == x
+}

@@ -1,0 +1,128 @@
+// Greatest common divisors, and what it means for a fraction to be in lowest terms.
+
+// Euclid's algorithm.
+pub spec fn gcd(a: Int, b: Int) -> Int {
+  require a >= 0, b >= 0
+  decreases b
+  claim result >= 0, (result == 0) == (a == 0 and b == 0)
+
+  if b == 0 { a } else { gcd(b, a % b) }
+}
+
+pub spec fn size_of(number: Int) -> Int {
+  if number < 0 { -number } else { number }
+}
+
+pub spec fn is_lowest(top: Int, bottom: Int) -> Bool {
+  bottom > 0 and gcd(size_of(top), bottom) == 1
+}
+
+spec data Pair { first: Int, second: Int }
+
+// Bézout's identity.
+spec fn multipliers(a: Int, b: Int) -> Pair {
+  opaque
+
+  require a >= 0, b >= 0
+  decreases b
+  claim result.first * a + result.second * b == gcd(a, b)
+
+  if b == 0 { return Pair { first: 1, second: 0 } }
+  inner = multipliers(b, a % b)
+  Pair { first: inner.second, second: inner.first - a / b * inner.second }
+}
+
+// What's left of each number once their greatest common divisor is taken out.
+spec fn cofactors(a: Int, b: Int) -> Pair {
+  opaque
+
+  require a >= 0, b >= 0
+  decreases b
+  claim result.first * gcd(a, b) == a and result.second * gcd(a, b) == b
+
+  if b == 0 { return Pair { first: 1, second: 0 } }
+  inner = cofactors(b, a % b)
+  Pair { first: a / b * inner.first + inner.second, second: inner.first }
+}
+
+pub proof fn cancel(a: Int, b: Int, factor: Int) {
+  require factor != 0, a * factor == b * factor
+  claim a == b
+}
+
+proof fn divisor_of_one(a: Int, b: Int) {
+  require a >= 0, a * b == 1
+  claim a == 1
+}
+
+proof fn lowest_by_multipliers(top: Int, bottom: Int, x: Int, y: Int) {
+  require bottom > 0, x * size_of(top) + y * bottom == 1
+  claim is_lowest(top, bottom)
+
+  common = gcd(size_of(top), bottom)
+  rest = cofactors(size_of(top), bottom)
+  multiply_both_sides(rest.first * common, size_of(top), x)
+  multiply_both_sides(rest.second * common, bottom, y)
+  divisor_of_one(common, x * rest.first + y * rest.second)
+}
+
+pub proof fn gcd_divides(top: Int, bottom: Int) {
+  require bottom > 0
+
+  spec common = gcd(size_of(top), bottom)
+  claim top / common * common == top and bottom / common * common == bottom
+
+  rest = cofactors(size_of(top), bottom)
+  division_is_unique(size_of(top), common, rest.first, 0)
+  division_is_unique(bottom, common, rest.second, 0)
+}
+
+// Dividing by the greatest common divisor leaves a fraction in lowest terms.
+pub proof fn quotients_are_lowest(top: Int, bottom: Int, new_top: Int, new_bottom: Int) {
+  require bottom > 0
+  require new_top * gcd(size_of(top), bottom) == top
+  require new_bottom * gcd(size_of(top), bottom) == bottom
+  claim is_lowest(new_top, new_bottom)
+
+  common = gcd(size_of(top), bottom)
+  found = multipliers(size_of(top), bottom)
+  prove size_of(new_top) * common == size_of(top)
+  multiply_both_sides(size_of(new_top) * common, size_of(top), found.first)
+  multiply_both_sides(new_bottom * common, bottom, found.second)
+  cancel(found.first * size_of(new_top) + found.second * new_bottom, 1, common)
+  lowest_by_multipliers(new_top, new_bottom, found.first, found.second)
+}
+
+pub proof fn reciprocal_is_lowest(top: Int, bottom: Int) {
+  require is_lowest(top, bottom), top != 0
+  claim is_lowest(bottom, size_of(top)) and is_lowest(-bottom, size_of(top))
+
+  found = multipliers(size_of(top), bottom)
+  lowest_by_multipliers(bottom, size_of(top), found.second, found.first)
+}
+
+// A number has only one way to be written in lowest terms.
+pub proof fn lowest_is_unique(a: Int, b: Int, c: Int, d: Int) {
+  require is_lowest(a, b), is_lowest(c, d), a * d == c * b
+  claim a == c and b == d
+
+  lowest_has_least_bottom(a, b, c, d)
+  lowest_has_least_bottom(c, d, a, b)
+  cancel(a, c, b)
+}
+
+proof fn lowest_has_least_bottom(a: Int, b: Int, c: Int, d: Int) {
+  require is_lowest(a, b), d > 0, a * d == c * b
+  claim b <= d
+
+  found = multipliers(size_of(a), b)
+  x = if a < 0 { -found.first } else { found.first }
+  multiply_both_sides(x * a + found.second * b, 1, d)
+  multiply_both_sides(a * d, c * b, x)
+  multiple_is_no_smaller(b, x * c + found.second * d, d)
+}
+
+proof fn multiple_is_no_smaller(number: Int, times: Int, multiple: Int) {
+  require number > 0, multiple > 0, number * times == multiple
+  claim number <= multiple
+}
