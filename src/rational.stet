@@ -1,6 +1,8 @@
 // Exact fractions of any size.
 
 import big { Integer, Nat }
+import ./spec/number { Number, ratio, zero }
+import ./proofs/laws
 import ./spec/divisors {
   gcd, is_lowest, lowest_is_unique, quotients_are_lowest, reciprocal_is_lowest,
 }
@@ -52,6 +54,15 @@ pub spec fn Rational.is_ratio(self, top: Int, bottom: Int) -> Bool {
   @numerator.value() * bottom == top * @denominator.value()
 }
 
+internal spec fn Rational.value(self) -> Number {
+  opaque
+
+  claim result.is_ratio(@numerator.value(), @denominator.value())
+  claim (result == zero()) == (@numerator.value() == 0)
+
+  ratio(@numerator.value(), @denominator.value())
+}
+
 pub fn Rational.from_integer(take number: Integer) -> Rational {
   claim result.is_ratio((old number).value(), 1)
 
@@ -60,6 +71,16 @@ pub fn Rational.from_integer(take number: Integer) -> Rational {
 
 pub fn Rational.from_int(number: Int) -> Rational {
   claim result.is_ratio(number, 1)
+  claim result.value().top == number and result.value().bottom == 1 by {
+    laws.other_ratio(
+      result.value(),
+      result.numerator.value(),
+      result.denominator.value(),
+      number,
+      1,
+    )
+    lowest_is_unique(result.value().top, result.value().bottom, number, 1)
+  }
 
   Rational.from_integer(Integer.from_int(number))
 }
@@ -75,25 +96,41 @@ pub fn Rational.to_float(self) -> F64? { @numerator.divide_to_float(@denominator
 
 pub fn Rational.neg(self) -> Rational {
   claim result.is_ratio(-@numerator.value(), @denominator.value())
+  claim result.value() == @value().negated() by {
+    laws.negation_of_ratio(@value(), @numerator.value(), @denominator.value())
+    has_value(result, @value().negated(), -@numerator.value(), @denominator.value())
+  }
 
   Rational { numerator: @numerator.neg(), denominator: @denominator }
 }
 
 pub fn Rational.add(self, other: Rational) -> Rational {
-  claim result.is_ratio(
-    @numerator.value() * other.denominator.value() + other.numerator.value() * @denominator.value(),
-    @denominator.value() * other.denominator.value(),
-  )
+  spec a = @numerator.value()
+  spec b = @denominator.value()
+  spec c = other.numerator.value()
+  spec d = other.denominator.value()
+
+  claim result.is_ratio(a * d + c * b, b * d)
+  claim result.value() == @value().plus(other.value()) by {
+    laws.sum_of_ratios(@value(), a, b, other.value(), c, d)
+    has_value(result, @value().plus(other.value()), a * d + c * b, b * d)
+  }
 
   top = @numerator.mul(other.denominator).add(other.numerator.mul(@denominator))
   reduced(top, @denominator.mul(other.denominator))
 }
 
 pub fn Rational.mul(self, other: Rational) -> Rational {
-  claim result.is_ratio(
-    @numerator.value() * other.numerator.value(),
-    @denominator.value() * other.denominator.value(),
-  )
+  spec a = @numerator.value()
+  spec b = @denominator.value()
+  spec c = other.numerator.value()
+  spec d = other.denominator.value()
+
+  claim result.is_ratio(a * c, b * d)
+  claim result.value() == @value().times(other.value()) by {
+    laws.product_of_ratios(@value(), a, b, other.value(), c, d)
+    has_value(result, @value().times(other.value()), a * c, b * d)
+  }
 
   reduced(@numerator.mul(other.numerator), @denominator.mul(other.denominator))
 }
@@ -102,6 +139,9 @@ pub fn Rational.mul(self, other: Rational) -> Rational {
 pub fn Rational.reciprocal(self) -> Rational? {
   claim (result is none) == (@numerator.value() == 0)
   claim if result is some(inverse) { inverse.is_ratio(@denominator.value(), @numerator.value()) }
+  claim if result is some(inverse) { inverse.value() == @value().inverse() } by {
+    if result is some(inverse) { has_inverse_value(self, inverse) }
+  }
 
   if @is_zero() { return none }
   proof if library_gcd_is_right() {
@@ -138,4 +178,38 @@ fn exact_quotient(number: Integer, divisor: Integer) -> Integer {
   division = number.div_rem_truncated(divisor) else panic("a denominator's divisor isn't zero")
   if not division.remainder.is_zero() { panic("a common divisor leaves no remainder") }
   division.quotient
+}
+
+proof fn has_value(number: Rational, value: Number, top: Int, bottom: Int) {
+  require number.is_ratio(top, bottom), value.is_ratio(top, bottom)
+  claim number.value() == value
+
+  laws.other_ratio(
+    number.value(),
+    number.numerator.value(),
+    number.denominator.value(),
+    top,
+    bottom,
+  )
+  laws.same_ratio(number.value(), value, top, bottom)
+}
+
+proof fn has_inverse_value(number: Rational, inverse: Rational) {
+  spec a = number.numerator.value()
+  spec b = number.denominator.value()
+
+  require a != 0, inverse.is_ratio(b, a)
+
+  claim inverse.value() == number.value().inverse()
+
+  x = number.value()
+  unfold x.inverse()
+  prove (x.top < 0) == (a < 0)
+  if a < 0 {
+    laws.other_ratio(x.inverse(), -x.bottom, -x.top, -b, -a)
+    has_value(inverse, x.inverse(), -b, -a)
+  } else {
+    laws.other_ratio(x.inverse(), x.bottom, x.top, b, a)
+    has_value(inverse, x.inverse(), b, a)
+  }
 }
