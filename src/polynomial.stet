@@ -1,7 +1,14 @@
 // Polynomials in constants, unknown moments and random symbols, kept fully expanded.
 
-import ./product { Exponent, Product }
+part proofs/polynomial
+
+import ./product { Exponent, Product, value_of }
+import ./proofs/laws
+import ./proofs/powers
+import ./proofs/sums
 import ./rational { Rational }
+import ./spec/number { Number, one, product_over, sum_over, zero }
+import ./spec/world { Point, World }
 
 // The average of a product of random symbols, such as E[X^2*Y].
 pub type RawMoment { internal product: Product<Text> }
@@ -25,7 +32,24 @@ pub data Monomial {
   random: Product<Text> = Product.one(),
 }
 
+// The value of the part that's the same in every draw.
+pub spec fn Monomial.outside(self, world: World) -> Number {
+  moments = value_of(@moments.factors, moment => world.moment(moment.product))
+  world.constants.product(@constants).times(moments)
+}
+
+pub spec fn Monomial.at(self, point: Point) -> Number {
+  opaque
+  @outside(point.world).times(point.draw.product(@random))
+}
+
 fn Monomial.mul(self, other: Monomial) -> Monomial {
+  claim if succeeds {
+    every point: Point { result.at(point) == @at(point).times(other.at(point)) }
+  } by {
+    monomials_multiply(self, other, result)
+  }
+
   Monomial {
     constants: @constants.mul(other.constants),
     moments: @moments.mul(other.moments),

@@ -1,6 +1,7 @@
 // Products of powers, such as X^2*Y.
 
 import ./problem { Problem }
+import ./spec/number { Number, product_over }
 
 pub type Exponent = Int where it >= 1
 
@@ -31,6 +32,11 @@ pub fn power_text(base: Str, exponent: Exponent) -> Text {
 // The power to which some factors raise a base, which is 0 if they don't have it.
 pub spec fn exponent_in<Base: Owned + Equal>(factors: [Factor<Base>], base: Base) -> Int {
   factors.sum(factor => if factor.base == base { factor.exponent } else { 0 })
+}
+
+// What some factors multiply to, given each base's value.
+pub spec fn value_of<Base: Owned>(factors: [Factor<Base>], value: fn(Base) -> Number) -> Number {
+  product_over(factors, factor => value(factor.base).power(factor.exponent))
 }
 
 pub fn Product.one() -> Product<Base> { Product { factors: [] } }

@@ -1,0 +1,38 @@
+// Why arithmetic on terms is arithmetic on their values.
+
+part of polynomial
+
+proof fn monomials_multiply(a: Monomial, b: Monomial, both: Monomial) {
+  require powers.is_product(both.constants, a.constants, b.constants)
+  require powers.is_product(both.moments, a.moments, b.moments)
+  require powers.is_product(both.random, a.random, b.random)
+  claim every point: Point { both.at(point) == a.at(point).times(b.at(point)) } by {
+    (world, draw) = (point.world, point.draw)
+    powers.symbols_multiply(a.constants, b.constants, both.constants, world.constants)
+    powers.symbols_multiply(a.random, b.random, both.random, draw)
+    powers.values_multiply(
+      a.moments.factors,
+      b.moments.factors,
+      both.moments.factors,
+      moment => world.moment(moment.product),
+    )
+
+    laws.times_exchanges(
+      world.constants.product(a.constants),
+      world.constants.product(b.constants),
+      value_of(a.moments.factors, moment => world.moment(moment.product)),
+      value_of(b.moments.factors, moment => world.moment(moment.product)),
+    )
+
+    laws.times_exchanges(
+      a.outside(world),
+      b.outside(world),
+      draw.product(a.random),
+      draw.product(b.random),
+    )
+
+    unfold a.at(point)
+    unfold b.at(point)
+    unfold both.at(point)
+  }
+}

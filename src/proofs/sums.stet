@@ -1,0 +1,130 @@
+// Laws about sums and products over a list.
+
+import ./laws
+import ../spec/number { Number, one, product_over, sum_over, zero }
+
+pub proof fn sum_joins<T: Exact>(a: [T], b: [T], f: fn(T) -> Number) {
+  decreases a.size
+  claim sum_over(a + b, f) == sum_over(a, f).plus(sum_over(b, f))
+
+  if a.size == 0 {
+    laws.plus_zero(sum_over(b, f))
+  } else {
+    sum_joins(a[1..], b, f)
+    prove identical((a + b)[1..], a[1..] + b)
+    laws.plus_regroups(f(a[0]), sum_over(a[1..], f), sum_over(b, f))
+  }
+}
+
+pub proof fn sum_grows<T: Exact>(items: [T], last: T, f: fn(T) -> Number) {
+  claim sum_over(items + [last], f) == sum_over(items, f).plus(f(last))
+
+  sum_joins(items, [last], f)
+  unfold sum_over([last], f) 2
+  laws.plus_zero(f(last))
+}
+
+pub proof fn sum_steps<T: Exact>(items: [T], at: Int, f: fn(T) -> Number) {
+  require 0 <= at < items.size
+  claim sum_over(items[..at + 1], f) == sum_over(items[..at], f).plus(f(items[at]))
+
+  sum_grows(items[..at], items[at], f)
+  prove identical(items[..at + 1], items[..at] + [items[at]])
+}
+
+pub proof fn sum_without<T: Exact>(items: [T], at: Int, f: fn(T) -> Number) {
+  require 0 <= at < items.size
+  claim sum_over(items, f) == sum_over(items[..at] + items[at + 1..], f).plus(f(items[at]))
+
+  (before, after) = (items[..at], items[at + 1..])
+  sum_joins(before, items[at..], f)
+  prove identical(before + items[at..], items) and identical(items[at..][1..], after)
+  sum_joins(before, after, f)
+  laws.plus_commutes(f(items[at]), sum_over(after, f))
+  laws.plus_regroups(sum_over(before, f), sum_over(after, f), f(items[at]))
+}
+
+pub proof fn sum_same<T: Exact>(items: [T], f: fn(T) -> Number, g: fn(T) -> Number) {
+  require every item in items { f(item) == g(item) }
+  decreases items.size
+  claim sum_over(items, f) == sum_over(items, g)
+
+  if items.size > 0 { sum_same(items[1..], f, g) }
+}
+
+pub proof fn sum_scales<T: Exact>(
+  items: [T],
+  scale: Number,
+  f: fn(T) -> Number,
+  scaled: fn(T) -> Number,
+) {
+  require every item in items { scaled(item) == scale.times(f(item)) }
+  decreases items.size
+  claim sum_over(items, scaled) == scale.times(sum_over(items, f))
+
+  if items.size == 0 {
+    laws.times_zero(scale)
+  } else {
+    sum_scales(items[1..], scale, f, scaled)
+    laws.distributes(scale, f(items[0]), sum_over(items[1..], f))
+  }
+}
+
+pub proof fn sum_adds<T: Exact>(
+  items: [T],
+  f: fn(T) -> Number,
+  g: fn(T) -> Number,
+  both: fn(T) -> Number,
+) {
+  require every item in items { both(item) == f(item).plus(g(item)) }
+  decreases items.size
+  claim sum_over(items, both) == sum_over(items, f).plus(sum_over(items, g))
+
+  if items.size == 0 {
+    laws.plus_zero(zero())
+  } else {
+    sum_adds(items[1..], f, g, both)
+    laws.plus_exchanges(f(items[0]), g(items[0]), sum_over(items[1..], f), sum_over(items[1..], g))
+  }
+}
+
+pub proof fn product_joins<T: Exact>(a: [T], b: [T], f: fn(T) -> Number) {
+  decreases a.size
+  claim product_over(a + b, f) == product_over(a, f).times(product_over(b, f))
+
+  if a.size == 0 {
+    laws.times_one(product_over(b, f))
+  } else {
+    product_joins(a[1..], b, f)
+    prove identical((a + b)[1..], a[1..] + b)
+    laws.times_regroups(f(a[0]), product_over(a[1..], f), product_over(b, f))
+  }
+}
+
+pub proof fn product_grows<T: Exact>(items: [T], last: T, f: fn(T) -> Number) {
+  claim product_over(items + [last], f) == product_over(items, f).times(f(last))
+
+  product_joins(items, [last], f)
+  unfold product_over([last], f) 2
+  laws.times_one(f(last))
+}
+
+pub proof fn product_steps<T: Exact>(items: [T], at: Int, f: fn(T) -> Number) {
+  require 0 <= at < items.size
+  claim product_over(items[..at + 1], f) == product_over(items[..at], f).times(f(items[at]))
+
+  product_grows(items[..at], items[at], f)
+  prove identical(items[..at + 1], items[..at] + [items[at]])
+}
+
+pub proof fn product_without<T: Exact>(items: [T], at: Int, f: fn(T) -> Number) {
+  require 0 <= at < items.size
+  claim product_over(items, f) == product_over(items[..at] + items[at + 1..], f).times(f(items[at]))
+
+  (before, after) = (items[..at], items[at + 1..])
+  product_joins(before, items[at..], f)
+  prove identical(before + items[at..], items) and identical(items[at..][1..], after)
+  product_joins(before, after, f)
+  laws.times_commutes(f(items[at]), product_over(after, f))
+  laws.times_regroups(product_over(before, f), product_over(after, f), f(items[at]))
+}

@@ -1,0 +1,39 @@
+// What the symbols stand for, in the claims about formulas.
+
+import ./number { Number, one, sum_over, zero }
+import ../product { Product, value_of }
+
+// A value for each name. One that isn't listed is 0.
+pub spec data Values { listed: List<(Text, Number)> }
+
+pub spec fn Values.of(self, name: Text) -> Number {
+  opaque
+  if @listed.find_where(pair => pair.0 == name) is some(at) { @listed[at].1 } else { zero() }
+}
+
+pub spec fn Values.product(self, product: Product<Text>) -> Number {
+  value_of(product.factors, name => @of(name))
+}
+
+// One way that things can turn out. Each random symbol has one value in it, however often it's
+// used.
+pub spec data Outcome { chance: Number, draw: Values }
+
+// The constants' values, and a joint distribution of the random symbols. No proof needs the chances
+// to be positive, so any finite table of fractions is the moments of some world.
+pub spec data World { constants: Values, outcomes: List<Outcome> }
+
+pub spec fn World.is_distribution(self) -> Bool {
+  sum_over(@outcomes, outcome => outcome.chance) == one()
+}
+
+pub spec fn World.average(self, value: fn(Values) -> Number) -> Number {
+  sum_over(@outcomes, outcome => outcome.chance.times(value(outcome.draw)))
+}
+
+pub spec fn World.moment(self, product: Product<Text>) -> Number {
+  @average(draw => draw.product(product))
+}
+
+// All that a formula's value depends on.
+pub spec data Point { world: World, draw: Values }
