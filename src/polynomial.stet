@@ -71,32 +71,73 @@ pub type Polynomial { pub readonly terms: Map<Monomial, Rational> }
 
 Polynomial is Equal
 
-pub fn Polynomial.zero() -> Polynomial { Polynomial { terms: Map() } }
+pub type Term = MapEntry<Monomial, Rational>
+
+pub spec fn term_at(term: Term, point: Point) -> Number {
+  term.value.value().times(term.key.at(point))
+}
+
+pub spec fn terms_at(terms: [Term], point: Point) -> Number {
+  sum_over(terms, term => term_at(term, point))
+}
+
+pub spec fn Polynomial.at(self, point: Point) -> Number {
+  opaque
+  terms_at(@terms.entry_list(), point)
+}
+
+pub fn Polynomial.zero() -> Polynomial {
+  claim every point: Point { result.at(point) == zero() }
+
+  Polynomial { terms: Map() }
+}
 
 pub fn Polynomial.of(take monomial: Monomial, take coefficient: Rational) -> Polynomial {
+  claim every point: Point {
+    result.at(point) == (old coefficient).value().times((old monomial).at(point))
+  }
+
   var polynomial = Polynomial.zero()
   polynomial.add_term(monomial, coefficient)
   polynomial
 }
 
-pub fn Polynomial.number(take value: Rational) -> Polynomial { Polynomial.of(Monomial {}, value) }
+pub fn Polynomial.number(take value: Rational) -> Polynomial {
+  claim every point: Point { result.at(point) == (old value).value() }
 
-pub fn Polynomial.one() -> Polynomial { Polynomial.number(Rational.from_int(1)) }
+  Polynomial.of(Monomial {}, value)
+}
+
+pub fn Polynomial.one() -> Polynomial {
+  claim every point: Point { result.at(point) == one() }
+
+  Polynomial.number(Rational.from_int(1))
+}
 
 pub fn Polynomial.constant(name: Str) -> Polynomial {
+  claim every point: Point { result.at(point) == point.world.constants.of(name) }
+
   Polynomial.of(Monomial { constants: Product<Text>.of(name) }, Rational.from_int(1))
 }
 
 pub fn Polynomial.random(name: Str) -> Polynomial {
+  claim every point: Point { result.at(point) == point.draw.of(name) }
+
   Polynomial.of(Monomial { random: Product<Text>.of(name) }, Rational.from_int(1))
 }
 
 pub fn Polynomial.unknown(take moment: RawMoment) -> Polynomial {
+  claim every point: Point { result.at(point) == point.world.moment((old moment).product) }
+
   Polynomial.of(Monomial { moments: Product.of(moment) }, Rational.from_int(1))
 }
 
 // Returns none if any symbol or unknown moment is left.
 pub fn Polynomial.to_number(self) -> Rational? {
+  claim if result is some(number) {
+    every point: Point { @at(point) == number.value() }
+  }
+
   if @terms.is_empty() { return Rational.from_int(0) }
   if @terms.size > 1 { return none }
   try @terms.get(Monomial {})
@@ -121,31 +162,99 @@ pub fn Polynomial.has_term(self, moment: RawMoment) -> Bool {
 }
 
 fn Polynomial.add_term(edit self, take monomial: Monomial, take coefficient: Rational) {
+  spec terms = (old @terms).entry_list()
+
+  claim every point: Point {
+    @at(point)
+      == (old self).at(point).plus((old coefficient).value().times((old monomial).at(point)))
+  } by {
+    term_is_added(terms, old monomial, old coefficient, @terms.entry_list(), point)
+    unfold @at(point)
+    unfold (old self).at(point)
+  }
+
   total = if @terms.get(monomial) is some(before) { before.add(coefficient) } else { coefficient }
   if total.is_zero() { _ = @terms.swap_remove(monomial) } else { @terms[monomial] = total }
 }
 
 pub fn Polynomial.add(edit self, other: Polynomial) {
-  for monomial, coefficient in other.terms { @add_term(monomial, coefficient) }
+  claim every point: Point { @at(point) == (old self).at(point).plus(other.at(point)) }
+
+  spec var done = 0
+  for monomial, coefficient in other.terms {
+    invariant done == other.terms.size - _rest.size()
+    invariant every point: Point {
+      @at(point) == (old self).at(point).plus(other.first_terms(done, point))
+    }
+
+    @add_term(monomial, coefficient)
+    proof next_term_adds(old self, other, done)
+    spec done += 1
+  }
 }
 
 pub fn Polynomial.subtract(edit self, other: Polynomial) {
-  for monomial, coefficient in other.terms { @add_term(monomial, coefficient.neg()) }
+  claim every point: Point { @at(point) == (old self).at(point).minus(other.at(point)) }
+
+  spec var done = 0
+  for monomial, coefficient in other.terms {
+    invariant done == other.terms.size - _rest.size()
+    invariant every point: Point {
+      @at(point) == (old self).at(point).minus(other.first_terms(done, point))
+    }
+
+    @add_term(monomial, coefficient.neg())
+    proof next_term_subtracts(old self, other, done)
+    spec done += 1
+  }
 }
 
 pub fn Polynomial.neg(self) -> Polynomial {
+  claim every point: Point { result.at(point) == @at(point).negated() }
+
   var negation = Polynomial.zero()
   negation.subtract(self)
   negation
 }
 
 pub fn Polynomial.add_product(edit self, left: Polynomial, right: Polynomial) {
+  claim if succeeds {
+    every point: Point {
+      @at(point) == (old self).at(point).plus(left.at(point).times(right.at(point)))
+    }
+  }
+
+  spec var rows = 0
   for s, s_coefficient in left.terms {
-    for t, t_coefficient in right.terms { @add_term(s.mul(t), s_coefficient.mul(t_coefficient)) }
+    invariant rows == left.terms.size - _rest.size()
+    invariant every point: Point {
+      @at(point) == (old self).at(point).plus(left.first_terms(rows, point).times(right.at(point)))
+    }
+
+    spec before = self
+    spec var done = 0
+    for t, t_coefficient in right.terms {
+      invariant done == right.terms.size - _rest.size()
+      invariant every point: Point {
+        @at(point)
+          == before.at(point).plus(left.term(rows, point).times(right.first_terms(done, point)))
+      }
+
+      @add_term(s.mul(t), s_coefficient.mul(t_coefficient))
+      proof next_term_multiplies(before, left, rows, right, done)
+      spec done += 1
+    }
+
+    proof next_row_adds(old self, left, rows, right)
+    spec rows += 1
   }
 }
 
 pub fn Polynomial.mul(self, other: Polynomial) -> Polynomial {
+  claim if succeeds {
+    every point: Point { result.at(point) == @at(point).times(other.at(point)) }
+  }
+
   var product = Polynomial.zero()
   product.add_product(self, other)
   product
@@ -153,9 +262,17 @@ pub fn Polynomial.mul(self, other: Polynomial) -> Polynomial {
 
 pub fn Polynomial.pow(self, exponent: Int) -> Polynomial {
   require exponent >= 0
+  claim if succeeds {
+    every point: Point { result.at(point) == @at(point).power(exponent) }
+  }
 
   var power = Polynomial.one(), square = copy self, left = exponent
   while left > 0 {
+    invariant every point: Point {
+      power.at(point).times(square.at(point).power(left)) == @at(point).power(exponent)
+    }
+
+    proof squaring_halves(power, square, left)
     if left % 2 == 1 { power = power.mul(square) }
     left /= 2
     if left > 0 { square = square.mul(square) }

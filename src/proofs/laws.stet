@@ -105,30 +105,6 @@ pub proof fn distributes(x: Number, y: Number, z: Number) {
   times_commutes(x, y.plus(z))
 }
 
-pub proof fn plus_zero(x: Number) {
-  claim x.plus(zero()) == x and zero().plus(x) == x
-
-  sum_of_ratios(x, x.top, x.bottom, zero(), 0, 1)
-  same_ratio(x.plus(zero()), x, x.top, x.bottom)
-  plus_commutes(x, zero())
-}
-
-pub proof fn times_one(x: Number) {
-  claim x.times(one()) == x and one().times(x) == x
-
-  product_of_ratios(x, x.top, x.bottom, one(), 1, 1)
-  same_ratio(x.times(one()), x, x.top, x.bottom)
-  times_commutes(x, one())
-}
-
-pub proof fn times_zero(x: Number) {
-  claim x.times(zero()) == zero() and zero().times(x) == zero()
-
-  product_of_ratios(x, x.top, x.bottom, zero(), 0, 1)
-  same_ratio(x.times(zero()), zero(), 0, x.bottom)
-  times_commutes(x, zero())
-}
-
 pub proof fn minus_itself(x: Number) {
   claim x.minus(x) == zero()
 
@@ -143,8 +119,6 @@ pub proof fn plus_cancels(x: Number, y: Number, z: Number) {
   plus_regroups(x, z, z.negated())
   plus_regroups(y, z, z.negated())
   minus_itself(z)
-  plus_zero(x)
-  plus_zero(y)
 }
 
 pub proof fn negation_scales(x: Number) {
@@ -154,6 +128,18 @@ pub proof fn negation_scales(x: Number) {
   negation_of_ratio(one(), 1, 1)
   product_of_ratios(one().negated(), -1, 1, x, x.top, x.bottom)
   same_ratio(x.negated(), one().negated().times(x), -x.top, x.bottom)
+}
+
+pub proof fn negation_distributes(x: Number, y: Number) {
+  claim x.plus(y).negated() == x.negated().plus(y.negated())
+  claim x.times(y).negated() == x.negated().times(y)
+
+  negation_scales(x)
+  negation_scales(y)
+  negation_scales(x.plus(y))
+  negation_scales(x.times(y))
+  distributes(one().negated(), x, y)
+  times_regroups(one().negated(), x, y)
 }
 
 pub proof fn plus_exchanges(a: Number, b: Number, c: Number, d: Number) {
@@ -181,9 +167,7 @@ pub proof fn powers_multiply(x: Number, m: Int, n: Int) {
   decreases m
   claim x.power(m + n) == x.power(m).times(x.power(n))
 
-  if m == 0 {
-    times_one(x.power(n))
-  } else {
+  if m > 0 {
     powers_multiply(x, m - 1, n)
     times_regroups(x, x.power(m - 1), x.power(n))
   }

@@ -86,10 +86,7 @@ proof fn base_comes_out<Base: Owned + Equal + Copy>(
   claim value_of(factors, value)
     == value(base).power(exponent_in(factors, base)).times(value_of(others(factors, base), value))
 
-  if factors.size == 0 {
-    laws.times_one(value_of(factors, value))
-    return
-  }
+  if factors.size == 0 { return }
 
   (first, rest) = (factors[0], factors[1..])
   base_comes_out(rest, base, value)

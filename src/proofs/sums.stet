@@ -7,9 +7,7 @@ pub proof fn sum_joins<T: Exact>(a: [T], b: [T], f: fn(T) -> Number) {
   decreases a.size
   claim sum_over(a + b, f) == sum_over(a, f).plus(sum_over(b, f))
 
-  if a.size == 0 {
-    laws.plus_zero(sum_over(b, f))
-  } else {
+  if a.size > 0 {
     sum_joins(a[1..], b, f)
     prove identical((a + b)[1..], a[1..] + b)
     laws.plus_regroups(f(a[0]), sum_over(a[1..], f), sum_over(b, f))
@@ -20,8 +18,6 @@ pub proof fn sum_grows<T: Exact>(items: [T], last: T, f: fn(T) -> Number) {
   claim sum_over(items + [last], f) == sum_over(items, f).plus(f(last))
 
   sum_joins(items, [last], f)
-  unfold sum_over([last], f) 2
-  laws.plus_zero(f(last))
 }
 
 pub proof fn sum_steps<T: Exact>(items: [T], at: Int, f: fn(T) -> Number) {
@@ -44,6 +40,19 @@ pub proof fn sum_without<T: Exact>(items: [T], at: Int, f: fn(T) -> Number) {
   laws.plus_regroups(sum_over(before, f), sum_over(after, f), f(items[at]))
 }
 
+pub proof fn sum_reorders<T: Exact + Equal>(a: [T], b: [T], f: fn(T) -> Number) {
+  require is_permutation(a, b)
+  decreases a.size
+  claim sum_over(a, f) == sum_over(b, f)
+
+  if a.size > 0 and b.find(a[0]) is some(at) {
+    prove is_permutation(a[1..], b[..at] + b[at + 1..])
+    sum_reorders(a[1..], b[..at] + b[at + 1..], f)
+    sum_without(b, at, f)
+    laws.plus_commutes(f(a[0]), sum_over(a[1..], f))
+  }
+}
+
 pub proof fn sum_same<T: Exact>(items: [T], f: fn(T) -> Number, g: fn(T) -> Number) {
   require every item in items { f(item) == g(item) }
   decreases items.size
@@ -62,9 +71,7 @@ pub proof fn sum_scales<T: Exact>(
   decreases items.size
   claim sum_over(items, scaled) == scale.times(sum_over(items, f))
 
-  if items.size == 0 {
-    laws.times_zero(scale)
-  } else {
+  if items.size > 0 {
     sum_scales(items[1..], scale, f, scaled)
     laws.distributes(scale, f(items[0]), sum_over(items[1..], f))
   }
@@ -80,9 +87,7 @@ pub proof fn sum_adds<T: Exact>(
   decreases items.size
   claim sum_over(items, both) == sum_over(items, f).plus(sum_over(items, g))
 
-  if items.size == 0 {
-    laws.plus_zero(zero())
-  } else {
+  if items.size > 0 {
     sum_adds(items[1..], f, g, both)
     laws.plus_exchanges(f(items[0]), g(items[0]), sum_over(items[1..], f), sum_over(items[1..], g))
   }
@@ -92,9 +97,7 @@ pub proof fn product_joins<T: Exact>(a: [T], b: [T], f: fn(T) -> Number) {
   decreases a.size
   claim product_over(a + b, f) == product_over(a, f).times(product_over(b, f))
 
-  if a.size == 0 {
-    laws.times_one(product_over(b, f))
-  } else {
+  if a.size > 0 {
     product_joins(a[1..], b, f)
     prove identical((a + b)[1..], a[1..] + b)
     laws.times_regroups(f(a[0]), product_over(a[1..], f), product_over(b, f))
@@ -105,8 +108,6 @@ pub proof fn product_grows<T: Exact>(items: [T], last: T, f: fn(T) -> Number) {
   claim product_over(items + [last], f) == product_over(items, f).times(f(last))
 
   product_joins(items, [last], f)
-  unfold product_over([last], f) 2
-  laws.times_one(f(last))
 }
 
 pub proof fn product_steps<T: Exact>(items: [T], at: Int, f: fn(T) -> Number) {
