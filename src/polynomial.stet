@@ -59,6 +59,14 @@ fn Monomial.mul(self, other: Monomial) -> Monomial {
 
 // Returns each constant and each unknown moment, with its exponent.
 fn Monomial.variables(self) -> List<(Monomial, Exponent)> {
+  spec count = @constants.factors.size
+
+  claim result.size == count + @moments.factors.size
+  claim every i, x in @constants.factors { result[i] == (constant_variable(x.base), x.exponent) }
+  claim every i, x in @moments.factors {
+    result[count + i] == (moment_variable(x.base), x.exponent)
+  }
+
   constants = @constants.factors.map(x => (Monomial { constants: Product.of(x.base) }, x.exponent))
   moments = @moments.factors.map(x => (Monomial { moments: Product.of(x.base) }, x.exponent))
   constants + moments
@@ -281,20 +289,105 @@ pub fn Polynomial.pow(self, exponent: Int) -> Polynomial {
   power
 }
 
+pub spec fn constant_variable(name: Text) -> Monomial {
+  Monomial { constants: Product<Text>.of(name) }
+}
+
+pub spec fn moment_variable(moment: RawMoment) -> Monomial {
+  Monomial { moments: Product.of(moment) }
+}
+
+// A variable that isn't given a value keeps its own.
+spec fn replacement(variable: Monomial, values: Map<Monomial, Polynomial>, point: Point) -> Number {
+  if values.get(variable) is some(value) { value.at(point) } else { variable.at(point) }
+}
+
+// Whether, in `before`, each of this term's variables is worth what its replacement is in `after`.
+spec fn Monomial.is_replaced(
+  self,
+  values: Map<Monomial, Polynomial>,
+  before: Point,
+  after: Point,
+) -> Bool {
+  opaque
+  constants = every x in @constants.factors {
+    before.world.constants.of(x.base) == replacement(constant_variable(x.base), values, after)
+  }
+
+  moments = every x in @moments.factors {
+    before.world.moment(x.base.product) == replacement(moment_variable(x.base), values, after)
+  }
+
+  constants and moments and before.draw == after.draw
+}
+
+pub spec fn Polynomial.is_replaced(
+  self,
+  values: Map<Monomial, Polynomial>,
+  before: Point,
+  after: Point,
+) -> Bool {
+  every term in @terms.entry_list() { term.key.is_replaced(values, before, after) }
+}
+
 // Replaces some variables, as `to_variable` returns them, all at once.
 pub fn Polynomial.substitute(self, values: Map<Monomial, Polynomial>) -> Polynomial {
+  claim if succeeds {
+    every before: Point {
+      every after: Point {
+        if @is_replaced(values, before, after) { result.at(after) == @at(before) }
+      }
+    }
+  }
+
   var total = Polynomial.zero()
+  spec var done = 0
   for monomial, coefficient in @terms {
-    var term = Polynomial.of(Monomial { random: monomial.random }, coefficient)
-    for (variable, exponent) in monomial.variables() {
-      value = values.get(variable) else Polynomial.of(variable, Rational.from_int(1))
-      term = term.mul(value.pow(exponent))
+    invariant done == @terms.size - _rest.size()
+    invariant every before: Point {
+      every after: Point {
+        if @is_replaced(values, before, after) { total.at(after) == @first_terms(done, before) }
+      }
     }
 
-    total.add(term)
+    total.add(substitute_term(monomial, coefficient, values))
+    proof @next_term(done)
+    spec done += 1
   }
 
   total
+}
+
+fn substitute_term(
+  monomial: Monomial,
+  coefficient: Rational,
+  values: Map<Monomial, Polynomial>,
+) -> Polynomial {
+  claim if succeeds {
+    every before: Point {
+      every after: Point {
+        if monomial.is_replaced(values, before, after) {
+          result.at(after) == coefficient.value().times(monomial.at(before))
+        }
+      }
+    }
+  }
+
+  var term = Polynomial.of(Monomial { random: monomial.random }, coefficient)
+  spec start = term
+  variables = monomial.variables()
+  for done, (variable, exponent) in variables {
+    invariant every point: Point {
+      term.at(point) == start.at(point).times(replaced_product(variables[..done], values, point))
+    }
+
+    value = values.get(variable) else Polynomial.of(variable, Rational.from_int(1))
+    term = term.mul(value.pow(exponent))
+    proof next_variable_multiplies(start, variables, done, values)
+  }
+
+  proof variables_make_term(monomial, coefficient, start, variables, values)
+  term
 }
 
 Polynomial is Shown {

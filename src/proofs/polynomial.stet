@@ -199,3 +199,114 @@ proof fn squaring_halves(power: Polynomial, square: Polynomial, left: Int) {
     laws.times_regroups(p, s, s.power(left - 1))
   }
 }
+
+pub proof fn Polynomial.next_term(self, done: Int) {
+  require 0 <= done < @terms.size
+  claim every point: Point {
+    @first_terms(done + 1, point) == @first_terms(done, point).plus(@term(done, point))
+  } by {
+    @one_more_term(done, point)
+  }
+}
+
+spec fn replaced_product(
+  variables: [(Monomial, Exponent)],
+  values: Map<Monomial, Polynomial>,
+  point: Point,
+) -> Number {
+  product_over(variables, pair => replacement(pair.0, values, point).power(pair.1))
+}
+
+proof fn next_variable_multiplies(
+  start: Polynomial,
+  variables: [(Monomial, Exponent)],
+  done: Int,
+  values: Map<Monomial, Polynomial>,
+) {
+  require 0 <= done < variables.size
+  claim every point: Point {
+    start.at(point).times(replaced_product(variables[..done + 1], values, point))
+      == start.at(point)
+        .times(replaced_product(variables[..done], values, point))
+        .times(replacement(variables[done].0, values, point).power(variables[done].1))
+  } by {
+    sums.product_steps(variables, done, pair => replacement(pair.0, values, point).power(pair.1))
+    laws.times_regroups(
+      start.at(point),
+      replaced_product(variables[..done], values, point),
+      replacement(variables[done].0, values, point).power(variables[done].1),
+    )
+  }
+}
+
+spec fn lists_variables(variables: [(Monomial, Exponent)], monomial: Monomial) -> Bool {
+  (constants, moments) = (monomial.constants.factors, monomial.moments.factors)
+  variables.size == constants.size + moments.size
+    and (every i, x in constants { variables[i] == (constant_variable(x.base), x.exponent) })
+    and every i, x in moments {
+      variables[constants.size + i] == (moment_variable(x.base), x.exponent)
+    }
+}
+
+proof fn variables_make_outside(
+  monomial: Monomial,
+  variables: [(Monomial, Exponent)],
+  values: Map<Monomial, Polynomial>,
+  before: Point,
+  after: Point,
+) {
+  require lists_variables(variables, monomial), monomial.is_replaced(values, before, after)
+  claim replaced_product(variables, values, after) == monomial.outside(before.world)
+
+  count = monomial.constants.factors.size
+  unfold monomial.is_replaced(values, before, after)
+  prove identical(variables[..count] + variables[count..], variables)
+  sums.product_joins(
+    variables[..count],
+    variables[count..],
+    pair => replacement(pair.0, values, after).power(pair.1),
+  )
+
+  sums.product_matches(
+    monomial.constants.factors,
+    variables[..count],
+    x => before.world.constants.of(x.base).power(x.exponent),
+    pair => replacement(pair.0, values, after).power(pair.1),
+  )
+
+  sums.product_matches(
+    monomial.moments.factors,
+    variables[count..],
+    x => before.world.moment(x.base.product).power(x.exponent),
+    pair => replacement(pair.0, values, after).power(pair.1),
+  )
+}
+
+proof fn variables_make_term(
+  monomial: Monomial,
+  coefficient: Rational,
+  start: Polynomial,
+  variables: [(Monomial, Exponent)],
+  values: Map<Monomial, Polynomial>,
+) {
+  require lists_variables(variables, monomial)
+  require every point: Point {
+    start.at(point) == coefficient.value().times(point.draw.product(monomial.random))
+  }
+
+  claim every before: Point {
+    every after: Point {
+      if monomial.is_replaced(values, before, after) {
+        start.at(after).times(replaced_product(variables, values, after))
+          == coefficient.value().times(monomial.at(before))
+      }
+    }
+  } by {
+    (outside, random) = (monomial.outside(before.world), before.draw.product(monomial.random))
+    prove before.draw == after.draw by { unfold monomial.is_replaced(values, before, after) }
+    variables_make_outside(monomial, variables, values, before, after)
+    laws.times_regroups(coefficient.value(), random, outside)
+    laws.times_commutes(random, outside)
+    unfold monomial.at(before)
+  }
+}

@@ -129,3 +129,16 @@ pub proof fn product_without<T: Exact>(items: [T], at: Int, f: fn(T) -> Number) 
   laws.times_commutes(f(items[at]), product_over(after, f))
   laws.times_regroups(product_over(before, f), product_over(after, f), f(items[at]))
 }
+
+pub proof fn product_matches<T: Exact, U: Exact>(
+  a: [T],
+  b: [U],
+  f: fn(T) -> Number,
+  g: fn(U) -> Number,
+) {
+  require a.size == b.size, every i in 0..a.size { f(a[i]) == g(b[i]) }
+  decreases a.size
+  claim product_over(a, f) == product_over(b, g)
+
+  if a.size > 0 { product_matches(a[1..], b[1..], f, g) }
+}
