@@ -2,6 +2,12 @@
 
 import ./problem { Problem }
 import ./product { Product, exponent_in }
+import ./proofs/averages
+import ./proofs/laws
+import ./proofs/powers
+import ./proofs/sums
+import ./spec/number { Number, product_over }
+import ./spec/world { World }
 
 // One declaration that some groups of symbols are mutually independent. It says nothing about two
 // symbols in one group, or about a symbol that it doesn't list.
@@ -38,6 +44,20 @@ spec fn Independence.separates(self, left: Product<Text>, right: Product<Text>) 
   }
 }
 
+// Whether these declarations are true of a world.
+pub spec fn hold_in(declared: [Independence], world: World) -> Bool {
+  opaque
+  every left: Product<Text> {
+    every right: Product<Text> {
+      if are_apart(left, right, declared) { world.splits(left, right) }
+    }
+  }
+}
+
+pub spec fn product_of_moments(parts: [Product<Text>], world: World) -> Number {
+  product_over(parts, part => world.moment(part))
+}
+
 // Whether this declaration lists every symbol of a product, and not all in one group.
 spec fn Independence.can_split(self, product: Product<Text>) -> Bool {
   (every factor in product.factors { @group_of.has(factor.base) })
@@ -72,6 +92,11 @@ pub fn are_independent(
   declared: [Independence],
 ) -> Bool {
   claim result == are_apart(left, right, declared)
+  claim every world: World {
+    if result and hold_in(declared, world) { world.splits(left, right) }
+  } by {
+    unfold hold_in(declared, world)
+  }
 
   declared.any(independence => left.factors.all(a => right.factors.all(b => {
     independence.group_of.get(a.base) is some(a_group)
@@ -97,14 +122,24 @@ pub fn independent_parts(product: Product<Text>, declared: [Independence]) -> Li
     declared.any(independence => independence.can_split(product))
   }
 
+  // No split changes the average.
+  claim every world: World {
+    if hold_in(declared, world) { product_of_moments(result, world) == world.moment(product) }
+  }
+
   var parts: List<Product<Text>> = [product], done: Size = 0
   while done < parts.size {
     invariant every name: Text {
       total_exponent(parts, name) == exponent_in(product.factors, name)
     }
 
+    invariant every world: World {
+      if hold_in(declared, world) { product_of_moments(parts, world) == world.moment(product) }
+    }
+
     if split_by_any(parts[done], declared) is some((left, right)) {
       proof split_keeps_parts_apart(parts, done, left, right, declared)
+      proof split_keeps_average(parts, done, left, right, declared)
       parts[done] = left
       parts.push(right)
     } else {
@@ -181,4 +216,32 @@ proof fn piece_stays_apart(
   require are_apart(whole, other, declared)
   require every factor in piece.factors { whole.factors.has(factor) }
   claim are_apart(piece, other, declared) and are_apart(other, piece, declared)
+}
+
+proof fn split_keeps_average(
+  parts: [Product<Text>],
+  at: Size,
+  left: Product<Text>,
+  right: Product<Text>,
+  declared: [Independence],
+) {
+  require at < parts.size, are_apart(left, right, declared)
+  require is_permutation(left.factors + right.factors, parts[at].factors)
+  claim every world: World {
+    if hold_in(declared, world) {
+      product_of_moments(parts.with_item_at(at, left) + [right], world)
+        == product_of_moments(parts, world)
+    }
+  } by {
+    unfold hold_in(declared, world)
+    prove powers.is_product(parts[at], left, right)
+    averages.moment_splits(world, left, right, parts[at])
+    changed = parts.with_item_at(at, left)
+    others = parts[..at] + parts[at + 1..]
+    prove identical(changed[..at] + changed[at + 1..], others)
+    sums.product_without(parts, at, part => world.moment(part))
+    sums.product_without(changed, at, part => world.moment(part))
+    sums.product_grows(changed, right, part => world.moment(part))
+    laws.times_regroups(product_of_moments(others, world), world.moment(left), world.moment(right))
+  }
 }

@@ -35,5 +35,13 @@ pub spec fn World.moment(self, product: Product<Text>) -> Number {
   @average(draw => draw.product(product))
 }
 
+// Whether the average of two products together is the product of their averages. It is whenever
+// they're independent, and that's all that the proofs take independence to mean.
+pub spec fn World.splits(self, left: Product<Text>, right: Product<Text>) -> Bool {
+  opaque
+  @average(draw => draw.product(left).times(draw.product(right)))
+    == @moment(left).times(@moment(right))
+}
+
 // All that a formula's value depends on.
 pub spec data Point { world: World, draw: Values }

@@ -1,0 +1,108 @@
+// Laws about averages and covariances in a world.
+
+import ./laws
+import ./powers
+import ./sums
+import ../product { Product }
+import ../spec/number { Number, one, zero }
+import ../spec/world { Values, World }
+
+pub proof fn average_same(world: World, f: fn(Values) -> Number, g: fn(Values) -> Number) {
+  require every draw: Values { f(draw) == g(draw) }
+  claim world.average(f) == world.average(g)
+
+  sums.sum_same(
+    world.outcomes,
+    outcome => outcome.chance.times(f(outcome.draw)),
+    outcome => outcome.chance.times(g(outcome.draw)),
+  )
+}
+
+pub proof fn average_adds(
+  world: World,
+  f: fn(Values) -> Number,
+  g: fn(Values) -> Number,
+  both: fn(Values) -> Number,
+) {
+  require every draw: Values { both(draw) == f(draw).plus(g(draw)) }
+  claim world.average(both) == world.average(f).plus(world.average(g))
+
+  prove every outcome in world.outcomes {
+    outcome.chance.times(both(outcome.draw))
+      == outcome.chance.times(f(outcome.draw)).plus(outcome.chance.times(g(outcome.draw)))
+  } by {
+    laws.distributes(outcome.chance, f(outcome.draw), g(outcome.draw))
+  }
+
+  sums.sum_adds(
+    world.outcomes,
+    outcome => outcome.chance.times(f(outcome.draw)),
+    outcome => outcome.chance.times(g(outcome.draw)),
+    outcome => outcome.chance.times(both(outcome.draw)),
+  )
+}
+
+pub proof fn average_scales(
+  world: World,
+  scale: Number,
+  f: fn(Values) -> Number,
+  scaled: fn(Values) -> Number,
+) {
+  require every draw: Values { scaled(draw) == scale.times(f(draw)) }
+  claim world.average(scaled) == scale.times(world.average(f))
+
+  prove every outcome in world.outcomes {
+    outcome.chance.times(scaled(outcome.draw)) == scale.times(outcome.chance.times(f(outcome.draw)))
+  } by {
+    laws.times_exchanges(one(), outcome.chance, scale, f(outcome.draw))
+  }
+
+  sums.sum_scales(
+    world.outcomes,
+    scale,
+    outcome => outcome.chance.times(f(outcome.draw)),
+    outcome => outcome.chance.times(scaled(outcome.draw)),
+  )
+}
+
+pub proof fn average_of_fixed(world: World, value: Number, f: fn(Values) -> Number) {
+  require world.is_distribution(), every draw: Values { f(draw) == value }
+  claim world.average(f) == value
+
+  prove every outcome in world.outcomes {
+    outcome.chance.times(f(outcome.draw)) == value.times(outcome.chance)
+  } by {
+    laws.times_commutes(outcome.chance, value)
+  }
+
+  sums.sum_scales(
+    world.outcomes,
+    value,
+    outcome => outcome.chance,
+    outcome => outcome.chance.times(f(outcome.draw)),
+  )
+}
+
+pub proof fn moment_splits(
+  world: World,
+  left: Product<Text>,
+  right: Product<Text>,
+  both: Product<Text>,
+) {
+  require world.splits(left, right), powers.is_product(both, left, right)
+  claim world.moment(both) == world.moment(left).times(world.moment(right))
+
+  prove every draw: Values {
+    draw.product(both) == draw.product(left).times(draw.product(right))
+  } by {
+    powers.symbols_multiply(left, right, both, draw)
+  }
+
+  average_same(
+    world,
+    draw => draw.product(both),
+    draw => draw.product(left).times(draw.product(right)),
+  )
+
+  unfold world.splits(left, right)
+}
