@@ -1,13 +1,34 @@
 // What's known about the random symbols, and the averages that follow from it.
 
+part proofs/knowledge
+
 import ./fact { Fact }
-import ./independence { Independence, are_independent, independent_parts }
+import ./independence {
+  Independence, are_independent, hold_in, independent_parts, product_of_moments,
+}
 import ./polynomial { Monomial, Polynomial, RawMoment }
 import ./problem { Conflict, Problem }
 import ./product { Product }
+import ./proofs/averages
+import ./proofs/laws
+import ./proofs/sums
+import ./spec/number { Number, one, zero }
+import ./spec/world { Point, Values, World }
 
 // `known` only has products that independence doesn't split.
 pub type Knowledge { independence: List<Independence>, known: Map<Product<Text>, Polynomial> }
+
+// Whether all that's known is true of a world.
+pub spec fn Knowledge.fits(self, world: World) -> Bool {
+  world.is_distribution() and hold_in(@independence, world) and are_true(@known, world)
+}
+
+spec fn are_true(known: Map<Product<Text>, Polynomial>, world: World) -> Bool {
+  opaque
+  every product, value in known {
+    every draw: Values { value.at(Point { world, draw }) == world.moment(product) }
+  }
+}
 
 pub fn Knowledge.new(take independence: List<Independence>) -> Knowledge {
   Knowledge { independence, known: Map() }
@@ -47,10 +68,28 @@ fn Knowledge.learn(edit self, fact: Fact) {
 
 // Averages each term, with its constants moved outside.
 pub fn Knowledge.mean(self, polynomial: Polynomial) -> Polynomial {
+  claim if succeeds {
+    every point: Point {
+      if @fits(point.world) { result.at(point) == polynomial.average(point.world) }
+    }
+  } by {
+    all_terms_average(polynomial, point.world)
+  }
+
   var total = Polynomial.zero()
+  spec var done = 0
   for monomial, coefficient in polynomial.terms {
+    invariant done == polynomial.terms.size - _rest.size()
+    invariant every point: Point {
+      if @fits(point.world) {
+        total.at(point) == first_average(polynomial, done, point.world)
+      }
+    }
+
     outside = Polynomial.of(Monomial { ..monomial, random: Product.one() }, coefficient)
     total.add_product(outside, @moment(monomial.random))
+    proof next_term_averages(polynomial, done)
+    spec done += 1
   }
 
   total
@@ -104,15 +143,42 @@ fn Knowledge.central_moment(self, product: Product<Text>) -> Polynomial {
 }
 
 fn Knowledge.moment(self, product: Product<Text>) -> Polynomial {
+  claim if succeeds {
+    every point: Point {
+      if @fits(point.world) { result.at(point) == point.world.moment(product) }
+    }
+  } by {
+    if product.is_one() {
+      averages.average_of_fixed(point.world, one(), draw => draw.product(product))
+    }
+  }
+
   var moment = Polynomial.one()
   if product.is_one() { return moment }
-  for part in independent_parts(product, @independence) {
+  parts = independent_parts(product, @independence)
+  for done, part in parts {
+    invariant every point: Point {
+      if @fits(point.world) {
+        moment.at(point) == product_of_moments(parts[..done], point.world)
+      }
+    }
+
     moment = moment.mul(@unsplit_moment(part))
+    proof next_part_multiplies(parts, done)
   }
 
   moment
 }
 
 fn Knowledge.unsplit_moment(self, product: Product<Text>) -> Polynomial {
+  // A known moment is always used, so it's never asked for.
+  claim if @known.get(product) is some(value) { identical(result, value) }
+  claim every point: Point {
+    if @fits(point.world) { result.at(point) == point.world.moment(product) }
+  } by {
+    unfold are_true(@known, point.world)
+    prove point == Point { world: point.world, draw: point.draw }
+  }
+
   if @known.get(product) is some(value) { value } else { Polynomial.unknown(RawMoment { product }) }
 }

@@ -94,6 +94,10 @@ pub spec fn Polynomial.at(self, point: Point) -> Number {
   terms_at(@terms.entry_list(), point)
 }
 
+pub spec fn Polynomial.average(self, world: World) -> Number {
+  world.average(draw => @at(Point { world, draw }))
+}
+
 pub fn Polynomial.zero() -> Polynomial {
   claim every point: Point { result.at(point) == zero() }
 
