@@ -1,6 +1,6 @@
 // What's known about the random symbols, and the averages that follow from it.
 
-part proofs/knowledge
+part proofs/knowledge, proofs/covariance
 
 import ./fact { Fact }
 import ./independence {
@@ -12,6 +12,7 @@ import ./product { Product }
 import ./proofs/averages
 import ./proofs/laws
 import ./proofs/sums
+import ./rational { Rational }
 import ./spec/number { Number, one, zero }
 import ./spec/world { Point, Values, World }
 
@@ -96,6 +97,14 @@ pub fn Knowledge.mean(self, polynomial: Polynomial) -> Polynomial {
 }
 
 pub fn Knowledge.variance(self, polynomial: Polynomial) -> Polynomial {
+  claim if succeeds {
+    every point: Point {
+      if @fits(point.world) {
+        result.at(point) == polynomial.covariance(polynomial, point.world)
+      }
+    }
+  }
+
   variance = @covariance(polynomial, polynomial)
   if variance.to_number() is some(number) and number.is_negative() {
     fail Problem.negative_variance("{polynomial}")
@@ -107,16 +116,36 @@ pub fn Knowledge.variance(self, polynomial: Polynomial) -> Polynomial {
 // Adds up E[s*t] - E[s]*E[t] for each term s on the left and t on the right. Independent pairs add
 // nothing, and skipping them saves expanding the square of a long sum.
 pub fn Knowledge.covariance(self, left: Polynomial, right: Polynomial) -> Polynomial {
-  right_terms = @averaged_terms(right)
-  var products = Polynomial.zero(), products_of_means = Polynomial.zero()
-  for s in @averaged_terms(left) {
-    for t in right_terms {
-      if are_independent(s.random, t.random, @independence) { continue }
-      products.add_product(s.value, t.value)
-      products_of_means.add_product(s.mean, t.mean)
+  claim if succeeds {
+    every point: Point {
+      if @fits(point.world) { result.at(point) == left.covariance(right, point.world) }
     }
   }
 
+  right_terms = @averaged_terms(right)
+  var products = Polynomial.zero(), products_of_means = Polynomial.zero()
+  proof no_pairs_yet(self, products, products_of_means, left, right)
+  for row, s in @averaged_terms(left) {
+    invariant @has_pairs(products, products_of_means, left, row, right, 0)
+
+    for column, t in right_terms {
+      invariant @has_pairs(products, products_of_means, left, row, right, column)
+
+      if are_independent(s.random, t.random, @independence) {
+        proof pair_is_skipped(self, products, products_of_means, left, row, right, column)
+        continue
+      }
+
+      spec before = (products, products_of_means)
+      products.add_product(s.value, t.value)
+      products_of_means.add_product(s.mean, t.mean)
+      proof pair_is_added(self, before, products, products_of_means, left, row, s, right, column, t)
+    }
+
+    proof row_is_done(left, row, right)
+  }
+
+  proof rows_are_done(left, right)
   var covariance = @mean(products)
   covariance.subtract(products_of_means)
   covariance
@@ -125,10 +154,23 @@ pub fn Knowledge.covariance(self, left: Polynomial, right: Polynomial) -> Polyno
 data AveragedTerm { random: Product<Text>, value: Polynomial, mean: Polynomial }
 
 fn Knowledge.averaged_terms(self, polynomial: Polynomial) -> List<AveragedTerm> {
-  polynomial.terms.map((monomial, coefficient) => {
-    value = Polynomial.of(monomial, coefficient)
-    AveragedTerm { random: monomial.random, mean: @mean(value), value }
-  })
+  claim if succeeds {
+    result.size == polynomial.terms.size
+      and every index, term in result { @is_term(term, polynomial, index) }
+  }
+
+  polynomial.terms.map((monomial, coefficient) => @averaged_term(monomial, coefficient))
+}
+
+fn Knowledge.averaged_term(self, monomial: Monomial, coefficient: Rational) -> AveragedTerm {
+  claim if succeeds {
+    result.random == monomial.random and @has_mean(result) and every point: Point {
+      result.value.at(point) == coefficient.value().times(monomial.at(point))
+    }
+  }
+
+  value = Polynomial.of(monomial, coefficient)
+  AveragedTerm { random: monomial.random, mean: @mean(value), value }
 }
 
 fn Knowledge.central_moment(self, product: Product<Text>) -> Polynomial {

@@ -98,6 +98,10 @@ pub spec fn Polynomial.average(self, world: World) -> Number {
   world.average(draw => @at(Point { world, draw }))
 }
 
+pub spec fn Polynomial.covariance(self, other: Polynomial, world: World) -> Number {
+  world.covariance(draw => @at(Point { world, draw }), draw => other.at(Point { world, draw }))
+}
+
 pub fn Polynomial.zero() -> Polynomial {
   claim every point: Point { result.at(point) == zero() }
 

@@ -106,3 +106,76 @@ pub proof fn moment_splits(
 
   unfold world.splits(left, right)
 }
+
+pub proof fn covariance_commutes(world: World, f: fn(Values) -> Number, g: fn(Values) -> Number) {
+  claim world.covariance(f, g) == world.covariance(g, f)
+
+  prove every draw: Values { f(draw).times(g(draw)) == g(draw).times(f(draw)) } by {
+    laws.times_commutes(f(draw), g(draw))
+  }
+
+  average_same(world, draw => f(draw).times(g(draw)), draw => g(draw).times(f(draw)))
+  laws.times_commutes(world.average(f), world.average(g))
+}
+
+pub proof fn covariance_same(
+  world: World,
+  f: fn(Values) -> Number,
+  g: fn(Values) -> Number,
+  same_f: fn(Values) -> Number,
+  same_g: fn(Values) -> Number,
+) {
+  require every draw: Values { f(draw) == same_f(draw) and g(draw) == same_g(draw) }
+  claim world.covariance(f, g) == world.covariance(same_f, same_g)
+
+  average_same(world, f, same_f)
+  average_same(world, g, same_g)
+  average_same(world, draw => f(draw).times(g(draw)), draw => same_f(draw).times(same_g(draw)))
+}
+
+pub proof fn covariance_of_zero(world: World, f: fn(Values) -> Number, g: fn(Values) -> Number) {
+  require world.is_distribution(), every draw: Values { f(draw) == zero() }
+  claim world.covariance(f, g) == zero() and world.covariance(g, f) == zero()
+
+  average_of_fixed(world, zero(), f)
+  average_of_fixed(world, zero(), draw => f(draw).times(g(draw)))
+  covariance_commutes(world, f, g)
+}
+
+pub proof fn covariance_adds(
+  world: World,
+  f: fn(Values) -> Number,
+  g: fn(Values) -> Number,
+  both: fn(Values) -> Number,
+  other: fn(Values) -> Number,
+) {
+  require every draw: Values { both(draw) == f(draw).plus(g(draw)) }
+  claim world.covariance(both, other) == world.covariance(f, other).plus(world.covariance(g, other))
+  claim world.covariance(other, both) == world.covariance(other, f).plus(world.covariance(other, g))
+
+  prove every draw: Values {
+    both(draw).times(other(draw)) == f(draw).times(other(draw)).plus(g(draw).times(other(draw)))
+  } by {
+    laws.distributes(other(draw), f(draw), g(draw))
+  }
+
+  average_adds(world, f, g, both)
+  average_adds(
+    world,
+    draw => f(draw).times(other(draw)),
+    draw => g(draw).times(other(draw)),
+    draw => both(draw).times(other(draw)),
+  )
+
+  laws.distributes(world.average(other), world.average(f), world.average(g))
+  laws.differences_add(
+    world.average(draw => f(draw).times(other(draw))),
+    world.average(draw => g(draw).times(other(draw))),
+    world.average(f).times(world.average(other)),
+    world.average(g).times(world.average(other)),
+  )
+
+  covariance_commutes(world, f, other)
+  covariance_commutes(world, g, other)
+  covariance_commutes(world, both, other)
+}

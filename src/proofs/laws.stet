@@ -152,6 +152,13 @@ pub proof fn plus_exchanges(a: Number, b: Number, c: Number, d: Number) {
   plus_regroups(a, c, b.plus(d))
 }
 
+pub proof fn differences_add(a: Number, b: Number, c: Number, d: Number) {
+  claim a.plus(b).minus(c.plus(d)) == a.minus(c).plus(b.minus(d))
+
+  negation_distributes(c, d)
+  plus_exchanges(a, b, c.negated(), d.negated())
+}
+
 pub proof fn times_exchanges(a: Number, b: Number, c: Number, d: Number) {
   claim a.times(b).times(c.times(d)) == a.times(c).times(b.times(d))
 

@@ -31,6 +31,10 @@ pub spec fn World.average(self, value: fn(Values) -> Number) -> Number {
   sum_over(@outcomes, outcome => outcome.chance.times(value(outcome.draw)))
 }
 
+pub spec fn World.covariance(self, f: fn(Values) -> Number, g: fn(Values) -> Number) -> Number {
+  @average(draw => f(draw).times(g(draw))).minus(@average(f).times(@average(g)))
+}
+
 pub spec fn World.moment(self, product: Product<Text>) -> Number {
   @average(draw => draw.product(product))
 }
