@@ -2,10 +2,22 @@
 
 import ./polynomial { Polynomial }
 import ./product { Product, power_text }
+import ./spec/number { Number }
+import ./spec/world { Point, Values, World }
 
 // The average of a product. If it's central, each symbol has its mean subtracted first, so the
 // central fact about X^2 is a variance, and the one about X*Y is a covariance.
 pub data Fact { product: Product<Text>, is_central: Bool, value: Polynomial }
+
+// The value that the fact's moment really has in a world.
+pub spec fn Fact.actual(self, world: World) -> Number {
+  if @is_central { world.central_moment(@product) } else { world.moment(@product) }
+}
+
+pub spec fn Fact.holds_in(self, world: World) -> Bool {
+  opaque
+  every draw: Values { @value.at(Point { world, draw }) == @actual(world) }
+}
 
 pub fn Fact.raw(take product: Product<Text>, take value: Polynomial) -> Fact {
   Fact { product, is_central: false, value }

@@ -1,14 +1,14 @@
 // What's known about the random symbols, and the averages that follow from it.
 
-part proofs/knowledge, proofs/covariance
+part proofs/knowledge, proofs/covariance, proofs/facts
 
 import ./fact { Fact }
 import ./independence {
   Independence, are_independent, hold_in, independent_parts, product_of_moments,
 }
-import ./polynomial { Monomial, Polynomial, RawMoment }
+import ./polynomial { Monomial, Polynomial, RawMoment, equals_have_one_value }
 import ./problem { Conflict, Problem }
-import ./product { Product }
+import ./product { Product, value_of }
 import ./proofs/averages
 import ./proofs/laws
 import ./proofs/sums
@@ -32,14 +32,31 @@ spec fn are_true(known: Map<Product<Text>, Polynomial>, world: World) -> Bool {
 }
 
 pub fn Knowledge.new(take independence: List<Independence>) -> Knowledge {
+  claim every world: World {
+    result.fits(world) == (world.is_distribution() and hold_in(old independence, world))
+  }
+
   Knowledge { independence, known: Map() }
 }
 
 // Takes in all the facts at once. Each is checked against the facts about its product's divisors,
 // and this order puts those first.
 pub fn Knowledge.learn_all(edit self, take facts: List<Fact>) {
+  // Nothing is made up, and nothing is dropped: the worlds that fit afterward are just those that
+  // fitted before and in which every fact is true.
+  claim if succeeds {
+    every world: World {
+      @fits(world) == ((old self).fits(world) and every fact in old facts { fact.holds_in(world) })
+    }
+  }
+
   facts.sort_by(fact => (fact.product.degree(), fact.product))
-  for fact in facts {
+  for done, fact in facts {
+    invariant every world: World {
+      @fits(world)
+        == ((old self).fits(world) and every earlier in facts[..done] { earlier.holds_in(world) })
+    }
+
     @learn(fact)
 
     // This catches the common slip of giving a variance as E[X^2].
@@ -50,9 +67,19 @@ pub fn Knowledge.learn_all(edit self, take facts: List<Fact>) {
 // A fact settles the average of its own product, and no other. Where that's already settled, by
 // independence or by another fact, the two have to agree.
 fn Knowledge.learn(edit self, fact: Fact) {
+  claim if succeeds {
+    every world: World {
+      @fits(world) == ((old self).fits(world) and fact.holds_in(world))
+    }
+  }
+
   implied = if fact.is_central { @central_moment(fact.product) } else { @moment(fact.product) }
-  if not implied.has_term(RawMoment { product: fact.product }) {
-    if implied == fact.value { return }
+  if @known.has(fact.product) or not implied.has_term(RawMoment { product: fact.product }) {
+    if implied == fact.value {
+      proof fact_is_implied(self, fact, implied)
+      return
+    }
+
     fail Problem.conflict(Conflict {
       statistic: fact.statistic(),
       declared: "{fact.value}",
@@ -64,7 +91,9 @@ fn Knowledge.learn(edit self, fact: Fact) {
   var moment = Polynomial.unknown(RawMoment { product: fact.product })
   moment.subtract(implied)
   moment.add(fact.value)
+  spec solved = moment
   @known[fact.product] = moment
+  proof fact_is_stored(old self, self, fact, implied, solved)
 }
 
 // Averages each term, with its constants moved outside.
@@ -174,13 +203,25 @@ fn Knowledge.averaged_term(self, monomial: Monomial, coefficient: Rational) -> A
 }
 
 fn Knowledge.central_moment(self, product: Product<Text>) -> Polynomial {
+  claim if succeeds {
+    every point: Point {
+      if @fits(point.world) { result.at(point) == point.world.central_moment(product) }
+    }
+  }
+
   var centered = Polynomial.one()
-  for factor in product.factors {
+  for done, factor in product.factors {
+    invariant every point: Point {
+      if @fits(point.world) { centered.at(point) == deviations(product, done, point) }
+    }
+
     var deviation = Polynomial.random(factor.base)
     deviation.subtract(@moment(Product<Text>.of(factor.base)))
     centered = centered.mul(deviation.pow(factor.exponent))
+    proof next_deviation_multiplies(product, done)
   }
 
+  proof deviations_average(self, centered, product)
   @mean(centered)
 }
 

@@ -121,6 +121,18 @@ pub proof fn plus_cancels(x: Number, y: Number, z: Number) {
   minus_itself(z)
 }
 
+// This is how a declared value is solved for its moment.
+pub proof fn solving(moment: Number, implied: Number, value: Number) {
+  claim (moment.minus(implied).plus(value) == moment) == (value == implied)
+
+  plus_regroups(moment, implied.negated(), value)
+  plus_commutes(moment, implied.negated().plus(value))
+  plus_commutes(implied.negated(), value)
+  plus_cancels(value.minus(implied), zero(), moment)
+  plus_cancels(value, implied, implied.negated())
+  minus_itself(implied)
+}
+
 pub proof fn negation_scales(x: Number) {
   claim x.negated() == one().negated().times(x)
 

@@ -310,3 +310,13 @@ proof fn variables_make_term(
     unfold monomial.at(before)
   }
 }
+
+pub proof fn equals_have_one_value(a: Polynomial, b: Polynomial) {
+  require a == b
+  claim every point: Point { a.at(point) == b.at(point) } by {
+    permutation_of_equal_maps(a.terms, b.terms)
+    sums.sum_reorders(a.terms.entry_list(), b.terms.entry_list(), term => term_at(term, point))
+    unfold a.at(point)
+    unfold b.at(point)
+  }
+}

@@ -39,6 +39,15 @@ pub spec fn World.moment(self, product: Product<Text>) -> Number {
   @average(draw => draw.product(product))
 }
 
+// How far a random symbol is from its mean.
+pub spec fn World.deviation(self, name: Text, draw: Values) -> Number {
+  draw.of(name).minus(@average(each => each.of(name)))
+}
+
+pub spec fn World.central_moment(self, product: Product<Text>) -> Number {
+  @average(draw => value_of(product.factors, name => @deviation(name, draw)))
+}
+
 // Whether the average of two products together is the product of their averages. It is whenever
 // they're independent, and that's all that the proofs take independence to mean.
 pub spec fn World.splits(self, left: Product<Text>, right: Product<Text>) -> Bool {
