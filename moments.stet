@@ -2,6 +2,8 @@
 
 pub module
 
+part src/proofs/model
+
 import ./src/fact { Fact }
 import ./src/formula
 import ./src/independence { Independence }
@@ -9,7 +11,12 @@ import ./src/knowledge { Knowledge }
 import ./src/polynomial { Monomial, Polynomial }
 import ./src/problem
 import ./src/product { Product }
+import ./src/proofs/averages
+import ./src/proofs/sums
 import ./src/rational
+import ./src/spec/meaning
+import ./src/spec/number { Number, product_over, sum_over }
+import ./src/spec/world { Outcome, Point, Values, World }
 import ./src/symbols { Symbols }
 import ./src/syntax { Expression }
 
@@ -42,6 +49,18 @@ pub type Declaration =
 
 // Some symbols, and what's known about them.
 pub type Model { symbols: Symbols, knowledge: Knowledge }
+
+// Whether all that the model knows is true of a world.
+spec fn Model.fits(self, world: World) -> Bool { @knowledge.fits(world) }
+
+// Whether an answer has an expression's value, in every world that fits the model.
+spec fn Model.is_worth(self, answer: Formula, expression: Expression) -> Bool {
+  every point: Point {
+    if @fits(point.world) {
+      formula.value(answer, point) == meaning.value(expression, @symbols, point)
+    }
+  }
+}
 
 // The declarations may come in any order.
 pub fn Model.new(declarations: [Declaration]) -> Model fails Problem {
@@ -121,17 +140,31 @@ fn Model.read_value(self, text: Str) -> Polynomial {
 
 // Returns the average of a formula, such as "a*X + Y^2".
 pub fn Model.mean(self, text: Str) -> Formula fails Problem {
-  formula.from_polynomial(@knowledge.mean(@read(text)))
+  claim if succeeds {
+    syntax.parse(text) returns parsed and @is_worth(result, :mean(parsed))
+  }
+
+  formula.from_polynomial(@expand(:mean(syntax.parse(text))))
 }
 
 // Returns the variance of a formula. It fails if the declared moments make that a negative number.
 pub fn Model.variance(self, text: Str) -> Formula fails Problem {
-  formula.from_polynomial(@knowledge.variance(@read(text)))
+  claim if succeeds {
+    syntax.parse(text) returns parsed and @is_worth(result, :variance(parsed))
+  }
+
+  formula.from_polynomial(@expand(:variance(syntax.parse(text))))
 }
 
 // Returns the covariance of two formulas, in which a shared symbol is the same draw.
 pub fn Model.covariance(self, left: Str, right: Str) -> Formula fails Problem {
-  formula.from_polynomial(@knowledge.covariance(@read(left), @read(right)))
+  claim if succeeds {
+    syntax.parse(left) returns first
+      and syntax.parse(right) returns second
+      and @is_worth(result, :covariance(first, second))
+  }
+
+  formula.from_polynomial(@expand(:covariance(syntax.parse(left), syntax.parse(right))))
 }
 
 // Gives values to some constants and unknown moments, as in [("a", "2*b"), ("E[X^3]", "0.5")], and
@@ -155,9 +188,17 @@ pub fn Model.evaluate(self, original: Formula, values: [(Text, Text)]) -> Ration
     else fail Problem.missing_values(rest.constants() + rest.needs().map(moment => "{moment}"))
 }
 
-fn Model.read(self, text: Str) -> Polynomial { @expand(syntax.parse(text)) }
+fn Model.read(self, text: Str) -> Polynomial {
+  claim if succeeds {
+    syntax.parse(text) returns parsed and @expands_to(parsed, result)
+  }
+
+  @expand(syntax.parse(text))
+}
 
 fn Model.expand(self, expression: Expression) -> Polynomial {
+  claim if succeeds { @expands_to(expression, result) }
+
   match expression {
     :number(value) => Polynomial.number(value)
     :symbol(name) => match @symbols.kind(name) {
@@ -166,24 +207,56 @@ fn Model.expand(self, expression: Expression) -> Polynomial {
     }
     :sum(terms) => {
       var sum = Polynomial.zero()
-      for term in terms { sum.add(@expand(term)) }
+      for done, term in terms {
+        invariant every point: Point {
+          if @fits(point.world) { sum.at(point) == meaning.sum(terms[..done], @symbols, point) }
+        }
+
+        sum.add(@expand(term))
+      }
+
       sum
     }
     :product(factors) => {
       var product = Polynomial.one()
-      for factor in factors { product = product.mul(@expand(factor)) }
+      for done, factor in factors {
+        invariant every point: Point {
+          if @fits(point.world) {
+            product.at(point) == meaning.product(factors[..done], @symbols, point)
+          }
+        }
+
+        product = product.mul(@expand(factor))
+      }
+
       product
     }
     :negation(inner) => @expand(inner).neg()
     :reciprocal(divisor) => reciprocal(@expand(divisor))
     :power(base, exponent) => @expand(base).pow(exponent)
-    :mean(inner) => @knowledge.mean(@expand(inner))
-    :variance(inner) => @knowledge.variance(@expand(inner))
-    :covariance(left, right) => @knowledge.covariance(@expand(left), @expand(right))
+    :mean(inner) => {
+      polynomial = @expand(inner)
+      proof same_mean(self, inner, polynomial)
+      @knowledge.mean(polynomial)
+    }
+    :variance(inner) => {
+      polynomial = @expand(inner)
+      proof same_covariance(self, inner, inner, polynomial, polynomial)
+      @knowledge.variance(polynomial)
+    }
+    :covariance(left, right) => {
+      (first, second) = (@expand(left), @expand(right))
+      proof same_covariance(self, left, right, first, second)
+      @knowledge.covariance(first, second)
+    }
   }
 }
 
 fn reciprocal(divisor: Polynomial) -> Polynomial {
+  claim if succeeds {
+    every point: Point { result.at(point) == divisor.at(point).inverse() }
+  }
+
   number = divisor.to_number() else fail Problem.symbolic_divisor("{divisor}")
   Polynomial.number(number.reciprocal() else fail Problem.division_by_zero)
 }

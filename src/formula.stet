@@ -2,6 +2,8 @@
 
 import ./polynomial { Monomial, Polynomial, RawMoment }
 import ./rational { Rational }
+import ./spec/number { Number }
+import ./spec/world { Point }
 
 // An exact formula in constants and unknown moments. It prints in the notation that a model reads.
 pub type Formula { polynomial: Polynomial }
@@ -11,6 +13,8 @@ Formula is Equal
 Formula is Shown {
   fn text(self) -> Text { "{@polynomial}" }
 }
+
+pub spec fn value(formula: Formula, point: Point) -> Number { formula.polynomial.at(point) }
 
 pub fn from_polynomial(take polynomial: Polynomial) -> Formula { Formula { polynomial } }
 

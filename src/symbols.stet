@@ -7,6 +7,8 @@ pub type Kind = constant | random
 
 pub type Symbols { kinds: Map<Text, Kind> }
 
+pub spec fn Symbols.is_random(self, name: Text) -> Bool { @kinds.get(name) == :random }
+
 pub fn Symbols.new() -> Symbols { Symbols { kinds: Map() } }
 
 pub fn Symbols.declare(edit self, names: [Text], kind: Kind) {
