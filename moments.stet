@@ -2,20 +2,21 @@
 
 pub module
 
-part src/proofs/model
+part src/spec/declarations, src/proofs/model
 
 import ./src/fact { Fact }
 import ./src/formula
-import ./src/independence { Independence }
+import ./src/independence { Independence, hold_in }
 import ./src/knowledge { Knowledge }
 import ./src/polynomial { Monomial, Polynomial }
 import ./src/problem
-import ./src/product { Product }
+import ./src/product { Product, value_of }
 import ./src/proofs/averages
+import ./src/proofs/powers
 import ./src/proofs/sums
 import ./src/rational
 import ./src/spec/meaning
-import ./src/spec/number { Number, product_over, sum_over }
+import ./src/spec/number { Number, sum_over, zero }
 import ./src/spec/world { Outcome, Point, Values, World }
 import ./src/symbols { Symbols }
 import ./src/syntax { Expression }
@@ -64,17 +65,43 @@ spec fn Model.is_worth(self, answer: Formula, expression: Expression) -> Bool {
 
 // The declarations may come in any order.
 pub fn Model.new(declarations: [Declaration]) -> Model fails Problem {
+  // The model takes nothing for granted that wasn't declared, and drops nothing that was.
+  claim if succeeds {
+    every world: World {
+      result.fits(world)
+        == (world.is_distribution()
+          and every declaration in declarations { declaration.is_true(result.symbols, world) })
+    }
+  }
+
+  claim if succeeds {
+    every name: Text {
+      result.symbols.is_random(name) == lists_as_random(declarations, name)
+    }
+  }
+
   symbols = declared_symbols(declarations)
   knowledge = Knowledge.new(declared_independence(declarations, symbols))
   var model = Model { symbols, knowledge }
-  facts = declarations.flat_map(declaration => model.facts_in(declaration))
+  facts = model.declared_facts(declarations)
   model.knowledge.learn_all(facts)
+  proof declarations_are_of_two_kinds(declarations, model.symbols)
   model
 }
 
 fn declared_symbols(declarations: [Declaration]) -> Symbols {
+  claim if succeeds {
+    every name: Text {
+      result.is_random(name) == lists_as_random(declarations, name)
+    }
+  }
+
   var symbols = Symbols.new()
-  for declaration in declarations {
+  for done, declaration in declarations {
+    invariant every name: Text {
+      symbols.is_random(name) == lists_as_random(declarations[..done], name)
+    }
+
     if declaration is :constants(names) { symbols.declare(names, :constant) }
     if declaration is :random(names) { symbols.declare(names, :random) }
   }
@@ -83,8 +110,16 @@ fn declared_symbols(declarations: [Declaration]) -> Symbols {
 }
 
 fn declared_independence(declarations: [Declaration], symbols: Symbols) -> List<Independence> {
+  claim if succeeds {
+    every world: World { hold_in(result, world) == groups_hold(declarations, world) }
+  }
+
   var independence = List<Independence>()
-  for declaration in declarations {
+  for done, declaration in declarations {
+    invariant every world: World {
+      hold_in(independence, world) == groups_hold(declarations[..done], world)
+    }
+
     :independent(groups) = declaration else continue
     for group in groups {
       for name in group { symbols.check_random(name) }
@@ -96,7 +131,39 @@ fn declared_independence(declarations: [Declaration], symbols: Symbols) -> List<
   independence
 }
 
+fn Model.declared_facts(self, declarations: [Declaration]) -> List<Fact> {
+  claim if succeeds {
+    every world: World {
+      if @fits(world) {
+        all_hold(result, world) == moments_hold(declarations, @symbols, world)
+      }
+    }
+  }
+
+  var facts = List<Fact>()
+  for done, declaration in declarations {
+    invariant every world: World {
+      if @fits(world) {
+        all_hold(facts, world) == moments_hold(declarations[..done], @symbols, world)
+      }
+    }
+
+    facts.append(@facts_in(declaration))
+  }
+
+  facts
+}
+
 fn Model.facts_in(self, declaration: Declaration) -> List<Fact> {
+  claim if succeeds {
+    every world: World {
+      if @fits(world) {
+        all_hold(result, world)
+          == (declaration is :independent(_) or declaration.is_true(@symbols, world))
+      }
+    }
+  }
+
   match declaration {
     :constants(_) | :random(_) | :independent(_) => []
     :mean(product, value) => [Fact.raw(@read_product(product), @read_value(value))]
@@ -108,10 +175,30 @@ fn Model.facts_in(self, declaration: Declaration) -> List<Fact> {
 }
 
 fn Model.zero_covariances(self, names: [Text]) -> List<Fact> {
+  claim if succeeds {
+    every world: World {
+      if world.is_distribution() { all_hold(result, world) == are_uncorrelated(names, world) }
+    }
+  }
+
   var facts = List<Fact>()
   for index, name in names {
+    invariant every world: World {
+      if world.is_distribution() {
+        all_hold(facts, world) == are_uncorrelated(names[..index], world)
+      }
+    }
+
     @symbols.check_random(name)
-    for earlier in names[..index] {
+    for done, earlier in names[..index] {
+      invariant every world: World {
+        if world.is_distribution() {
+          all_hold(facts, world)
+            == (are_uncorrelated(names[..index], world)
+              and every i in 0..done { covariance_of(names[i], name, world) == zero() })
+        }
+      }
+
       if earlier == name { fail Problem.repeated(name) }
       facts.push(Fact.central(@pair(earlier, name), Polynomial.zero()))
     }
@@ -121,12 +208,24 @@ fn Model.zero_covariances(self, names: [Text]) -> List<Fact> {
 }
 
 fn Model.pair(self, left: Str, right: Str) -> Product<Text> {
+  claim if succeeds {
+    every world: World {
+      if world.is_distribution() {
+        world.central_moment(result) == covariance_of(left, right, world)
+      }
+    }
+  } by {
+    pair_is_covariance(left, right, result, world)
+  }
+
   @symbols.check_random(left)
   @symbols.check_random(right)
   Product<Text>.of(left).mul(Product<Text>.of(right))
 }
 
 fn Model.read_product(self, text: Str) -> Product<Text> {
+  claim if succeeds { product_in(text) == result }
+
   product = syntax.parse(text).to_product() else fail Problem.not_a_product(text)
   for factor in product.factors { @symbols.check_random(factor.base) }
   product

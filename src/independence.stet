@@ -7,7 +7,7 @@ import ./proofs/laws
 import ./proofs/powers
 import ./proofs/sums
 import ./spec/number { Number, product_over }
-import ./spec/world { World }
+import ./spec/world { World, are_in_other_groups }
 
 // One declaration that some groups of symbols are mutually independent. It says nothing about two
 // symbols in one group, or about a symbol that it doesn't list.
@@ -22,6 +22,19 @@ pub fn Independence.new(groups: [List<Text>]) -> Independence {
     every index, group in groups {
       every name in group { result.group_of.get(name) == index }
     }
+  }
+
+  claim if succeeds {
+    every world: World { result.holds_in(world) == world.has_independent(groups) }
+  } by {
+    prove every left: Product<Text> {
+      every right: Product<Text> {
+        result.separates(left, right) == are_in_other_groups(left, right, groups)
+      }
+    }
+
+    unfold result.holds_in(world)
+    unfold world.has_independent(groups)
   }
 
   var group_of = Map<Text, Size>()
@@ -44,14 +57,19 @@ spec fn Independence.separates(self, left: Product<Text>, right: Product<Text>) 
   }
 }
 
-// Whether these declarations are true of a world.
-pub spec fn hold_in(declared: [Independence], world: World) -> Bool {
+pub spec fn Independence.holds_in(self, world: World) -> Bool {
   opaque
   every left: Product<Text> {
     every right: Product<Text> {
-      if are_apart(left, right, declared) { world.splits(left, right) }
+      if @separates(left, right) { world.splits(left, right) }
     }
   }
+}
+
+// Whether these declarations are all true of a world.
+pub spec fn hold_in(declared: [Independence], world: World) -> Bool {
+  opaque
+  every independence in declared { independence.holds_in(world) }
 }
 
 pub spec fn product_of_moments(parts: [Product<Text>], world: World) -> Number {
@@ -95,7 +113,7 @@ pub fn are_independent(
   claim every world: World {
     if result and hold_in(declared, world) { world.splits(left, right) }
   } by {
-    unfold hold_in(declared, world)
+    apart_products_split(left, right, declared, world)
   }
 
   declared.any(independence => left.factors.all(a => right.factors.all(b => {
@@ -233,7 +251,7 @@ proof fn split_keeps_average(
         == product_of_moments(parts, world)
     }
   } by {
-    unfold hold_in(declared, world)
+    apart_products_split(left, right, declared, world)
     prove powers.is_product(parts[at], left, right)
     averages.moment_splits(world, left, right, parts[at])
     changed = parts.with_item_at(at, left)
@@ -243,5 +261,20 @@ proof fn split_keeps_average(
     sums.product_without(changed, at, part => world.moment(part))
     sums.product_grows(changed, right, part => world.moment(part))
     laws.times_regroups(product_of_moments(others, world), world.moment(left), world.moment(right))
+  }
+}
+
+proof fn apart_products_split(
+  left: Product<Text>,
+  right: Product<Text>,
+  declared: [Independence],
+  world: World,
+) {
+  require are_apart(left, right, declared), hold_in(declared, world)
+  claim world.splits(left, right)
+
+  unfold hold_in(declared, world)
+  if declared.first_where(each => each.separates(left, right)) is some(independence) {
+    unfold independence.holds_in(world)
   }
 }

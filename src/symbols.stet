@@ -12,6 +12,12 @@ pub spec fn Symbols.is_random(self, name: Text) -> Bool { @kinds.get(name) == :r
 pub fn Symbols.new() -> Symbols { Symbols { kinds: Map() } }
 
 pub fn Symbols.declare(edit self, names: [Text], kind: Kind) {
+  claim if succeeds {
+    every name: Text {
+      @is_random(name) == ((old self).is_random(name) or (kind == :random and names.has(name)))
+    }
+  }
+
   for name in names {
     if not syntax.is_name(name) { fail Problem.invalid_name(name) }
     if @kinds.has(name) { fail Problem.repeated(name) }

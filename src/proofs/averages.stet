@@ -179,3 +179,37 @@ pub proof fn covariance_adds(
   covariance_commutes(world, g, other)
   covariance_commutes(world, both, other)
 }
+
+// The average product of two distances from the means is the covariance.
+pub proof fn deviations_covary(world: World, x: Text, y: Text) {
+  require world.is_distribution()
+  claim world.average(draw => world.deviation(x, draw).times(world.deviation(y, draw)))
+    == world.covariance(draw => draw.of(x), draw => draw.of(y))
+
+  centering(world, x, draw => world.deviation(y, draw))
+  centering(world, y, draw => draw.of(x))
+  covariance_commutes(world, draw => draw.of(x), draw => world.deviation(y, draw))
+  covariance_commutes(world, draw => draw.of(x), draw => draw.of(y))
+}
+
+proof fn centering(world: World, name: Text, other: fn(Values) -> Number) {
+  require world.is_distribution()
+  claim world.average(draw => world.deviation(name, draw)) == zero()
+  claim world.covariance(draw => world.deviation(name, draw), other)
+    == world.covariance(draw => draw.of(name), other)
+
+  mean = world.average(draw => draw.of(name))
+  shift = mean.negated()
+  average_of_fixed(world, shift, _ => shift)
+  average_adds(world, draw => draw.of(name), _ => shift, draw => world.deviation(name, draw))
+  laws.minus_itself(mean)
+  average_scales(world, shift, other, draw => shift.times(other(draw)))
+  laws.minus_itself(shift.times(world.average(other)))
+  covariance_adds(
+    world,
+    draw => draw.of(name),
+    _ => shift,
+    draw => world.deviation(name, draw),
+    other,
+  )
+}

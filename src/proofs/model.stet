@@ -1,4 +1,4 @@
-// Why expanding a formula keeps its value.
+// Why expanding a formula keeps its value, and why a declaration's facts say what it does.
 
 part of moments
 
@@ -59,4 +59,58 @@ proof fn same_shares(
     })
 
   if outcomes.size > 0 { same_shares(model, left, right, a, b, world, outcomes[1..]) }
+}
+
+spec fn groups_hold(declarations: [Declaration], world: World) -> Bool {
+  every declaration in declarations {
+    if declaration is :independent(groups) { world.has_independent(groups) }
+  }
+}
+
+spec fn moments_hold(declarations: [Declaration], symbols: Symbols, world: World) -> Bool {
+  every declaration in declarations {
+    declaration is :independent(_) or declaration.is_true(symbols, world)
+  }
+}
+
+proof fn declarations_are_of_two_kinds(declarations: [Declaration], symbols: Symbols) {
+  claim every world: World {
+    (every declaration in declarations { declaration.is_true(symbols, world) })
+      == (groups_hold(declarations, world) and moments_hold(declarations, symbols, world))
+  } by {
+    prove every declaration in declarations {
+      if declaration is :independent(groups) {
+        declaration.is_true(symbols, world) == world.has_independent(groups)
+      }
+    } by {
+      unfold declaration.is_true(symbols, world)
+    }
+  }
+}
+
+spec fn all_hold(facts: [Fact], world: World) -> Bool {
+  every fact in facts { fact.holds_in(world) }
+}
+
+proof fn pair_is_covariance(left: Text, right: Text, pair: Product<Text>, world: World) {
+  require world.is_distribution()
+  require powers.is_product(pair, Product<Text>.of(left), Product<Text>.of(right))
+  claim world.central_moment(pair) == covariance_of(left, right, world)
+
+  prove every draw: Values {
+    value_of(pair.factors, name => world.deviation(name, draw))
+      == world.deviation(left, draw).times(world.deviation(right, draw))
+  } by {
+    (x, y) = (Product<Text>.of(left), Product<Text>.of(right))
+    powers.values_multiply(x.factors, y.factors, pair.factors, name => world.deviation(name, draw))
+  }
+
+  averages.average_same(
+    world,
+    draw => value_of(pair.factors, name => world.deviation(name, draw)),
+    draw => world.deviation(left, draw).times(world.deviation(right, draw)),
+  )
+
+  averages.deviations_covary(world, left, right)
+  unfold covariance_of(left, right, world)
 }

@@ -56,5 +56,29 @@ pub spec fn World.splits(self, left: Product<Text>, right: Product<Text>) -> Boo
     == @moment(left).times(@moment(right))
 }
 
+pub spec fn World.has_independent(self, groups: [List<Text>]) -> Bool {
+  opaque
+  every left: Product<Text> {
+    every right: Product<Text> {
+      if are_in_other_groups(left, right, groups) { @splits(left, right) }
+    }
+  }
+}
+
+// Whether every symbol of one product is in another group than every symbol of the other.
+pub spec fn are_in_other_groups(
+  left: Product<Text>,
+  right: Product<Text>,
+  groups: [List<Text>],
+) -> Bool {
+  every a in left.factors {
+    every b in right.factors {
+      any i in 0..groups.size {
+        any j in 0..groups.size { i != j and groups[i].has(a.base) and groups[j].has(b.base) }
+      }
+    }
+  }
+}
+
 // All that a formula's value depends on.
 pub spec data Point { world: World, draw: Values }
