@@ -8,7 +8,7 @@ import ./src/fact { Fact }
 import ./src/formula
 import ./src/independence { Independence, hold_in }
 import ./src/knowledge { Knowledge }
-import ./src/polynomial { Monomial, Polynomial }
+import ./src/polynomial { Monomial, Polynomial, are_true_values }
 import ./src/problem
 import ./src/product { Product, value_of }
 import ./src/proofs/averages
@@ -269,8 +269,35 @@ pub fn Model.covariance(self, left: Str, right: Str) -> Formula fails Problem {
 // Gives values to some constants and unknown moments, as in [("a", "2*b"), ("E[X^3]", "0.5")], and
 // leaves the rest. They're all replaced at once, and the formula needn't use every one.
 pub fn Model.substitute(self, original: Formula, values: [(Text, Text)]) -> Formula fails Problem {
+  claim if succeeds {
+    every point: Point {
+      if @agrees(values, point) {
+        formula.value(result, point) == formula.value(original, point)
+      }
+    }
+  }
+
+  // Nothing is given two values.
+  claim if succeeds {
+    every j in 0..values.size {
+      every i in 0..j { @variable_in(values[i].0) != @variable_in(values[j].0) }
+    }
+  }
+
   var replacements = Map<Monomial, Polynomial>()
-  for (name, value) in values {
+  for done, (name, value) in values {
+    invariant every point: Point {
+      if @agrees(values, point) { are_true_values(replacements, point) }
+    }
+
+    invariant every pair in values[..done] {
+      @variable_in(pair.0) is some(given) and replacements.has(given)
+    }
+
+    invariant every j in 0..done {
+      every i in 0..j { @variable_in(values[i].0) != @variable_in(values[j].0) }
+    }
+
     // A moment that's already known is refused, since its new value would have no effect.
     variable = @read(name).to_variable() else fail Problem.not_replaceable(name)
     if replacements.has(variable) { fail Problem.repeated(name) }
@@ -282,6 +309,15 @@ pub fn Model.substitute(self, original: Formula, values: [(Text, Text)]) -> Form
 
 // Like `substitute`, but the values have to leave just a number.
 pub fn Model.evaluate(self, original: Formula, values: [(Text, Text)]) -> Rational fails Problem {
+  claim if succeeds {
+    every point: Point {
+      if @agrees(values, point) {
+        formula.value(original, point)
+          .is_ratio(result.numerator.value(), result.denominator.value())
+      }
+    }
+  }
+
   rest = @substitute(original, values)
   rest.to_number()
     else fail Problem.missing_values(rest.constants() + rest.needs().map(moment => "{moment}"))

@@ -1,6 +1,6 @@
 // The answer to a question about a model.
 
-import ./polynomial { Monomial, Polynomial, RawMoment }
+import ./polynomial { Monomial, Polynomial, RawMoment, are_true_values, true_values_change_nothing }
 import ./rational { Rational }
 import ./spec/number { Number }
 import ./spec/world { Point }
@@ -19,11 +19,27 @@ pub spec fn value(formula: Formula, point: Point) -> Number { formula.polynomial
 pub fn from_polynomial(take polynomial: Polynomial) -> Formula { Formula { polynomial } }
 
 pub fn substitute(formula: Formula, values: Map<Monomial, Polynomial>) -> Formula {
+  claim if succeeds {
+    every point: Point {
+      if are_true_values(values, point) { value(result, point) == value(formula, point) }
+    }
+  } by {
+    true_values_change_nothing(formula.polynomial, values, point)
+  }
+
   Formula { polynomial: formula.polynomial.substitute(values) }
 }
 
 // Returns none if any constant or unknown moment is left.
-pub fn Formula.to_number(self) -> Rational? { @polynomial.to_number() }
+pub fn Formula.to_number(self) -> Rational? {
+  claim if result is some(number) {
+    every point: Point {
+      value(self, point).is_ratio(number.numerator.value(), number.denominator.value())
+    }
+  }
+
+  @polynomial.to_number()
+}
 
 // Returns the names of the constants that are in the formula, in order, each of them once.
 pub fn Formula.constants(self) -> List<Text> {

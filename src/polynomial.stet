@@ -161,6 +161,10 @@ pub fn Polynomial.to_number(self) -> Rational? {
 
 // Returns none unless this is just one constant or one unknown moment.
 pub fn Polynomial.to_variable(self) -> Monomial? {
+  claim if result is some(variable) {
+    every point: Point { variable.at(point) == @at(point) }
+  }
+
   [monomial] = @terms.keys() else return none
   is_variable =
     monomial.random.is_one() and monomial.constants.degree() + monomial.moments.degree() == 1

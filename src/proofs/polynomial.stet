@@ -320,3 +320,23 @@ pub proof fn equals_have_one_value(a: Polynomial, b: Polynomial) {
     unfold b.at(point)
   }
 }
+
+// Whether each variable is worth what it would be replaced with.
+pub spec fn are_true_values(values: Map<Monomial, Polynomial>, point: Point) -> Bool {
+  every variable, value in values { variable.at(point) == value.at(point) }
+}
+
+pub proof fn true_values_change_nothing(
+  polynomial: Polynomial,
+  values: Map<Monomial, Polynomial>,
+  point: Point,
+) {
+  require are_true_values(values, point)
+  claim polynomial.is_replaced(values, point, point)
+
+  prove every term in polynomial.terms.entry_list() {
+    term.key.is_replaced(values, point, point)
+  } by {
+    unfold term.key.is_replaced(values, point, point)
+  }
+}

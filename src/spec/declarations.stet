@@ -1,4 +1,4 @@
-// What a declaration says about a world. `Model.new` is proved against this.
+// What a declaration, or a value that's given later, says about a world.
 
 part of moments
 
@@ -46,4 +46,18 @@ spec fn are_uncorrelated(names: [Text], world: World) -> Bool {
   every j in 0..names.size {
     every i in 0..j { covariance_of(names[i], names[j], world) == zero() }
   }
+}
+
+// Whether the world fits the model, and each name is worth the value that it's given.
+spec fn Model.agrees(self, values: [(Text, Text)], point: Point) -> Bool {
+  @fits(point.world) and every pair in values {
+    syntax.parse(pair.0) returns name
+      and syntax.parse(pair.1) returns value
+      and meaning.value(name, @symbols, point) == meaning.value(value, @symbols, point)
+  }
+}
+
+// The constant or the unknown moment that a text stands for, however it's written.
+spec fn Model.variable_in(self, text: Str) -> Monomial? {
+  if @read(text) returns polynomial { polynomial.to_variable() } else { none }
 }
