@@ -13,7 +13,6 @@ import ./src/problem
 import ./src/product { Product, value_of }
 import ./src/proofs/averages
 import ./src/proofs/powers
-import ./src/proofs/sums
 import ./src/rational
 import ./src/spec/meaning
 import ./src/spec/number { Number, sum_over, zero }
@@ -85,7 +84,6 @@ pub fn Model.new(declarations: [Declaration]) -> Model fails Problem {
   var model = Model { symbols, knowledge }
   facts = model.declared_facts(declarations)
   model.knowledge.learn_all(facts)
-  proof declarations_are_of_two_kinds(declarations, model.symbols)
   model
 }
 
@@ -97,11 +95,7 @@ fn declared_symbols(declarations: [Declaration]) -> Symbols {
   }
 
   var symbols = Symbols.new()
-  for done, declaration in declarations {
-    invariant every name: Text {
-      symbols.is_random(name) == lists_as_random(declarations[..done], name)
-    }
-
+  for declaration in declarations {
     if declaration is :constants(names) { symbols.declare(names, :constant) }
     if declaration is :random(names) { symbols.declare(names, :random) }
   }
@@ -115,11 +109,7 @@ fn declared_independence(declarations: [Declaration], symbols: Symbols) -> List<
   }
 
   var independence = List<Independence>()
-  for done, declaration in declarations {
-    invariant every world: World {
-      hold_in(independence, world) == groups_hold(declarations[..done], world)
-    }
-
+  for declaration in declarations {
     :independent(groups) = declaration else continue
     for group in groups {
       for name in group { symbols.check_random(name) }
@@ -141,15 +131,7 @@ fn Model.declared_facts(self, declarations: [Declaration]) -> List<Fact> {
   }
 
   var facts = List<Fact>()
-  for done, declaration in declarations {
-    invariant every world: World {
-      if @fits(world) {
-        all_hold(facts, world) == moments_hold(declarations[..done], @symbols, world)
-      }
-    }
-
-    facts.append(@facts_in(declaration))
-  }
+  for declaration in declarations { facts.append(@facts_in(declaration)) }
 
   facts
 }

@@ -4,7 +4,6 @@ import ./problem { Problem }
 import ./product { Product, exponent_in }
 import ./proofs/averages
 import ./proofs/laws
-import ./proofs/powers
 import ./proofs/sums
 import ./spec/number { Number, product_over }
 import ./spec/world { World, are_in_other_groups }
@@ -32,9 +31,6 @@ pub fn Independence.new(groups: [List<Text>]) -> Independence {
         result.separates(left, right) == are_in_other_groups(left, right, groups)
       }
     }
-
-    unfold result.holds_in(world)
-    unfold world.has_independent(groups)
   }
 
   var group_of = Map<Text, Size>()
@@ -112,8 +108,6 @@ pub fn are_independent(
   claim result == are_apart(left, right, declared)
   claim every world: World {
     if result and hold_in(declared, world) { world.splits(left, right) }
-  } by {
-    apart_products_split(left, right, declared, world)
   }
 
   declared.any(independence => left.factors.all(a => right.factors.all(b => {
@@ -210,7 +204,6 @@ proof fn split_keeps_parts_apart(
   require is_permutation(left.factors + right.factors, parts[at].factors)
   claim are_all_apart(parts.with_item_at(at, left) + [right], declared)
 
-  prove every factor in right.factors { parts[at].factors.has(factor) }
   prove every i in 0..parts.size {
     i == at or (are_apart(left, parts[i], declared) and are_apart(parts[i], left, declared))
   } by {
@@ -251,30 +244,10 @@ proof fn split_keeps_average(
         == product_of_moments(parts, world)
     }
   } by {
-    apart_products_split(left, right, declared, world)
-    prove powers.is_product(parts[at], left, right)
     averages.moment_splits(world, left, right, parts[at])
     changed = parts.with_item_at(at, left)
     others = parts[..at] + parts[at + 1..]
-    prove identical(changed[..at] + changed[at + 1..], others)
-    sums.product_without(parts, at, part => world.moment(part))
     sums.product_without(changed, at, part => world.moment(part))
-    sums.product_grows(changed, right, part => world.moment(part))
     laws.times_regroups(product_of_moments(others, world), world.moment(left), world.moment(right))
-  }
-}
-
-proof fn apart_products_split(
-  left: Product<Text>,
-  right: Product<Text>,
-  declared: [Independence],
-  world: World,
-) {
-  require are_apart(left, right, declared), hold_in(declared, world)
-  claim world.splits(left, right)
-
-  unfold hold_in(declared, world)
-  if declared.first_where(each => each.separates(left, right)) is some(independence) {
-    unfold independence.holds_in(world)
   }
 }

@@ -155,9 +155,8 @@ pub fn Knowledge.covariance(self, left: Polynomial, right: Polynomial) -> Polyno
   var products = Polynomial.zero(), products_of_means = Polynomial.zero()
   proof no_pairs_yet(self, products, products_of_means, left, right)
   for row, s in @averaged_terms(left) {
-    invariant @has_pairs(products, products_of_means, left, row, right, 0)
-
     for column, t in right_terms {
+      // The two sums differ by the covariance of the pairs so far.
       invariant @has_pairs(products, products_of_means, left, row, right, column)
 
       if are_independent(s.random, t.random, @independence) {
@@ -211,6 +210,7 @@ fn Knowledge.central_moment(self, product: Product<Text>) -> Polynomial {
 
   var centered = Polynomial.one()
   for done, factor in product.factors {
+    // So far, this is the product of the earlier symbols' distances from their means.
     invariant every point: Point {
       if @fits(point.world) { centered.at(point) == deviations(product, done, point) }
     }
@@ -258,9 +258,6 @@ fn Knowledge.unsplit_moment(self, product: Product<Text>) -> Polynomial {
   claim if @known.get(product) is some(value) { identical(result, value) }
   claim every point: Point {
     if @fits(point.world) { result.at(point) == point.world.moment(product) }
-  } by {
-    unfold are_true(@known, point.world)
-    prove point == Point { world: point.world, draw: point.draw }
   }
 
   if @known.get(product) is some(value) { value } else { Polynomial.unknown(RawMoment { product }) }

@@ -189,8 +189,6 @@ fn Polynomial.add_term(edit self, take monomial: Monomial, take coefficient: Rat
       == (old self).at(point).plus((old coefficient).value().times((old monomial).at(point)))
   } by {
     term_is_added(terms, old monomial, old coefficient, @terms.entry_list(), point)
-    unfold @at(point)
-    unfold (old self).at(point)
   }
 
   total = if @terms.get(monomial) is some(before) { before.add(coefficient) } else { coefficient }
@@ -202,7 +200,6 @@ pub fn Polynomial.add(edit self, other: Polynomial) {
 
   spec var done = 0
   for monomial, coefficient in other.terms {
-    invariant done == other.terms.size - _rest.size()
     invariant every point: Point {
       @at(point) == (old self).at(point).plus(other.first_terms(done, point))
     }
@@ -218,7 +215,6 @@ pub fn Polynomial.subtract(edit self, other: Polynomial) {
 
   spec var done = 0
   for monomial, coefficient in other.terms {
-    invariant done == other.terms.size - _rest.size()
     invariant every point: Point {
       @at(point) == (old self).at(point).minus(other.first_terms(done, point))
     }
@@ -355,7 +351,6 @@ pub fn Polynomial.substitute(self, values: Map<Monomial, Polynomial>) -> Polynom
   var total = Polynomial.zero()
   spec var done = 0
   for monomial, coefficient in @terms {
-    invariant done == @terms.size - _rest.size()
     invariant every before: Point {
       every after: Point {
         if @is_replaced(values, before, after) { total.at(after) == @first_terms(done, before) }

@@ -1,11 +1,9 @@
 // Exact fractions of any size.
 
 import big { Integer, Nat }
-import ./spec/number { Number, ratio, zero }
 import ./proofs/laws
-import ./spec/divisors {
-  gcd, is_lowest, lowest_is_unique, quotients_are_lowest, reciprocal_is_lowest,
-}
+import ./spec/divisors { gcd, is_lowest, lowest_is_unique, quotients_are_lowest }
+import ./spec/number { Number, ratio, zero }
 
 // A fraction in lowest terms, so two that have the same value are equal.
 pub type Rational { pub readonly numerator: Integer, pub readonly denominator: Integer }
@@ -72,13 +70,6 @@ pub fn Rational.from_integer(take number: Integer) -> Rational {
 pub fn Rational.from_int(number: Int) -> Rational {
   claim result.is_ratio(number, 1)
   claim result.value().top == number and result.value().bottom == 1 by {
-    laws.other_ratio(
-      result.value(),
-      result.numerator.value(),
-      result.denominator.value(),
-      number,
-      1,
-    )
     lowest_is_unique(result.value().top, result.value().bottom, number, 1)
   }
 
@@ -97,7 +88,6 @@ pub fn Rational.to_float(self) -> F64? { @numerator.divide_to_float(@denominator
 pub fn Rational.neg(self) -> Rational {
   claim result.is_ratio(-@numerator.value(), @denominator.value())
   claim result.value() == @value().negated() by {
-    laws.negation_of_ratio(@value(), @numerator.value(), @denominator.value())
     has_value(result, @value().negated(), -@numerator.value(), @denominator.value())
   }
 
@@ -144,9 +134,6 @@ pub fn Rational.reciprocal(self) -> Rational? {
   }
 
   if @is_zero() { return none }
-  proof if library_gcd_is_right() {
-    reciprocal_is_lowest(@numerator.value(), @denominator.value())
-  }
 
   if @is_negative() {
     return Rational { numerator: @denominator.neg(), denominator: @numerator.neg() }
@@ -184,13 +171,6 @@ proof fn has_value(number: Rational, value: Number, top: Int, bottom: Int) {
   require number.is_ratio(top, bottom), value.is_ratio(top, bottom)
   claim number.value() == value
 
-  laws.other_ratio(
-    number.value(),
-    number.numerator.value(),
-    number.denominator.value(),
-    top,
-    bottom,
-  )
   laws.same_ratio(number.value(), value, top, bottom)
 }
 
@@ -203,13 +183,9 @@ proof fn has_inverse_value(number: Rational, inverse: Rational) {
   claim inverse.value() == number.value().inverse()
 
   x = number.value()
-  unfold x.inverse()
-  prove (x.top < 0) == (a < 0)
   if a < 0 {
-    laws.other_ratio(x.inverse(), -x.bottom, -x.top, -b, -a)
     has_value(inverse, x.inverse(), -b, -a)
   } else {
-    laws.other_ratio(x.inverse(), x.bottom, x.top, b, a)
     has_value(inverse, x.inverse(), b, a)
   }
 }

@@ -103,8 +103,6 @@ pub proof fn moment_splits(
     draw => draw.product(both),
     draw => draw.product(left).times(draw.product(right)),
   )
-
-  unfold world.splits(left, right)
 }
 
 pub proof fn covariance_commutes(world: World, f: fn(Values) -> Number, g: fn(Values) -> Number) {
@@ -115,7 +113,6 @@ pub proof fn covariance_commutes(world: World, f: fn(Values) -> Number, g: fn(Va
   }
 
   average_same(world, draw => f(draw).times(g(draw)), draw => g(draw).times(f(draw)))
-  laws.times_commutes(world.average(f), world.average(g))
 }
 
 pub proof fn covariance_same(

@@ -152,7 +152,6 @@ proof fn split_pair_is_zero(
     draw => left.term(row, Point { world, draw }).times(right.term(column, Point { world, draw })),
   )
 
-  unfold world.splits(x, y)
   term_average(left, row, world)
   term_average(right, column, world)
   laws.times_exchanges(a, b, world.moment(x), world.moment(y))

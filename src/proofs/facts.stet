@@ -61,7 +61,6 @@ proof fn fact_is_implied(knowledge: Knowledge, fact: Fact, implied: Polynomial) 
     if knowledge.fits(world) { fact.holds_in(world) }
   } by {
     equals_have_one_value(implied, fact.value)
-    unfold fact.holds_in(world)
   }
 }
 
@@ -86,15 +85,6 @@ proof fn fact_is_stored(
   claim every world: World {
     after.fits(world) == (before.fits(world) and fact.holds_in(world))
   } by {
-    is_right = every draw: Values {
-      solved.at(Point { world, draw }) == world.moment(fact.product)
-    }
-
-    prove are_true(after.known, world) == (are_true(before.known, world) and is_right) by {
-      unfold are_true(before.known, world)
-      unfold are_true(after.known, world)
-    }
-
     if before.fits(world) {
       prove every draw: Values {
         (solved.at(Point { world, draw }) == world.moment(fact.product))
@@ -103,8 +93,6 @@ proof fn fact_is_stored(
         point = Point { world, draw }
         laws.solving(world.moment(fact.product), implied.at(point), fact.value.at(point))
       }
-
-      unfold fact.holds_in(world)
     }
   }
 }

@@ -54,7 +54,6 @@ proof fn scale_comes_out(polynomial: Polynomial, index: Int, world: World) {
     polynomial.term(index, Point { world, draw }) == scale.times(draw.product(random))
   } by {
     term = polynomial.terms.entry_list()[index]
-    unfold term.key.at(Point { world, draw })
     laws.times_regroups(term.value.value(), term.key.outside(world), draw.product(random))
   }
 }

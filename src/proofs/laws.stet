@@ -1,34 +1,24 @@
 // The laws of arithmetic, for Numbers.
 
-import ../spec/divisors { cancel, lowest_is_unique }
+import ../spec/divisors { lowest_is_unique }
 import ../spec/number { Number, one, zero }
 
 pub proof fn same_ratio(x: Number, y: Number, top: Int, bottom: Int) {
   require x.is_ratio(top, bottom), y.is_ratio(top, bottom)
   claim x == y
 
-  multiply_both_sides(x.top * bottom, top * x.bottom, y.bottom)
-  multiply_both_sides(y.top * bottom, top * y.bottom, x.bottom)
-  cancel(x.top * y.bottom, y.top * x.bottom, bottom)
   lowest_is_unique(x.top, x.bottom, y.top, y.bottom)
 }
 
 pub proof fn other_ratio(x: Number, a: Int, b: Int, c: Int, d: Int) {
   require x.is_ratio(a, b), d > 0, a * d == c * b
   claim x.is_ratio(c, d)
-
-  multiply_both_sides(x.top * b, a * x.bottom, d)
-  multiply_both_sides(a * d, c * b, x.bottom)
-  cancel(x.top * d, c * x.bottom, b)
 }
 
 pub proof fn sum_of_ratios(x: Number, a: Int, b: Int, y: Number, c: Int, d: Int) {
   require x.is_ratio(a, b), y.is_ratio(c, d)
   claim x.plus(y).is_ratio(a * d + c * b, b * d)
 
-  unfold x.plus(y)
-  multiply_both_sides(x.top * b, a * x.bottom, y.bottom * d)
-  multiply_both_sides(y.top * d, c * y.bottom, x.bottom * b)
   top = x.top * y.bottom + y.top * x.bottom
   other_ratio(x.plus(y), top, x.bottom * y.bottom, a * d + c * b, b * d)
 }
@@ -37,40 +27,17 @@ pub proof fn product_of_ratios(x: Number, a: Int, b: Int, y: Number, c: Int, d: 
   require x.is_ratio(a, b), y.is_ratio(c, d)
   claim x.times(y).is_ratio(a * c, b * d)
 
-  unfold x.times(y)
-  multiply_both_sides(x.top * b, a * x.bottom, y.top * d)
-  multiply_both_sides(y.top * d, c * y.bottom, a * x.bottom)
   other_ratio(x.times(y), x.top * y.top, x.bottom * y.bottom, a * c, b * d)
 }
 
-pub proof fn negation_of_ratio(x: Number, a: Int, b: Int) {
-  require x.is_ratio(a, b)
-  claim x.negated().is_ratio(-a, b)
+pub proof fn plus_commutes(x: Number, y: Number) { claim x.plus(y) == y.plus(x) }
 
-  unfold x.negated()
-  other_ratio(x.negated(), -x.top, x.bottom, -a, b)
-}
-
-pub proof fn plus_commutes(x: Number, y: Number) {
-  claim x.plus(y) == y.plus(x)
-
-  unfold x.plus(y)
-  unfold y.plus(x)
-}
-
-pub proof fn times_commutes(x: Number, y: Number) {
-  claim x.times(y) == y.times(x)
-
-  unfold x.times(y)
-  unfold y.times(x)
-}
+pub proof fn times_commutes(x: Number, y: Number) { claim x.times(y) == y.times(x) }
 
 pub proof fn plus_regroups(x: Number, y: Number, z: Number) {
   claim x.plus(y).plus(z) == x.plus(y.plus(z))
 
   (a, b, c, d, e, f) = (x.top, x.bottom, y.top, y.bottom, z.top, z.bottom)
-  sum_of_ratios(x, a, b, y, c, d)
-  sum_of_ratios(y, c, d, z, e, f)
   sum_of_ratios(x.plus(y), a * d + c * b, b * d, z, e, f)
   sum_of_ratios(x, a, b, y.plus(z), c * f + e * d, d * f)
   same_ratio(x.plus(y).plus(z), x.plus(y.plus(z)), a * d * f + c * b * f + e * b * d, b * d * f)
@@ -80,8 +47,6 @@ pub proof fn times_regroups(x: Number, y: Number, z: Number) {
   claim x.times(y).times(z) == x.times(y.times(z))
 
   (a, b, c, d, e, f) = (x.top, x.bottom, y.top, y.bottom, z.top, z.bottom)
-  product_of_ratios(x, a, b, y, c, d)
-  product_of_ratios(y, c, d, z, e, f)
   product_of_ratios(x.times(y), a * c, b * d, z, e, f)
   product_of_ratios(x, a, b, y.times(z), c * e, d * f)
   same_ratio(x.times(y).times(z), x.times(y.times(z)), a * c * e, b * d * f)
@@ -92,24 +57,15 @@ pub proof fn distributes(x: Number, y: Number, z: Number) {
   claim y.plus(z).times(x) == y.times(x).plus(z.times(x))
 
   (a, b, c, d, e, f) = (x.top, x.bottom, y.top, y.bottom, z.top, z.bottom)
-  sum_of_ratios(y, c, d, z, e, f)
   product_of_ratios(x, a, b, y.plus(z), c * f + e * d, d * f)
-  product_of_ratios(x, a, b, y, c, d)
-  product_of_ratios(x, a, b, z, e, f)
   sum_of_ratios(x.times(y), a * c, b * d, x.times(z), a * e, b * f)
   (top, bottom) = (a * c * (b * f) + a * e * (b * d), b * d * (b * f))
-  other_ratio(x.times(y.plus(z)), a * (c * f + e * d), b * (d * f), top, bottom)
   same_ratio(x.times(y.plus(z)), x.times(y).plus(x.times(z)), top, bottom)
-  times_commutes(x, y)
-  times_commutes(x, z)
-  times_commutes(x, y.plus(z))
 }
 
 pub proof fn minus_itself(x: Number) {
   claim x.minus(x) == zero()
 
-  negation_of_ratio(x, x.top, x.bottom)
-  sum_of_ratios(x, x.top, x.bottom, x.negated(), -x.top, x.bottom)
   same_ratio(x.minus(x), zero(), 0, x.bottom * x.bottom)
 }
 
@@ -126,30 +82,18 @@ pub proof fn solving(moment: Number, implied: Number, value: Number) {
   claim (moment.minus(implied).plus(value) == moment) == (value == implied)
 
   plus_regroups(moment, implied.negated(), value)
-  plus_commutes(moment, implied.negated().plus(value))
-  plus_commutes(implied.negated(), value)
   plus_cancels(value.minus(implied), zero(), moment)
   plus_cancels(value, implied, implied.negated())
   minus_itself(implied)
 }
 
-pub proof fn negation_scales(x: Number) {
-  claim x.negated() == one().negated().times(x)
-
-  negation_of_ratio(x, x.top, x.bottom)
-  negation_of_ratio(one(), 1, 1)
-  product_of_ratios(one().negated(), -1, 1, x, x.top, x.bottom)
-  same_ratio(x.negated(), one().negated().times(x), -x.top, x.bottom)
-}
+pub proof fn negation_scales(x: Number) { claim x.negated() == one().negated().times(x) }
 
 pub proof fn negation_distributes(x: Number, y: Number) {
   claim x.plus(y).negated() == x.negated().plus(y.negated())
   claim x.times(y).negated() == x.negated().times(y)
 
   negation_scales(x)
-  negation_scales(y)
-  negation_scales(x.plus(y))
-  negation_scales(x.times(y))
   distributes(one().negated(), x, y)
   times_regroups(one().negated(), x, y)
 }
@@ -157,11 +101,8 @@ pub proof fn negation_distributes(x: Number, y: Number) {
 pub proof fn plus_exchanges(a: Number, b: Number, c: Number, d: Number) {
   claim a.plus(b).plus(c.plus(d)) == a.plus(c).plus(b.plus(d))
 
-  plus_regroups(a, b, c.plus(d))
   plus_regroups(b, c, d)
-  plus_commutes(b, c)
   plus_regroups(c, b, d)
-  plus_regroups(a, c, b.plus(d))
 }
 
 pub proof fn differences_add(a: Number, b: Number, c: Number, d: Number) {
@@ -174,11 +115,8 @@ pub proof fn differences_add(a: Number, b: Number, c: Number, d: Number) {
 pub proof fn times_exchanges(a: Number, b: Number, c: Number, d: Number) {
   claim a.times(b).times(c.times(d)) == a.times(c).times(b.times(d))
 
-  times_regroups(a, b, c.times(d))
   times_regroups(b, c, d)
-  times_commutes(b, c)
   times_regroups(c, b, d)
-  times_regroups(a, c, b.times(d))
 }
 
 pub proof fn powers_multiply(x: Number, m: Int, n: Int) {
@@ -199,7 +137,6 @@ pub proof fn power_of_square(x: Number, n: Int) {
 
   if n > 0 {
     power_of_square(x, n - 1)
-    unfold x.power(2 * n) 2
     times_regroups(x, x, x.power(2 * n - 2))
   }
 }

@@ -73,21 +73,6 @@ spec fn moments_hold(declarations: [Declaration], symbols: Symbols, world: World
   }
 }
 
-proof fn declarations_are_of_two_kinds(declarations: [Declaration], symbols: Symbols) {
-  claim every world: World {
-    (every declaration in declarations { declaration.is_true(symbols, world) })
-      == (groups_hold(declarations, world) and moments_hold(declarations, symbols, world))
-  } by {
-    prove every declaration in declarations {
-      if declaration is :independent(groups) {
-        declaration.is_true(symbols, world) == world.has_independent(groups)
-      }
-    } by {
-      unfold declaration.is_true(symbols, world)
-    }
-  }
-}
-
 spec fn all_hold(facts: [Fact], world: World) -> Bool {
   every fact in facts { fact.holds_in(world) }
 }
@@ -112,5 +97,4 @@ proof fn pair_is_covariance(left: Text, right: Text, pair: Product<Text>, world:
   )
 
   averages.deviations_covary(world, left, right)
-  unfold covariance_of(left, right, world)
 }

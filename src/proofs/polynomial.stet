@@ -9,7 +9,6 @@ proof fn monomials_multiply(a: Monomial, b: Monomial, both: Monomial) {
   claim every point: Point { both.at(point) == a.at(point).times(b.at(point)) } by {
     (world, draw) = (point.world, point.draw)
     powers.symbols_multiply(a.constants, b.constants, both.constants, world.constants)
-    powers.symbols_multiply(a.random, b.random, both.random, draw)
     powers.values_multiply(
       a.moments.factors,
       b.moments.factors,
@@ -30,10 +29,6 @@ proof fn monomials_multiply(a: Monomial, b: Monomial, both: Monomial) {
       draw.product(a.random),
       draw.product(b.random),
     )
-
-    unfold a.at(point)
-    unfold b.at(point)
-    unfold both.at(point)
   }
 }
 
@@ -80,12 +75,10 @@ proof fn term_is_added(
     if total == zero() and identical(after, map_without_key(before, monomial)) {
       at = map_index(before, monomial)
       if at >= 0 {
-        prove is_permutation(after, others)
         sums.sum_reorders(after, others, term => term_at(term, point))
       }
     } else {
       term_comes_out(after, monomial, point)
-      prove identical(other_terms(after, monomial), others)
     }
   }
 
@@ -113,8 +106,6 @@ pub proof fn Polynomial.one_more_term(self, done: Int, point: Point) {
   claim @first_terms(done + 1, point) == @first_terms(done, point).plus(@term(done, point))
 
   sums.sum_steps(@terms.entry_list(), done, term => term_at(term, point))
-  unfold @first_terms(done, point)
-  unfold @first_terms(done + 1, point)
 }
 
 proof fn next_term_adds(start: Polynomial, other: Polynomial, done: Int) {
@@ -303,11 +294,8 @@ proof fn variables_make_term(
     }
   } by {
     (outside, random) = (monomial.outside(before.world), before.draw.product(monomial.random))
-    prove before.draw == after.draw by { unfold monomial.is_replaced(values, before, after) }
     variables_make_outside(monomial, variables, values, before, after)
     laws.times_regroups(coefficient.value(), random, outside)
-    laws.times_commutes(random, outside)
-    unfold monomial.at(before)
   }
 }
 
@@ -316,8 +304,6 @@ pub proof fn equals_have_one_value(a: Polynomial, b: Polynomial) {
   claim every point: Point { a.at(point) == b.at(point) } by {
     permutation_of_equal_maps(a.terms, b.terms)
     sums.sum_reorders(a.terms.entry_list(), b.terms.entry_list(), term => term_at(term, point))
-    unfold a.at(point)
-    unfold b.at(point)
   }
 }
 

@@ -95,12 +95,8 @@ proof fn base_comes_out<Base: Owned + Equal + Copy>(
   left = value_of(others(rest, base), value)
   laws.times_regroups(head, taken, left)
   if first.base == base {
-    prove exponent_in(factors, base) == first.exponent + exponent_in(rest, base)
     laws.powers_multiply(value(base), first.exponent, exponent_in(rest, base))
   } else {
-    prove exponent_in(factors, base) == exponent_in(rest, base)
-    prove identical(others(factors, base)[1..], others(rest, base))
-    laws.times_commutes(head, taken)
     laws.times_regroups(taken, head, left)
   }
 }

@@ -1,7 +1,7 @@
 // Laws about sums and products over a list.
 
 import ./laws
-import ../spec/number { Number, one, product_over, sum_over, zero }
+import ../spec/number { Number, product_over, sum_over }
 
 pub proof fn sum_joins<T: Exact>(a: [T], b: [T], f: fn(T) -> Number) {
   decreases a.size
@@ -9,7 +9,6 @@ pub proof fn sum_joins<T: Exact>(a: [T], b: [T], f: fn(T) -> Number) {
 
   if a.size > 0 {
     sum_joins(a[1..], b, f)
-    prove identical((a + b)[1..], a[1..] + b)
     laws.plus_regroups(f(a[0]), sum_over(a[1..], f), sum_over(b, f))
   }
 }
@@ -25,7 +24,6 @@ pub proof fn sum_steps<T: Exact>(items: [T], at: Int, f: fn(T) -> Number) {
   claim sum_over(items[..at + 1], f) == sum_over(items[..at], f).plus(f(items[at]))
 
   sum_grows(items[..at], items[at], f)
-  prove identical(items[..at + 1], items[..at] + [items[at]])
 }
 
 pub proof fn sum_without<T: Exact>(items: [T], at: Int, f: fn(T) -> Number) {
@@ -34,8 +32,6 @@ pub proof fn sum_without<T: Exact>(items: [T], at: Int, f: fn(T) -> Number) {
 
   (before, after) = (items[..at], items[at + 1..])
   sum_joins(before, items[at..], f)
-  prove identical(before + items[at..], items) and identical(items[at..][1..], after)
-  sum_joins(before, after, f)
   laws.plus_commutes(f(items[at]), sum_over(after, f))
   laws.plus_regroups(sum_over(before, f), sum_over(after, f), f(items[at]))
 }
@@ -46,7 +42,6 @@ pub proof fn sum_reorders<T: Exact + Equal>(a: [T], b: [T], f: fn(T) -> Number) 
   claim sum_over(a, f) == sum_over(b, f)
 
   if a.size > 0 and b.find(a[0]) is some(at) {
-    prove is_permutation(a[1..], b[..at] + b[at + 1..])
     sum_reorders(a[1..], b[..at] + b[at + 1..], f)
     sum_without(b, at, f)
     laws.plus_commutes(f(a[0]), sum_over(a[1..], f))
@@ -99,7 +94,6 @@ pub proof fn product_joins<T: Exact>(a: [T], b: [T], f: fn(T) -> Number) {
 
   if a.size > 0 {
     product_joins(a[1..], b, f)
-    prove identical((a + b)[1..], a[1..] + b)
     laws.times_regroups(f(a[0]), product_over(a[1..], f), product_over(b, f))
   }
 }
@@ -115,7 +109,6 @@ pub proof fn product_steps<T: Exact>(items: [T], at: Int, f: fn(T) -> Number) {
   claim product_over(items[..at + 1], f) == product_over(items[..at], f).times(f(items[at]))
 
   product_grows(items[..at], items[at], f)
-  prove identical(items[..at + 1], items[..at] + [items[at]])
 }
 
 pub proof fn product_without<T: Exact>(items: [T], at: Int, f: fn(T) -> Number) {
@@ -124,9 +117,6 @@ pub proof fn product_without<T: Exact>(items: [T], at: Int, f: fn(T) -> Number) 
 
   (before, after) = (items[..at], items[at + 1..])
   product_joins(before, items[at..], f)
-  prove identical(before + items[at..], items) and identical(items[at..][1..], after)
-  product_joins(before, after, f)
-  laws.times_commutes(f(items[at]), product_over(after, f))
   laws.times_regroups(product_over(before, f), product_over(after, f), f(items[at]))
 }
 

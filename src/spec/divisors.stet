@@ -45,11 +45,6 @@ spec fn cofactors(a: Int, b: Int) -> Pair {
   Pair { first: a / b * inner.first + inner.second, second: inner.first }
 }
 
-pub proof fn cancel(a: Int, b: Int, factor: Int) {
-  require factor != 0, a * factor == b * factor
-  claim a == b
-}
-
 proof fn divisor_of_one(a: Int, b: Int) {
   require a >= 0, a * b == 1
   claim a == 1
@@ -61,8 +56,6 @@ proof fn lowest_by_multipliers(top: Int, bottom: Int, x: Int, y: Int) {
 
   common = gcd(size_of(top), bottom)
   rest = cofactors(size_of(top), bottom)
-  multiply_both_sides(rest.first * common, size_of(top), x)
-  multiply_both_sides(rest.second * common, bottom, y)
   divisor_of_one(common, x * rest.first + y * rest.second)
 }
 
@@ -84,21 +77,8 @@ pub proof fn quotients_are_lowest(top: Int, bottom: Int, new_top: Int, new_botto
   require new_bottom * gcd(size_of(top), bottom) == bottom
   claim is_lowest(new_top, new_bottom)
 
-  common = gcd(size_of(top), bottom)
   found = multipliers(size_of(top), bottom)
-  prove size_of(new_top) * common == size_of(top)
-  multiply_both_sides(size_of(new_top) * common, size_of(top), found.first)
-  multiply_both_sides(new_bottom * common, bottom, found.second)
-  cancel(found.first * size_of(new_top) + found.second * new_bottom, 1, common)
   lowest_by_multipliers(new_top, new_bottom, found.first, found.second)
-}
-
-pub proof fn reciprocal_is_lowest(top: Int, bottom: Int) {
-  require is_lowest(top, bottom), top != 0
-  claim is_lowest(bottom, size_of(top)) and is_lowest(-bottom, size_of(top))
-
-  found = multipliers(size_of(top), bottom)
-  lowest_by_multipliers(bottom, size_of(top), found.second, found.first)
 }
 
 // A number has only one way to be written in lowest terms.
@@ -108,7 +88,6 @@ pub proof fn lowest_is_unique(a: Int, b: Int, c: Int, d: Int) {
 
   lowest_has_least_bottom(a, b, c, d)
   lowest_has_least_bottom(c, d, a, b)
-  cancel(a, c, b)
 }
 
 proof fn lowest_has_least_bottom(a: Int, b: Int, c: Int, d: Int) {
@@ -118,11 +97,4 @@ proof fn lowest_has_least_bottom(a: Int, b: Int, c: Int, d: Int) {
   found = multipliers(size_of(a), b)
   x = if a < 0 { -found.first } else { found.first }
   multiply_both_sides(x * a + found.second * b, 1, d)
-  multiply_both_sides(a * d, c * b, x)
-  multiple_is_no_smaller(b, x * c + found.second * d, d)
-}
-
-proof fn multiple_is_no_smaller(number: Int, times: Int, multiple: Int) {
-  require number > 0, multiple > 0, number * times == multiple
-  claim number <= multiple
 }
