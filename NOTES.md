@@ -11,6 +11,7 @@
 4. A moment that I haven't given stays visible in the formula, and is never taken as zero.
 5. The moments that I'm asked for are exactly those left in the formula, so giving them finishes it.
 6. If I give one moment two values, I'm told. Neither is silently dropped.
+7. A moment that I've declared is used, and I'm never asked for it.
 
 ## Other rules
 - A moment that independence or another declaration already settles may be declared only with the very same formula. The package doesn't solve for other moments or for constants. So E[X*Y] = 6 is refused for independent symbols unless their means are given, and so are E[X^2] and Var[X] together without E[X].
@@ -19,4 +20,4 @@
 - A name is letters of any script, digits and underscores, and doesn't begin with a digit. Case matters. E, Var and Cov can be names too.
 - Multiplication is always written out, `-X^2` is `-(X^2)`, `X^2^3` is refused, and anything to the power 0 is 1.
 - An exponent that doesn't fit in an Int is refused.
-- `substitute` and `evaluate` refuse a value for a moment that the model already knows, unless it knows it as just one constant, which then gets the value. They ignore a value that the formula doesn't use, and don't check that the values are possible.
+- `substitute` and `evaluate` refuse a value for a moment that the model already knows, unless it knows it as just one constant or one unknown moment, which then gets the value. They ignore a value that the formula doesn't use, and don't check that the values are possible.

@@ -57,3 +57,9 @@ test "a moment that the model settles is refused another value" {
   declarations = settled + [Declaration.independent([["X"], ["Y"]])]
   expect substituted("X", [(name, "3")], declarations) fails :not_replaceable(name)
 }
+
+test "a moment that's known to be another one passes its value on" {
+  known: List<Declaration> = [:independent([["X"], ["Y"]]), :mean("Y", "1")]
+  expect substituted("X", [("E[X*Y]", "3")], known) == "3"
+  expect substituted("X", [("E[X*Y]", "3"), ("E[X]", "4")], known) fails :repeated("E[X]")
+}
