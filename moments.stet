@@ -259,12 +259,7 @@ pub fn Model.substitute(self, original: Formula, values: [(Text, Text)]) -> Form
     }
   }
 
-  // Nothing is given two values.
-  claim if succeeds {
-    every j in 0..values.size {
-      every i in 0..j { @variable_in(values[i].0) != @variable_in(values[j].0) }
-    }
-  }
+  claim if succeeds { @has_no_repeats(values) }
 
   var replacements = Map<Monomial, Polynomial>()
   for done, (name, value) in values {
@@ -299,6 +294,8 @@ pub fn Model.evaluate(self, original: Formula, values: [(Text, Text)]) -> Ration
       }
     }
   }
+
+  claim if succeeds { @has_no_repeats(values) }
 
   rest = @substitute(original, values)
   rest.to_number()

@@ -57,6 +57,13 @@ spec fn Model.agrees(self, values: [(Text, Text)], point: Point) -> Bool {
   }
 }
 
+// Whether nothing is given two values.
+spec fn Model.has_no_repeats(self, values: [(Text, Text)]) -> Bool {
+  every j in 0..values.size {
+    every i in 0..j { @variable_in(values[i].0) != @variable_in(values[j].0) }
+  }
+}
+
 // The constant or the unknown moment that a text stands for, however it's written.
 spec fn Model.variable_in(self, text: Str) -> Monomial? {
   if @read(text) returns polynomial { polynomial.to_variable() } else { none }
