@@ -207,6 +207,26 @@ test "formulas of any shape agree with counting, and read back" (
   }
 }
 
+test "a model uses all that it knows in a formula from one that knew less" (
+  world: World,
+  topics: [Topic; 8],
+  earlier_count: u8,
+  wordings: [Wording; 5],
+  steps: [Step; 8],
+) {
+  earlier = world.model(topics[..Int(earlier_count) % topics.size])
+  known = setting(world, topics, wordings)
+  model = Model(known.declarations)
+  for f in quantities(world, steps) {
+    formula = earlier.variance(f.text)
+    updated = model.substitute(formula, [])
+    expect updated == model.mean("{formula}")
+
+    moments = updated.needs().map(moment => ("{moment}", world.moment(moment.powers(), false)))
+    expect model.evaluate(formula, moments + known.constants) == covariance(f, f)
+  }
+}
+
 test "a formula reads back when its names look like other things" {
   model = Model([:constants(["E", "e", "e1", "Var", "_"]), :random(["Cov", "σ", "E1"])])
   formula = model.variance(each("2*e1*Cov - E*σ/3", "-E*E1^2 + 1e1*e*_*σ", "Var*E[Cov]*Cov - σ"))
