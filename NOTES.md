@@ -20,4 +20,5 @@
 - A name is letters of any script, digits and underscores, and doesn't begin with a digit. Case matters. E, Var and Cov can be names too.
 - Multiplication is always written out, `-X^2` is `-(X^2)`, `X^2^3` is refused, and anything to the power 0 is 1.
 - An exponent that doesn't fit in an Int is refused.
+- A formula from another model is refused if it needs a moment of a symbol that this model doesn't declare as random. What the other model had already put in isn't checked against this one.
 - `substitute` and `evaluate` refuse a value for a moment that the model already knows, unless it knows it as just one constant or one unknown moment, which then gets the value. They ignore a value that the formula doesn't use, and don't check that the values are possible.

@@ -281,7 +281,7 @@ pub fn Model.substitute(self, original: Formula, values: [(Text, Text)]) -> Form
     replacements[variable] = @read_value(value)
   }
 
-  formula.substitute(original, replacements)
+  formula.substitute(@updated(original), replacements)
 }
 
 // Like `substitute`, but the values have to leave just a number.
@@ -300,6 +300,24 @@ pub fn Model.evaluate(self, original: Formula, values: [(Text, Text)]) -> Ration
   rest = @substitute(original, values)
   rest.to_number()
     else fail Problem.missing_values(rest.constants() + rest.needs().map(moment => "{moment}"))
+}
+
+// Puts what this model knows into a formula, which may come from one that knew less.
+fn Model.updated(self, original: Formula) -> Formula {
+  claim if succeeds {
+    every point: Point {
+      if @fits(point.world) {
+        formula.value(result, point) == formula.value(original, point)
+      }
+    }
+  }
+
+  moments = original.needs()
+  for moment in moments {
+    for (name, _) in moment.powers() { @symbols.check_random(name) }
+  }
+
+  formula.substitute(original, @knowledge.values_of(moments))
 }
 
 fn Model.read(self, text: Str) -> Polynomial {

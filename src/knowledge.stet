@@ -6,7 +6,7 @@ import ./fact { Fact }
 import ./independence {
   Independence, are_independent, hold_in, independent_parts, product_of_moments,
 }
-import ./polynomial { Monomial, Polynomial, RawMoment, equals_have_one_value }
+import ./polynomial { Monomial, Polynomial, RawMoment, are_true_values, equals_have_one_value }
 import ./problem { Conflict, Problem }
 import ./product { Product, value_of }
 import ./proofs/averages
@@ -94,6 +94,22 @@ fn Knowledge.learn(edit self, fact: Fact) {
   spec solved = moment
   @known[fact.product] = moment
   proof fact_is_stored(old self, self, fact, implied, solved)
+}
+
+// Returns what each of these moments comes to. One that's still unknown stands for itself.
+pub fn Knowledge.values_of(self, moments: [RawMoment]) -> Map<Monomial, Polynomial> {
+  claim if succeeds {
+    every point: Point {
+      if @fits(point.world) { are_true_values(result, point) }
+    }
+  }
+
+  var values = Map<Monomial, Polynomial>()
+  for moment in moments {
+    values[Monomial { moments: Product.of(moment) }] = @moment(moment.product)
+  }
+
+  values
 }
 
 // Averages each term, with its constants moved outside.
