@@ -77,3 +77,8 @@ test "a value isn't dropped from a formula that another model made" {
   expect Model([:constants(["X"])]).substitute(spread, [("E[X]", "2")]) fails :not_random("X")
   expect Model([]).substitute(spread, []) fails :undeclared("X")
 }
+
+test "a value can use a constant that's given beside it" {
+  model = model_with([])
+  expect "{model.evaluate(model.mean("Y^2"), [("E[Y^2]", "b + 4"), ("b", "0.1")])}" == "41/10"
+}
