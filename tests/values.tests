@@ -82,3 +82,38 @@ test "a value can use a constant that's given beside it" {
   model = model_with([])
   expect "{model.evaluate(model.mean("Y^2"), [("E[Y^2]", "b + 4"), ("b", "0.1")])}" == "41/10"
 }
+
+const letters: List<Text> = ["p", "q", "r", "s", "t"]
+
+// A letter is worth a number plus some of the letters before it, and may be left without a value.
+data Definition { number: i8, uses: [Bool; 5], is_left_out: Bool, place: u8 }
+
+test "values that use each other finish a formula in any order, or say just what's missing" (
+  definitions: [Definition; 5],
+) {
+  var worths = List<Int>(), lacks = List<Set<Text>>(), given = List<(u8, (Text, Text))>()
+  for at, definition in definitions {
+    var text = "{definition.number}", worth = Int(definition.number), lacking = Set<Text>()
+    for earlier in 0..at {
+      if not definition.uses[earlier] { continue }
+      text.add(" + {letters[earlier]}")
+      worth += worths[earlier]
+      lacking.add_all(lacks[earlier])
+    }
+
+    worths.push(worth)
+    lacks.push(if definition.is_left_out { Set.of([letters[at]]) } else { lacking })
+    if not definition.is_left_out { given.push((definition.place, (letters[at], text))) }
+  }
+
+  model = Model([:constants(letters), :random(["X"])])
+  for at, letter in letters {
+    values = [("E[X]", "{letter}^2")] + given.sorted_by(each => each.0).map(each => each.1)
+    if lacks[at].is_empty() {
+      expect "{model.evaluate(model.mean("X"), values)}" == "{worths[at] * worths[at]}"
+    } else {
+      expect model.evaluate(model.mean("X"), values) fails :missing_values(names)
+        and names == lacks[at].keys().sorted()
+    }
+  }
+}
