@@ -21,4 +21,5 @@
 - Multiplication is always written out, `-X^2` is `-(X^2)`, `X^2^3` is refused, and anything to the power 0 is 1.
 - An exponent that doesn't fit in an Int is refused.
 - A formula from another model is refused if it needs a moment of a symbol that this model doesn't declare as random. What the other model had already put in isn't checked against this one.
+- `evaluate` refuses values that go round in a circle, such as a for b and b for a, even if the formula doesn't use them. `substitute` takes those as a swap.
 - `substitute` and `evaluate` refuse a value for a moment that the model already knows, unless it knows it as just one constant or one unknown moment, which then gets the value. They ignore a value that the formula doesn't use, and don't check that the values are possible.

@@ -261,6 +261,37 @@ pub fn Model.substitute(self, original: Formula, values: [(Text, Text)]) -> Form
 
   claim if succeeds { @has_no_repeats(values) }
 
+  formula.substitute(@updated(original), @read_replacements(values))
+}
+
+// Like `substitute`, but the values have to leave just a number. One may use a constant that's
+// given beside it, as in [("E[X^2]", "v + 4"), ("v", "0.1")].
+pub fn Model.evaluate(self, original: Formula, values: [(Text, Text)]) -> Rational fails Problem {
+  claim if succeeds {
+    every point: Point {
+      if @agrees(values, point) {
+        formula.value(original, point)
+          .is_ratio(result.numerator.value(), result.denominator.value())
+      }
+    }
+  }
+
+  claim if succeeds { @has_no_repeats(values) }
+
+  rest = formula.substitute(@updated(original), polynomial.resolve(@read_replacements(values)))
+  rest.to_number()
+    else fail Problem.missing_values(rest.constants() + rest.needs().map(moment => "{moment}"))
+}
+
+fn Model.read_replacements(self, values: [(Text, Text)]) -> Map<Monomial, Polynomial> {
+  claim if succeeds {
+    every point: Point {
+      if @agrees(values, point) { are_true_values(result, point) }
+    }
+  }
+
+  claim if succeeds { @has_no_repeats(values) }
+
   var replacements = Map<Monomial, Polynomial>()
   for done, (name, value) in values {
     invariant every point: Point {
@@ -281,25 +312,7 @@ pub fn Model.substitute(self, original: Formula, values: [(Text, Text)]) -> Form
     replacements[variable] = @read_value(value)
   }
 
-  formula.substitute(@updated(original), replacements)
-}
-
-// Like `substitute`, but the values have to leave just a number.
-pub fn Model.evaluate(self, original: Formula, values: [(Text, Text)]) -> Rational fails Problem {
-  claim if succeeds {
-    every point: Point {
-      if @agrees(values, point) {
-        formula.value(original, point)
-          .is_ratio(result.numerator.value(), result.denominator.value())
-      }
-    }
-  }
-
-  claim if succeeds { @has_no_repeats(values) }
-
-  rest = @substitute(original, values)
-  rest.to_number()
-    else fail Problem.missing_values(rest.constants() + rest.needs().map(moment => "{moment}"))
+  replacements
 }
 
 // Puts what this model knows into a formula, which may come from one that knew less.

@@ -2,6 +2,7 @@
 
 part proofs/polynomial
 
+import ./problem { Problem }
 import ./product { Exponent, Product, value_of }
 import ./proofs/laws
 import ./proofs/powers
@@ -395,6 +396,46 @@ fn substitute_term(
 
   proof variables_make_term(monomial, coefficient, start, variables, values)
   term
+}
+
+// Puts some values into one another, until none of them has a variable that's given a value.
+pub fn resolve(values: Map<Monomial, Polynomial>) -> Map<Monomial, Polynomial> {
+  claim if succeeds {
+    every point: Point {
+      if are_true_values(values, point) { are_true_values(result, point) }
+    }
+  }
+
+  var resolved = Map<Monomial, Polynomial>()
+  while resolved.size < values.size {
+    size_before = resolved.size
+    for variable, value in values {
+      invariant every point: Point {
+        if are_true_values(values, point) { are_true_values(resolved, point) }
+      }
+
+      if resolved.has(variable) { continue }
+      if value.has_variable(used => values.has(used) and not resolved.has(used)) { continue }
+      prove every point: Point {
+        if are_true_values(values, point) { value.is_replaced(resolved, point, point) }
+      } by {
+        if are_true_values(values, point) { true_values_change_nothing(value, resolved, point) }
+      }
+
+      resolved[variable] = value.substitute(resolved)
+    }
+
+    if resolved.size == size_before {
+      stuck = values.keys().filter(variable => not resolved.has(variable))
+      fail Problem.circular(stuck.map(variable => term_text(Rational.from_int(1), variable)))
+    }
+  }
+
+  resolved
+}
+
+fn Polynomial.has_variable(self, passes: fn(Monomial) -> Bool) -> Bool {
+  @terms.any((monomial, _) => monomial.variables().any(((variable, _)) => passes(variable)))
 }
 
 Polynomial is Shown {

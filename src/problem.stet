@@ -20,6 +20,7 @@ pub type Problem =
   | negative_variance(Text)
   | not_replaceable(Text)
   | missing_values(List<Text>)
+  | circular(List<Text>)
   | division_by_zero
   | symbolic_divisor(Text)
 
@@ -45,6 +46,8 @@ Problem is Shown {
       :not_replaceable(text) =>
         "{text} isn't a constant or an unknown moment, so it can't be given a value"
       :missing_values(names) => "no value was given for {names.join(", ")}"
+      :circular(names) =>
+        "the values of {names.join(", ")} can't be worked out, since one of them depends on itself"
       :division_by_zero => "the formula divides by zero"
       :symbolic_divisor(divisor) => "a polynomial can only be divided by a number, not by {divisor}"
     }

@@ -117,3 +117,12 @@ test "values that use each other finish a formula in any order, or say just what
     }
   }
 }
+
+test "values that go round in a circle aren't a number" {
+  model = model_with([])
+  formula = model.mean("a")
+  expect model.evaluate(formula, [("a", "a^2 + 1"), ("b", "2")]) fails :circular(["a"])
+  expect model.evaluate(formula, [("E[X]", "b"), ("a", "b"), ("b", "a")]) fails problem
+    and "{problem}"
+      == "the values of E[X], a, b can't be worked out, since one of them depends on itself"
+}
