@@ -56,3 +56,8 @@ test "any run of tokens is refused, or gives a formula that reads back" (picks: 
   formula = model.mean(text) catch _ { return }
   expect model.mean("{formula}") == formula
 }
+
+test "a name can be a word of any script" {
+  name = each("价格", "मूल्य", "விலை", "น้ำ", "x\u{304}")
+  expect "{Model([:random([name])]).mean("2*{name}")}" == "2*E[{name}]"
+}
