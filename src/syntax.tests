@@ -45,3 +45,17 @@ test "a name is just what the parser reads as one" (text: Text) {
   is_read_back = (parse(text) == :symbol(text)) catch _ { false }
   expect is_name(text) == is_read_back
 }
+
+// This tries both ends of each of Unicode's ranges.
+test "a letter or a mark can continue a name, but a mark can't begin one" {
+  category = each("L", "M")
+  ranges = unicode.category_ranges(category) else panic("Unicode has this category")
+  for range in ranges.chunks(2) {
+    for code in [range[0], range[1]] {
+      char = Char.of(u32(code)) else panic("a letter or a mark is a character")
+      expect is_name("x{char}") and parse("x{char}") == :symbol("x{char}")
+      expect is_name("{char}x") == (category == "L")
+      if category == "M" { expect parse("{char}x") fails :syntax(_) }
+    }
+  }
+}
