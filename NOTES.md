@@ -17,7 +17,7 @@
 - A moment that independence or another declaration already settles may be declared only with the very same formula. The package doesn't solve for other moments or for constants. So E[X*Y] = 6 is refused for independent symbols unless their means are given, and so are E[X^2] and Var[X] together without E[X].
 - The moments that are asked for are always raw ones, such as E[X^2], though a variance or a central moment can be declared to supply them.
 - An independent factor with a mean of 0 makes a product's average 0, and the other factors' moments aren't asked for.
-- A name is letters of any script, digits and underscores, and doesn't begin with a digit. Case matters. E, Var and Cov can be names too.
+- A name is letters of any script with their vowel signs and accents, the digits 0 to 9 and underscores, and begins with a letter or an underscore. Names are compared exactly, so case matters, and so does whether an accent is a separate character. E, Var and Cov can be names too.
 - Multiplication is always written out, `-X^2` is `-(X^2)`, `X^2^3` is refused, and anything to the power 0 is 1.
 - An exponent that doesn't fit in an Int is refused.
 - A formula from another model is refused if it needs a moment of a symbol that this model doesn't declare as random. What the other model had already put in isn't checked against this one.

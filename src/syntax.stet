@@ -140,7 +140,10 @@ fn parse_operand(edit input: Scanner) -> Expression {
   if input.peek() is some('0'..='9' | '.') { return parse_number(edit input) }
   start = input.offset()
   name = input.eat_chars_while(is_name_char)
-  if name.is_empty() { fail input.error("expected a number, a name or a bracket") }
+  if not is_name(name) {
+    fail input.error_at(start, "expected a number, a name or a bracket")
+  }
+
   if not input.eat_token("[") { return :symbol(name) }
 
   statistic: Expression = match name {
@@ -176,8 +179,16 @@ fn parse_number(edit input: Scanner) -> Expression {
   :product([number, if is_negative { :reciprocal(power) } else { power }])
 }
 
-fn is_name_char(char: Char) -> Bool { unicode.is_letter(char) or char is '0'..='9' | '_' }
+fn can_begin_name(char: Char) -> Bool { unicode.is_letter(char) or char == '_' }
+
+// Many scripts write their vowels and accents as marks, which Unicode doesn't count as letters.
+fn is_name_char(char: Char) -> Bool {
+  can_begin_name(char)
+    or char is '0'..='9'
+    or unicode.category(char) is :nonspacing_mark | :spacing_mark | :enclosing_mark
+}
 
 pub fn is_name(text: Str) -> Bool {
-  text.get(0) is some(first) and not first.is_digit() and text.char_list().all(is_name_char)
+  chars = text.char_list()
+  chars.first() is some(first) and can_begin_name(first) and chars.all(is_name_char)
 }
