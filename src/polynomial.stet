@@ -166,6 +166,12 @@ pub fn Polynomial.to_variable(self) -> Monomial? {
     every point: Point { variable.at(point) == @at(point) }
   }
 
+  // Substitution looks up nothing else, so a value for anything else would be silently dropped.
+  claim if result is some(variable) {
+    (any x in variable.constants.factors { variable == constant_variable(x.base) })
+      or any x in variable.moments.factors { variable == moment_variable(x.base) }
+  }
+
   [monomial] = @terms.keys() else return none
   is_variable =
     monomial.random.is_one() and monomial.constants.degree() + monomial.moments.degree() == 1

@@ -47,7 +47,12 @@ pub fn Product.of(take base: Base, exponent: Exponent = 1) -> Product<Base> {
 
 pub fn Product.is_one(self) -> Bool { @factors.is_empty() }
 
-pub fn Product.degree(self) -> i128 { @factors.sum(factor => i128(factor.exponent)) }
+pub fn Product.degree(self) -> i128 {
+  claim result >= @factors.size
+  claim if result == 1 { @factors.size == 1 and self == Product.of(@factors[0].base) }
+
+  @factors.sum(factor => i128(factor.exponent))
+}
 
 pub fn Product.mul(self, other: Product<Base>) -> Product<Base> {
   claim if succeeds {

@@ -31,7 +31,7 @@ test "evaluating never takes a missing value as zero" {
 
 test "only a constant or an unknown moment takes a value, and only one" {
   expect substituted("X", [
-    (each("X", "2*a", "a*b", "a^2", "Var[X]", "1"), "1"),
+    (each("X", "2*a", "a*b", "a^2", "Var[X]", "1", "a*X", "a*E[X]", "E[X]^2", "E[X]*E[Y]"), "1"),
   ]) fails :not_replaceable(_)
   expect substituted("X", [("E[X]", "1")], [:mean("X", "2")]) fails :not_replaceable("E[X]")
   expect substituted("X", [("E[X]", "1"), ("a", "2")], [:mean("X", "a")]) fails :repeated("a")
