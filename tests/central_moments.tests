@@ -54,6 +54,7 @@ test "the first central moment is zero, and says nothing of the mean" {
 test "these facts are about random symbols" {
   expect model_with([:variance("a", "1")]) fails :not_random("a")
   expect model_with([:covariance("X", "W", "1")]) fails :undeclared("W")
+  expect model_with([:covariance("a", "X", "1")]) fails :not_random("a")
   expect model_with([:uncorrelated(["W"])]) fails :undeclared("W")
   expect model_with([:uncorrelated(["X", "Y", "X"])]) fails :repeated("X")
 }

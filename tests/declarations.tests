@@ -122,3 +122,12 @@ test "a moment of any shape has to agree with independence" {
     expect Model(independent + [moment_of(powers, false, "{value + 1}")]) fails :conflict(_)
   }
 }
+
+// The proofs take the product that's read from a declaration on trust.
+test "a declaration is about the very moment that it writes, however high its powers" (
+  exponents: [u32; 4],
+) {
+  product = product_text(List.filled_by(4, i => (names[i], Int(exponents[i]) + 1)))
+  model = Model(symbols + [Declaration.mean(product, "a")])
+  expect model.mean(product) == model.mean("a")
+}

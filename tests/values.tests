@@ -14,6 +14,16 @@ test "one formula can be evaluated with different values" {
   expect model.evaluate(spread, [("a", "-1/2"), ("b", "1"), ("c", "7")]).to_float() == 0.25
 }
 
+test "constants are listed in order, each of them once" {
+  expect model_with([]).mean("c*X + b*c + a^2*Y").constants() == ["a", "b", "c"]
+}
+
+test "a fraction has a float even if its parts are too long for one" {
+  model = model_with([])
+  expect model.evaluate(model.mean("(1e400 + 1) / 4e400"), []).to_float() == 0.25
+  expect model.evaluate(model.mean("1e400"), []).to_float() is none
+}
+
 test "what isn't given a value stays in the formula" {
   expect substituted("a*X^2*Y + b*Z", [("E[Y*X^2]", "2*c")]) == "2*a*c + b*E[Z]"
 }
