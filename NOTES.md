@@ -3,6 +3,10 @@
 ## Open questions
 - **May "uncorrelated" settle E[X*Y]?** The spec says that it never stands in for independence. We take it as the known fact Cov[X, Y] = 0, which is what the word means. So it settles E[X*Y] and no other moment: E[X^2*Y] and E[X*Y*Z] stay unknown.
 - **Is a symbol that isn't declared random a constant?** We ask for constants to be declared too, and refuse any other name. Otherwise a misspelled random symbol would silently lose its variance.
+- **Should true declarations be solved for what they imply?** We refuse them as a conflict, which is never wrong but turns away true facts: E[X] = 2 and E[X*Y] = 6 for independent symbols, or E[X^2] = 5 and Var[X] = 1 without the mean. Solving would give E[Y] = 3 in the first, but the second has two answers.
+- **Should `evaluate` refuse impossible values?** It doesn't check them, so E[X] = 2 and E[X^2] = 1 give a variance of -3, though a model refuses the same two as declarations. Inside a larger total, that slip can give a number that looks right. Checking would cost a variance for each symbol on every call.
+- **Should a formula be able to divide by a constant?** We take "polynomial" strictly, so X/n is refused, and 1/n has to be a constant of its own. Allowing it would make the answers fractions of polynomials.
+- **Do long products of sums matter?** We expand in full, as the spec says, so the variance of (1 + R1)*(1 + R2)*… takes minutes by 14 factors. Averaging independent factors before expanding them would be quick.
 
 ## Rules that must always hold
 1. The formula that I get is exactly right for every distribution that fits what I declared. Nothing is rounded.
