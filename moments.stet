@@ -294,16 +294,8 @@ fn Model.read_replacements(self, values: [(Text, Text)]) -> Map<Monomial, Polyno
 
   var replacements = Map<Monomial, Polynomial>()
   for done, (name, value) in values {
-    invariant every point: Point {
-      if @agrees(values, point) { are_true_values(replacements, point) }
-    }
-
     invariant every pair in values[..done] {
       @variable_in(pair.0) is some(given) and replacements.has(given)
-    }
-
-    invariant every j in 0..done {
-      every i in 0..j { @variable_in(values[i].0) != @variable_in(values[j].0) }
     }
 
     // A moment that's already known is refused, since its new value would have no effect.

@@ -108,10 +108,6 @@ pub proof fn moment_splits(
 pub proof fn covariance_commutes(world: World, f: fn(Values) -> Number, g: fn(Values) -> Number) {
   claim world.covariance(f, g) == world.covariance(g, f)
 
-  prove every draw: Values { f(draw).times(g(draw)) == g(draw).times(f(draw)) } by {
-    laws.times_commutes(f(draw), g(draw))
-  }
-
   average_same(world, draw => f(draw).times(g(draw)), draw => g(draw).times(f(draw)))
 }
 

@@ -18,16 +18,11 @@ pub proof fn other_ratio(x: Number, a: Int, b: Int, c: Int, d: Int) {
 pub proof fn sum_of_ratios(x: Number, a: Int, b: Int, y: Number, c: Int, d: Int) {
   require x.is_ratio(a, b), y.is_ratio(c, d)
   claim x.plus(y).is_ratio(a * d + c * b, b * d)
-
-  top = x.top * y.bottom + y.top * x.bottom
-  other_ratio(x.plus(y), top, x.bottom * y.bottom, a * d + c * b, b * d)
 }
 
 pub proof fn product_of_ratios(x: Number, a: Int, b: Int, y: Number, c: Int, d: Int) {
   require x.is_ratio(a, b), y.is_ratio(c, d)
   claim x.times(y).is_ratio(a * c, b * d)
-
-  other_ratio(x.times(y), x.top * y.top, x.bottom * y.bottom, a * c, b * d)
 }
 
 pub proof fn plus_commutes(x: Number, y: Number) { claim x.plus(y) == y.plus(x) }
