@@ -18,6 +18,8 @@
 - Declarations aren't solved for other moments or for constants. A moment that independence or another declaration already settles may be declared only with the very same formula. So E[X*Y] = 6 is refused for independent symbols unless their means are given, and so are E[X^2] and Var[X] together without E[X].
 - The moments that are asked for are always raw ones, such as E[X^2], though a variance or a central moment can be declared to supply them.
 - An independent factor with a mean of 0 makes a product's average 0, and the other factors' moments aren't asked for.
+- A declared central moment of a square, such as that of X^4, is checked in its own terms too: it can't be negative, or less than the square of the central moment of X^2. A raw moment is checked only as a raw one, apart from variances and covariances.
+- `substitute` checks its values as it puts them in, all at once, so giving `a - 4` for v and 1 for a leaves v with a constant in it, which passes. A formula doesn't remember the values that were put in, so values that are impossible only together have to be given in one call to be refused.
 - A name is letters of any script with their vowel signs and accents, the digits 0 to 9 and underscores, and begins with a letter or an underscore. Names are compared exactly, so case matters, and so does whether an accent is a separate character. E, Var and Cov can be names too.
 - Multiplication is always written out, `-X^2` is `-(X^2)`, `X^2^3` is refused, and anything to the power 0 is 1.
 - An exponent that doesn't fit in an Int is refused.

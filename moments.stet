@@ -4,6 +4,7 @@ pub module
 
 part src/spec/declarations, src/proofs/model
 
+import ./src/condition { Conditions }
 import ./src/fact { Fact }
 import ./src/formula
 import ./src/independence { Independence, hold_in }
@@ -48,7 +49,7 @@ pub type Declaration =
   | uncorrelated(List<Text>)
 
 // Some symbols, and what's known about them.
-pub type Model { symbols: Symbols, knowledge: Knowledge }
+pub type Model { symbols: Symbols, knowledge: Knowledge, conditions: Conditions }
 
 // Whether all that the model knows is true of a world.
 spec fn Model.fits(self, world: World) -> Bool { @knowledge.fits(world) }
@@ -62,7 +63,7 @@ spec fn Model.is_worth(self, answer: Formula, expression: Expression) -> Bool {
   }
 }
 
-// The declarations may come in any order.
+// The declarations may come in any order. It fails if they make some moments impossible.
 pub fn Model.new(declarations: [Declaration]) -> Model fails Problem {
   // The model takes nothing for granted that wasn't declared, and drops nothing that was.
   claim if succeeds {
@@ -81,9 +82,10 @@ pub fn Model.new(declarations: [Declaration]) -> Model fails Problem {
 
   symbols = declared_symbols(declarations)
   knowledge = Knowledge.new(declared_independence(declarations, symbols))
-  var model = Model { symbols, knowledge }
+  var model = Model { symbols, knowledge, conditions: Conditions.new() }
   facts = model.declared_facts(declarations)
   model.knowledge.learn_all(facts)
+  model.conditions.add_declared(facts, model.knowledge)
   model
 }
 
@@ -249,7 +251,8 @@ pub fn Model.covariance(self, left: Str, right: Str) -> Formula fails Problem {
 }
 
 // Gives values to some constants and unknown moments, as in [("a", "2*b"), ("E[X^3]", "0.5")], and
-// leaves the rest. They're all replaced at once, and the formula needn't use every one.
+// leaves the rest. They're all replaced at once, and the formula needn't use every one. It fails if
+// they make some moments impossible.
 pub fn Model.substitute(self, original: Formula, values: [(Text, Text)]) -> Formula fails Problem {
   claim if succeeds {
     every point: Point {
@@ -261,7 +264,10 @@ pub fn Model.substitute(self, original: Formula, values: [(Text, Text)]) -> Form
 
   claim if succeeds { @has_no_repeats(values) }
 
-  formula.substitute(@updated(original), @read_replacements(values))
+  updated = @updated(original)
+  replacements = @read_replacements(values)
+  @conditions.check(replacements, @knowledge)
+  formula.substitute(updated, replacements)
 }
 
 // Like `substitute`, but the values have to leave just a number. One may use a constant that's
@@ -278,7 +284,10 @@ pub fn Model.evaluate(self, original: Formula, values: [(Text, Text)]) -> Ration
 
   claim if succeeds { @has_no_repeats(values) }
 
-  rest = formula.substitute(@updated(original), polynomial.resolve(@read_replacements(values)))
+  updated = @updated(original)
+  replacements = polynomial.resolve(@read_replacements(values))
+  @conditions.check(replacements, @knowledge)
+  rest = formula.substitute(updated, replacements)
   rest.to_number()
     else fail Problem.missing_values(rest.constants() + rest.needs().map(moment => "{moment}"))
 }

@@ -33,9 +33,11 @@ pub fn Fact.statistic(self) -> Text {
   match @product.factors {
     [x] if x.exponent == 2 => "Var[{x.base}]"
     [x, y] if @product.degree() == 2 => "Cov[{x.base}, {y.base}]"
-    else => {
-      powers = @product.factors.map(x => power_text("({x.base} - E[{x.base}])", x.exponent))
-      "E[{powers.join("*")}]"
-    }
+    else => "E[{centered_text(@product)}]"
   }
+}
+
+// Writes a product with each symbol's mean subtracted, as in (X - E[X])^2.
+pub fn centered_text(product: Product<Text>) -> Text {
+  product.factors.map(x => power_text("({x.base} - E[{x.base}])", x.exponent)).join("*")
 }

@@ -58,9 +58,6 @@ pub fn Knowledge.learn_all(edit self, take facts: List<Fact>) {
     }
 
     @learn(fact)
-
-    // This catches the common slip of giving a variance as E[X^2].
-    if fact.product.factors is [x] and x.exponent == 2 { _ = @variance(Polynomial.random(x.base)) }
   }
 }
 
@@ -224,6 +221,21 @@ fn Knowledge.central_moment(self, product: Product<Text>) -> Polynomial {
     }
   }
 
+  centered = @centered(product)
+  proof deviations_average(self, centered, product)
+  @mean(centered)
+}
+
+// Returns a product with each symbol's mean subtracted.
+pub fn Knowledge.centered(self, product: Product<Text>) -> Polynomial {
+  claim if succeeds {
+    every point: Point {
+      if @fits(point.world) {
+        result.at(point) == deviations(product, product.factors.size, point)
+      }
+    }
+  }
+
   var centered = Polynomial.one()
   for done, factor in product.factors {
     // So far, this is the product of the earlier symbols' distances from their means.
@@ -237,8 +249,7 @@ fn Knowledge.central_moment(self, product: Product<Text>) -> Polynomial {
     proof next_deviation_multiplies(product, done)
   }
 
-  proof deviations_average(self, centered, product)
-  @mean(centered)
+  centered
 }
 
 fn Knowledge.moment(self, product: Product<Text>) -> Polynomial {

@@ -421,7 +421,7 @@ pub fn resolve(values: Map<Monomial, Polynomial>) -> Map<Monomial, Polynomial> {
       }
 
       if resolved.has(variable) { continue }
-      if value.has_variable(used => values.has(used) and not resolved.has(used)) { continue }
+      if value.variables().any(used => values.has(used) and not resolved.has(used)) { continue }
       prove every point: Point {
         if are_true_values(values, point) { value.is_replaced(resolved, point, point) }
       } by {
@@ -440,8 +440,9 @@ pub fn resolve(values: Map<Monomial, Polynomial>) -> Map<Monomial, Polynomial> {
   resolved
 }
 
-fn Polynomial.has_variable(self, passes: fn(Monomial) -> Bool) -> Bool {
-  @terms.any((monomial, _) => monomial.variables().any(((variable, _)) => passes(variable)))
+// Returns each constant and each unknown moment, once for every term that it's in.
+pub fn Polynomial.variables(self) -> List<Monomial> {
+  @terms.keys().flat_map(monomial => monomial.variables().map(((variable, _)) => variable))
 }
 
 Polynomial is Shown {

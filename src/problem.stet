@@ -18,6 +18,8 @@ pub type Problem =
   | not_constant(Text)
   | conflict(Conflict)
   | negative_variance(Text)
+  | negative_square(Text)
+  | covariance_too_large(Text, Text)
   | not_replaceable(Text)
   | missing_values(List<Text>)
   | circular(List<Text>)
@@ -43,6 +45,9 @@ Problem is Shown {
         "{statistic} is declared to be {declared}, but the other declarations make it {implied}"
       :negative_variance(of) =>
         "the declared moments are impossible, since they make Var[{of}] negative"
+      :negative_square(square) => "the moments are impossible, since they make E[{square}] negative"
+      :covariance_too_large(x, y) => "the moments are impossible, since they make "
+        + "the square of Cov[{x}, {y}] more than Var[{x}] times Var[{y}]"
       :not_replaceable(text) =>
         "{text} isn't a constant or an unknown moment, so it can't be given a value"
       :missing_values(names) => "no value was given for {names.join(", ")}"

@@ -77,6 +77,17 @@ pub fn Product.mul(self, other: Product<Base>) -> Product<Base> {
   Product { factors }
 }
 
+// Returns none if an exponent is odd.
+pub fn Product.square_root(self) -> Product<Base>? {
+  var root = copy @factors
+  for edit factor in root {
+    if factor.exponent % 2 == 1 { return none }
+    factor.exponent /= 2
+  }
+
+  Product { factors: root }
+}
+
 // Returns the factors whose bases pass a test, and then the others.
 pub fn Product.partition(self, passes: pure fn(Base) -> Bool) -> (Product<Base>, Product<Base>) {
   passed = @factors.filter(factor => passes(factor.base))

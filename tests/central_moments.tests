@@ -64,10 +64,14 @@ test "a variance that comes out as a negative number is refused" {
   expect model_with([:mean("X^2", "1"), :mean("X", "2")]) fails :negative_variance("X")
   expect variance("X", [:mean("X^2", "4"), :mean("X", "2")]) == "0"
 
-  too_close: List<Declaration> = [
+  // Each two of these could be so opposed, but not all three.
+  opposed: List<Declaration> = [
     :variance("X", "1"),
     :variance("Y", "1"),
-    :covariance("X", "Y", "2"),
+    :variance("Z", "1"),
+    :covariance("X", "Y", "-0.9"),
+    :covariance("X", "Z", "-0.9"),
+    :covariance("Y", "Z", "-0.9"),
   ]
-  expect variance("X - Y", too_close) fails :negative_variance("X - Y")
+  expect variance("X + Y + Z", opposed) fails :negative_variance("X + Y + Z")
 }

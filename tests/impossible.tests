@@ -85,3 +85,56 @@ test "a given joint moment is checked against the declared variances" {
   expect evaluated(model, "X*Y", [("E[X*Y]", "4")]) == "4"
   expect evaluated(model, "X*Y", [("E[X*Y]", "4.1")]) == too_large
 }
+
+test "a central moment is checked, even where the raw ones aren't known" {
+  expect model_with([:central_moment("X^4", "-1")]) fails :negative_square("(X - E[X])^4")
+  expect model_with([
+    :central_moment("X^2*Y^2", "3"),
+    :covariance("X", "Y", "2"),
+  ]) fails :negative_variance("(X - E[X])*(Y - E[Y])")
+  expect model_with([:central_moment("X^4", "3"), :variance("X", "2")]) fails :negative_variance(
+    "(X - E[X])^2"
+  )
+  expect refusal([:central_moment("X^4", "4"), :variance("X", "2"), :central_moment("X^3", "-9")])
+    == "accepted"
+}
+
+test "a statistic is checked if its constants cancel, and passes if one is left" {
+  expect model_with([:mean("X", "a"), :mean("X^2", "a^2 - 1")]) fails :negative_variance("X")
+  expect refusal([:variance("X", "-a^2 - 1")]) == "accepted"
+  expect refusal([:variance("X", "0"), :variance("Y", "a"), :covariance("X", "Y", "1")])
+    == "accepted"
+}
+
+test "a negative variance is named, and not a covariance that it makes too large" {
+  expect model_with([
+    :covariance("X", "Y", "0.1"),
+    :variance("X", "1"),
+    :variance("Y", "-1"),
+  ]) fails :negative_variance("Y")
+}
+
+test "substituted values are checked as they're put in, which is all at once" {
+  model = model_with([:variance("X", "a")])
+  spread = model.variance("X")
+  expect "{model.substitute(spread, [("a", "b"), ("b", "-1")])}" == "b"
+  expect model.substitute(spread, [("E[Y]", "b"), ("E[Y^2]", "b^2 - 1")]) fails :negative_variance(
+    "Y"
+  )
+}
+
+test "a value is checked when it's passed on to another moment" {
+  model = model_with([:independent([["X"], ["Y"]]), :mean("Y", "1")])
+  expect evaluated(model, "a", [("E[X^2*Y]", "-5")]) == negative_square
+}
+
+test "a declared square is checked, even if independence already settles it" {
+  expect model_with([
+    :independent([["X"], ["Y"]]),
+    :mean("X", "a"),
+    :mean("X^2", "(a^2 - 1)/2"),
+    :mean("Y", "1"),
+    :mean("Y^2", "2"),
+    :mean("X^2*Y^2", "a^2 - 1"),
+  ]) fails :negative_variance("X*Y")
+}

@@ -1,0 +1,136 @@
+// Refuses moments that no distribution has.
+
+import ./fact { Fact, centered_text }
+import ./knowledge { Knowledge }
+import ./polynomial { Monomial, Polynomial }
+import ./problem { Problem }
+import ./product { Product }
+import ./rational { Rational }
+
+// Something that's true of every distribution. Each text names the quantity whose statistic it is.
+type Condition =
+  // A variance isn't negative.
+  | variance(Text, Polynomial)
+  // The average of a square isn't negative.
+  | mean_square(Text, Polynomial)
+  // The square of a covariance is at most the product of the two variances.
+  | covariance(Spread, Spread, Polynomial)
+
+data Spread { name: Text, variance: Polynomial }
+
+fn Condition.variables(self) -> List<Monomial> {
+  match self {
+    :variance(_, value) | :mean_square(_, value) => value.variables()
+    :covariance(left, right, value) =>
+      left.variance.variables() + right.variance.variables() + value.variables()
+  }
+}
+
+// Returns what's wrong, given some values. Nothing is, unless each statistic comes out as a number.
+fn Condition.fault(self, values: Map<Monomial, Polynomial>) -> Problem? {
+  match self {
+    :variance(of, value) => {
+      variance = try number_from(value, values)
+      if variance.is_negative() { :negative_variance(of) } else { none }
+    }
+    :mean_square(square, value) => {
+      mean = try number_from(value, values)
+      if mean.is_negative() { :negative_square(square) } else { none }
+    }
+    :covariance(left, right, value) => {
+      (x, y) = (try number_from(left.variance, values), try number_from(right.variance, values))
+      covariance = try number_from(value, values)
+
+      // A negative variance has a condition of its own, which names the real fault.
+      if x.is_negative() or y.is_negative() { return none }
+      slack = x.mul(y).add(covariance.mul(covariance).neg())
+      if slack.is_negative() { :covariance_too_large(left.name, right.name) } else { none }
+    }
+  }
+}
+
+fn number_from(statistic: Polynomial, values: Map<Monomial, Polynomial>) -> Rational? {
+  statistic.substitute(values).to_number()
+}
+
+// The conditions on a model's declarations that values could still break. `using` has the places
+// of those that each constant or unknown moment is in, so that a call on a large model only checks
+// what its own values reach.
+pub type Conditions { open: List<Condition>, using: Map<Monomial, List<Size>> }
+
+pub fn Conditions.new() -> Conditions { Conditions { open: [], using: Map() } }
+
+// Fails if the declared moments are impossible. `knowledge` has learned all the facts.
+pub fn Conditions.add_declared(edit self, facts: [Fact], knowledge: Knowledge) {
+  for fact in facts {
+    for condition in conditions_on(fact.product, fact.is_central, knowledge) {
+      if condition.fault(Map()) is some(problem) { fail problem }
+      variables = condition.variables()
+      if variables.is_empty() { continue }
+      for variable in variables { @using.get_or_insert(variable, []).push(@open.size) }
+      @open.push(condition)
+    }
+  }
+}
+
+// Fails if these values, all put in at once, make the declared or the given moments impossible.
+pub fn Conditions.check(self, values: Map<Monomial, Polynomial>, knowledge: Knowledge) {
+  var reached = Set<Size>()
+  for variable, _ in values {
+    if @using.get(variable) is some(places) { reached.extend(places) }
+    for given in variable.moments.factors {
+      for condition in conditions_on(given.base.product, false, knowledge) {
+        if condition.fault(values) is some(problem) { fail problem }
+      }
+    }
+  }
+
+  for place in reached {
+    if @open[place].fault(values) is some(problem) { fail problem }
+  }
+}
+
+// Returns the conditions that apply once a moment of this product is declared or given.
+fn conditions_on(
+  product: Product<Text>,
+  is_central: Bool,
+  knowledge: Knowledge,
+) -> List<Condition> {
+  if product.factors is [x, y] and product.degree() == 2 {
+    covariance = knowledge.covariance(Polynomial.random(x.base), Polynomial.random(y.base))
+
+    // Any two variances allow this, and a large model has many such pairs.
+    if covariance.terms.is_empty() { return [] }
+    return [:covariance(spread(x.base, knowledge), spread(y.base, knowledge), covariance)]
+  }
+
+  root = product.square_root() else return []
+  base = Polynomial.of(Monomial { random: root }, Rational.from_int(1))
+  raw = square_conditions(base, "{root}", "{product}", knowledge)
+
+  // A symbol's second central moment is its variance, which is there already.
+  if not is_central or product.degree() == 2 { return raw }
+  raw + square_conditions(
+    knowledge.centered(root),
+    centered_text(root),
+    centered_text(product),
+    knowledge,
+  )
+}
+
+fn square_conditions(
+  base: Polynomial,
+  base_text: Str,
+  square_text: Str,
+  knowledge: Knowledge,
+) -> List<Condition> {
+  [
+    :variance(base_text, knowledge.covariance(base, base)),
+    :mean_square(square_text, knowledge.mean(base.mul(base))),
+  ]
+}
+
+fn spread(name: Str, knowledge: Knowledge) -> Spread {
+  symbol = Polynomial.random(name)
+  Spread { name, variance: knowledge.covariance(symbol, symbol) }
+}
