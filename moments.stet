@@ -6,6 +6,7 @@ part src/spec/declarations, src/proofs/model
 
 import ./src/condition { Conditions }
 import ./src/fact { Fact }
+import ./src/factored { Factored, product_of, sum_of }
 import ./src/formula
 import ./src/independence { Independence, hold_in }
 import ./src/knowledge { Knowledge }
@@ -345,55 +346,27 @@ fn Model.read(self, text: Str) -> Polynomial {
 fn Model.expand(self, expression: Expression) -> Polynomial {
   claim if succeeds { @expands_to(expression, result) }
 
+  @factored(expression).expanded()
+}
+
+fn Model.factored(self, expression: Expression) -> Factored {
   match expression {
-    :number(value) => Polynomial.number(value)
+    :number(value) => :whole(Polynomial.number(value))
     :symbol(name) => match @symbols.kind(name) {
-      :constant => Polynomial.constant(name)
-      :random => Polynomial.random(name)
+      :constant => :whole(Polynomial.constant(name))
+      :random => :whole(Polynomial.random(name))
     }
-    :sum(terms) => {
-      var sum = Polynomial.zero()
-      for done, term in terms {
-        invariant every point: Point {
-          if @fits(point.world) { sum.at(point) == meaning.sum(terms[..done], @symbols, point) }
-        }
-
-        sum.add(@expand(term))
-      }
-
-      sum
-    }
-    :product(factors) => {
-      var product = Polynomial.one()
-      for done, factor in factors {
-        invariant every point: Point {
-          if @fits(point.world) {
-            product.at(point) == meaning.product(factors[..done], @symbols, point)
-          }
-        }
-
-        product = product.mul(@expand(factor))
-      }
-
-      product
-    }
-    :negation(inner) => @expand(inner).neg()
-    :reciprocal(divisor) => reciprocal(@expand(divisor))
-    :power(base, exponent) => @expand(base).pow(exponent)
-    :mean(inner) => {
-      polynomial = @expand(inner)
-      proof same_mean(self, inner, polynomial)
-      @knowledge.mean(polynomial)
-    }
-    :variance(inner) => {
-      polynomial = @expand(inner)
-      proof same_covariance(self, inner, inner, polynomial, polynomial)
-      @knowledge.variance(polynomial)
-    }
+    :sum(terms) => sum_of(terms.map(term => @factored(term)))
+    :product(factors) => product_of(factors.map(factor => @factored(factor)))
+    :negation(inner) => @factored(inner).neg()
+    :reciprocal(divisor) => :whole(reciprocal(@expand(divisor)))
+    :power(base, exponent) => :whole(@expand(base).pow(exponent))
+    :mean(inner) => :whole(@knowledge.mean(@expand(inner)))
+    :variance(inner) => :whole(@knowledge.variance(@expand(inner)))
     :covariance(left, right) => {
       (first, second) = (@expand(left), @expand(right))
       proof same_covariance(self, left, right, first, second)
-      @knowledge.covariance(first, second)
+      :whole(@knowledge.covariance(first, second))
     }
   }
 }
