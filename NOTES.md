@@ -20,6 +20,7 @@
 - An independent factor with a mean of 0 makes a product's average 0, and the other factors' moments aren't asked for.
 - A declared central moment of a square, such as that of X^4, is checked in its own terms too: it can't be negative, or less than the square of the central moment of X^2. A raw moment is checked only as a raw one, apart from variances and covariances.
 - `substitute` checks its values as it puts them in, all at once, so giving `a - 4` for v and 1 for a leaves v with a constant in it, which passes. A formula doesn't remember the values that were put in, so values that are impossible only together have to be given in one call to be refused.
+- The refusal of a formula's negative variance names the formula multiplied out, unless that could take more than 10,000 terms. Then it names it in factors.
 - A name is letters of any script with their vowel signs and accents, the digits 0 to 9 and underscores, and begins with a letter or an underscore. Names are compared exactly, so case matters, and so does whether an accent is a separate character. E, Var and Cov can be names too.
 - Multiplication is always written out, `-X^2` is `-(X^2)`, `X^2^3` is refused, and anything to the power 0 is 1.
 - An exponent that doesn't fit in an Int is refused.

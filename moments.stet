@@ -4,6 +4,7 @@ pub module
 
 part src/spec/declarations, src/proofs/model
 
+import ./src/averaging
 import ./src/condition { Conditions }
 import ./src/fact { Fact }
 import ./src/factored { Factored, product_of, sum_of }
@@ -361,8 +362,8 @@ fn Model.factored(self, expression: Expression) -> Factored {
     :negation(inner) => @factored(inner).neg()
     :reciprocal(divisor) => :whole(reciprocal(@expand(divisor)))
     :power(base, exponent) => :whole(@expand(base).pow(exponent))
-    :mean(inner) => :whole(@knowledge.mean(@expand(inner)))
-    :variance(inner) => :whole(@knowledge.variance(@expand(inner)))
+    :mean(inner) => :whole(averaging.mean(@factored(inner), @knowledge))
+    :variance(inner) => :whole(averaging.variance(@factored(inner), @knowledge))
     :covariance(left, right) => {
       (first, second) = (@expand(left), @expand(right))
       proof same_covariance(self, left, right, first, second)

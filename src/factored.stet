@@ -46,7 +46,47 @@ fn added(terms: [Factored]) -> Polynomial {
 }
 
 fn multiplied(factors: [Factored]) -> Polynomial {
+  polynomials = factors.map(factor => factor.expanded())
+
+  // A sum may only turn out to be 0 once it's expanded.
+  if polynomials.any(polynomial => polynomial.terms.is_empty()) { return Polynomial.zero() }
   var product = Polynomial.one()
-  for factor in factors { product = product.mul(factor.expanded()) }
+  for polynomial in polynomials { product = product.mul(polynomial) }
   product
+}
+
+// Returns the random symbols, each as often as it's used.
+pub fn Factored.symbols(self) -> List<Text> {
+  match self {
+    :whole(polynomial) => polynomial.symbols()
+    :sum(parts) | :product(parts) => parts.flat_map(part => part.symbols())
+  }
+}
+
+// A message can't wait for a long product to be multiplied out.
+const most_terms_printed = 10_000.0
+
+pub fn Factored.text(self) -> Text {
+  if @most_terms() <= most_terms_printed { "{@expanded()}" } else { @text_in_factors() }
+}
+
+// It's a float, since 64 factors can have more terms than an Int holds.
+fn Factored.most_terms(self) -> F64 {
+  match self {
+    :whole(polynomial) => F64(polynomial.terms.size)
+    :sum(terms) => terms.sum(term => term.most_terms())
+    :product(factors) => {
+      var count = 1.0
+      for factor in factors { count *= factor.most_terms() }
+      count
+    }
+  }
+}
+
+fn Factored.text_in_factors(self) -> Text {
+  match self {
+    :whole(polynomial) => "{polynomial}"
+    :sum(terms) => terms.map(term => term.text_in_factors()).join(" + ")
+    :product(factors) => factors.map(factor => "({factor.text_in_factors()})").join("*")
+  }
 }

@@ -117,6 +117,20 @@ pub fn are_independent(
   })))
 }
 
+// Whether this declaration lists every symbol, and no group has symbols from two of the lists.
+pub fn Independence.keeps_apart(self, lists: [List<Text>]) -> Bool {
+  var user_of = Map<Size, Size>()
+  for index, names in lists {
+    for name in names {
+      group = @group_of.get(name) else return false
+      if user_of.get(group) is some(user) and user != index { return false }
+      user_of[group] = index
+    }
+  }
+
+  true
+}
+
 // Returns the parts whose averages multiply to give this product's. A declaration that splits a
 // product also covers its parts, so it doesn't matter which one is tried first.
 pub fn independent_parts(product: Product<Text>, declared: [Independence]) -> List<Product<Text>> {

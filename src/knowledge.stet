@@ -138,21 +138,9 @@ pub fn Knowledge.mean(self, polynomial: Polynomial) -> Polynomial {
   total
 }
 
-pub fn Knowledge.variance(self, polynomial: Polynomial) -> Polynomial {
-  claim if succeeds {
-    every point: Point {
-      if @fits(point.world) {
-        result.at(point) == polynomial.covariance(polynomial, point.world)
-      }
-    }
-  }
-
-  variance = @covariance(polynomial, polynomial)
-  if variance.to_number() is some(number) and number.is_negative() {
-    fail Problem.negative_variance("{polynomial}")
-  }
-
-  variance
+// Whether one declaration puts each list's symbols in groups that no other list uses.
+pub fn Knowledge.are_mutually_independent(self, lists: [List<Text>]) -> Bool {
+  @independence.any(independence => independence.keeps_apart(lists))
 }
 
 // Adds up E[s*t] - E[s]*E[t] for each term s on the left and t on the right. Independent pairs add

@@ -183,6 +183,11 @@ pub fn Polynomial.is_constant(self) -> Bool {
   @terms.all((monomial, _) => monomial.moments.is_one() and monomial.random.is_one())
 }
 
+// Returns each random symbol, once for every term that it's in.
+pub fn Polynomial.symbols(self) -> List<Text> {
+  @terms.keys().flat_map(monomial => monomial.random.factors.map(factor => factor.base))
+}
+
 // Whether some term is this moment times a number.
 pub fn Polynomial.has_term(self, moment: RawMoment) -> Bool {
   @terms.has(Monomial { moments: Product.of(moment) })

@@ -13,19 +13,21 @@ fn check(question: Str, expected: Str, work: fn() -> Text fails moments.Problem)
 
 fn numbered(count: Size) -> List<Text> { List.filled_by(count, index => "X{index}") }
 
-// Each symbol has the mean m and the variance v.
-fn alike(names: [Text]) -> List<Declaration> {
+fn growth(names: [Text]) -> Text { names.map(name => "(1 + {name})").join("*") }
+
+// Each symbol has the same mean and the same variance.
+fn alike(names: [Text], mean: Str = "m", variance: Str = "v") -> List<Declaration> {
   var declarations: List<Declaration> = [:constants(["m", "v"]), :random(names)]
   for name in names {
-    declarations.push(:mean(name, "m"))
-    declarations.push(:variance(name, "v"))
+    declarations.push(:mean(name, mean))
+    declarations.push(:variance(name, variance))
   }
 
   declarations
 }
 
-fn independent_model(names: [Text]) -> Model {
-  var declarations = alike(names)
+fn independent_model(names: [Text], mean: Str = "m", variance: Str = "v") -> Model {
+  var declarations = alike(names, mean, variance)
   declarations.push(:independent(names.map(name => List.filled(1, name))))
   Model(declarations)
 }
@@ -51,6 +53,39 @@ fn main() {
   check("mean of 1,000 independent factors", "m^1000", () => {
     names = numbered(1000)
     "{independent_model(names).mean(names.join("*"))}"
+  })
+
+  check("variance of 30 returns in constants", "true", () => {
+    names = numbered(30)
+    model = independent_model(names)
+    "{model.variance(growth(names)) == model.mean("(v + (1+m)^2)^30 - (1+m)^60")}"
+  })
+
+  check("variance of 360 returns in numbers", "true", () => {
+    names = numbered(360)
+    model = independent_model(names, "0.05", "0.01")
+    "{model.variance(growth(names)) == model.mean("(89/80)^360 - (441/400)^360")}"
+  })
+
+  check("variance of 199 deposits, each compounded", "true", () => {
+    names = numbered(199)
+    var balance = "0"
+    for name in names { balance = "({balance} + 1)*(1 + {name})" }
+
+    // After n deposits the mean is n, and the next adds (n + 1)^2 to twice the variance.
+    var expected = "0"
+    for n in 0..names.size { expected.add(" + 2^{names.size - 1 - n}*{n + 1}^2") }
+    model = independent_model(names, "0", "1")
+    "{model.variance(balance) == model.mean(expected)}"
+  })
+
+  check("values for 300 symbols and all their pairs", "300", () => {
+    names = numbered(300)
+    model = Model([:random(names)])
+    spread = model.variance(names.join(" + "))
+    values: List<(Text, Text)> =
+      spread.needs().map(moment => ("{moment}", if moment.powers()[0].1 == 2 { "2" } else { "1" }))
+    "{model.evaluate(spread, values)}"
   })
 
   check("needs of a 12th power of 6 terms", "6188", () => {
