@@ -6,7 +6,7 @@ import ./proofs/averages
 import ./proofs/laws
 import ./proofs/sums
 import ./spec/number { Number, product_over }
-import ./spec/world { World, are_in_other_groups }
+import ./spec/world { Powers, World, are_in_other_groups, powers_of }
 
 // One declaration that some groups of symbols are mutually independent. It says nothing about two
 // symbols in one group, or about a symbol that it doesn't list.
@@ -26,8 +26,8 @@ pub fn Independence.new(groups: [List<Text>]) -> Independence {
   claim if succeeds {
     every world: World { result.holds_in(world) == world.has_independent(groups) }
   } by {
-    prove every left: Product<Text> {
-      every right: Product<Text> {
+    prove every left: Powers {
+      every right: Powers {
         result.separates(left, right) == are_in_other_groups(left, right, groups)
       }
     }
@@ -45,7 +45,7 @@ pub fn Independence.new(groups: [List<Text>]) -> Independence {
 }
 
 // Whether this declaration lists every symbol of both products, and no group has one of each.
-spec fn Independence.separates(self, left: Product<Text>, right: Product<Text>) -> Bool {
+spec fn Independence.separates(self, left: Powers, right: Powers) -> Bool {
   every a in left.factors {
     every b in right.factors {
       @group_of.has(a.base) and @group_of.has(b.base) and @group_of[a.base] != @group_of[b.base]
@@ -55,8 +55,8 @@ spec fn Independence.separates(self, left: Product<Text>, right: Product<Text>) 
 
 pub spec fn Independence.holds_in(self, world: World) -> Bool {
   opaque
-  every left: Product<Text> {
-    every right: Product<Text> {
+  every left: Powers {
+    every right: Powers {
       if @separates(left, right) { world.splits(left, right) }
     }
   }
@@ -83,7 +83,7 @@ spec fn Independence.can_split(self, product: Product<Text>) -> Bool {
 // Splits the first symbol's group from the rest of a product, if this declaration allows it.
 fn Independence.split(self, product: Product<Text>) -> (Product<Text>, Product<Text>)? {
   claim if result is some((left, right)) {
-    @separates(left, right)
+    @separates(powers_of(left), powers_of(right))
       and not left.is_one()
       and not right.is_one()
       and is_permutation(left.factors + right.factors, product.factors)
@@ -107,7 +107,7 @@ pub fn are_independent(
 ) -> Bool {
   claim result == are_apart(left, right, declared)
   claim every world: World {
-    if result and hold_in(declared, world) { world.splits(left, right) }
+    if result and hold_in(declared, world) { world.splits(powers_of(left), powers_of(right)) }
   }
 
   declared.any(independence => left.factors.all(a => right.factors.all(b => {
@@ -198,7 +198,7 @@ spec fn total_exponent(parts: [Product<Text>], name: Text) -> Int {
 }
 
 spec fn are_apart(left: Product<Text>, right: Product<Text>, declared: [Independence]) -> Bool {
-  any independence in declared { independence.separates(left, right) }
+  any independence in declared { independence.separates(powers_of(left), powers_of(right)) }
 }
 
 spec fn are_all_apart(parts: [Product<Text>], declared: [Independence]) -> Bool {

@@ -14,7 +14,7 @@ import ./proofs/laws
 import ./proofs/sums
 import ./rational { Rational }
 import ./spec/number { Number, one, zero }
-import ./spec/world { Point, Values, World }
+import ./spec/world { Point, Values, World, powers_of }
 
 // `known` only has products that independence doesn't split.
 pub type Knowledge { independence: List<Independence>, known: Map<Product<Text>, Polynomial> }

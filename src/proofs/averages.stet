@@ -5,7 +5,7 @@ import ./powers
 import ./sums
 import ../product { Product }
 import ../spec/number { Number, one, zero }
-import ../spec/world { Values, World }
+import ../spec/world { Values, World, powers_of }
 
 pub proof fn average_same(world: World, f: fn(Values) -> Number, g: fn(Values) -> Number) {
   require every draw: Values { f(draw) == g(draw) }
@@ -83,15 +83,31 @@ pub proof fn average_of_fixed(world: World, value: Number, f: fn(Values) -> Numb
   )
 }
 
+pub proof fn products_split(world: World, left: Product<Text>, right: Product<Text>) {
+  require world.splits(powers_of(left), powers_of(right))
+  claim world.average(draw => draw.product(left).times(draw.product(right)))
+    == world.moment(left).times(world.moment(right))
+
+  (a, b) = (powers_of(left), powers_of(right))
+  average_same(world, draw => a.at(draw), draw => draw.product(left))
+  average_same(world, draw => b.at(draw), draw => draw.product(right))
+  average_same(
+    world,
+    draw => a.at(draw).times(b.at(draw)),
+    draw => draw.product(left).times(draw.product(right)),
+  )
+}
+
 pub proof fn moment_splits(
   world: World,
   left: Product<Text>,
   right: Product<Text>,
   both: Product<Text>,
 ) {
-  require world.splits(left, right), powers.is_product(both, left, right)
+  require world.splits(powers_of(left), powers_of(right)), powers.is_product(both, left, right)
   claim world.moment(both) == world.moment(left).times(world.moment(right))
 
+  products_split(world, left, right)
   prove every draw: Values {
     draw.product(both) == draw.product(left).times(draw.product(right))
   } by {

@@ -131,11 +131,12 @@ proof fn split_pair_is_zero(
   world: World,
 ) {
   require 0 <= row < left.terms.size, 0 <= column < right.terms.size
-  require world.splits(random_part(left, row), random_part(right, column))
+  require world.splits(powers_of(random_part(left, row)), powers_of(random_part(right, column)))
   claim pair(left, row, right, column, world) == zero()
 
   (a, x) = (scale_of(left, row, world), random_part(left, row))
   (b, y) = (scale_of(right, column, world), random_part(right, column))
+  averages.products_split(world, x, y)
   scale_comes_out(left, row, world)
   scale_comes_out(right, column, world)
   prove every draw: Values {
@@ -171,7 +172,7 @@ proof fn pair_is_skipped(
   require knowledge.has_pairs(products, means, left, row, right, column)
   require every world: World {
     if knowledge.fits(world) {
-      world.splits(random_part(left, row), random_part(right, column))
+      world.splits(powers_of(random_part(left, row)), powers_of(random_part(right, column)))
     }
   }
 

@@ -1,7 +1,7 @@
 // What the symbols stand for, in the claims about formulas.
 
 import ./number { Number, one, sum_over, zero }
-import ../product { Product, value_of }
+import ../product { Factor, Product, value_of }
 
 // A value for each name. One that isn't listed is 0.
 pub spec data Values { listed: List<(Text, Number)> }
@@ -14,6 +14,14 @@ pub spec fn Values.of(self, name: Text) -> Number {
 pub spec fn Values.product(self, product: Product<Text>) -> Number {
   value_of(product.factors, name => @of(name))
 }
+
+// Any product of powers. Unlike a Product, it may list a symbol again and again, so it can stand
+// for a term of a formula that's never multiplied out.
+pub spec data Powers { factors: List<Factor<Text>> }
+
+pub spec fn Powers.at(self, draw: Values) -> Number { value_of(@factors, name => draw.of(name)) }
+
+pub spec fn powers_of(product: Product<Text>) -> Powers { Powers { factors: product.factors } }
 
 // One way that things can turn out. Each random symbol has one value in it, however often it's
 // used.
@@ -50,27 +58,23 @@ pub spec fn World.central_moment(self, product: Product<Text>) -> Number {
 
 // Whether the average of two products together is the product of their averages. It is whenever
 // they're independent, and that's all that the proofs take independence to mean.
-pub spec fn World.splits(self, left: Product<Text>, right: Product<Text>) -> Bool {
+pub spec fn World.splits(self, left: Powers, right: Powers) -> Bool {
   opaque
-  @average(draw => draw.product(left).times(draw.product(right)))
-    == @moment(left).times(@moment(right))
+  @average(draw => left.at(draw).times(right.at(draw)))
+    == @average(draw => left.at(draw)).times(@average(draw => right.at(draw)))
 }
 
 pub spec fn World.has_independent(self, groups: [List<Text>]) -> Bool {
   opaque
-  every left: Product<Text> {
-    every right: Product<Text> {
+  every left: Powers {
+    every right: Powers {
       if are_in_other_groups(left, right, groups) { @splits(left, right) }
     }
   }
 }
 
 // Whether every symbol of one product is in another group than every symbol of the other.
-pub spec fn are_in_other_groups(
-  left: Product<Text>,
-  right: Product<Text>,
-  groups: [List<Text>],
-) -> Bool {
+pub spec fn are_in_other_groups(left: Powers, right: Powers, groups: [List<Text>]) -> Bool {
   every a in left.factors {
     every b in right.factors {
       any i in 0..groups.size {
