@@ -100,7 +100,7 @@ fn conditions_on(
     covariance = knowledge.covariance(Polynomial.random(x.base), Polynomial.random(y.base))
 
     // Any two variances allow this, and a large model has many such pairs.
-    if covariance.terms.is_empty() { return [] }
+    if covariance.is_zero() { return [] }
     return [:covariance(spread(x.base, knowledge), spread(y.base, knowledge), covariance)]
   }
 

@@ -1,28 +1,55 @@
 // Formulas whose products haven't been multiplied out yet.
 
+part proofs/factored
+
 import ./polynomial { Polynomial }
+import ./proofs/laws
 import ./spec/number { Number, one, zero }
-import ./spec/world { Point }
+import ./spec/world { Point, World }
 
 pub type Factored = whole(Polynomial) | sum(List<Factored>) | product(List<Factored>)
 
 // Adds the terms up now, unless a product among them is still to be multiplied out.
 pub fn sum_of(take terms: List<Factored>) -> Factored {
+  claim if succeeds {
+    every point: Point { result.at(point) == sum_at(old terms, point) }
+  }
+
   if terms.all(term => term is :whole(_)) { :whole(added(terms)) } else { :sum(terms) }
 }
 
 // Multiplies now only where that just scales one polynomial. A factor of 0 drops the others,
 // however large they would have been.
 pub fn product_of(take factors: List<Factored>) -> Factored {
+  claim if succeeds {
+    every point: Point { result.at(point) == product_at(old factors, point) }
+  } by {
+    zero_factor(old factors, point)
+  }
+
   if factors.any(factor => factor.is_zero()) { return :whole(Polynomial.zero()) }
   is_scaling = factors.all(factor => factor is :whole(_))
     and factors.count(factor => not factor.is_scale()) <= 1
   if is_scaling { :whole(multiplied(factors)) } else { :product(factors) }
 }
 
-pub fn Factored.neg(take self) -> Factored { product_of([:whole(Polynomial.one().neg()), self]) }
+pub fn Factored.neg(take self) -> Factored {
+  claim if succeeds {
+    every point: Point { result.at(point) == (old self).at(point).negated() }
+  } by {
+    laws.negation_scales((old self).at(point))
+  }
 
-pub fn Factored.is_zero(self) -> Bool { self is :whole(polynomial) and polynomial.terms.is_empty() }
+  product_of([:whole(Polynomial.one().neg()), self])
+}
+
+pub fn Factored.is_zero(self) -> Bool {
+  claim every point: Point {
+    if result { @at(point) == zero() }
+  }
+
+  self is :whole(polynomial) and polynomial.is_zero()
+}
 
 // Whether this is one term, with no random symbol.
 fn Factored.is_scale(self) -> Bool {
@@ -32,6 +59,10 @@ fn Factored.is_scale(self) -> Bool {
 }
 
 pub fn Factored.expanded(self) -> Polynomial {
+  claim if succeeds {
+    every point: Point { result.at(point) == @at(point) }
+  }
+
   match self {
     :whole(polynomial) => polynomial
     :sum(terms) => added(terms)
@@ -40,18 +71,38 @@ pub fn Factored.expanded(self) -> Polynomial {
 }
 
 fn added(terms: [Factored]) -> Polynomial {
+  claim if succeeds {
+    every point: Point { result.at(point) == sum_at(terms, point) }
+  }
+
   var sum = Polynomial.zero()
-  for term in terms { sum.add(term.expanded()) }
+  for done, term in terms {
+    invariant every point: Point { sum.at(point) == sum_at(terms[..done], point) }
+
+    sum.add(term.expanded())
+  }
+
   sum
 }
 
 fn multiplied(factors: [Factored]) -> Polynomial {
+  claim if succeeds {
+    every point: Point { result.at(point) == product_at(factors, point) }
+  } by {
+    zero_factor(factors, point)
+  }
+
   polynomials = factors.map(factor => factor.expanded())
 
   // A sum may only turn out to be 0 once it's expanded.
-  if polynomials.any(polynomial => polynomial.terms.is_empty()) { return Polynomial.zero() }
+  if polynomials.any(polynomial => polynomial.is_zero()) { return Polynomial.zero() }
   var product = Polynomial.one()
-  for polynomial in polynomials { product = product.mul(polynomial) }
+  for done, polynomial in polynomials {
+    invariant every point: Point { product.at(point) == product_at(factors[..done], point) }
+
+    product = product.mul(polynomial)
+  }
+
   product
 }
 

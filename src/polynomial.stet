@@ -149,6 +149,14 @@ pub fn Polynomial.unknown(take moment: RawMoment) -> Polynomial {
   Polynomial.of(Monomial { moments: Product.of(moment) }, Rational.from_int(1))
 }
 
+pub fn Polynomial.is_zero(self) -> Bool {
+  claim every point: Point {
+    if result { @at(point) == zero() }
+  }
+
+  @terms.is_empty()
+}
+
 // Returns none if any symbol or unknown moment is left.
 pub fn Polynomial.to_number(self) -> Rational? {
   claim if result is some(number) {
