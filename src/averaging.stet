@@ -3,10 +3,15 @@
 // The averages are left in factors too, until the end. So a factor of 0 that's met late still saves
 // multiplying the earlier ones together.
 
-import ./factored { Factored, product_of, sum_of }
+part proofs/averaging
+
+import ./factored { Factored, part_is_apart, product_of, sum_of }
+import ./independence { joined, splits_lists }
 import ./knowledge { Knowledge }
 import ./polynomial { Polynomial }
 import ./problem { Problem }
+import ./proofs/expansion { uses_only }
+import ./spec/world { World }
 
 pub fn mean(formula: Factored, knowledge: Knowledge) -> Polynomial {
   factored_mean(formula, knowledge).expanded()
@@ -70,5 +75,11 @@ fn variance_of_product(factors: [Factored], knowledge: Knowledge) -> Factored {
 }
 
 fn are_independent(parts: [Factored], knowledge: Knowledge) -> Bool {
-  knowledge.are_mutually_independent(parts.map(part => part.symbols()))
+  claim every world: World {
+    if result and knowledge.fits(world) { are_apart(parts, world) }
+  }
+
+  lists = parts.map(part => part.symbols())
+  proof names_keep_parts_apart(parts, lists)
+  knowledge.are_mutually_independent(lists)
 }

@@ -1,11 +1,14 @@
 // Formulas whose products haven't been multiplied out yet.
 
-part proofs/factored
+part proofs/factored, proofs/factored_terms
 
-import ./polynomial { Polynomial }
+import ./polynomial { Polynomial, term_at }
+import ./proofs/averages
+import ./proofs/expansion { Term, uses_only, worth }
 import ./proofs/laws
+import ./proofs/sums
 import ./spec/number { Number, one, zero }
-import ./spec/world { Point, World }
+import ./spec/world { Point, Powers, Values, World, powers_of }
 
 pub type Factored = whole(Polynomial) | sum(List<Factored>) | product(List<Factored>)
 
@@ -108,9 +111,28 @@ fn multiplied(factors: [Factored]) -> Polynomial {
 
 // Returns the random symbols, each as often as it's used.
 pub fn Factored.symbols(self) -> List<Text> {
+  claim every world: World { uses_only(@terms(world), result) }
+
   match self {
     :whole(polynomial) => polynomial.symbols()
-    :sum(parts) | :product(parts) => parts.flat_map(part => part.symbols())
+    :sum(parts) | :product(parts) => {
+      var names = List<Text>()
+      for done, part in parts {
+        invariant every world: World {
+          every earlier in parts[..done] { uses_only(earlier.terms(world), names) }
+        }
+
+        names.append(part.symbols())
+      }
+
+      prove every world: World {
+        uses_only(sum_terms(parts, world), names) and uses_only(product_terms(parts, world), names)
+      } by {
+        parts_keep_names(parts, names, world)
+      }
+
+      names
+    }
   }
 }
 

@@ -118,10 +118,71 @@ pub fn are_independent(
 }
 
 // Whether this declaration lists every symbol, and no group has symbols from two of the lists.
+pub spec fn Independence.is_apart(self, lists: [List<Text>]) -> Bool {
+  (every names in lists {
+    every name in names { @group_of.has(name) }
+  })
+    and every j in 0..lists.size {
+      every i in 0..j {
+        every a in lists[i] {
+          every b in lists[j] { @group_of.get(a) != @group_of.get(b) }
+        }
+      }
+    }
+}
+
+spec fn Independence.is_used_by(self, group: Size, names: [Text]) -> Bool {
+  any name in names { @group_of.get(name) == group }
+}
+
+// Whether each list's symbols are independent of all the earlier lists' together.
+pub spec fn splits_lists(lists: [List<Text>], world: World) -> Bool {
+  every at in 0..lists.size { world.splits_names(joined(lists[..at]), lists[at]) }
+}
+
+pub spec fn joined(lists: [List<Text>]) -> [Text] {
+  claim every name in result {
+    any names in lists { names.has(name) }
+  }
+
+  claim every names in lists {
+    every name in names { result.has(name) }
+  }
+
+  last = lists.last() else return []
+  joined(lists[..lists.size - 1]) + last
+}
+
 pub fn Independence.keeps_apart(self, lists: [List<Text>]) -> Bool {
+  claim result == @is_apart(lists)
+  claim every world: World {
+    if result and @holds_in(world) { splits_lists(lists, world) }
+  } by {
+    if result and @holds_in(world) { apart_lists_split(self, lists, world) }
+  }
+
   var user_of = Map<Size, Size>()
   for index, names in lists {
-    for name in names {
+    invariant every i in 0..index {
+      every name in lists[i] {
+        @group_of.get(name) is some(group) and user_of.get(group) == i
+      }
+    }
+
+    invariant every group, user in user_of { user < index and @is_used_by(group, lists[user]) }
+
+    for done, name in names {
+      invariant every group, user in user_of { user <= index and @is_used_by(group, lists[user]) }
+      invariant every i in 0..index {
+        every earlier in lists[i] {
+          @group_of.get(earlier) is some(group) and user_of.get(group) == i
+        }
+      }
+
+      invariant every earlier in names[..done] {
+        @group_of.get(earlier) is some(group) and user_of.get(group) == index
+      }
+
       group = @group_of.get(name) else return false
       if user_of.get(group) is some(user) and user != index { return false }
       user_of[group] = index
@@ -263,5 +324,20 @@ proof fn split_keeps_average(
     others = parts[..at] + parts[at + 1..]
     sums.product_without(changed, at, part => world.moment(part))
     laws.times_regroups(product_of_moments(others, world), world.moment(left), world.moment(right))
+  }
+}
+
+proof fn apart_lists_split(independence: Independence, lists: [List<Text>], world: World) {
+  require independence.is_apart(lists), independence.holds_in(world)
+  claim splits_lists(lists, world)
+
+  prove every at in 0..lists.size { world.splits_names(joined(lists[..at]), lists[at]) } by {
+    prove every left: Powers {
+      every right: Powers {
+        if left.uses_only(joined(lists[..at])) and right.uses_only(lists[at]) {
+          independence.separates(left, right)
+        }
+      }
+    }
   }
 }

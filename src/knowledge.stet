@@ -4,7 +4,7 @@ part proofs/knowledge, proofs/covariance, proofs/facts
 
 import ./fact { Fact }
 import ./independence {
-  Independence, are_independent, hold_in, independent_parts, product_of_moments,
+  Independence, are_independent, hold_in, independent_parts, product_of_moments, splits_lists,
 }
 import ./polynomial { Monomial, Polynomial, RawMoment, are_true_values, equals_have_one_value }
 import ./problem { Conflict, Problem }
@@ -140,6 +140,11 @@ pub fn Knowledge.mean(self, polynomial: Polynomial) -> Polynomial {
 
 // Whether one declaration puts each list's symbols in groups that no other list uses.
 pub fn Knowledge.are_mutually_independent(self, lists: [List<Text>]) -> Bool {
+  claim result == any independence in @independence { independence.is_apart(lists) }
+  claim every world: World {
+    if result and @fits(world) { splits_lists(lists, world) }
+  }
+
   @independence.any(independence => independence.keeps_apart(lists))
 }
 

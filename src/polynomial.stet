@@ -193,6 +193,10 @@ pub fn Polynomial.is_constant(self) -> Bool {
 
 // Returns each random symbol, once for every term that it's in.
 pub fn Polynomial.symbols(self) -> List<Text> {
+  claim every term in @terms.entry_list() {
+    every factor in term.key.random.factors { result.has(factor.base) }
+  }
+
   @terms.keys().flat_map(monomial => monomial.random.factors.map(factor => factor.base))
 }
 

@@ -189,6 +189,40 @@ pub proof fn covariance_adds(
   covariance_commutes(world, both, other)
 }
 
+pub proof fn covariance_scales(
+  world: World,
+  scale: Number,
+  f: fn(Values) -> Number,
+  scaled: fn(Values) -> Number,
+  other: fn(Values) -> Number,
+) {
+  require every draw: Values { scaled(draw) == scale.times(f(draw)) }
+  claim world.covariance(scaled, other) == scale.times(world.covariance(f, other))
+  claim world.covariance(other, scaled) == scale.times(world.covariance(other, f))
+
+  prove every draw: Values {
+    scaled(draw).times(other(draw)) == scale.times(f(draw).times(other(draw)))
+  } by {
+    laws.times_regroups(scale, f(draw), other(draw))
+  }
+
+  average_scales(world, scale, f, scaled)
+  average_scales(
+    world,
+    scale,
+    draw => f(draw).times(other(draw)),
+    draw => scaled(draw).times(other(draw)),
+  )
+  laws.times_regroups(scale, world.average(f), world.average(other))
+  laws.difference_scales(
+    scale,
+    world.average(draw => f(draw).times(other(draw))),
+    world.average(f).times(world.average(other)),
+  )
+  covariance_commutes(world, f, other)
+  covariance_commutes(world, scaled, other)
+}
+
 // The average product of two distances from the means is the covariance.
 pub proof fn deviations_covary(world: World, x: Text, y: Text) {
   require world.is_distribution()

@@ -93,6 +93,15 @@ pub proof fn negation_distributes(x: Number, y: Number) {
   times_regroups(one().negated(), x, y)
 }
 
+pub proof fn difference_scales(x: Number, y: Number, z: Number) {
+  claim x.times(y.minus(z)) == x.times(y).minus(x.times(z))
+
+  distributes(x, y, z.negated())
+  negation_distributes(z, x)
+  times_commutes(x, z)
+  times_commutes(x, z.negated())
+}
+
 pub proof fn plus_exchanges(a: Number, b: Number, c: Number, d: Number) {
   claim a.plus(b).plus(c.plus(d)) == a.plus(c).plus(b.plus(d))
 

@@ -56,6 +56,19 @@ pub proof fn sum_same<T: Exact>(items: [T], f: fn(T) -> Number, g: fn(T) -> Numb
   if items.size > 0 { sum_same(items[1..], f, g) }
 }
 
+pub proof fn sum_matches<T: Exact, U: Exact>(
+  a: [T],
+  b: [U],
+  f: fn(T) -> Number,
+  g: fn(U) -> Number,
+) {
+  require a.size == b.size, every i in 0..a.size { f(a[i]) == g(b[i]) }
+  decreases a.size
+  claim sum_over(a, f) == sum_over(b, g)
+
+  if a.size > 0 { sum_matches(a[1..], b[1..], f, g) }
+}
+
 pub proof fn sum_scales<T: Exact>(
   items: [T],
   scale: Number,

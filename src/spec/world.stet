@@ -21,6 +21,10 @@ pub spec data Powers { factors: List<Factor<Text>> }
 
 pub spec fn Powers.at(self, draw: Values) -> Number { value_of(@factors, name => draw.of(name)) }
 
+pub spec fn Powers.uses_only(self, names: [Text]) -> Bool {
+  every factor in @factors { names.has(factor.base) }
+}
+
 pub spec fn powers_of(product: Product<Text>) -> Powers { Powers { factors: product.factors } }
 
 // One way that things can turn out. Each random symbol has one value in it, however often it's
@@ -62,6 +66,16 @@ pub spec fn World.splits(self, left: Powers, right: Powers) -> Bool {
   opaque
   @average(draw => left.at(draw).times(right.at(draw)))
     == @average(draw => left.at(draw)).times(@average(draw => right.at(draw)))
+}
+
+// Whether each product of some symbols splits from each product of some others.
+pub spec fn World.splits_names(self, left_names: [Text], right_names: [Text]) -> Bool {
+  opaque
+  every left: Powers {
+    every right: Powers {
+      if left.uses_only(left_names) and right.uses_only(right_names) { @splits(left, right) }
+    }
+  }
 }
 
 pub spec fn World.has_independent(self, groups: [List<Text>]) -> Bool {
