@@ -7,7 +7,7 @@ part src/spec/declarations, src/proofs/model
 import ./src/averaging
 import ./src/condition { Conditions }
 import ./src/fact { Fact }
-import ./src/factored { Factored, product_of, sum_of }
+import ./src/factored { Factored, product_at, product_of, sum_at, sum_of }
 import ./src/formula
 import ./src/independence { Independence, hold_in }
 import ./src/knowledge { Knowledge }
@@ -351,25 +351,48 @@ fn Model.expand(self, expression: Expression) -> Polynomial {
 }
 
 fn Model.factored(self, expression: Expression) -> Factored {
+  claim if succeeds { @factors_to(expression, result) }
+
   match expression {
     :number(value) => :whole(Polynomial.number(value))
     :symbol(name) => match @symbols.kind(name) {
       :constant => :whole(Polynomial.constant(name))
       :random => :whole(Polynomial.random(name))
     }
-    :sum(terms) => sum_of(terms.map(term => @factored(term)))
-    :product(factors) => product_of(factors.map(factor => @factored(factor)))
+    :sum(terms) => sum_of(@factored_parts(terms))
+    :product(factors) => product_of(@factored_parts(factors))
     :negation(inner) => @factored(inner).neg()
     :reciprocal(divisor) => :whole(reciprocal(@expand(divisor)))
     :power(base, exponent) => :whole(@expand(base).pow(exponent))
-    :mean(inner) => :whole(averaging.mean(@factored(inner), @knowledge))
-    :variance(inner) => :whole(averaging.variance(@factored(inner), @knowledge))
+    :mean(inner) => {
+      quantity = @factored(inner)
+      proof same_mean(self, inner, quantity)
+      :whole(averaging.mean(quantity, @knowledge))
+    }
+    :variance(inner) => {
+      quantity = @factored(inner)
+      proof same_covariance(self, inner, inner, quantity, quantity)
+      :whole(averaging.variance(quantity, @knowledge))
+    }
     :covariance(left, right) => {
-      (first, second) = (@expand(left), @expand(right))
+      (first, second) = (@factored(left), @factored(right))
       proof same_covariance(self, left, right, first, second)
-      :whole(@knowledge.covariance(first, second))
+      :whole(averaging.covariance(first, second, @knowledge))
     }
   }
+}
+
+fn Model.factored_parts(self, expressions: [Expression]) -> List<Factored> {
+  claim if succeeds { @same_parts(expressions, result) }
+
+  var parts = List<Factored>()
+  for done, expression in expressions {
+    invariant @same_parts(expressions[..done], parts)
+
+    parts.push(@factored(expression))
+  }
+
+  parts
 }
 
 fn reciprocal(divisor: Polynomial) -> Polynomial {

@@ -223,6 +223,36 @@ pub proof fn covariance_scales(
   covariance_commutes(world, scaled, other)
 }
 
+pub proof fn uncorrelated_averages_multiply(
+  world: World,
+  f: fn(Values) -> Number,
+  g: fn(Values) -> Number,
+  both: fn(Values) -> Number,
+) {
+  require world.covariance(f, g) == zero(),
+    every draw: Values { both(draw) == f(draw).times(g(draw)) }
+  claim world.average(both) == world.average(f).times(world.average(g))
+
+  average_same(world, both, draw => f(draw).times(g(draw)))
+  laws.minus_undoes(world.average(both), world.average(f).times(world.average(g)))
+}
+
+pub proof fn uncorrelated_variances_add(
+  world: World,
+  f: fn(Values) -> Number,
+  g: fn(Values) -> Number,
+  both: fn(Values) -> Number,
+) {
+  require world.covariance(f, g) == zero(),
+    every draw: Values { both(draw) == f(draw).plus(g(draw)) }
+  claim world.covariance(both, both) == world.covariance(f, f).plus(world.covariance(g, g))
+
+  covariance_adds(world, f, g, both, both)
+  covariance_adds(world, f, g, both, f)
+  covariance_adds(world, f, g, both, g)
+  covariance_commutes(world, f, g)
+}
+
 // The average product of two distances from the means is the covariance.
 pub proof fn deviations_covary(world: World, x: Text, y: Text) {
   require world.is_distribution()

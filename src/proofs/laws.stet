@@ -64,6 +64,15 @@ pub proof fn minus_itself(x: Number) {
   same_ratio(x.minus(x), zero(), 0, x.bottom * x.bottom)
 }
 
+pub proof fn minus_undoes(x: Number, y: Number) {
+  claim x.minus(y).plus(y) == x and x.plus(y).minus(y) == x
+
+  plus_regroups(x, y.negated(), y)
+  plus_regroups(x, y, y.negated())
+  plus_commutes(y, y.negated())
+  minus_itself(y)
+}
+
 pub proof fn plus_cancels(x: Number, y: Number, z: Number) {
   claim (x.plus(z) == y.plus(z)) == (x == y)
 

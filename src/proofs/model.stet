@@ -10,14 +10,32 @@ spec fn Model.expands_to(self, expression: Expression, polynomial: Polynomial) -
   }
 }
 
-proof fn same_mean(model: Model, inner: Expression, polynomial: Polynomial) {
-  require model.expands_to(inner, polynomial)
+spec fn Model.factors_to(self, expression: Expression, quantity: Factored) -> Bool {
+  every point: Point {
+    if @fits(point.world) {
+      quantity.at(point) == meaning.value(expression, @symbols, point)
+    }
+  }
+}
+
+// Whether the two lists have the same sum and the same product.
+spec fn Model.same_parts(self, expressions: [Expression], parts: [Factored]) -> Bool {
+  every point: Point {
+    if @fits(point.world) {
+      sum_at(parts, point) == meaning.sum(expressions, @symbols, point)
+        and product_at(parts, point) == meaning.product(expressions, @symbols, point)
+    }
+  }
+}
+
+proof fn same_mean(model: Model, inner: Expression, quantity: Factored) {
+  require model.factors_to(inner, quantity)
   claim every world: World {
     if model.fits(world) {
-      polynomial.average(world) == meaning.mean(inner, model.symbols, world)
+      quantity.average(world) == meaning.mean(inner, model.symbols, world)
     }
   } by {
-    same_shares(model, inner, inner, polynomial, polynomial, world, world.outcomes)
+    same_shares(model, inner, inner, quantity, quantity, world, world.outcomes)
   }
 }
 
@@ -25,10 +43,10 @@ proof fn same_covariance(
   model: Model,
   left: Expression,
   right: Expression,
-  a: Polynomial,
-  b: Polynomial,
+  a: Factored,
+  b: Factored,
 ) {
-  require model.expands_to(left, a), model.expands_to(right, b)
+  require model.factors_to(left, a), model.factors_to(right, b)
   claim every world: World {
     if model.fits(world) {
       a.covariance(b, world) == meaning.covariance(left, right, model.symbols, world)
@@ -43,12 +61,12 @@ proof fn same_shares(
   model: Model,
   left: Expression,
   right: Expression,
-  a: Polynomial,
-  b: Polynomial,
+  a: Factored,
+  b: Factored,
   world: World,
   outcomes: [Outcome],
 ) {
-  require model.fits(world), model.expands_to(left, a), model.expands_to(right, b)
+  require model.fits(world), model.factors_to(left, a), model.factors_to(right, b)
   decreases outcomes.size
   claim meaning.shares(left, model.symbols, world, outcomes)
     == sum_over(outcomes, each => each.chance.times(a.at(Point { world, draw: each.draw })))
