@@ -52,6 +52,7 @@ pub type Declaration =
 
 // Some symbols, and what's known about them.
 pub type Model { symbols: Symbols, knowledge: Knowledge, conditions: Conditions }
+  claim @conditions.follow_from(@knowledge)
 
 // Whether all that the model knows is true of a world.
 spec fn Model.fits(self, world: World) -> Bool { @knowledge.fits(world) }
@@ -87,7 +88,7 @@ pub fn Model.new(declarations: [Declaration]) -> Model fails Problem {
   var model = Model { symbols, knowledge, conditions: Conditions.new() }
   facts = model.declared_facts(declarations)
   model.knowledge.learn_all(facts)
-  model.conditions.add_declared(facts, model.knowledge)
+  if model.conditions.add_declared(facts, model.knowledge) is some(fault) { fail fault }
   model
 }
 
@@ -268,7 +269,7 @@ pub fn Model.substitute(self, original: Formula, values: [(Text, Text)]) -> Form
 
   updated = @updated(original)
   replacements = @read_replacements(values)
-  @conditions.check(replacements, @knowledge)
+  if @conditions.fault(replacements, @knowledge) is some(fault) { fail fault }
   formula.substitute(updated, replacements)
 }
 
@@ -288,7 +289,7 @@ pub fn Model.evaluate(self, original: Formula, values: [(Text, Text)]) -> Ration
 
   updated = @updated(original)
   replacements = polynomial.resolve(@read_replacements(values))
-  @conditions.check(replacements, @knowledge)
+  if @conditions.fault(replacements, @knowledge) is some(fault) { fail fault }
   rest = formula.substitute(updated, replacements)
   rest.to_number()
     else fail Problem.missing_values(rest.constants() + rest.needs().map(moment => "{moment}"))

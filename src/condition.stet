@@ -1,11 +1,16 @@
 // Refuses moments that no distribution has.
 
+part proofs/condition
+
 import ./fact { Fact, centered_text }
 import ./knowledge { Knowledge }
-import ./polynomial { Monomial, Polynomial }
+import ./polynomial { Monomial, Polynomial, are_true_values, true_values_change_nothing }
 import ./problem { Problem }
 import ./product { Product }
+import ./proofs/averages
+import ./proofs/bounds
 import ./rational { Rational }
+import ./spec/world { Point, World }
 
 // Something that's true of every distribution. Each text names the quantity whose statistic it is.
 type Condition =
@@ -28,6 +33,10 @@ fn Condition.variables(self) -> List<Monomial> {
 
 // Returns what's wrong, given some values. Nothing is, unless each statistic comes out as a number.
 fn Condition.fault(self, values: Map<Monomial, Polynomial>) -> Problem? {
+  claim if succeeds and result is not none {
+    every point: Point { not (are_true_values(values, point) and @holds_at(point)) }
+  }
+
   match self {
     :variance(of, value) => {
       variance = try number_from(value, values)
@@ -50,6 +59,14 @@ fn Condition.fault(self, values: Map<Monomial, Polynomial>) -> Problem? {
 }
 
 fn number_from(statistic: Polynomial, values: Map<Monomial, Polynomial>) -> Rational? {
+  claim if succeeds and result is some(number) {
+    every point: Point {
+      if are_true_values(values, point) { statistic.at(point) == number.value() }
+    }
+  } by {
+    true_values_change_nothing(statistic, values, point)
+  }
+
   statistic.substitute(values).to_number()
 }
 
@@ -60,34 +77,59 @@ pub type Conditions { open: List<Condition>, using: Map<Monomial, List<Size>> }
 
 pub fn Conditions.new() -> Conditions { Conditions { open: [], using: Map() } }
 
-// Fails if the declared moments are impossible. `knowledge` has learned all the facts.
-pub fn Conditions.add_declared(edit self, facts: [Fact], knowledge: Knowledge) {
+// Takes in the facts, all of which `knowledge` has learned. Returns what makes them impossible.
+pub fn Conditions.add_declared(edit self, facts: [Fact], knowledge: Knowledge) -> Problem? {
+  proved require @follow_from(knowledge)
+  claim @follow_from(knowledge)
+
+  // Moments that some real distribution has are never refused.
+  claim if succeeds and result is not none {
+    every point: Point { not (point.world.is_real() and knowledge.fits(point.world)) }
+  }
+
   for fact in facts {
+    invariant @follow_from(knowledge)
+
     for condition in conditions_on(fact.product, fact.is_central, knowledge) {
-      if condition.fault(Map()) is some(problem) { fail problem }
+      invariant @follow_from(knowledge)
+
+      if condition.fault(Map()) is some(problem) { return problem }
       variables = condition.variables()
       if variables.is_empty() { continue }
       for variable in variables { @using.get_or_insert(variable, []).push(@open.size) }
       @open.push(condition)
     }
   }
+
+  none
 }
 
-// Fails if these values, all put in at once, make the declared or the given moments impossible.
-pub fn Conditions.check(self, values: Map<Monomial, Polynomial>, knowledge: Knowledge) {
+// Returns what makes the declared or the given moments impossible, once these values are put in.
+pub fn Conditions.fault(self, values: Map<Monomial, Polynomial>, knowledge: Knowledge) -> Problem? {
+  proved require @follow_from(knowledge)
+
+  // Nor are values that some real distribution has.
+  claim if succeeds and result is not none {
+    every point: Point {
+      not (point.world.is_real() and knowledge.fits(point.world) and are_true_values(values, point))
+    }
+  }
+
   var reached = Set<Size>()
   for variable, _ in values {
     if @using.get(variable) is some(places) { reached.extend(places) }
     for given in variable.moments.factors {
       for condition in conditions_on(given.base.product, false, knowledge) {
-        if condition.fault(values) is some(problem) { fail problem }
+        if condition.fault(values) is some(problem) { return problem }
       }
     }
   }
 
   for place in reached {
-    if @open[place].fault(values) is some(problem) { fail problem }
+    if @open[place].fault(values) is some(problem) { return problem }
   }
+
+  none
 }
 
 // Returns the conditions that apply once a moment of this product is declared or given.
@@ -96,12 +138,10 @@ fn conditions_on(
   is_central: Bool,
   knowledge: Knowledge,
 ) -> List<Condition> {
-  if product.factors is [x, y] and product.degree() == 2 {
-    covariance = knowledge.covariance(Polynomial.random(x.base), Polynomial.random(y.base))
+  claim if succeeds { follow_from(result, knowledge) }
 
-    // Any two variances allow this, and a large model has many such pairs.
-    if covariance.is_zero() { return [] }
-    return [:covariance(spread(x.base, knowledge), spread(y.base, knowledge), covariance)]
+  if product.factors is [x, y] and product.degree() == 2 {
+    return pair_conditions(x.base, y.base, knowledge)
   }
 
   root = product.square_root() else return []
@@ -124,13 +164,26 @@ fn square_conditions(
   square_text: Str,
   knowledge: Knowledge,
 ) -> List<Condition> {
+  claim if succeeds { follow_from(result, knowledge) }
+
+  square = base.mul(base)
+  proof square_is_bounded(base, square)
   [
     :variance(base_text, knowledge.covariance(base, base)),
-    :mean_square(square_text, knowledge.mean(base.mul(base))),
+    :mean_square(square_text, knowledge.mean(square)),
   ]
 }
 
-fn spread(name: Str, knowledge: Knowledge) -> Spread {
-  symbol = Polynomial.random(name)
-  Spread { name, variance: knowledge.covariance(symbol, symbol) }
+fn pair_conditions(left: Str, right: Str, knowledge: Knowledge) -> List<Condition> {
+  claim if succeeds { follow_from(result, knowledge) }
+
+  (x, y) = (Polynomial.random(left), Polynomial.random(right))
+  covariance = knowledge.covariance(x, y)
+
+  // Any two variances allow this, and a large model has many such pairs.
+  if covariance.is_zero() { return [] }
+  first = Spread { name: left, variance: knowledge.covariance(x, x) }
+  second = Spread { name: right, variance: knowledge.covariance(y, y) }
+  proof pair_is_bounded(x, y)
+  [:covariance(first, second, covariance)]
 }

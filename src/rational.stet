@@ -78,7 +78,13 @@ pub fn Rational.from_int(number: Int) -> Rational {
 
 pub fn Rational.is_zero(self) -> Bool { @numerator.is_zero() }
 
-pub fn Rational.is_negative(self) -> Bool { @numerator.negative }
+pub fn Rational.is_negative(self) -> Bool {
+  claim result == @value().is_negative() by {
+    laws.sign_of_ratio(@value(), @numerator.value(), @denominator.value())
+  }
+
+  @numerator.sign() < 0
+}
 
 pub fn Rational.is_whole(self) -> Bool { @denominator.to_int() == 1 }
 

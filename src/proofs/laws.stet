@@ -25,6 +25,22 @@ pub proof fn product_of_ratios(x: Number, a: Int, b: Int, y: Number, c: Int, d: 
   claim x.times(y).is_ratio(a * c, b * d)
 }
 
+pub proof fn sign_of_ratio(x: Number, top: Int, bottom: Int) {
+  require x.is_ratio(top, bottom)
+  claim x.is_negative() == (top < 0)
+}
+
+pub proof fn signs(x: Number, y: Number) {
+  claim not x.times(x).is_negative()
+  claim x.is_negative()
+    or y.is_negative()
+    or not (x.plus(y).is_negative() or x.times(y).is_negative())
+
+  sign_of_ratio(x.times(x), x.top * x.top, x.bottom * x.bottom)
+  sign_of_ratio(x.times(y), x.top * y.top, x.bottom * y.bottom)
+  sign_of_ratio(x.plus(y), x.top * y.bottom + y.top * x.bottom, x.bottom * y.bottom)
+}
+
 pub proof fn plus_commutes(x: Number, y: Number) { claim x.plus(y) == y.plus(x) }
 
 pub proof fn times_commutes(x: Number, y: Number) { claim x.times(y) == y.times(x) }

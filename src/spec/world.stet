@@ -31,12 +31,16 @@ pub spec fn powers_of(product: Product<Text>) -> Powers { Powers { factors: prod
 // used.
 pub spec data Outcome { chance: Number, draw: Values }
 
-// The constants' values, and a joint distribution of the random symbols. No proof needs the chances
-// to be positive, so any finite table of fractions is the moments of some world.
+// The constants' values, and a joint distribution of the random symbols. A chance may be negative
+// unless the world `is_real`, so any finite table of fractions is the moments of some world.
 pub spec data World { constants: Values, outcomes: List<Outcome> }
 
 pub spec fn World.is_distribution(self) -> Bool {
   sum_over(@outcomes, outcome => outcome.chance) == one()
+}
+
+pub spec fn World.is_real(self) -> Bool {
+  @is_distribution() and every outcome in @outcomes { not outcome.chance.is_negative() }
 }
 
 pub spec fn World.average(self, value: fn(Values) -> Number) -> Number {
