@@ -387,11 +387,7 @@ fn Model.factored_parts(self, expressions: [Expression]) -> List<Factored> {
   claim if succeeds { @same_parts(expressions, result) }
 
   var parts = List<Factored>()
-  for done, expression in expressions {
-    invariant @same_parts(expressions[..done], parts)
-
-    parts.push(@factored(expression))
-  }
+  for expression in expressions { parts.push(@factored(expression)) }
 
   parts
 }

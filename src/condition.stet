@@ -91,8 +91,6 @@ pub fn Conditions.add_declared(edit self, facts: [Fact], knowledge: Knowledge) -
     invariant @follow_from(knowledge)
 
     for condition in conditions_on(fact.product, fact.is_central, knowledge) {
-      invariant @follow_from(knowledge)
-
       if condition.fault(Map()) is some(problem) { return problem }
       variables = condition.variables()
       if variables.is_empty() { continue }

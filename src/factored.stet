@@ -79,11 +79,7 @@ fn added(terms: [Factored]) -> Polynomial {
   }
 
   var sum = Polynomial.zero()
-  for done, term in terms {
-    invariant every point: Point { sum.at(point) == sum_at(terms[..done], point) }
-
-    sum.add(term.expanded())
-  }
+  for term in terms { sum.add(term.expanded()) }
 
   sum
 }
@@ -91,8 +87,6 @@ fn added(terms: [Factored]) -> Polynomial {
 fn multiplied(factors: [Factored]) -> Polynomial {
   claim if succeeds {
     every point: Point { result.at(point) == product_at(factors, point) }
-  } by {
-    zero_factor(factors, point)
   }
 
   polynomials = factors.map(factor => factor.expanded())
@@ -117,13 +111,7 @@ pub fn Factored.symbols(self) -> List<Text> {
     :whole(polynomial) => polynomial.symbols()
     :sum(parts) | :product(parts) => {
       var names = List<Text>()
-      for done, part in parts {
-        invariant every world: World {
-          every earlier in parts[..done] { uses_only(earlier.terms(world), names) }
-        }
-
-        names.append(part.symbols())
-      }
+      for part in parts { names.append(part.symbols()) }
 
       prove every world: World {
         uses_only(sum_terms(parts, world), names) and uses_only(product_terms(parts, world), names)

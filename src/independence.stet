@@ -169,9 +169,8 @@ pub fn Independence.keeps_apart(self, lists: [List<Text>]) -> Bool {
       }
     }
 
-    invariant every group, user in user_of { user < index and @is_used_by(group, lists[user]) }
-
     for done, name in names {
+      // Each group that's been met is noted with the one list that uses it.
       invariant every group, user in user_of { user <= index and @is_used_by(group, lists[user]) }
       invariant every i in 0..index {
         every earlier in lists[i] {
@@ -220,6 +219,7 @@ pub fn independent_parts(product: Product<Text>, declared: [Independence]) -> Li
       total_exponent(parts, name) == exponent_in(product.factors, name)
     }
 
+    // The parts' averages always multiply to give the product's.
     invariant every world: World {
       if hold_in(declared, world) { product_of_moments(parts, world) == world.moment(product) }
     }
@@ -330,14 +330,4 @@ proof fn split_keeps_average(
 proof fn apart_lists_split(independence: Independence, lists: [List<Text>], world: World) {
   require independence.is_apart(lists), independence.holds_in(world)
   claim splits_lists(lists, world)
-
-  prove every at in 0..lists.size { world.splits_names(joined(lists[..at]), lists[at]) } by {
-    prove every left: Powers {
-      every right: Powers {
-        if left.uses_only(joined(lists[..at])) and right.uses_only(lists[at]) {
-          independence.separates(left, right)
-        }
-      }
-    }
-  }
 }

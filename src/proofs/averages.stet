@@ -213,7 +213,6 @@ pub proof fn covariance_scales(
     draw => f(draw).times(other(draw)),
     draw => scaled(draw).times(other(draw)),
   )
-  laws.times_regroups(scale, world.average(f), world.average(other))
   laws.difference_scales(
     scale,
     world.average(draw => f(draw).times(other(draw))),
@@ -250,7 +249,6 @@ pub proof fn uncorrelated_variances_add(
   covariance_adds(world, f, g, both, both)
   covariance_adds(world, f, g, both, f)
   covariance_adds(world, f, g, both, g)
-  covariance_commutes(world, f, g)
 }
 
 // The average product of two distances from the means is the covariance.

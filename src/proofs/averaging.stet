@@ -174,7 +174,6 @@ proof fn variances_add(terms: [Factored], variances: [Factored], point: Point) {
   count = terms.size - 1
   (earlier, last) = (terms[..count], terms[count])
   variances_add(earlier, variances[..count], point)
-  unfold last.is_apart_from(earlier, world)
   averages.uncorrelated_variances_add(
     world,
     draw => sum_at(earlier, Point { world, draw }),
@@ -210,7 +209,6 @@ proof fn last_factor_splits(
   claim product_mean_square(factors, world) == product_mean_square(earlier, world)
     .times(last.covariance(last, world).plus(squared(last.average(world))))
 
-  unfold last.is_apart_from(earlier, world)
   averages.uncorrelated_averages_multiply(
     world,
     draw => product_at(earlier, Point { world, draw }),
@@ -436,9 +434,7 @@ spec fn is_product(total: Number, outside: Number, inside: Number, share: Number
 proof fn either_side(outside: Number, inside: Number, share: Number) {
   claim is_product(outside.times(inside).times(share), outside, inside, share)
 
-  laws.times_regroups(outside, inside, share)
   laws.times_regroups(outside, share, inside)
-  laws.times_commutes(inside, share)
 }
 
 proof fn gathered_variance(

@@ -140,7 +140,6 @@ proof fn mixture_covaries(
     draw => mixture(x, f(draw), y, g(draw)),
     other,
   )
-  averages.covariance_commutes(world, draw => mixture(x, f(draw), y, g(draw)), other)
 }
 
 proof fn mixture_of_ratios(s: Int, x: Number, a: Int, t: Int, y: Number, b: Int, d: Int) {
@@ -148,10 +147,7 @@ proof fn mixture_of_ratios(s: Int, x: Number, a: Int, t: Int, y: Number, b: Int,
   claim ratio(s, 1).times(x).plus(ratio(t, 1).times(y)).is_ratio(s * a + t * b, d)
 
   (left, right) = (ratio(s, 1).times(x), ratio(t, 1).times(y))
-  laws.product_of_ratios(ratio(s, 1), s, 1, x, a, d)
-  laws.product_of_ratios(ratio(t, 1), t, 1, y, b, d)
   laws.sum_of_ratios(left, s * a, d, right, t * b, d)
-  laws.other_ratio(left.plus(right), s * a * d + t * b * d, d * d, s * a + t * b, d)
 }
 
 // This is the Cauchy-Schwarz inequality. If it were false, some mixture of f and g would have a

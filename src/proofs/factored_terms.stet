@@ -141,7 +141,6 @@ pub proof fn part_is_apart(
     (expansion.multiplied(product, product), expansion.multiplied(own, own))
   parts_keep_names(earlier, earlier_names, world)
   expansion.multiplying_keeps_names(product, product, earlier_names)
-  expansion.multiplying_keeps_names(own, own, names)
   prove every draw: Values {
     point = Point { world, draw }
     worth(sum, draw) == sum_at(earlier, point)

@@ -35,10 +35,6 @@ pub proof fn signs(x: Number, y: Number) {
   claim x.is_negative()
     or y.is_negative()
     or not (x.plus(y).is_negative() or x.times(y).is_negative())
-
-  sign_of_ratio(x.times(x), x.top * x.top, x.bottom * x.bottom)
-  sign_of_ratio(x.times(y), x.top * y.top, x.bottom * y.bottom)
-  sign_of_ratio(x.plus(y), x.top * y.bottom + y.top * x.bottom, x.bottom * y.bottom)
 }
 
 pub proof fn plus_commutes(x: Number, y: Number) { claim x.plus(y) == y.plus(x) }
@@ -84,8 +80,6 @@ pub proof fn minus_undoes(x: Number, y: Number) {
   claim x.minus(y).plus(y) == x and x.plus(y).minus(y) == x
 
   plus_regroups(x, y.negated(), y)
-  plus_regroups(x, y, y.negated())
-  plus_commutes(y, y.negated())
   minus_itself(y)
 }
 
@@ -123,8 +117,6 @@ pub proof fn difference_scales(x: Number, y: Number, z: Number) {
 
   distributes(x, y, z.negated())
   negation_distributes(z, x)
-  times_commutes(x, z)
-  times_commutes(x, z.negated())
 }
 
 pub proof fn plus_exchanges(a: Number, b: Number, c: Number, d: Number) {
