@@ -153,6 +153,7 @@ pub spec fn joined(lists: [List<Text>]) -> [Text] {
   joined(lists[..lists.size - 1]) + last
 }
 
+// Whether each list uses only groups of this declaration that no other list does.
 pub fn Independence.keeps_apart(self, lists: [List<Text>]) -> Bool {
   claim result == @is_apart(lists)
   claim every world: World {

@@ -107,11 +107,12 @@ test "a statistic is checked if its constants cancel, and passes if one is left"
 }
 
 test "a negative variance is named, and not a covariance that it makes too large" {
+  (good, bad) = each(("X", "Y"), ("Y", "X"))
   expect model_with([
     :covariance("X", "Y", "0.1"),
-    :variance("X", "1"),
-    :variance("Y", "-1"),
-  ]) fails :negative_variance("Y")
+    :variance(good, "1"),
+    :variance(bad, "-1"),
+  ]) fails :negative_variance(bad)
 }
 
 test "substituted values are checked as they're put in, which is all at once" {

@@ -2,7 +2,7 @@
 // and compares its refusals with the three rules, worked out here in whole numbers.
 
 import moments { Declaration, Model, Problem }
-import ./world { Small }
+import ./world { Small, names, product_text }
 
 // How a moment is told. A constant that's `open` never gets its value.
 type Route = left_out | declared | through_constant | open_constant | given
@@ -123,4 +123,18 @@ test "a covariance at the edge or just past it is judged alike by every route" {
     for at in 0..5 { told[at].route = routes[code / 3.pow(at) % 3] }
     drawn.check(told)
   }
+}
+
+test "the square of any product is checked, however many and high its powers" (
+  exponents: [u32; 4],
+) {
+  root = product_text(List.filled_by(4, i => (names[i], Int(exponents[i]) + 1)))
+  square = product_text(List.filled_by(4, i => (names[i], 2 * (Int(exponents[i]) + 1))))
+  symbols: List<Declaration> = [:random(names)]
+  expect Model(symbols + [Declaration.mean(square, "-1")]) fails :negative_square(_)
+
+  model = Model(symbols + [Declaration.mean(root, "2")])
+  formula = model.mean("1")
+  expect model.evaluate(formula, [("E[{square}]", "3.9")]) fails :negative_variance(_)
+  expect model.evaluate(formula, [("E[{square}]", "4")]) succeeds
 }
