@@ -1,5 +1,8 @@
 # Notes
 
+## Open questions
+- Should a jointly normal group be refused when its covariances are possible in pairs but not all together? Three correlations of -0.9 pass today, and the ticket adds no check for them, so they pass in a group too. The group's moments then belong to no real distribution: with three correlations of -1, the mean of X^2\*Y^2\*Z^2 comes out as -1.
+
 ## Rules that must always hold
 1. The formula that I get is exactly right for every distribution that fits what I declared. Nothing is rounded.
 2. However quickly it's worked out, the average of a product is split only across groups that I declared independent. Being uncorrelated, or independent in pairs, never stands in for that.
@@ -8,14 +11,22 @@
 5. The moments that I'm asked for are exactly those left in the formula, so giving them finishes it.
 6. If I give one moment two values, I'm told. Neither is silently dropped.
 7. A moment that I've declared is used, and I'm never asked for it.
-8. Moments that are impossible in one of these three ways are refused, whether I declare them or give them as values: E[P^2] is negative, Var[P] is negative, or the square of Cov[X, Y] is more than Var[X] times Var[Y]. P is a symbol or a product of powers, where a moment of P^2 is declared or given. A check is made only where each statistic in it comes out as a number.
+8. Moments that are impossible in one of these three ways are refused, whether I declare them or give them as values: E[P^2] is negative, Var[P] is negative, or the square of Cov[X, Y] is more than Var[X] times Var[Y]. P is a symbol or a product of powers, where a moment of P^2 is declared or given, or P is a symbol with a distribution. The moments that a distribution or a group settles are used in these checks. A check is made only where each statistic in it comes out as a number.
 9. Moments that some real distribution has are never refused as impossible.
+10. Every moment that my distributions and jointly normal groups settle is exactly theirs, at any power, and I'm never asked for it.
+11. Symbols are never taken as independent, or as jointly normal, just because each has a distribution. Groups that overlap are never merged.
+12. Impossible parameters that come out as numbers are refused, naming the symbol, and possible ones never are. They are a negative variance, a low limit above the high one, a peak outside the limits, and a chance below 0 or above 1.
 
 ## Other rules
-- Uncorrelated means a covariance of 0. It settles E[X*Y], and no other moment.
+- Uncorrelated means a covariance of 0. It settles E[X*Y], and no other moment, unless the symbols are in a jointly normal group.
 - Constants have to be declared.
 - A divisor has to be a number.
-- Declarations aren't solved for other moments or for constants. A moment that independence or another declaration already settles may be declared only with the very same formula. So E[X*Y] = 6 is refused for independent symbols unless their means are given, and so are E[X^2] and Var[X] together without E[X].
+- Declarations aren't solved for other moments or for constants. A moment that independence, a distribution, a group or another declaration already settles may be declared only with the very same formula. So E[X*Y] = 6 is refused for independent symbols unless their means are given, and so are E[X^2] and Var[X] together without E[X].
+- A group's higher moments aren't solved for an unknown covariance. So E[X^2*Y^2] can't be declared or given for jointly normal X and Y whose covariance is unknown.
+- A distribution with no spread, such as uniform from 2 to 2, still settles no moment that has another symbol in it. Nor does it count as normal in a group, unless it's declared as normal.
+- Each row of a table has its chance checked by itself, even if another row has the same value.
+- A parameter can't use another symbol's moment, such as E[X], even one that's known.
+- A jointly normal group that lists a symbol twice is refused. The same group may be declared twice.
 - The moments that are asked for are always raw ones, such as E[X^2], though a variance or a central moment can be declared to supply them.
 - An independent factor with a mean of 0 makes a product's average 0, and the other factors' moments aren't asked for.
 - A declared central moment of a square, such as that of X^4, is checked in its own terms too: it can't be negative, or less than the square of the central moment of X^2. A raw moment is checked only as a raw one, apart from variances and covariances.
