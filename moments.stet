@@ -6,6 +6,7 @@ part src/spec/declarations, src/proofs/model
 
 import ./src/averaging
 import ./src/condition { Conditions }
+import ./src/distribution { Distribution, Distributions }
 import ./src/fact { Fact }
 import ./src/factored { Factored, product_at, product_of, sum_at, sum_of }
 import ./src/formula
@@ -19,6 +20,7 @@ import ./src/proofs/powers
 import ./src/rational
 import ./src/spec/meaning
 import ./src/spec/number { Number, sum_over, zero }
+import ./src/spec/shape { Shape, has_shape }
 import ./src/spec/world { Outcome, Point, Values, World }
 import ./src/symbols { Symbols }
 import ./src/syntax { Expression }
@@ -49,6 +51,9 @@ pub type Declaration =
   | central_moment(Text, Text)
   // Each two of these symbols have a covariance of 0. That doesn't make them independent.
   | uncorrelated(List<Text>)
+  // A symbol is normal with this mean and variance, as in :normal("X", "mu", "sigma^2"). Like the
+  // other distributions, that settles the average of each of its powers, and nothing else.
+  | normal(Text, Text, Text)
 
 // Some symbols, and what's known about them.
 pub type Model { symbols: Symbols, knowledge: Knowledge, conditions: Conditions }
@@ -87,6 +92,7 @@ pub fn Model.new(declarations: [Declaration]) -> Model fails Problem {
   knowledge = Knowledge.new(declared_independence(declarations, symbols))
   var model = Model { symbols, knowledge, conditions: Conditions.new() }
   facts = model.declared_facts(declarations)
+  model.knowledge.learn_distributions(model.declared_distributions(declarations))
   model.knowledge.learn_all(facts)
   if model.conditions.add_declared(facts, model.knowledge) is some(fault) { fail fault }
   model
@@ -126,6 +132,24 @@ fn declared_independence(declarations: [Declaration], symbols: Symbols) -> List<
   independence
 }
 
+fn Model.declared_distributions(self, declarations: [Declaration]) -> Distributions {
+  var distributions = Distributions.new()
+  for declaration in declarations {
+    (name, distribution) = @distribution_in(declaration) else continue
+    @symbols.check_random(name)
+    distributions.declare(name, distribution)
+  }
+
+  distributions
+}
+
+fn Model.distribution_in(self, declaration: Declaration) -> (Text, Distribution)? {
+  match declaration {
+    :normal(name, mean, variance) => (name, :normal(@read_value(mean), @read_value(variance)))
+    else => none
+  }
+}
+
 fn Model.declared_facts(self, declarations: [Declaration]) -> List<Fact> {
   claim if succeeds {
     every world: World {
@@ -153,6 +177,7 @@ fn Model.facts_in(self, declaration: Declaration) -> List<Fact> {
 
   match declaration {
     :constants(_) | :random(_) | :independent(_) => []
+    :normal(_, _, _) => []
     :mean(product, value) => [Fact.raw(@read_product(product), @read_value(value))]
     :variance(name, value) => [Fact.central(@pair(name, name), @read_value(value))]
     :covariance(left, right, value) => [Fact.central(@pair(left, right), @read_value(value))]

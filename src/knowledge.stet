@@ -1,14 +1,15 @@
 // What's known about the random symbols, and the averages that follow from it.
 
-part proofs/knowledge, proofs/covariance, proofs/facts
+part settling, proofs/knowledge, proofs/covariance, proofs/facts
 
+import ./distribution { Distributions }
 import ./fact { Fact }
 import ./independence {
   Independence, are_independent, hold_in, independent_parts, product_of_moments, splits_lists,
 }
 import ./polynomial { Monomial, Polynomial, RawMoment, are_true_values, equals_have_one_value }
 import ./problem { Conflict, Problem }
-import ./product { Product, value_of }
+import ./product { Exponent, Product, value_of }
 import ./proofs/averages
 import ./proofs/laws
 import ./proofs/sums
@@ -16,15 +17,23 @@ import ./rational { Rational }
 import ./spec/number { Number, one, zero }
 import ./spec/world { Point, Values, World, powers_of }
 
-// `known` only has products that independence doesn't split.
-pub type Knowledge { independence: List<Independence>, known: Map<Product<Text>, Polynomial> }
+// The averages of some products.
+type Moments = Map<Product<Text>, Polynomial>
+
+// `known` only has products that independence doesn't split. It has the mean and the mean square of
+// each symbol that has a distribution, since those are used all the time.
+pub type Knowledge {
+  independence: List<Independence>,
+  pub readonly distributions: Distributions,
+  known: Moments,
+}
 
 // Whether all that's known is true of a world.
 pub spec fn Knowledge.fits(self, world: World) -> Bool {
   world.is_distribution() and hold_in(@independence, world) and are_true(@known, world)
 }
 
-spec fn are_true(known: Map<Product<Text>, Polynomial>, world: World) -> Bool {
+spec fn are_true(known: Moments, world: World) -> Bool {
   opaque
   every product, value in known {
     every draw: Values { value.at(Point { world, draw }) == world.moment(product) }
@@ -36,7 +45,17 @@ pub fn Knowledge.new(take independence: List<Independence>) -> Knowledge {
     result.fits(world) == (world.is_distribution() and hold_in(old independence, world))
   }
 
-  Knowledge { independence, known: Map() }
+  Knowledge { independence, distributions: Distributions.new(), known: Map() }
+}
+
+// These come before any fact, so that each fact is checked against them.
+pub fn Knowledge.learn_distributions(edit self, take distributions: Distributions) {
+  proved require @distributions.is_empty()
+
+  @distributions = distributions
+  names = @distributions.by_symbol.keys()
+  products = names.flat_map(name => [Product<Text>.of(name), Product<Text>.of(name, 2)])
+  for product, moment in @settled(products) { @known[product] = moment }
 }
 
 // Takes in all the facts at once. Each is checked against the facts about its product's divisors,
@@ -62,7 +81,7 @@ pub fn Knowledge.learn_all(edit self, take facts: List<Fact>) {
 }
 
 // A fact settles the average of its own product, and no other. Where that's already settled, by
-// independence or by another fact, the two have to agree.
+// independence, a distribution or another fact, the two have to agree.
 fn Knowledge.learn(edit self, fact: Fact) {
   claim if succeeds {
     every world: World {
@@ -70,7 +89,12 @@ fn Knowledge.learn(edit self, fact: Fact) {
     }
   }
 
-  implied = if fact.is_central { @central_moment(fact.product) } else { @moment(fact.product) }
+  implied = if fact.is_central {
+    @central_moment(fact.product)
+  } else {
+    @moment(fact.product, @settled([fact.product]))
+  }
+
   if @known.has(fact.product) or not implied.has_term(RawMoment { product: fact.product }) {
     if implied == fact.value {
       proof fact_is_implied(self, fact, implied)
@@ -101,16 +125,27 @@ pub fn Knowledge.values_of(self, moments: [RawMoment]) -> Map<Monomial, Polynomi
     }
   }
 
+  settled = @settled(moments.map(moment => moment.product))
   var values = Map<Monomial, Polynomial>()
   for moment in moments {
-    values[Monomial { moments: Product.of(moment) }] = @moment(moment.product)
+    values[Monomial { moments: Product.of(moment) }] = @moment(moment.product, settled)
   }
 
   values
 }
 
-// Averages each term, with its constants moved outside.
 pub fn Knowledge.mean(self, polynomial: Polynomial) -> Polynomial {
+  claim if succeeds {
+    every point: Point {
+      if @fits(point.world) { result.at(point) == polynomial.average(point.world) }
+    }
+  }
+
+  @mean_of_terms(polynomial, @settled_in(polynomial))
+}
+
+// Averages each term, with its constants moved outside.
+fn Knowledge.mean_of_terms(self, polynomial: Polynomial, settled: Moments) -> Polynomial {
   claim if succeeds {
     every point: Point {
       if @fits(point.world) { result.at(point) == polynomial.average(point.world) }
@@ -130,7 +165,7 @@ pub fn Knowledge.mean(self, polynomial: Polynomial) -> Polynomial {
     }
 
     outside = Polynomial.of(Monomial { ..monomial, random: Product.one() }, coefficient)
-    total.add_product(outside, @moment(monomial.random))
+    total.add_product(outside, @moment(monomial.random, settled))
     proof next_term_averages(polynomial, done)
     spec done += 1
   }
@@ -193,10 +228,16 @@ fn Knowledge.averaged_terms(self, polynomial: Polynomial) -> List<AveragedTerm> 
       and every index, term in result { @is_term(term, polynomial, index) }
   }
 
-  polynomial.terms.map((monomial, coefficient) => @averaged_term(monomial, coefficient))
+  settled = @settled_in(polynomial)
+  polynomial.terms.map((monomial, coefficient) => @averaged_term(monomial, coefficient, settled))
 }
 
-fn Knowledge.averaged_term(self, monomial: Monomial, coefficient: Rational) -> AveragedTerm {
+fn Knowledge.averaged_term(
+  self,
+  monomial: Monomial,
+  coefficient: Rational,
+  settled: Moments,
+) -> AveragedTerm {
   claim if succeeds {
     result.random == monomial.random and @has_mean(result) and every point: Point {
       result.value.at(point) == coefficient.value().times(monomial.at(point))
@@ -204,7 +245,7 @@ fn Knowledge.averaged_term(self, monomial: Monomial, coefficient: Rational) -> A
   }
 
   value = Polynomial.of(monomial, coefficient)
-  AveragedTerm { random: monomial.random, mean: @mean(value), value }
+  AveragedTerm { random: monomial.random, mean: @mean_of_terms(value, settled), value }
 }
 
 fn Knowledge.central_moment(self, product: Product<Text>) -> Polynomial {
@@ -237,7 +278,7 @@ pub fn Knowledge.centered(self, product: Product<Text>) -> Polynomial {
     }
 
     var deviation = Polynomial.random(factor.base)
-    deviation.subtract(@moment(Product<Text>.of(factor.base)))
+    deviation.subtract(@moment(Product<Text>.of(factor.base), Map()))
     centered = centered.mul(deviation.pow(factor.exponent))
     proof next_deviation_multiplies(product, done)
   }
@@ -245,7 +286,8 @@ pub fn Knowledge.centered(self, product: Product<Text>) -> Polynomial {
   centered
 }
 
-fn Knowledge.moment(self, product: Product<Text>) -> Polynomial {
+// `settled` has what the distributions give for its parts, beyond their means and mean squares.
+fn Knowledge.moment(self, product: Product<Text>, settled: Moments) -> Polynomial {
   claim if succeeds {
     every point: Point {
       if @fits(point.world) { result.at(point) == point.world.moment(product) }
@@ -266,19 +308,21 @@ fn Knowledge.moment(self, product: Product<Text>) -> Polynomial {
       }
     }
 
-    moment = moment.mul(@unsplit_moment(part))
+    moment = moment.mul(@unsplit_moment(part, settled))
     proof next_part_multiplies(parts, done)
   }
 
   moment
 }
 
-fn Knowledge.unsplit_moment(self, product: Product<Text>) -> Polynomial {
+fn Knowledge.unsplit_moment(self, product: Product<Text>, settled: Moments) -> Polynomial {
   // A known moment is always used, so it's never asked for.
   claim if @known.get(product) is some(value) { identical(result, value) }
   claim every point: Point {
     if @fits(point.world) { result.at(point) == point.world.moment(product) }
   }
 
-  if @known.get(product) is some(value) { value } else { Polynomial.unknown(RawMoment { product }) }
+  if @known.get(product) is some(value) { return value }
+  if settled.get(product) is some(value) { return value }
+  Polynomial.unknown(RawMoment { product })
 }

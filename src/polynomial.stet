@@ -131,6 +131,8 @@ pub fn Polynomial.one() -> Polynomial {
   Polynomial.number(Rational.from_int(1))
 }
 
+pub fn Polynomial.whole(number: Int) -> Polynomial { Polynomial.number(Rational.from_int(number)) }
+
 pub fn Polynomial.constant(name: Str) -> Polynomial {
   claim every point: Point { result.at(point) == point.world.constants.of(name) }
 

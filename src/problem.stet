@@ -20,6 +20,7 @@ pub type Problem =
   | negative_variance(Text)
   | negative_square(Text)
   | covariance_too_large(Text, Text)
+  | two_distributions(Text)
   | not_replaceable(Text)
   | missing_values(List<Text>)
   | circular(List<Text>)
@@ -48,6 +49,7 @@ Problem is Shown {
       :negative_square(square) => "the moments are impossible, since they make E[{square}] negative"
       :covariance_too_large(x, y) => "the moments are impossible, since they make "
         + "the square of Cov[{x}, {y}] more than Var[{x}] times Var[{y}]"
+      :two_distributions(name) => "{name} is given two distributions"
       :not_replaceable(text) =>
         "{text} isn't a constant or an unknown moment, so it can't be given a value"
       :missing_values(names) => "no value was given for {names.join(", ")}"

@@ -33,6 +33,7 @@ fn question_and_answer(declaration: Declaration) -> (Text, Text)? {
     :covariance(left, right, value) => ("Cov[{left}, {right}]", value)
     :central_moment(product, value) => (centered(product), value)
     :uncorrelated(pair) => ("Cov[{pair.join(", ")}]", "0")
+    :normal(name, _, value) => ("Var[{name}]", value)
   }
 }
 

@@ -15,7 +15,16 @@ spec fn Declaration.is_true(self, symbols: Symbols, world: World) -> Bool {
     :central_moment(text, value) => product_in(text) is some(product)
       and says(value, world.central_moment(product), symbols, world)
     :uncorrelated(names) => are_uncorrelated(names, world)
+    :normal(name, mean, variance) => every draw: Values {
+      point = Point { world, draw }
+      has_shape(world, name, :normal(worth(mean, symbols, point), worth(variance, symbols, point)))
+    }
   }
+}
+
+// A model refuses a text that doesn't parse, so the 0 is never used.
+spec fn worth(text: Str, symbols: Symbols, point: Point) -> Number {
+  if syntax.parse(text) returns parsed { meaning.value(parsed, symbols, point) } else { zero() }
 }
 
 spec fn lists_as_random(declarations: [Declaration], name: Text) -> Bool {

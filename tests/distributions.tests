@@ -1,0 +1,113 @@
+// A distribution settles the average of each of its symbol's powers.
+
+import moments { Declaration, Model }
+import ./helpers { mean, model_with, needs, refusal, variance }
+
+const standard: Declaration = :normal("X", "0", "1")
+
+// Expects each of X's first powers to have the average that `expected` writes out, whether it's
+// asked for by itself or with the others.
+fn expect_powers(declaration: Declaration, expected: fn(Int) -> Text) {
+  model = model_with([declaration])
+  for n in 0..=12 { expect model.mean("X^{n}") == model.mean(expected(n)) }
+
+  powers = [12, 3, 7, 1, 8]
+  expect model.mean(powers.map(n => "{n}*X^{n}").join(" + "))
+    == model.mean(powers.map(n => "{n}*({expected(n)})").join(" + "))
+}
+
+// 1*3*5*…, up to the odd number below n.
+fn odd_numbers(n: Int) -> Text { List.filled_by(max(n / 2, 1), i => "{2 * i + 1}").join("*") }
+
+fn choose(n: Int, k: Int) -> Int {
+  var count = 1
+  for i in 0..k { count = count * (n - i) / (i + 1) }
+  count
+}
+
+test "a normal's powers are those of its mean plus a multiple of a standard normal" {
+  (m, v) = each(("a", "b"), ("0", "1"), ("-1.5", "0.04"), ("a - b", "a^2"), ("3", "0"))
+  expect_powers(:normal("X", m, v), n => {
+    List
+      .filled_by(n / 2 + 1, k => {
+        "{choose(n, 2 * k)}*({m})^{n - 2 * k}*({v})^{k}*{odd_numbers(2 * k)}"
+      })
+      .join(" + ")
+  })
+}
+
+test "a normal has no highest power" {
+  n = each(100, 2000)
+  expect mean("X^{n}", [standard]) == mean(odd_numbers(n))
+  expect mean("X^{n + 1}", [standard]) == "0"
+}
+
+test "a distribution settles no moment that has another symbol in it" {
+  normals: List<Declaration> = [standard, :normal("Y", "2", "0")]
+  expect mean("X*Y + X^2*Z", normals) == "E[X*Y] + E[X^2*Z]"
+  expect mean("X^2*Y^2", normals + [Declaration.uncorrelated(["X", "Y"])]) == "E[X^2*Y^2]"
+  expect mean("X^4*Y^3*Z", normals + [Declaration.independent([["X"], ["Y"], ["Z"]])]) == "24*E[Z]"
+}
+
+test "a settled moment may be declared again only with the very same formula" {
+  (first, second) = (Declaration.mean("X^4", "3"), Declaration.variance("X", "1"))
+  orders = [[standard, first, second], [first, standard, second], [first, second, standard]]
+  for order in orders {
+    expect refusal(order) == "accepted" and refusal(order.reversed()) == "accepted"
+  }
+
+  wrong: Declaration = each(
+    Declaration.mean("X", "a"),
+    Declaration.variance("X", "2"),
+    Declaration.mean("X^4", "4"),
+    Declaration.central_moment("X^5", "1"),
+  )
+  expect model_with([standard, wrong]) fails :conflict(_)
+  expect model_with([wrong, standard]) fails :conflict(_)
+  expect refusal([:central_moment("X^4", "3*b^2"), :normal("X", "a", "b")]) == "accepted"
+  expect refusal([:mean("X^4", "4"), standard])
+    == "E[X^4] is declared to be 4, but the other declarations make it 3"
+}
+
+test "a declared joint moment uses the settled moments below it" {
+  known: List<Declaration> = [:normal("X", "1", "1"), :mean("Y", "2")]
+  expect mean("X^3*Y", known + [Declaration.central_moment("X^3*Y", "a")])
+    == "a + 2 - 3*E[X*Y] + 3*E[X^2*Y]"
+}
+
+test "only a random symbol has a distribution, and only one" {
+  expect refusal([standard, standard]) == "X is given two distributions"
+  expect model_with([:normal("a", "0", "1")]) fails :not_random("a")
+  expect model_with([:normal("W", "0", "1")]) fails :undeclared("W")
+}
+
+test "a parameter has only numbers and constants, in whatever order it's declared" {
+  value = each("X", "E[X]")
+  other: Declaration = :normal("Y", value, "1")
+  expect model_with([standard, other]) fails :not_constant(value)
+  expect model_with([other, standard]) fails :not_constant(value)
+}
+
+test "a settled moment takes a value only if it's just one constant" {
+  model = model_with([standard, :normal("Y", "a", "b")])
+  spread = model.variance("X^2")
+  expect "{model.evaluate(spread, [])}" == "2"
+  expect model.evaluate(spread, [("E[X^4]", "3")]) fails :not_replaceable("E[X^4]")
+  expect "{model.substitute(model.mean("Y^3"), [("E[Y]", "2")])}" == "6*b + 8"
+}
+
+test "settled moments are put into a formula from another model" {
+  spread = model_with([]).variance("X^3 + Y")
+  expect needs(model_with([standard]).substitute(spread, [])) == "E[X^3*Y], E[Y], E[Y^2]"
+}
+
+test "settled variances limit a covariance" {
+  normals: List<Declaration> = [standard, :normal("Y", "1", "4")]
+  expect variance("2*X - Y", normals + [Declaration.covariance("X", "Y", "2")]) == "0"
+  expect model_with(
+    normals + [Declaration.covariance("X", "Y", "2.1")]
+  ) fails :covariance_too_large("X", "Y")
+
+  model = model_with(normals)
+  expect model.evaluate(model.mean("1"), [("E[X*Y]", "2.1")]) fails :covariance_too_large("X", "Y")
+}
