@@ -54,6 +54,10 @@ pub type Declaration =
   // A symbol is normal with this mean and variance, as in :normal("X", "mu", "sigma^2"). Like the
   // other distributions, that settles the average of each of its powers, and nothing else.
   | normal(Text, Text, Text)
+  // A symbol is uniform between a low and a high limit, as in :uniform("X", "r - t", "r + t").
+  | uniform(Text, Text, Text)
+  // A low limit, a peak and a high limit, as in :triangular("X", "8", "10", "15").
+  | triangular(Text, Text, Text, Text)
 
 // Some symbols, and what's known about them.
 pub type Model { symbols: Symbols, knowledge: Knowledge, conditions: Conditions }
@@ -146,6 +150,9 @@ fn Model.declared_distributions(self, declarations: [Declaration]) -> Distributi
 fn Model.distribution_in(self, declaration: Declaration) -> (Text, Distribution)? {
   match declaration {
     :normal(name, mean, variance) => (name, :normal(@read_value(mean), @read_value(variance)))
+    :uniform(name, low, high) => (name, :uniform(@read_value(low), @read_value(high)))
+    :triangular(name, low, peak, high) =>
+      (name, :triangular(@read_value(low), @read_value(peak), @read_value(high)))
     else => none
   }
 }
@@ -177,7 +184,7 @@ fn Model.facts_in(self, declaration: Declaration) -> List<Fact> {
 
   match declaration {
     :constants(_) | :random(_) | :independent(_) => []
-    :normal(_, _, _) => []
+    :normal(_, _, _) | :uniform(_, _, _) | :triangular(_, _, _, _) => []
     :mean(product, value) => [Fact.raw(@read_product(product), @read_value(value))]
     :variance(name, value) => [Fact.central(@pair(name, name), @read_value(value))]
     :covariance(left, right, value) => [Fact.central(@pair(left, right), @read_value(value))]

@@ -9,12 +9,18 @@ import ./rational { Rational }
 pub type Distribution =
   // The mean and the variance.
   | normal(Polynomial, Polynomial)
+  // The low limit and the high one.
+  | uniform(Polynomial, Polynomial)
+  // The low limit, the peak and the high limit.
+  | triangular(Polynomial, Polynomial, Polynomial)
 
 // Returns the average of each of these powers. They're asked for together, since one pass up to the
 // highest goes through all the others.
 pub fn Distribution.moments(self, powers: Set<Exponent>) -> Map<Exponent, Polynomial> {
   match self {
     :normal(mean, variance) => normal_moments(mean, variance, powers)
+    :uniform(low, high) => uniform_moments(low, high, powers)
+    :triangular(low, peak, high) => triangular_moments(low, peak, high, powers)
   }
 }
 
@@ -37,6 +43,56 @@ fn normal_moments(
   }
 
   moments
+}
+
+// E[X^n] is the average of the n + 1 products low^i*high^j with i + j = n. Unlike the usual
+// formula, that doesn't divide by the width, which may be 0 or have constants in it.
+fn uniform_moments(
+  low: Polynomial,
+  high: Polynomial,
+  powers: Set<Exponent>,
+) -> Map<Exponent, Polynomial> {
+  var moments = Map<Exponent, Polynomial>()
+  var power = Polynomial.one(), sum = Polynomial.one()
+  for n in 1..=highest(powers) {
+    power = power.mul(low)
+    sum = next_sum(sum, high, power)
+    if powers.has(n) { moments[n] = divided(sum, n + 1) }
+  }
+
+  moments
+}
+
+// E[X^n] is the average of the (n + 1)*(n + 2)/2 products low^i*peak^j*high^k with i + j + k = n.
+fn triangular_moments(
+  low: Polynomial,
+  peak: Polynomial,
+  high: Polynomial,
+  powers: Set<Exponent>,
+) -> Map<Exponent, Polynomial> {
+  var moments = Map<Exponent, Polynomial>()
+  var power = Polynomial.one(), without_high = Polynomial.one(), sum = Polynomial.one()
+  for n in 1..=highest(powers) {
+    power = power.mul(low)
+    without_high = next_sum(without_high, peak, power)
+    sum = next_sum(sum, high, without_high)
+    if powers.has(n) {
+      moments[n] = divided(divided(Polynomial.whole(2).mul(sum), n + 1), n + 2)
+    }
+  }
+
+  moments
+}
+
+// Each product of one more factor is an earlier one times `last`, or else is among `without_last`.
+fn next_sum(sum: Polynomial, last: Polynomial, without_last: Polynomial) -> Polynomial {
+  var next = sum.mul(last)
+  next.add(without_last)
+  next
+}
+
+fn divided(sum: Polynomial, count: Int) -> Polynomial {
+  sum.mul(Polynomial.number(Rational.from_int(count).reciprocal() else panic("a count isn't 0")))
 }
 
 // The distributions that a model declares.

@@ -34,6 +34,8 @@ fn question_and_answer(declaration: Declaration) -> (Text, Text)? {
     :central_moment(product, value) => (centered(product), value)
     :uncorrelated(pair) => ("Cov[{pair.join(", ")}]", "0")
     :normal(name, _, value) => ("Var[{name}]", value)
+    :uniform(name, low, high) => (name, "({low} + {high})/2")
+    :triangular(name, low, peak, high) => (name, "({low} + {peak} + {high})/3")
   }
 }
 

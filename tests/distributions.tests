@@ -2,6 +2,7 @@
 
 import moments { Declaration, Model }
 import ./helpers { mean, model_with, needs, refusal, variance }
+import ./world { Small }
 
 const standard: Declaration = :normal("X", "0", "1")
 
@@ -42,6 +43,88 @@ test "a normal has no highest power" {
   expect mean("X^{n + 1}", [standard]) == "0"
 }
 
+// The integral of x^n*(x - origin) from one number to another.
+fn ramp_integral(n: Int, origin: Int, from: Int, to: Int) -> Text {
+  [to, from].map(x => "(({x})^{n + 2}/{n + 2} - ({origin})*({x})^{n + 1}/{n + 1})").join(" - ")
+}
+
+test "a uniform's powers are the integrals of its density" (limits: [Small; 2]) {
+  [low, high] = limits.map(limit => Int(limit)).sorted() else panic("there are two")
+  expect_powers(:uniform("X", "{low}", "{high}"), n => {
+    if low == high { return "({low})^{n}" }
+    "(({high})^{n + 1} - ({low})^{n + 1})/{(n + 1) * (high - low)}"
+  })
+}
+
+test "a triangle's powers are the integrals of its density" (corners: [Small; 3]) {
+  [low, peak, high] = corners.map(corner => Int(corner)).sorted() else panic("there are three")
+  expect_powers(:triangular("X", "{low}", "{peak}", "{high}"), n => {
+    if low == high { return "({low})^{n}" }
+    var area = "0"
+    if low < peak {
+      area.add(" + ({ramp_integral(n, low, low, peak)})/{peak - low}")
+    }
+
+    if peak < high {
+      area.add(" - ({ramp_integral(n, high, peak, high)})/{high - peak}")
+    }
+
+    "2*({area})/{high - low}"
+  })
+}
+
+test "limits that are constants give what their values would" (corners: [Small; 3]) {
+  [a, b, c] = corners.sorted().map(corner => "{corner}/3") else panic("there are three")
+  general = model_with([:triangular("X", "a", "b", "c"), :uniform("Y", "a", "c")])
+  particular = model_with([:triangular("X", a, b, c), :uniform("Y", a, c)])
+  for text in ["X^9", "Y^9"] {
+    expect general.substitute(general.mean(text), [("a", a), ("b", b), ("c", c)])
+      == particular.mean(text)
+  }
+}
+
+test "limits may be equal, and a peak may be at one" {
+  expect mean("X^3", [:uniform("X", "2", "2")]) == "8"
+  expect mean("X^3", [:triangular("X", "a", "a", "a")]) == "a^3"
+  expect mean("X", [:triangular("X", "0", "0", "1")]) == "1/3"
+}
+
+test "a uniform and a triangle have no highest power" {
+  n = each(100, 5000)
+  expect mean("X^{n}", [:uniform("X", "0", "1")]) == "1/{n + 1}"
+  expect mean("X^{n}", [:triangular("X", "0", "1", "1")]) == mean("2/{n + 2}")
+}
+
+test "a beam's stiffness needs nothing more" {
+  parts: List<Declaration> = [:random(["B", "H"]), :independent([["B"], ["H"]])]
+  model = Model(parts + [Declaration.uniform("B", "49.7", "50.3"), :normal("H", "100", "0.09")])
+  expect "{model.mean("B*H^3/12")}" == "25000675/6"
+  expect "{model.variance("B*H^3/12")}" == "1550075600911252187/960000000"
+
+  spread = Model(parts + [Declaration.mean("B", "50"), :variance("B", "0.03")]).variance("B*H^3/12")
+  expect needs(spread) == "E[H^3], E[H^6]"
+  expect "{model.evaluate(spread, [])}" == "1550075600911252187/960000000"
+}
+
+test "the heat in a resistor is a formula in its parameters" {
+  model = Model([
+    :constants(["i", "v", "r", "t"]),
+    :random(["I", "R"]),
+    :independent([["I"], ["R"]]),
+    :normal("I", "i", "v"),
+    :uniform("R", "r - t", "r + t"),
+  ])
+
+  expect model.mean("I^2*R") == model.mean("i^2*r + r*v")
+  expect model.variance("I^2") == model.mean("4*i^2*v + 2*v^2")
+  expect model.mean("R^4") == model.mean("r^4 + 2*r^2*t^2 + t^4/5")
+
+  spread = model.variance("I^2*R")
+  values: List<(Text, Text)> = [("i", "2"), ("v", "0.01"), ("r", "100")]
+  expect "{model.evaluate(spread, values + [("t", "5")])}" == "2084803/1200"
+  expect "{model.evaluate(spread, values + [("t", "0")])}" == "1602"
+}
+
 test "a distribution settles no moment that has another symbol in it" {
   normals: List<Declaration> = [standard, :normal("Y", "2", "0")]
   expect mean("X*Y + X^2*Z", normals) == "E[X*Y] + E[X^2*Z]"
@@ -77,6 +160,7 @@ test "a declared joint moment uses the settled moments below it" {
 
 test "only a random symbol has a distribution, and only one" {
   expect refusal([standard, standard]) == "X is given two distributions"
+  expect model_with([:uniform("X", "0", "0"), :normal("X", "0", "0")]) fails :two_distributions("X")
   expect model_with([:normal("a", "0", "1")]) fails :not_random("a")
   expect model_with([:normal("W", "0", "1")]) fails :undeclared("W")
 }

@@ -15,10 +15,24 @@ spec fn Declaration.is_true(self, symbols: Symbols, world: World) -> Bool {
     :central_moment(text, value) => product_in(text) is some(product)
       and says(value, world.central_moment(product), symbols, world)
     :uncorrelated(names) => are_uncorrelated(names, world)
-    :normal(name, mean, variance) => every draw: Values {
-      point = Point { world, draw }
-      has_shape(world, name, :normal(worth(mean, symbols, point), worth(variance, symbols, point)))
+    :normal(name, _, _) | :uniform(name, _, _) | :triangular(name, _, _, _) => every draw: Values {
+      @shape(symbols, Point { world, draw }) is some(shape) and has_shape(world, name, shape)
     }
+  }
+}
+
+// The distribution that's declared, with the values of its parameters.
+spec fn Declaration.shape(self, symbols: Symbols, point: Point) -> Shape? {
+  match self {
+    :normal(_, mean, variance) =>
+      :normal(worth(mean, symbols, point), worth(variance, symbols, point))
+    :uniform(_, low, high) => :uniform(worth(low, symbols, point), worth(high, symbols, point))
+    :triangular(_, low, peak, high) => :triangular(
+      worth(low, symbols, point),
+      worth(peak, symbols, point),
+      worth(high, symbols, point),
+    )
+    else => none
   }
 }
 

@@ -5,20 +5,29 @@ import ./world { World }
 import ../product { Factor, Product }
 
 // A distribution whose parameters are numbers.
-pub spec type Shape = normal(Number, Number)
+pub spec type Shape =
+  | normal(Number, Number)
+  | uniform(Number, Number)
+  | triangular(Number, Number, Number)
 
 pub spec fn whole(number: Int) -> Number { ratio(number, 1) }
 
 pub spec fn Shape.is_possible(self) -> Bool {
   match self {
     :normal(_, variance) => not variance.is_negative()
+    :uniform(low, high) => is_at_most(low, high)
+    :triangular(low, peak, high) => is_at_most(low, peak) and is_at_most(peak, high)
   }
 }
+
+pub spec fn is_at_most(x: Number, y: Number) -> Bool { not y.minus(x).is_negative() }
 
 // The average of the nth power.
 pub spec fn Shape.moment(self, n: Int) -> Number {
   match self {
     :normal(mean, variance) => normal_moment(mean, variance, n)
+    :uniform(low, high) => uniform_moment(low, high, n)
+    :triangular(low, peak, high) => triangular_moment(low, peak, high, n)
   }
 }
 
@@ -29,6 +38,23 @@ pub spec fn normal_moment(mean: Number, variance: Number, n: Int) -> Number {
   if n <= 0 { return one() }
   spread = whole(n - 1).times(variance).times(normal_moment(mean, variance, n - 2))
   mean.times(normal_moment(mean, variance, n - 1)).plus(spread)
+}
+
+// The integral of x^n between the limits, over the width.
+pub spec fn uniform_moment(low: Number, high: Number, n: Int) -> Number {
+  opaque
+  if low == high { return low.power(n) }
+  high.power(n + 1).minus(low.power(n + 1)).times(whole(n + 1).times(high.minus(low)).inverse())
+}
+
+// The density goes straight up from 0 to 2/(high - low), and straight down again. So integrating by
+// parts leaves that height, times the average of x^(n + 1)/(n + 1) on the way down less that on the
+// way up.
+pub spec fn triangular_moment(low: Number, peak: Number, high: Number, n: Int) -> Number {
+  opaque
+  if low == high and peak == high { return low.power(n) }
+  difference = uniform_moment(peak, high, n + 1).minus(uniform_moment(low, peak, n + 1))
+  whole(2).times(difference).times(whole(n + 1).times(high.minus(low)).inverse())
 }
 
 // A world has finitely many outcomes, so none has all the moments of a continuous distribution. It
