@@ -6,7 +6,7 @@ part src/spec/declarations, src/proofs/model
 
 import ./src/averaging
 import ./src/condition { Conditions }
-import ./src/distribution { Distribution, Distributions }
+import ./src/distribution { Distribution, Distributions, Row }
 import ./src/fact { Fact }
 import ./src/factored { Factored, product_at, product_of, sum_at, sum_of }
 import ./src/formula
@@ -20,7 +20,7 @@ import ./src/proofs/powers
 import ./src/rational
 import ./src/spec/meaning
 import ./src/spec/number { Number, sum_over, zero }
-import ./src/spec/shape { Shape, has_shape }
+import ./src/spec/shape { Chance, Shape, has_shape }
 import ./src/spec/world { Outcome, Point, Values, World }
 import ./src/symbols { Symbols }
 import ./src/syntax { Expression }
@@ -58,6 +58,8 @@ pub type Declaration =
   | uniform(Text, Text, Text)
   // A low limit, a peak and a high limit, as in :triangular("X", "8", "10", "15").
   | triangular(Text, Text, Text, Text)
+  // Each value with its chance, as in :table("X", [("0", "1 - p"), ("500", "p")]).
+  | table(Text, List<(Text, Text)>)
 
 // Some symbols, and what's known about them.
 pub type Model { symbols: Symbols, knowledge: Knowledge, conditions: Conditions }
@@ -153,8 +155,13 @@ fn Model.distribution_in(self, declaration: Declaration) -> (Text, Distribution)
     :uniform(name, low, high) => (name, :uniform(@read_value(low), @read_value(high)))
     :triangular(name, low, peak, high) =>
       (name, :triangular(@read_value(low), @read_value(peak), @read_value(high)))
+    :table(name, rows) => (name, :table(@read_rows(rows)))
     else => none
   }
+}
+
+fn Model.read_rows(self, rows: [(Text, Text)]) -> List<Row> {
+  rows.map(((value, chance)) => Row { value: @read_value(value), chance: @read_value(chance) })
 }
 
 fn Model.declared_facts(self, declarations: [Declaration]) -> List<Fact> {
@@ -184,7 +191,7 @@ fn Model.facts_in(self, declaration: Declaration) -> List<Fact> {
 
   match declaration {
     :constants(_) | :random(_) | :independent(_) => []
-    :normal(_, _, _) | :uniform(_, _, _) | :triangular(_, _, _, _) => []
+    :normal(_, _, _) | :uniform(_, _, _) | :triangular(_, _, _, _) | :table(_, _) => []
     :mean(product, value) => [Fact.raw(@read_product(product), @read_value(value))]
     :variance(name, value) => [Fact.central(@pair(name, name), @read_value(value))]
     :covariance(left, right, value) => [Fact.central(@pair(left, right), @read_value(value))]

@@ -13,6 +13,9 @@ pub type Distribution =
   | uniform(Polynomial, Polynomial)
   // The low limit, the peak and the high limit.
   | triangular(Polynomial, Polynomial, Polynomial)
+  | table(List<Row>)
+
+pub data Row { value: Polynomial, chance: Polynomial }
 
 // Returns the average of each of these powers. They're asked for together, since one pass up to the
 // highest goes through all the others.
@@ -21,6 +24,7 @@ pub fn Distribution.moments(self, powers: Set<Exponent>) -> Map<Exponent, Polyno
     :normal(mean, variance) => normal_moments(mean, variance, powers)
     :uniform(low, high) => uniform_moments(low, high, powers)
     :triangular(low, peak, high) => triangular_moments(low, peak, high, powers)
+    :table(rows) => table_moments(rows, powers)
   }
 }
 
@@ -95,6 +99,20 @@ fn divided(sum: Polynomial, count: Int) -> Polynomial {
   sum.mul(Polynomial.number(Rational.from_int(count).reciprocal() else panic("a count isn't 0")))
 }
 
+fn table_moments(rows: [Row], powers: Set<Exponent>) -> Map<Exponent, Polynomial> {
+  var moments = Map<Exponent, Polynomial>()
+  for n in powers { moments[n] = table_moment(rows, n) }
+  moments
+}
+
+fn table_moment(rows: [Row], n: Int) -> Polynomial {
+  require n >= 0
+
+  var moment = Polynomial.zero()
+  for row in rows { moment.add_product(row.chance, row.value.pow(n)) }
+  moment
+}
+
 // The distributions that a model declares.
 pub type Distributions { pub readonly by_symbol: Map<Text, Distribution> }
 
@@ -104,5 +122,9 @@ pub fn Distributions.is_empty(self) -> Bool { @by_symbol.is_empty() }
 
 pub fn Distributions.declare(edit self, name: Str, take distribution: Distribution) {
   if @by_symbol.has(name) { fail Problem.two_distributions(name) }
+  if distribution is :table(rows) and table_moment(rows, 0) != Polynomial.one() {
+    fail Problem.chances_not_one(name)
+  }
+
   @by_symbol[name] = distribution
 }

@@ -21,6 +21,7 @@ pub type Problem =
   | negative_square(Text)
   | covariance_too_large(Text, Text)
   | two_distributions(Text)
+  | chances_not_one(Text)
   | not_replaceable(Text)
   | missing_values(List<Text>)
   | circular(List<Text>)
@@ -50,6 +51,7 @@ Problem is Shown {
       :covariance_too_large(x, y) => "the moments are impossible, since they make "
         + "the square of Cov[{x}, {y}] more than Var[{x}] times Var[{y}]"
       :two_distributions(name) => "{name} is given two distributions"
+      :chances_not_one(name) => "the chances of {name} don't add up to exactly 1"
       :not_replaceable(text) =>
         "{text} isn't a constant or an unknown moment, so it can't be given a value"
       :missing_values(names) => "no value was given for {names.join(", ")}"

@@ -46,6 +46,26 @@ test "formulas agree with counting" (world: World, topics: [Topic; 10], f: Quant
   world.check(world.model(topics), f, g)
 }
 
+test "formulas agree with counting when symbols have tables" (
+  world: World,
+  topics: [Topic; 6],
+  has_table: [Bool; 4],
+  f: Quantity,
+  g: Quantity,
+) {
+  var declarations = world.declarations(topics)
+  for symbol, name in names {
+    rows = List.filled_by(outcomes, outcome => ("{world.value(symbol, outcome)}", "1/{outcomes}"))
+    if has_table[symbol] { declarations.push(:table(name, rows)) }
+  }
+
+  model = Model(declarations)
+  world.check(model, f, g)
+  for moment in model.covariance(f.text(), g.text()).needs() {
+    expect not (moment.powers() is [(name, _)] and names.find(name) is some(at) and has_table[at])
+  }
+}
+
 // Here every true independence is declared, and every covariance, which invites a wrong split.
 test "no product is split wrongly in worlds of parities" {
   world = World {

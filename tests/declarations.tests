@@ -36,6 +36,7 @@ fn question_and_answer(declaration: Declaration) -> (Text, Text)? {
     :normal(name, _, value) => ("Var[{name}]", value)
     :uniform(name, low, high) => (name, "({low} + {high})/2")
     :triangular(name, low, peak, high) => (name, "({low} + {peak} + {high})/3")
+    :table(name, rows) => (name, rows.map(row => "({row.0})*({row.1})").join(" + "))
   }
 }
 

@@ -125,6 +125,46 @@ test "the heat in a resistor is a formula in its parameters" {
   expect "{model.evaluate(spread, values + [("t", "0")])}" == "1602"
 }
 
+test "a table's powers are weighted by their chances" {
+  expect_powers(:table("X", [("a", "c"), ("-2", "0.25"), ("b + 1", "0.75 - c")]), n => {
+    "c*a^{n} + (-2)^{n}/4 + (0.75 - c)*(b + 1)^{n}"
+  })
+
+  expect mean("X^{Int.max_value()}", [:table("X", [("-1", "a"), ("0", "1 - a")])]) == "-a"
+}
+
+test "a value that's listed twice has both chances, and a chance may be 0" {
+  listed: Declaration = :table("X", [("1", "0.25"), ("3", "0.5"), ("1", "0.25"), ("9", "0")])
+  expect mean("X", [listed]) == "2"
+  expect variance("X", [listed]) == "1"
+}
+
+test "a table's chances have to add up to 1 as a formula" {
+  for chances in ["0.5,0.4", "a,b", "a,1 - a + 1e-40"] {
+    rows: List<(Text, Text)> = chances.split(',').map(chance => ("1", chance))
+    expect refusal([:table("X", rows)]) == "the chances of X don't add up to exactly 1"
+  }
+
+  expect model_with([:table("X", [])]) fails :chances_not_one("X")
+}
+
+test "a job's cost has a time and a possible fine" {
+  model = Model([
+    :constants(["p"]),
+    :random(["T", "F"]),
+    :independent([["T"], ["F"]]),
+    :triangular("T", "8", "10", "15"),
+    :table("F", [("0", "1 - p"), ("500", "p")]),
+  ])
+
+  expect "{model.mean("T")}, {model.variance("T")}, {model.mean("T^3")}" == "11, 13/6, 14037/10"
+  expect model.mean("60*T + F") == model.mean("660 + 500*p")
+  spread = model.variance("60*T + F")
+  expect spread == model.mean("7800 + 250000*p - 250000*p^2")
+  expect "{model.evaluate(spread, [("p", "0.1")])}" == "30300"
+  expect "{model.evaluate(spread, [("p", "1")])}" == "7800"
+}
+
 test "a distribution settles no moment that has another symbol in it" {
   normals: List<Declaration> = [standard, :normal("Y", "2", "0")]
   expect mean("X*Y + X^2*Z", normals) == "E[X*Y] + E[X^2*Z]"

@@ -150,7 +150,7 @@ fn reworded(declaration: Declaration, reword: fn(Str) -> Text) -> Declaration {
     :variance(name, value) => :variance(name, reword(value))
     :covariance(left, right, value) => :covariance(left, right, reword(value))
     :central_moment(product, value) => :central_moment(product, reword(value))
-    :normal(_, _, _) | :uniform(_, _, _) | :triangular(_, _, _, _) => declaration
+    :normal(_, _, _) | :uniform(_, _, _) | :triangular(_, _, _, _) | :table(_, _) => declaration
   }
 }
 

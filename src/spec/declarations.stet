@@ -15,9 +15,12 @@ spec fn Declaration.is_true(self, symbols: Symbols, world: World) -> Bool {
     :central_moment(text, value) => product_in(text) is some(product)
       and says(value, world.central_moment(product), symbols, world)
     :uncorrelated(names) => are_uncorrelated(names, world)
-    :normal(name, _, _) | :uniform(name, _, _) | :triangular(name, _, _, _) => every draw: Values {
-      @shape(symbols, Point { world, draw }) is some(shape) and has_shape(world, name, shape)
-    }
+    :normal(name, _, _)
+      | :uniform(name, _, _)
+      | :triangular(name, _, _, _)
+      | :table(name, _) => every draw: Values {
+        @shape(symbols, Point { world, draw }) is some(shape) and has_shape(world, name, shape)
+      }
   }
 }
 
@@ -32,6 +35,10 @@ spec fn Declaration.shape(self, symbols: Symbols, point: Point) -> Shape? {
       worth(peak, symbols, point),
       worth(high, symbols, point),
     )
+    :table(_, rows) => :table(rows.map(row => Chance {
+      value: worth(row.0, symbols, point),
+      chance: worth(row.1, symbols, point),
+    }))
     else => none
   }
 }

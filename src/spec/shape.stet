@@ -1,6 +1,6 @@
 // What it means for a symbol to have a distribution.
 
-import ./number { Number, one, ratio, zero }
+import ./number { Number, one, ratio, sum_over, zero }
 import ./world { World }
 import ../product { Factor, Product }
 
@@ -9,6 +9,9 @@ pub spec type Shape =
   | normal(Number, Number)
   | uniform(Number, Number)
   | triangular(Number, Number, Number)
+  | table(List<Chance>)
+
+pub spec data Chance { value: Number, chance: Number }
 
 pub spec fn whole(number: Int) -> Number { ratio(number, 1) }
 
@@ -17,6 +20,9 @@ pub spec fn Shape.is_possible(self) -> Bool {
     :normal(_, variance) => not variance.is_negative()
     :uniform(low, high) => is_at_most(low, high)
     :triangular(low, peak, high) => is_at_most(low, peak) and is_at_most(peak, high)
+    :table(rows) => sum_over(rows, row => row.chance) == one() and every row in rows {
+      not row.chance.is_negative() and is_at_most(row.chance, one())
+    }
   }
 }
 
@@ -28,6 +34,7 @@ pub spec fn Shape.moment(self, n: Int) -> Number {
     :normal(mean, variance) => normal_moment(mean, variance, n)
     :uniform(low, high) => uniform_moment(low, high, n)
     :triangular(low, peak, high) => triangular_moment(low, peak, high, n)
+    :table(rows) => sum_over(rows, row => row.chance.times(row.value.power(n)))
   }
 }
 
