@@ -77,7 +77,8 @@ spec fn Model.is_worth(self, answer: Formula, expression: Expression) -> Bool {
   }
 }
 
-// The declarations may come in any order. It fails if they make some moments impossible.
+// The declarations may come in any order. It fails if they make some moments or parameters
+// impossible.
 pub fn Model.new(declarations: [Declaration]) -> Model fails Problem {
   // The model takes nothing for granted that wasn't declared, and drops nothing that was.
   claim if succeeds {
@@ -294,7 +295,7 @@ pub fn Model.covariance(self, left: Str, right: Str) -> Formula fails Problem {
 
 // Gives values to some constants and unknown moments, as in [("a", "2*b"), ("E[X^3]", "0.5")], and
 // leaves the rest. They're all replaced at once, and the formula needn't use every one. It fails if
-// they make some moments impossible.
+// they make some moments or parameters impossible.
 pub fn Model.substitute(self, original: Formula, values: [(Text, Text)]) -> Formula fails Problem {
   claim if succeeds {
     every point: Point {

@@ -1,7 +1,8 @@
-// Refuses moments that no distribution has.
+// Refuses moments and parameters that no distribution has.
 
 part proofs/condition
 
+import ./distribution { Margin }
 import ./fact { Fact, centered_text }
 import ./knowledge { Knowledge }
 import ./polynomial { Monomial, Polynomial, are_true_values, true_values_change_nothing }
@@ -20,6 +21,8 @@ type Condition =
   | mean_square(Text, Polynomial)
   // The square of a covariance is at most the product of the two variances.
   | covariance(Spread, Spread, Polynomial)
+  // A declared distribution's parameters are within their bounds.
+  | parameter(Margin)
 
 data Spread { name: Text, variance: Polynomial }
 
@@ -28,6 +31,7 @@ fn Condition.variables(self) -> List<Monomial> {
     :variance(_, value) | :mean_square(_, value) => value.variables()
     :covariance(left, right, value) =>
       left.variance.variables() + right.variance.variables() + value.variables()
+    :parameter(margin) => margin.amount.variables()
   }
 }
 
@@ -55,6 +59,10 @@ fn Condition.fault(self, values: Map<Monomial, Polynomial>) -> Problem? {
       slack = x.mul(y).add(covariance.mul(covariance).neg())
       if slack.is_negative() { :covariance_too_large(left.name, right.name) } else { none }
     }
+    :parameter(margin) => {
+      amount = try number_from(margin.amount, values)
+      if amount.is_negative() { margin.problem } else { none }
+    }
   }
 }
 
@@ -77,7 +85,8 @@ pub type Conditions { open: List<Condition>, using: Map<Monomial, List<Size>> }
 
 pub fn Conditions.new() -> Conditions { Conditions { open: [], using: Map() } }
 
-// Takes in the facts, all of which `knowledge` has learned. Returns what makes them impossible.
+// Takes in the distributions and the facts, all of which `knowledge` has learned. Returns what
+// makes them impossible.
 pub fn Conditions.add_declared(edit self, facts: [Fact], knowledge: Knowledge) -> Problem? {
   proved require @follow_from(knowledge)
   claim @follow_from(knowledge)
@@ -87,16 +96,35 @@ pub fn Conditions.add_declared(edit self, facts: [Fact], knowledge: Knowledge) -
     every point: Point { not (point.world.is_real() and knowledge.fits(point.world)) }
   }
 
+  for name, distribution in knowledge.distributions.by_symbol {
+    invariant @follow_from(knowledge)
+
+    parameters = distribution.margins(name).map(margin => Condition.parameter(margin))
+    if @add(parameters) is some(problem) { return problem }
+
+    // These can come out as numbers where the parameters don't.
+    squares = conditions_on(Product<Text>.of(name, 2), false, knowledge)
+    if @add(squares) is some(problem) { return problem }
+  }
+
   for fact in facts {
     invariant @follow_from(knowledge)
 
-    for condition in conditions_on(fact.product, fact.is_central, knowledge) {
-      if condition.fault(Map()) is some(problem) { return problem }
-      variables = condition.variables()
-      if variables.is_empty() { continue }
-      for variable in variables { @using.get_or_insert(variable, []).push(@open.size) }
-      @open.push(condition)
-    }
+    conditions = conditions_on(fact.product, fact.is_central, knowledge)
+    if @add(conditions) is some(problem) { return problem }
+  }
+
+  none
+}
+
+// Returns what's wrong with some conditions already, and keeps those that values could still break.
+fn Conditions.add(edit self, take conditions: List<Condition>) -> Problem? {
+  for condition in take conditions {
+    if condition.fault(Map()) is some(problem) { return problem }
+    variables = condition.variables()
+    if variables.is_empty() { continue }
+    for variable in variables { @using.get_or_insert(variable, []).push(@open.size) }
+    @open.push(condition)
   }
 
   none

@@ -17,6 +17,34 @@ pub type Distribution =
 
 pub data Row { value: Polynomial, chance: Polynomial }
 
+// An amount that can't be negative, and what's wrong if it is.
+pub data Margin { amount: Polynomial, problem: Problem }
+
+// The parameters are possible if none of these is negative.
+pub fn Distribution.margins(self, name: Str) -> List<Margin> {
+  match self {
+    :normal(_, variance) => [gap(Polynomial.zero(), variance, :negative_variance(name))]
+    :uniform(low, high) => [gap(low, high, :reversed_limits(name))]
+
+    // The first follows from the others, but may come out as a number when they don't.
+    :triangular(low, peak, high) => [
+      gap(low, high, :reversed_limits(name)),
+      gap(low, peak, :peak_outside_limits(name)),
+      gap(peak, high, :peak_outside_limits(name)),
+    ]
+    :table(rows) => rows.flat_map(row => [
+      gap(Polynomial.zero(), row.chance, :impossible_chance(name)),
+      gap(row.chance, Polynomial.one(), :impossible_chance(name)),
+    ])
+  }
+}
+
+fn gap(low: Polynomial, high: Polynomial, take problem: Problem) -> Margin {
+  var amount = copy high
+  amount.subtract(low)
+  Margin { amount, problem }
+}
+
 // Returns the average of each of these powers. They're asked for together, since one pass up to the
 // highest goes through all the others.
 pub fn Distribution.moments(self, powers: Set<Exponent>) -> Map<Exponent, Polynomial> {

@@ -22,6 +22,9 @@ pub type Problem =
   | covariance_too_large(Text, Text)
   | two_distributions(Text)
   | chances_not_one(Text)
+  | impossible_chance(Text)
+  | reversed_limits(Text)
+  | peak_outside_limits(Text)
   | not_replaceable(Text)
   | missing_values(List<Text>)
   | circular(List<Text>)
@@ -52,6 +55,9 @@ Problem is Shown {
         + "the square of Cov[{x}, {y}] more than Var[{x}] times Var[{y}]"
       :two_distributions(name) => "{name} is given two distributions"
       :chances_not_one(name) => "the chances of {name} don't add up to exactly 1"
+      :impossible_chance(name) => "a chance of {name} is below 0 or above 1"
+      :reversed_limits(name) => "the low limit of {name} is above its high limit"
+      :peak_outside_limits(name) => "the peak of {name} is outside its limits"
       :not_replaceable(text) =>
         "{text} isn't a constant or an unknown moment, so it can't be given a value"
       :missing_values(names) => "no value was given for {names.join(", ")}"

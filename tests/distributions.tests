@@ -123,6 +123,9 @@ test "the heat in a resistor is a formula in its parameters" {
   values: List<(Text, Text)> = [("i", "2"), ("v", "0.01"), ("r", "100")]
   expect "{model.evaluate(spread, values + [("t", "5")])}" == "2084803/1200"
   expect "{model.evaluate(spread, values + [("t", "0")])}" == "1602"
+  expect model.substitute(each(spread, model.variance("I^2")), [
+    ("t", "-5"),
+  ]) fails :reversed_limits("R")
 }
 
 test "a table's powers are weighted by their chances" {
@@ -163,6 +166,7 @@ test "a job's cost has a time and a possible fine" {
   expect spread == model.mean("7800 + 250000*p - 250000*p^2")
   expect "{model.evaluate(spread, [("p", "0.1")])}" == "30300"
   expect "{model.evaluate(spread, [("p", "1")])}" == "7800"
+  expect model.evaluate(spread, [("p", "1.2")]) fails :impossible_chance("F")
 }
 
 test "a distribution settles no moment that has another symbol in it" {
