@@ -20,8 +20,8 @@ import ./src/proofs/powers
 import ./src/rational
 import ./src/spec/meaning
 import ./src/spec/number { Number, sum_over, zero }
-import ./src/spec/shape { Chance, Shape, has_shape }
-import ./src/spec/world { Outcome, Point, Values, World }
+import ./src/spec/shape { Chance, Shape, are_jointly_normal, has_shape }
+import ./src/spec/world { Outcome, Point, Values, World, covariance_of }
 import ./src/symbols { Symbols }
 import ./src/syntax { Expression }
 
@@ -60,6 +60,9 @@ pub type Declaration =
   | triangular(Text, Text, Text, Text)
   // Each value with its chance, as in :table("X", [("0", "1 - p"), ("500", "p")]).
   | table(Text, List<(Text, Text)>)
+  // These symbols, each of which is declared as normal, are jointly normal. So every moment of just
+  // them follows from their means, variances and covariances.
+  | jointly_normal(List<Text>)
 
 // Some symbols, and what's known about them.
 pub type Model { symbols: Symbols, knowledge: Knowledge, conditions: Conditions }
@@ -147,6 +150,12 @@ fn Model.declared_distributions(self, declarations: [Declaration]) -> Distributi
     distributions.declare(name, distribution)
   }
 
+  for declaration in declarations {
+    :jointly_normal(names) = declaration else continue
+    for name in names { @symbols.check_random(name) }
+    distributions.declare_group(names)
+  }
+
   distributions
 }
 
@@ -193,6 +202,7 @@ fn Model.facts_in(self, declaration: Declaration) -> List<Fact> {
   match declaration {
     :constants(_) | :random(_) | :independent(_) => []
     :normal(_, _, _) | :uniform(_, _, _) | :triangular(_, _, _, _) | :table(_, _) => []
+    :jointly_normal(_) => []
     :mean(product, value) => [Fact.raw(@read_product(product), @read_value(value))]
     :variance(name, value) => [Fact.central(@pair(name, name), @read_value(value))]
     :covariance(left, right, value) => [Fact.central(@pair(left, right), @read_value(value))]

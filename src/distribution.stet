@@ -2,7 +2,7 @@
 
 import ./polynomial { Polynomial }
 import ./problem { Problem }
-import ./product { Exponent }
+import ./product { Exponent, Product }
 import ./rational { Rational }
 
 // Each parameter has only numbers and constants.
@@ -141,10 +141,17 @@ fn table_moment(rows: [Row], n: Int) -> Polynomial {
   moment
 }
 
-// The distributions that a model declares.
-pub type Distributions { pub readonly by_symbol: Map<Text, Distribution> }
+// The distributions and the jointly normal groups that a model declares. `groups_of` has the places
+// of the groups that each symbol is in.
+pub type Distributions {
+  pub readonly by_symbol: Map<Text, Distribution>,
+  groups: List<Set<Text>>,
+  groups_of: Map<Text, List<Size>>,
+}
 
-pub fn Distributions.new() -> Distributions { Distributions { by_symbol: Map() } }
+pub fn Distributions.new() -> Distributions {
+  Distributions { by_symbol: Map(), groups: [], groups_of: Map() }
+}
 
 pub fn Distributions.is_empty(self) -> Bool { @by_symbol.is_empty() }
 
@@ -155,4 +162,24 @@ pub fn Distributions.declare(edit self, name: Str, take distribution: Distributi
   }
 
   @by_symbol[name] = distribution
+}
+
+// Each symbol has to be declared as normal first.
+pub fn Distributions.declare_group(edit self, names: [Text]) {
+  var group = Set<Text>()
+  for name in names {
+    if @by_symbol.get(name) is not some(:normal(_, _)) { fail Problem.not_normal(name) }
+    if group.has(name) { fail Problem.repeated(name) }
+    group.add(name)
+    @groups_of.get_or_insert(name, []).push(@groups.size)
+  }
+
+  @groups.push(group)
+}
+
+// Whether one group has all of a product's symbols.
+pub fn Distributions.are_in_one_group(self, product: Product<Text>) -> Bool {
+  first = product.factors.first() else return false
+  places = @groups_of.get(first.base) else return false
+  places.any(place => product.factors.all(factor => @groups[place].has(factor.base)))
 }

@@ -21,6 +21,7 @@ pub type Problem =
   | negative_square(Text)
   | covariance_too_large(Text, Text)
   | two_distributions(Text)
+  | not_normal(Text)
   | chances_not_one(Text)
   | impossible_chance(Text)
   | reversed_limits(Text)
@@ -54,6 +55,7 @@ Problem is Shown {
       :covariance_too_large(x, y) => "the moments are impossible, since they make "
         + "the square of Cov[{x}, {y}] more than Var[{x}] times Var[{y}]"
       :two_distributions(name) => "{name} is given two distributions"
+      :not_normal(name) => "{name} is in a jointly normal group, but isn't declared as normal"
       :chances_not_one(name) => "the chances of {name} don't add up to exactly 1"
       :impossible_chance(name) => "a chance of {name} is below 0 or above 1"
       :reversed_limits(name) => "the low limit of {name} is above its high limit"

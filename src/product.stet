@@ -77,6 +77,19 @@ pub fn Product.mul(self, other: Product<Base>) -> Product<Base> {
   Product { factors }
 }
 
+// Divides by the base of one factor.
+pub fn Product.lowered(self, at: Int) -> Product<Base> {
+  require 0 <= at < @factors.size
+  claim every base: Base {
+    exponent_in(result.factors, base)
+      == exponent_in(@factors, base) - Int(base == @factors[at].base)
+  }
+
+  var factors = copy @factors
+  if factors[at].exponent == 1 { _ = factors.remove(at) } else { factors[at].exponent -= 1 }
+  Product { factors }
+}
+
 // Returns none if an exponent is odd.
 pub fn Product.square_root(self) -> Product<Base>? {
   var root = copy @factors

@@ -27,7 +27,7 @@ fn centered(product: Str) -> Text {
 // Returns a question that a declaration answers, and that answer.
 fn question_and_answer(declaration: Declaration) -> (Text, Text)? {
   match declaration {
-    :constants(_) | :random(_) | :independent(_) => none
+    :constants(_) | :random(_) | :independent(_) | :jointly_normal(_) => none
     :mean(product, value) => (product, value)
     :variance(name, value) => ("Var[{name}]", value)
     :covariance(left, right, value) => ("Cov[{left}, {right}]", value)

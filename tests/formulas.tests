@@ -145,7 +145,8 @@ data Setting { declarations: List<Declaration>, constants: List<(Text, Text)> }
 
 fn reworded(declaration: Declaration, reword: fn(Str) -> Text) -> Declaration {
   match declaration {
-    :constants(_) | :random(_) | :independent(_) | :uncorrelated(_) => declaration
+    :constants(_) | :random(_) | :independent(_) | :uncorrelated(_) | :jointly_normal(_) =>
+      declaration
     :mean(product, value) => :mean(product, reword(value))
     :variance(name, value) => :variance(name, reword(value))
     :covariance(left, right, value) => :covariance(left, right, reword(value))

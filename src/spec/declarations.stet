@@ -15,6 +15,7 @@ spec fn Declaration.is_true(self, symbols: Symbols, world: World) -> Bool {
     :central_moment(text, value) => product_in(text) is some(product)
       and says(value, world.central_moment(product), symbols, world)
     :uncorrelated(names) => are_uncorrelated(names, world)
+    :jointly_normal(names) => are_jointly_normal(world, names)
     :normal(name, _, _)
       | :uniform(name, _, _)
       | :triangular(name, _, _, _)
@@ -65,11 +66,6 @@ spec fn product_in(text: Str) -> Product<Text>? {
   } else {
     none
   }
-}
-
-spec fn covariance_of(left: Text, right: Text, world: World) -> Number {
-  opaque
-  world.covariance(draw => draw.of(left), draw => draw.of(right))
 }
 
 spec fn are_uncorrelated(names: [Text], world: World) -> Bool {

@@ -1,7 +1,7 @@
-// What it means for a symbol to have a distribution.
+// What it means for a symbol to have a distribution, and for several to be jointly normal.
 
 import ./number { Number, one, ratio, sum_over, zero }
-import ./world { World }
+import ./world { World, covariance_of, powers_of }
 import ../product { Factor, Product }
 
 // A distribution whose parameters are numbers.
@@ -71,4 +71,32 @@ pub spec fn has_shape(world: World, name: Text, shape: Shape) -> Bool {
   shape.is_possible() and every n in 1..=Int.max_value() {
     world.moment(Product<Text>.of(name, n)) == shape.moment(n)
   }
+}
+
+// Stein's lemma, which holds of just the jointly normal distributions, gives each of their moments
+// from lower ones. Here too, that's asked of the products that a formula can hold.
+pub spec fn are_jointly_normal(world: World, names: [Text]) -> Bool {
+  opaque
+  every product: Product<Text> {
+    if powers_of(product).uses_only(names) { obeys_stein(world, product) }
+  }
+}
+
+// Whichever symbol X is taken out to leave P, E[X*P] is E[X]*E[P] plus k*Cov[X, Y]*E[P/Y] for each
+// Y^k in P.
+pub spec fn obeys_stein(world: World, product: Product<Text>) -> Bool {
+  every at, x in product.factors {
+    rest = product.lowered(at)
+    world.moment(product) == stein_terms(world, x.base, rest, rest.factors.size)
+  }
+}
+
+// E[X]*E[P], plus the terms for the first few factors of P.
+pub spec fn stein_terms(world: World, x: Text, rest: Product<Text>, count: Int) -> Number {
+  decreases count
+
+  y = rest.factors.get(count - 1)
+    else return world.moment(Product<Text>.of(x)).times(world.moment(rest))
+  weight = whole(y.exponent).times(covariance_of(x, y.base, world))
+  stein_terms(world, x, rest, count - 1).plus(weight.times(world.moment(rest.lowered(count - 1))))
 }

@@ -51,6 +51,11 @@ pub spec fn World.covariance(self, f: fn(Values) -> Number, g: fn(Values) -> Num
   @average(draw => f(draw).times(g(draw))).minus(@average(f).times(@average(g)))
 }
 
+pub spec fn covariance_of(left: Text, right: Text, world: World) -> Number {
+  opaque
+  world.covariance(draw => draw.of(left), draw => draw.of(right))
+}
+
 pub spec fn World.moment(self, product: Product<Text>) -> Number {
   @average(draw => draw.product(product))
 }
