@@ -32,7 +32,69 @@ fn independent_model(names: [Text], mean: Str = "m", variance: Str = "v") -> Mod
   Model(declarations)
 }
 
+fn independent_with(names: [Text], distribution: fn(Text) -> Declaration) -> Model {
+  apart: List<Declaration> = [:random(names), :independent(names.map(name => List.filled(1, name)))]
+  Model(apart + names.map(name => distribution(name)))
+}
+
+// Each symbol is normal (1, 1), and each two have a covariance of 0.5.
+fn joint_model(names: [Text]) -> Model {
+  var declarations: List<Declaration> = [:random(names), :jointly_normal(names)]
+  for at, name in names {
+    declarations.push(:normal(name, "1", "1"))
+    for earlier in names[..at] { declarations.push(:covariance(earlier, name, "0.5")) }
+  }
+
+  Model(declarations)
+}
+
+fn check_distributions() {
+  check("mean of a uniform's 100,000th power", "1/100001", () => {
+    "{independent_with(["X"], name => :uniform(name, "0", "1")).mean("X^100000")}"
+  })
+
+  check("mean of a normal's 10,000th power", "true", () => {
+    model = independent_with(["X"], name => :normal(name, "0", "1"))
+    "{model.mean("X^10000") == model.mean(List.filled_by(5000, i => "{2 * i + 1}").join("*"))}"
+  })
+
+  check("mean of a 500th power of 2 normals", "true", () => {
+    model = independent_with(["X", "Y"], name => :normal(name, "1", "1"))
+    sum = independent_with(["S"], name => :normal(name, "2", "2"))
+    "{model.mean("(X + Y)^500") == sum.mean("S^500")}"
+  })
+
+  check("variance of 5,000 uniform terms", "50/3", () => {
+    names = numbered(5000)
+    "{independent_with(names, name => :uniform(name, "-0.1", "0.1")).variance(names.join(" + "))}"
+  })
+
+  check("variance of 360 normal returns", "true", () => {
+    names = numbered(360)
+    model = independent_with(names, name => :normal(name, "0.05", "0.01"))
+    "{model.variance(growth(names)) == model.mean("(89/80)^360 - (441/400)^360")}"
+  })
+
+  check("mean and variance of 8 jointly normal factors", "2025/16, 280854015/256", () => {
+    names = numbered(8)
+    model = joint_model(names)
+    "{model.mean(names.join("*"))}, {model.variance(names.join("*"))}"
+  })
+
+  check("mean of a 100th power of 2 jointly normal terms", "true", () => {
+    sum = independent_with(["S"], name => :normal(name, "2", "3"))
+    "{joint_model(["X", "Y"]).mean("(X + Y)^100") == sum.mean("S^100")}"
+  })
+
+  check("variance of 300 jointly normal terms", "{300 + 300 * 299 / 2}", () => {
+    names = numbered(300)
+    "{joint_model(names).variance(names.join(" + "))}"
+  })
+}
+
 fn main() {
+  check_distributions()
+
   check("variance of 5,000 independent terms", "5000*v", () => {
     names = numbered(5000)
     "{independent_model(names).variance(names.join(" + "))}"
