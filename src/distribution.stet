@@ -1,9 +1,17 @@
 // The distributions that a symbol can be declared to have, and the averages of their powers.
 
+part proofs/distribution
+
 import ./polynomial { Polynomial }
 import ./problem { Problem }
 import ./product { Exponent, Product }
+import ./proofs/laws
+import ./proofs/shapes { over, sum_of_three, sum_of_two }
+import ./proofs/sums
 import ./rational { Rational }
+import ./spec/number { Number, sum_over, whole, zero }
+import ./spec/shape { Chance, Shape, is_at_most, normal_moment, triangular_moment, uniform_moment }
+import ./spec/world { Point }
 
 // Each parameter has only numbers and constants.
 pub type Distribution =
@@ -48,6 +56,10 @@ fn gap(low: Polynomial, high: Polynomial, take problem: Problem) -> Margin {
 // Returns the average of each of these powers. They're asked for together, since one pass up to the
 // highest goes through all the others.
 pub fn Distribution.moments(self, powers: Set<Exponent>) -> Map<Exponent, Polynomial> {
+  claim if succeeds {
+    @has_moments(result) and every n in powers { result.has(n) }
+  }
+
   match self {
     :normal(mean, variance) => normal_moments(mean, variance, powers)
     :uniform(low, high) => uniform_moments(low, high, powers)
@@ -56,7 +68,11 @@ pub fn Distribution.moments(self, powers: Set<Exponent>) -> Map<Exponent, Polyno
   }
 }
 
-fn highest(powers: Set<Exponent>) -> Int { powers.keys().max() else 0 }
+fn highest(powers: Set<Exponent>) -> Int {
+  claim result >= 0, every n in powers { n <= result }
+
+  powers.keys().max() else 0
+}
 
 // E[X^(n + 1)] is mean*E[X^n] + n*variance*E[X^(n - 1)].
 fn normal_moments(
@@ -64,9 +80,19 @@ fn normal_moments(
   variance: Polynomial,
   powers: Set<Exponent>,
 ) -> Map<Exponent, Polynomial> {
+  claim if succeeds {
+    Distribution.normal(mean, variance).has_moments(result) and every n in powers { result.has(n) }
+  }
+
   var moments = Map<Exponent, Polynomial>()
-  var lower = Polynomial.zero(), moment = Polynomial.one()
+  var lower = Polynomial.one(), moment = Polynomial.one()
   for n in 0..highest(powers) {
+    invariant every earlier in powers { earlier > n or moments.has(earlier) }
+    invariant every point: Point {
+      (m, v) = (mean.at(point), variance.at(point))
+      lower.at(point) == normal_moment(m, v, n - 1) and moment.at(point) == normal_moment(m, v, n)
+    }
+
     var next = mean.mul(moment)
     next.add_product(Polynomial.whole(n).mul(variance), lower)
     lower = moment
@@ -84,11 +110,28 @@ fn uniform_moments(
   high: Polynomial,
   powers: Set<Exponent>,
 ) -> Map<Exponent, Polynomial> {
+  claim if succeeds {
+    Distribution.uniform(low, high).has_moments(result) and every n in powers { result.has(n) }
+  }
+
   var moments = Map<Exponent, Polynomial>()
   var power = Polynomial.one(), sum = Polynomial.one()
-  for n in 1..=highest(powers) {
+  for done in 0..highest(powers) {
+    invariant every earlier in powers { earlier > done or moments.has(earlier) }
+    invariant every point: Point {
+      power.at(point) == low.at(point).power(done)
+        and sum.at(point) == sum_of_two(low.at(point), high.at(point), done)
+    }
+
+    n = done + 1
     power = power.mul(low)
     sum = next_sum(sum, high, power)
+    prove every point: Point {
+      uniform_moment(low.at(point), high.at(point), n) == over(sum.at(point), n + 1)
+    } by {
+      shapes.uniform_is_average(low.at(point), high.at(point), n)
+    }
+
     if powers.has(n) { moments[n] = divided(sum, n + 1) }
   }
 
@@ -102,12 +145,34 @@ fn triangular_moments(
   high: Polynomial,
   powers: Set<Exponent>,
 ) -> Map<Exponent, Polynomial> {
+  claim if succeeds {
+    Distribution.triangular(low, peak, high).has_moments(result)
+      and every n in powers { result.has(n) }
+  }
+
   var moments = Map<Exponent, Polynomial>()
   var power = Polynomial.one(), without_high = Polynomial.one(), sum = Polynomial.one()
-  for n in 1..=highest(powers) {
+  for done in 0..highest(powers) {
+    invariant every earlier in powers { earlier > done or moments.has(earlier) }
+    invariant every point: Point {
+      power.at(point) == low.at(point).power(done)
+        and without_high.at(point) == sum_of_two(low.at(point), peak.at(point), done)
+        and sum.at(point) == sum_of_three(low.at(point), peak.at(point), high.at(point), done)
+    }
+
+    n = done + 1
     power = power.mul(low)
     without_high = next_sum(without_high, peak, power)
     sum = next_sum(sum, high, without_high)
+    prove every point: Point {
+      (a, b, c) = (low.at(point), peak.at(point), high.at(point))
+      if is_at_most(a, b) and is_at_most(b, c) {
+        triangular_moment(a, b, c, n) == over(over(whole(2).times(sum.at(point)), n + 1), n + 2)
+      }
+    } by {
+      shapes.triangular_is_average(low.at(point), peak.at(point), high.at(point), n)
+    }
+
     if powers.has(n) {
       moments[n] = divided(divided(Polynomial.whole(2).mul(sum), n + 1), n + 2)
     }
@@ -118,16 +183,32 @@ fn triangular_moments(
 
 // Each product of one more factor is an earlier one times `last`, or else is among `without_last`.
 fn next_sum(sum: Polynomial, last: Polynomial, without_last: Polynomial) -> Polynomial {
+  claim if succeeds {
+    every point: Point {
+      result.at(point) == sum.at(point).times(last.at(point)).plus(without_last.at(point))
+    }
+  }
+
   var next = sum.mul(last)
   next.add(without_last)
   next
 }
 
 fn divided(sum: Polynomial, count: Int) -> Polynomial {
+  claim if succeeds {
+    every point: Point { result.at(point) == over(sum.at(point), count) }
+  } by {
+    laws.same_ratio(Rational.from_int(count).value(), whole(count), count, 1)
+  }
+
   sum.mul(Polynomial.number(Rational.from_int(count).reciprocal() else panic("a count isn't 0")))
 }
 
 fn table_moments(rows: [Row], powers: Set<Exponent>) -> Map<Exponent, Polynomial> {
+  claim if succeeds {
+    Distribution.table(rows).has_moments(result) and every n in powers { result.has(n) }
+  }
+
   var moments = Map<Exponent, Polynomial>()
   for n in powers { moments[n] = table_moment(rows, n) }
   moments
@@ -135,9 +216,22 @@ fn table_moments(rows: [Row], powers: Set<Exponent>) -> Map<Exponent, Polynomial
 
 fn table_moment(rows: [Row], n: Int) -> Polynomial {
   require n >= 0
+  claim if succeeds {
+    every point: Point {
+      result.at(point) == Shape.table(chances_at(rows, point)).moment(n)
+    }
+  } by {
+    table_sum_is_moment(rows, n, point)
+  }
 
   var moment = Polynomial.zero()
-  for row in rows { moment.add_product(row.chance, row.value.pow(n)) }
+  for done, row in rows {
+    invariant every point: Point { moment.at(point) == table_sum(rows[..done], n, point) }
+
+    moment.add_product(row.chance, row.value.pow(n))
+    proof next_row_adds(rows, done, n)
+  }
+
   moment
 }
 

@@ -8,7 +8,7 @@ import ./proofs/laws
 import ./proofs/powers
 import ./proofs/sums
 import ./rational { Rational }
-import ./spec/number { Number, one, product_over, sum_over, zero }
+import ./spec/number { Number, one, product_over, sum_over, whole, zero }
 import ./spec/world { Point, World }
 
 // The average of a product of random symbols, such as E[X^2*Y].
@@ -131,7 +131,13 @@ pub fn Polynomial.one() -> Polynomial {
   Polynomial.number(Rational.from_int(1))
 }
 
-pub fn Polynomial.whole(number: Int) -> Polynomial { Polynomial.number(Rational.from_int(number)) }
+pub fn Polynomial.whole(number: Int) -> Polynomial {
+  claim every point: Point { result.at(point) == whole(number) } by {
+    laws.same_ratio(result.at(point), whole(number), number, 1)
+  }
+
+  Polynomial.number(Rational.from_int(number))
+}
 
 pub fn Polynomial.constant(name: Str) -> Polynomial {
   claim every point: Point { result.at(point) == point.world.constants.of(name) }

@@ -4,27 +4,26 @@ fn sum_of(parts: [Polynomial]) -> Polynomial {
   sum
 }
 
-fn whole(number: Int) -> Polynomial { Polynomial.number(Rational.from_int(number)) }
-
 test "a power is expanded, and printed in the textbook order" {
-  sum = sum_of([whole(1), Polynomial.constant("b").neg(), Polynomial.constant("a")])
+  sum = sum_of([Polynomial.whole(1), Polynomial.constant("b").neg(), Polynomial.constant("a")])
   expect "{sum.pow(2)}" == "a^2 - 2*a*b + b^2 + 2*a - 2*b + 1"
   expect "{sum.neg()}" == "-a + b - 1"
-  expect sum.pow(0) == whole(1)
+  expect sum.pow(0) == Polynomial.whole(1)
 }
 
 test "a term shows its constants, then its moments, then its random symbols" {
   mean = Polynomial.unknown(RawMoment { product: Product<Text>.of("X") })
-  term = Polynomial.random("X").mul(mean.pow(2)).mul(Polynomial.constant("a")).mul(whole(3))
+  term =
+    Polynomial.random("X").mul(mean.pow(2)).mul(Polynomial.constant("a")).mul(Polynomial.whole(3))
   expect "{term}" == "3*a*E[X]^2*X"
 }
 
 test "terms that cancel are gone" {
-  var sum = sum_of([Polynomial.random("X"), whole(2)])
+  var sum = sum_of([Polynomial.random("X"), Polynomial.whole(2)])
   expect sum.to_number() is none
   sum.subtract(Polynomial.random("X"))
   expect sum.to_number() == Rational.from_int(2)
-  sum.subtract(whole(2))
+  sum.subtract(Polynomial.whole(2))
   expect "{sum}" == "0"
 }
 
@@ -36,9 +35,9 @@ data Line { x: i8, a: i8, one: i8 }
 
 fn Line.polynomial(self) -> Polynomial {
   sum_of([
-    whole(@x).mul(Polynomial.random("X")),
-    whole(@a).mul(Polynomial.constant("a")),
-    whole(@one),
+    Polynomial.whole(@x).mul(Polynomial.random("X")),
+    Polynomial.whole(@a).mul(Polynomial.constant("a")),
+    Polynomial.whole(@one),
   ])
 }
 

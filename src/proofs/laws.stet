@@ -140,6 +140,54 @@ pub proof fn times_exchanges(a: Number, b: Number, c: Number, d: Number) {
   times_regroups(c, b, d)
 }
 
+pub proof fn times_swaps(x: Number, y: Number, z: Number) {
+  claim x.times(y).times(z) == x.times(z).times(y)
+
+  times_regroups(x, y, z)
+  times_regroups(x, z, y)
+}
+
+pub proof fn inverse_undoes(x: Number, y: Number) {
+  require y != zero()
+  claim y.times(y.inverse()) == one(), x.times(y).times(y.inverse()) == x
+
+  (top, bottom) = if y.top < 0 { (-y.bottom, -y.top) } else { (y.bottom, y.top) }
+  prove y.top != 0
+  prove y.inverse().is_ratio(top, bottom) by { unfold y.inverse() }
+  product_of_ratios(y, y.top, y.bottom, y.inverse(), top, bottom)
+  same_ratio(y.times(y.inverse()), one(), y.top * top, y.bottom * bottom)
+  times_regroups(x, y, y.inverse())
+}
+
+pub proof fn factor_cancels(x: Number, factor: Number, y: Number) {
+  require factor != zero(), y != zero()
+  claim x.times(factor).times(y.times(factor).inverse()) == x.times(y.inverse())
+
+  inverse_undoes(x, y)
+  inverse_undoes(y, factor)
+  inverse_undoes(x.times(y.inverse()), y.times(factor))
+  times_swaps(x, y, y.inverse())
+  times_regroups(x.times(y.inverse()), y, factor)
+}
+
+pub proof fn no_room_between(x: Number, y: Number) {
+  require not y.minus(x).is_negative(), not x.minus(y).is_negative()
+  claim x == y
+
+  sign_of_difference(x, y)
+  sign_of_difference(y, x)
+  same_ratio(x, y, x.top, x.bottom)
+}
+
+proof fn sign_of_difference(x: Number, y: Number) {
+  claim x.minus(y).is_negative() == (x.top * y.bottom < y.top * x.bottom)
+
+  prove y.negated().is_ratio(-y.top, y.bottom)
+
+  sum_of_ratios(x, x.top, x.bottom, y.negated(), -y.top, y.bottom)
+  sign_of_ratio(x.minus(y), x.top * y.bottom - y.top * x.bottom, x.bottom * y.bottom)
+}
+
 pub proof fn powers_multiply(x: Number, m: Int, n: Int) {
   require m >= 0, n >= 0
   decreases m

@@ -28,6 +28,8 @@ pub spec fn zero() -> Number { Number { top: 0, bottom: 1 } }
 
 pub spec fn one() -> Number { Number { top: 1, bottom: 1 } }
 
+pub spec fn whole(number: Int) -> Number { ratio(number, 1) }
+
 pub spec fn Number.is_negative(self) -> Bool { @top < 0 }
 
 pub spec fn Number.plus(self, other: Number) -> Number {

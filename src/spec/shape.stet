@@ -1,6 +1,6 @@
 // What it means for a symbol to have a distribution, and for several to be jointly normal.
 
-import ./number { Number, one, ratio, sum_over, zero }
+import ./number { Number, one, sum_over, whole, zero }
 import ./world { World, covariance_of, powers_of }
 import ../product { Factor, Product }
 
@@ -12,8 +12,6 @@ pub spec type Shape =
   | table(List<Chance>)
 
 pub spec data Chance { value: Number, chance: Number }
-
-pub spec fn whole(number: Int) -> Number { ratio(number, 1) }
 
 pub spec fn Shape.is_possible(self) -> Bool {
   match self {
