@@ -6,7 +6,7 @@ part src/spec/declarations, src/proofs/model
 
 import ./src/averaging
 import ./src/condition { Conditions }
-import ./src/distribution { Distribution, Distributions, Row }
+import ./src/distribution { Distribution, Distributions, Row, chances_at }
 import ./src/fact { Fact }
 import ./src/factored { Factored, product_at, product_of, sum_at, sum_of }
 import ./src/formula
@@ -143,6 +143,16 @@ fn declared_independence(declarations: [Declaration], symbols: Symbols) -> List<
 }
 
 fn Model.declared_distributions(self, declarations: [Declaration]) -> Distributions {
+  claim if succeeds {
+    every world: World {
+      if @fits(world) {
+        result.hold_in(world)
+          == (shapes_hold(declarations, @symbols, world)
+            and normal_groups_hold(declarations, world))
+      }
+    }
+  }
+
   var distributions = Distributions.new()
   for declaration in declarations {
     (name, distribution) = @distribution_in(declaration) else continue
@@ -160,6 +170,15 @@ fn Model.declared_distributions(self, declarations: [Declaration]) -> Distributi
 }
 
 fn Model.distribution_in(self, declaration: Declaration) -> (Text, Distribution)? {
+  claim if succeeds { (result is not none) == declaration.is_shape() }
+  claim if succeeds and result is some((name, distribution)) {
+    every world: World {
+      if @fits(world) {
+        distribution.holds_in(name, world) == declaration.is_true(@symbols, world)
+      }
+    }
+  }
+
   match declaration {
     :normal(name, mean, variance) => (name, :normal(@read_value(mean), @read_value(variance)))
     :uniform(name, low, high) => (name, :uniform(@read_value(low), @read_value(high)))
@@ -171,6 +190,14 @@ fn Model.distribution_in(self, declaration: Declaration) -> (Text, Distribution)
 }
 
 fn Model.read_rows(self, rows: [(Text, Text)]) -> List<Row> {
+  claim if succeeds {
+    every point: Point {
+      if @fits(point.world) {
+        identical(chances_at(result, point), chances_in(rows, @symbols, point))
+      }
+    }
+  }
+
   rows.map(((value, chance)) => Row { value: @read_value(value), chance: @read_value(chance) })
 }
 
@@ -194,7 +221,7 @@ fn Model.facts_in(self, declaration: Declaration) -> List<Fact> {
     every world: World {
       if @fits(world) {
         all_hold(result, world)
-          == (declaration is :independent(_) or declaration.is_true(@symbols, world))
+          == (not declaration.has_facts() or declaration.is_true(@symbols, world))
       }
     }
   }

@@ -96,30 +96,37 @@ pub fn Conditions.add_declared(edit self, facts: [Fact], knowledge: Knowledge) -
     every point: Point { not (point.world.is_real() and knowledge.fits(point.world)) }
   }
 
-  for name, distribution in knowledge.distributions.by_symbol {
+  for name, _ in knowledge.distributions.by_symbol {
     invariant @follow_from(knowledge)
 
-    parameters = distribution.margins(name).map(margin => Condition.parameter(margin))
-    if @add(parameters) is some(problem) { return problem }
+    if @add(parameter_conditions(name, knowledge), knowledge) is some(problem) { return problem }
 
     // These can come out as numbers where the parameters don't.
     squares = conditions_on(Product<Text>.of(name, 2), false, knowledge)
-    if @add(squares) is some(problem) { return problem }
+    if @add(squares, knowledge) is some(problem) { return problem }
   }
 
   for fact in facts {
     invariant @follow_from(knowledge)
 
     conditions = conditions_on(fact.product, fact.is_central, knowledge)
-    if @add(conditions) is some(problem) { return problem }
+    if @add(conditions, knowledge) is some(problem) { return problem }
   }
 
   none
 }
 
 // Returns what's wrong with some conditions already, and keeps those that values could still break.
-fn Conditions.add(edit self, take conditions: List<Condition>) -> Problem? {
+fn Conditions.add(edit self, take conditions: List<Condition>, knowledge: Knowledge) -> Problem? {
+  proved require @follow_from(knowledge), follow_from(conditions, knowledge)
+  claim @follow_from(knowledge)
+  claim if succeeds and result is not none {
+    every point: Point { not (point.world.is_real() and knowledge.fits(point.world)) }
+  }
+
   for condition in take conditions {
+    invariant @follow_from(knowledge)
+
     if condition.fault(Map()) is some(problem) { return problem }
     variables = condition.variables()
     if variables.is_empty() { continue }
@@ -156,6 +163,19 @@ pub fn Conditions.fault(self, values: Map<Monomial, Polynomial>, knowledge: Know
   }
 
   none
+}
+
+fn parameter_conditions(name: Text, knowledge: Knowledge) -> List<Condition> {
+  claim follow_from(result, knowledge)
+
+  distribution = knowledge.distributions.by_symbol[name]
+  prove every point: Point {
+    if knowledge.fits(point.world) { distribution.at(point).is_possible() }
+  } by {
+    knowledge.distributions.give_shape(name, point)
+  }
+
+  distribution.margins(name).map(margin => Condition.parameter(margin))
 }
 
 // Returns the conditions that apply once a moment of this product is declared or given.

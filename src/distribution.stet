@@ -10,8 +10,11 @@ import ./proofs/shapes { over, sum_of_three, sum_of_two }
 import ./proofs/sums
 import ./rational { Rational }
 import ./spec/number { Number, sum_over, whole, zero }
-import ./spec/shape { Chance, Shape, is_at_most, normal_moment, triangular_moment, uniform_moment }
-import ./spec/world { Point }
+import ./spec/shape {
+  Chance, Shape, are_jointly_normal, has_shape, is_at_most, normal_moment, obeys_stein,
+  triangular_moment, uniform_moment,
+}
+import ./spec/world { Point, Values, World, powers_of }
 
 // Each parameter has only numbers and constants.
 pub type Distribution =
@@ -30,6 +33,12 @@ pub data Margin { amount: Polynomial, problem: Problem }
 
 // The parameters are possible if none of these is negative.
 pub fn Distribution.margins(self, name: Str) -> List<Margin> {
+  claim every point: Point {
+    if @at(point).is_possible() { are_kept(result, point) }
+  } by {
+    if @at(point) is :triangular(low, peak, high) { laws.order_chains(low, peak, high) }
+  }
+
   match self {
     :normal(_, variance) => [gap(Polynomial.zero(), variance, :negative_variance(name))]
     :uniform(low, high) => [gap(low, high, :reversed_limits(name))]
@@ -40,14 +49,34 @@ pub fn Distribution.margins(self, name: Str) -> List<Margin> {
       gap(low, peak, :peak_outside_limits(name)),
       gap(peak, high, :peak_outside_limits(name)),
     ]
-    :table(rows) => rows.flat_map(row => [
-      gap(Polynomial.zero(), row.chance, :impossible_chance(name)),
-      gap(row.chance, Polynomial.one(), :impossible_chance(name)),
-    ])
+    :table(rows) => table_margins(rows, name)
   }
 }
 
+fn table_margins(rows: [Row], name: Str) -> List<Margin> {
+  claim every point: Point {
+    if Shape.table(chances_at(rows, point)).is_possible() { are_kept(result, point) }
+  }
+
+  var margins = List<Margin>()
+  for done, row in rows {
+    invariant every point: Point {
+      if Shape.table(chances_at(rows, point)).is_possible() { are_kept(margins, point) }
+    }
+
+    prove every point: Point { chances_at(rows, point)[done].chance == row.chance.at(point) }
+    margins.push(gap(Polynomial.zero(), row.chance, :impossible_chance(name)))
+    margins.push(gap(row.chance, Polynomial.one(), :impossible_chance(name)))
+  }
+
+  margins
+}
+
 fn gap(low: Polynomial, high: Polynomial, take problem: Problem) -> Margin {
+  claim every point: Point {
+    result.amount.at(point) == high.at(point).minus(low.at(point))
+  }
+
   var amount = copy high
   amount.subtract(low)
   Margin { amount, problem }
@@ -244,12 +273,20 @@ pub type Distributions {
 }
 
 pub fn Distributions.new() -> Distributions {
+  claim every world: World { result.hold_in(world) }
+
   Distributions { by_symbol: Map(), groups: [], groups_of: Map() }
 }
 
 pub fn Distributions.is_empty(self) -> Bool { @by_symbol.is_empty() }
 
 pub fn Distributions.declare(edit self, name: Str, take distribution: Distribution) {
+  claim if succeeds {
+    every world: World {
+      @hold_in(world) == ((old self).hold_in(world) and (old distribution).holds_in(name, world))
+    }
+  }
+
   if @by_symbol.has(name) { fail Problem.two_distributions(name) }
   if distribution is :table(rows) and table_moment(rows, 0) != Polynomial.one() {
     fail Problem.chances_not_one(name)
@@ -260,8 +297,16 @@ pub fn Distributions.declare(edit self, name: Str, take distribution: Distributi
 
 // Each symbol has to be declared as normal first.
 pub fn Distributions.declare_group(edit self, names: [Text]) {
+  claim if succeeds {
+    every world: World {
+      @hold_in(world) == ((old self).hold_in(world) and are_jointly_normal(world, names))
+    }
+  }
+
   var group = Set<Text>()
-  for name in names {
+  for done, name in names {
+    invariant identical(group.keys(), names[..done])
+
     if @by_symbol.get(name) is not some(:normal(_, _)) { fail Problem.not_normal(name) }
     if group.has(name) { fail Problem.repeated(name) }
     group.add(name)
@@ -273,6 +318,8 @@ pub fn Distributions.declare_group(edit self, names: [Text]) {
 
 // Whether one group has all of a product's symbols.
 pub fn Distributions.are_in_one_group(self, product: Product<Text>) -> Bool {
+  claim if result { @cover(product) }
+
   first = product.factors.first() else return false
   places = @groups_of.get(first.base) else return false
   places.any(place => product.factors.all(factor => @groups[place].has(factor.base)))

@@ -1,6 +1,6 @@
 // What's known about the random symbols, and the averages that follow from it.
 
-part settling, proofs/knowledge, proofs/covariance, proofs/facts
+part settling, proofs/knowledge, proofs/covariance, proofs/facts, proofs/settling
 
 import ./distribution { Distributions }
 import ./fact { Fact }
@@ -12,10 +12,12 @@ import ./problem { Conflict, Problem }
 import ./product { Exponent, Product, value_of }
 import ./proofs/averages
 import ./proofs/laws
+import ./proofs/powers
 import ./proofs/sums
 import ./rational { Rational }
 import ./spec/number { Number, one, zero }
-import ./spec/world { Point, Values, World, powers_of }
+import ./spec/shape { has_shape, stein_terms }
+import ./spec/world { Point, Values, World, covariance_of, powers_of }
 
 // The averages of some products.
 type Moments = Map<Product<Text>, Polynomial>
@@ -30,7 +32,10 @@ pub type Knowledge {
 
 // Whether all that's known is true of a world.
 pub spec fn Knowledge.fits(self, world: World) -> Bool {
-  world.is_distribution() and hold_in(@independence, world) and are_true(@known, world)
+  world.is_distribution()
+    and hold_in(@independence, world)
+    and @distributions.hold_in(world)
+    and are_true(@known, world)
 }
 
 spec fn are_true(known: Moments, world: World) -> Bool {
@@ -40,22 +45,33 @@ spec fn are_true(known: Moments, world: World) -> Bool {
   }
 }
 
+pub spec fn Knowledge.has_only_independence(self) -> Bool {
+  @known.is_empty() and every world: World { @distributions.hold_in(world) }
+}
+
 pub fn Knowledge.new(take independence: List<Independence>) -> Knowledge {
   claim every world: World {
     result.fits(world) == (world.is_distribution() and hold_in(old independence, world))
   }
+
+  claim result.has_only_independence()
 
   Knowledge { independence, distributions: Distributions.new(), known: Map() }
 }
 
 // These come before any fact, so that each fact is checked against them.
 pub fn Knowledge.learn_distributions(edit self, take distributions: Distributions) {
-  proved require @distributions.is_empty()
+  proved require @has_only_independence()
+  claim if succeeds {
+    every world: World {
+      @fits(world) == ((old self).fits(world) and (old distributions).hold_in(world))
+    }
+  }
 
   @distributions = distributions
   names = @distributions.by_symbol.keys()
   products = names.flat_map(name => [Product<Text>.of(name), Product<Text>.of(name, 2)])
-  for product, moment in @settled(products) { @known[product] = moment }
+  @known = @settled(products)
 }
 
 // Takes in all the facts at once. Each is checked against the facts about its product's divisors,
@@ -146,6 +162,7 @@ pub fn Knowledge.mean(self, polynomial: Polynomial) -> Polynomial {
 
 // Averages each term, with its constants moved outside.
 fn Knowledge.mean_of_terms(self, polynomial: Polynomial, settled: Moments) -> Polynomial {
+  proved require @entails(settled)
   claim if succeeds {
     every point: Point {
       if @fits(point.world) { result.at(point) == polynomial.average(point.world) }
@@ -238,6 +255,7 @@ fn Knowledge.averaged_term(
   coefficient: Rational,
   settled: Moments,
 ) -> AveragedTerm {
+  proved require @entails(settled)
   claim if succeeds {
     result.random == monomial.random and @has_mean(result) and every point: Point {
       result.value.at(point) == coefficient.value().times(monomial.at(point))
@@ -288,6 +306,7 @@ pub fn Knowledge.centered(self, product: Product<Text>) -> Polynomial {
 
 // `settled` has what the distributions give for its parts, beyond their means and mean squares.
 fn Knowledge.moment(self, product: Product<Text>, settled: Moments) -> Polynomial {
+  proved require @entails(settled)
   claim if succeeds {
     every point: Point {
       if @fits(point.world) { result.at(point) == point.world.moment(product) }
@@ -316,6 +335,8 @@ fn Knowledge.moment(self, product: Product<Text>, settled: Moments) -> Polynomia
 }
 
 fn Knowledge.unsplit_moment(self, product: Product<Text>, settled: Moments) -> Polynomial {
+  proved require @entails(settled)
+
   // A known moment is always used, so it's never asked for.
   claim if @known.get(product) is some(value) { identical(result, value) }
   claim every point: Point {

@@ -85,6 +85,10 @@ pub fn Product.lowered(self, at: Int) -> Product<Base> {
       == exponent_in(@factors, base) - Int(base == @factors[at].base)
   }
 
+  claim every factor in result.factors {
+    any earlier in @factors { earlier.base == factor.base }
+  }
+
   var factors = copy @factors
   if factors[at].exponent == 1 { _ = factors.remove(at) } else { factors[at].exponent -= 1 }
   Product { factors }

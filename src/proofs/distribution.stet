@@ -16,6 +16,10 @@ pub spec fn chances_at(rows: [Row], point: Point) -> [Chance] {
   rows.map(row => Chance { value: row.value.at(point), chance: row.chance.at(point) })
 }
 
+pub spec fn are_kept(margins: [Margin], point: Point) -> Bool {
+  every margin in margins { not margin.amount.at(point).is_negative() }
+}
+
 // Whether these are a distribution's moments, wherever its parameters are possible.
 spec fn Distribution.has_moments(self, moments: Map<Exponent, Polynomial>) -> Bool {
   every n, moment in moments {
@@ -48,4 +52,52 @@ proof fn table_sum_is_moment(rows: [Row], n: Int, point: Point) {
     row => row.chance.at(point).times(row.value.at(point).power(n)),
     row => row.chance.times(row.value.power(n)),
   )
+}
+
+pub spec fn Distribution.holds_in(self, name: Text, world: World) -> Bool {
+  opaque
+  every draw: Values { has_shape(world, name, @at(Point { world, draw })) }
+}
+
+// Whether all the distributions and the groups are true of a world.
+pub spec fn Distributions.hold_in(self, world: World) -> Bool {
+  opaque
+  (every name, distribution in @by_symbol { distribution.holds_in(name, world) })
+    and every group in @groups { are_jointly_normal(world, group.keys()) }
+}
+
+pub proof fn Distributions.give_shape(self, name: Text, point: Point) {
+  require @hold_in(point.world), @by_symbol.has(name)
+  claim has_shape(point.world, name, @by_symbol[name].at(point))
+  claim @by_symbol[name].at(point).is_possible()
+
+  unfold @hold_in(point.world)
+  unfold @by_symbol[name].holds_in(name, point.world)
+  unfold has_shape(point.world, name, @by_symbol[name].at(point))
+}
+
+// Whether one group has all of a product's symbols.
+pub spec fn Distributions.cover(self, product: Product<Text>) -> Bool {
+  opaque
+  any group in @groups {
+    every factor in product.factors { group.has(factor.base) }
+  }
+}
+
+pub proof fn Distributions.cover_lower(self, product: Product<Text>) {
+  require @cover(product)
+  claim every at in 0..product.factors.size { @cover(product.lowered(at)) }
+}
+
+pub proof fn Distributions.give_stein(self, product: Product<Text>, world: World) {
+  require @hold_in(world), @cover(product)
+  claim obeys_stein(world, product)
+
+  unfold @hold_in(world)
+  unfold @cover(product)
+  prove every group in @groups {
+    if powers_of(product).uses_only(group.keys()) { obeys_stein(world, product) }
+  } by {
+    unfold are_jointly_normal(world, group.keys())
+  }
 }

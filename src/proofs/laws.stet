@@ -179,6 +179,14 @@ pub proof fn no_room_between(x: Number, y: Number) {
   same_ratio(x, y, x.top, x.bottom)
 }
 
+pub proof fn order_chains(x: Number, y: Number, z: Number) {
+  claim y.minus(x).is_negative() or z.minus(y).is_negative() or not z.minus(x).is_negative()
+
+  minus_undoes(z, y)
+  plus_regroups(z.minus(y), y, x.negated())
+  signs(z.minus(y), y.minus(x))
+}
+
 proof fn sign_of_difference(x: Number, y: Number) {
   claim x.minus(y).is_negative() == (x.top * y.bottom < y.top * x.bottom)
 

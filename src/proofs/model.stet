@@ -85,9 +85,29 @@ spec fn groups_hold(declarations: [Declaration], world: World) -> Bool {
   }
 }
 
+spec fn Declaration.is_shape(self) -> Bool {
+  self is :normal(_, _, _) | :uniform(_, _, _) | :triangular(_, _, _, _) | :table(_, _)
+}
+
+spec fn shapes_hold(declarations: [Declaration], symbols: Symbols, world: World) -> Bool {
+  every declaration in declarations {
+    if declaration.is_shape() { declaration.is_true(symbols, world) }
+  }
+}
+
+spec fn normal_groups_hold(declarations: [Declaration], world: World) -> Bool {
+  every declaration in declarations {
+    if declaration is :jointly_normal(names) { are_jointly_normal(world, names) }
+  }
+}
+
+spec fn Declaration.has_facts(self) -> Bool {
+  not (@is_shape() or self is :independent(_) | :jointly_normal(_))
+}
+
 spec fn moments_hold(declarations: [Declaration], symbols: Symbols, world: World) -> Bool {
   every declaration in declarations {
-    declaration is :independent(_) or declaration.is_true(symbols, world)
+    not declaration.has_facts() or declaration.is_true(symbols, world)
   }
 }
 

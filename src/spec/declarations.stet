@@ -36,12 +36,16 @@ spec fn Declaration.shape(self, symbols: Symbols, point: Point) -> Shape? {
       worth(peak, symbols, point),
       worth(high, symbols, point),
     )
-    :table(_, rows) => :table(rows.map(row => Chance {
-      value: worth(row.0, symbols, point),
-      chance: worth(row.1, symbols, point),
-    }))
+    :table(_, rows) => :table(chances_in(rows, symbols, point))
     else => none
   }
+}
+
+spec fn chances_in(rows: [(Text, Text)], symbols: Symbols, point: Point) -> [Chance] {
+  rows.map(row => Chance {
+    value: worth(row.0, symbols, point),
+    chance: worth(row.1, symbols, point),
+  })
 }
 
 // A model refuses a text that doesn't parse, so the 0 is never used.
