@@ -29,6 +29,27 @@ test "a covariance of 0 is as good as independence only within a group" {
   expect mean("X^2*Z^2", standard([:uncorrelated(["X", "Z"]), pair])) == "E[X^2*Z^2]"
 }
 
+test "a variance or a covariance needs only the unknown covariances" {
+  model = model_with(standard([pair]))
+  expect model.variance("X^3*Y") == model.mean("15 + 81*E[X*Y]^2")
+  expect model.covariance("X^3*Y", "X^4") == model.mean("96*E[X*Y]")
+  expect needs(model.variance("X^3*Y + X^4")) == "E[X*Y]"
+}
+
+// NOTES.md asks whether these should be refused.
+test "a group's covariances are checked only in pairs" {
+  opposed = standard([
+    trio,
+    :covariance("X", "Y", "-1"),
+    :covariance("Y", "Z", "-1"),
+    :covariance("X", "Z", "-1"),
+  ])
+
+  expect mean("X^2*Y^2*Z^2", opposed) == "-1"
+  expect model_with(opposed + [Declaration.mean("X^2*Y^2*Z^2", "-1")]) fails :negative_variance(_)
+  expect model_with(opposed).variance("X + Y + Z") fails :negative_variance(_)
+}
+
 test "groups may overlap, but are never merged" {
   pairs = standard([pair, :jointly_normal(["Y", "Z"]), :jointly_normal(["Z", "X"])])
   expect mean("X*Y*Z", pairs) == "E[X*Y*Z]"
@@ -122,6 +143,7 @@ test "a group's moments are those of mixtures of independent normals" (
   expected = sources.mean(sum_text(products, mixtures.map(mixture => mixture.text())))
   model = Model(declarations)
   formula = model.mean(sum_text(products, names))
+  expect formula.needs().all(moment => values.any(value => value.0 == "{moment}"))
   expect model.substitute(formula, values) == expected
   expect Model(declarations.reversed()).mean(sum_text(products, names)) == formula
 }

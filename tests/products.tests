@@ -24,6 +24,17 @@ fn alike(mean_value: Str, variance_value: Str) -> Model {
   model_of(name => [:mean(name, mean_value), :variance(name, variance_value)])
 }
 
+test "thirty returns stay quick when distributions supply their moments" {
+  expect model_of(name => [:normal(name, "m", "v")]).variance(growth)
+    == alike("m", "v").variance(growth)
+  expect model_of(name => [:uniform(name, "m - a", "m + a")]).variance(growth)
+    == alike("m", "a^2/3").variance(growth)
+
+  squares = returns.map(name => "(1 + {name}^2)").join("*")
+  model = model_of(name => [:normal(name, "0", "1")])
+  expect model.variance(squares) == model.mean("6^30 - 4^30")
+}
+
 test "thirty returns compound to one fraction" {
   model = alike("0.05", "0.01")
   spread = "(89/80)^30 - (441/400)^30"
