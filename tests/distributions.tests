@@ -101,6 +101,9 @@ test "a beam's stiffness needs nothing more" {
   expect "{model.mean("B*H^3/12")}" == "25000675/6"
   expect "{model.variance("B*H^3/12")}" == "1550075600911252187/960000000"
 
+  loose = Model([:random(["B", "H"]), :uniform("B", "49.7", "50.3"), :normal("H", "100", "0.09")])
+  expect "{loose.mean("B*H^3/12")}" == "1/12*E[B*H^3]"
+
   spread = Model(parts + [Declaration.mean("B", "50"), :variance("B", "0.03")]).variance("B*H^3/12")
   expect needs(spread) == "E[H^3], E[H^6]"
   expect "{model.evaluate(spread, [])}" == "1550075600911252187/960000000"
