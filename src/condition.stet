@@ -97,8 +97,6 @@ pub fn Conditions.add_declared(edit self, facts: [Fact], knowledge: Knowledge) -
   }
 
   for name, _ in knowledge.distributions.by_symbol {
-    invariant @follow_from(knowledge)
-
     if @add(parameter_conditions(name, knowledge), knowledge) is some(problem) { return problem }
 
     // These can come out as numbers where the parameters don't.
@@ -107,8 +105,6 @@ pub fn Conditions.add_declared(edit self, facts: [Fact], knowledge: Knowledge) -
   }
 
   for fact in facts {
-    invariant @follow_from(knowledge)
-
     conditions = conditions_on(fact.product, fact.is_central, knowledge)
     if @add(conditions, knowledge) is some(problem) { return problem }
   }
@@ -125,8 +121,6 @@ fn Conditions.add(edit self, take conditions: List<Condition>, knowledge: Knowle
   }
 
   for condition in take conditions {
-    invariant @follow_from(knowledge)
-
     if condition.fault(Map()) is some(problem) { return problem }
     variables = condition.variables()
     if variables.is_empty() { continue }
@@ -172,6 +166,7 @@ fn parameter_conditions(name: Text, knowledge: Knowledge) -> List<Condition> {
   prove every point: Point {
     if knowledge.fits(point.world) { distribution.at(point).is_possible() }
   } by {
+    // A world has a distribution only if its parameters are possible there.
     knowledge.distributions.give_shape(name, point)
   }
 

@@ -59,12 +59,7 @@ fn table_margins(rows: [Row], name: Str) -> List<Margin> {
   }
 
   var margins = List<Margin>()
-  for done, row in rows {
-    invariant every point: Point {
-      if Shape.table(chances_at(rows, point)).is_possible() { are_kept(margins, point) }
-    }
-
-    prove every point: Point { chances_at(rows, point)[done].chance == row.chance.at(point) }
+  for row in rows {
     margins.push(gap(Polynomial.zero(), row.chance, :impossible_chance(name)))
     margins.push(gap(row.chance, Polynomial.one(), :impossible_chance(name)))
   }

@@ -132,9 +132,7 @@ pub fn Polynomial.one() -> Polynomial {
 }
 
 pub fn Polynomial.whole(number: Int) -> Polynomial {
-  claim every point: Point { result.at(point) == whole(number) } by {
-    laws.same_ratio(result.at(point), whole(number), number, 1)
-  }
+  claim every point: Point { result.at(point) == whole(number) }
 
   Polynomial.number(Rational.from_int(number))
 }

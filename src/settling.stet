@@ -133,8 +133,6 @@ fn Knowledge.lower_terms(
   mean = @moment(Product<Text>.of(x), Map())
   if not mean.is_zero() { terms.push(Weighted { weight: mean, product: rest }) }
   for index, y in rest.factors {
-    invariant @entails_covariances(covariances)
-    invariant every term in terms { @distributions.cover(term.product) }
     invariant every point: Point {
       if @fits(point.world) {
         weighted_at(terms, point) == stein_terms(point.world, x, rest, index)

@@ -72,8 +72,6 @@ pub proof fn Distributions.give_shape(self, name: Text, point: Point) {
   claim @by_symbol[name].at(point).is_possible()
 
   unfold @hold_in(point.world)
-  unfold @by_symbol[name].holds_in(name, point.world)
-  unfold has_shape(point.world, name, @by_symbol[name].at(point))
 }
 
 // Whether one group has all of a product's symbols.

@@ -153,8 +153,6 @@ pub proof fn inverse_undoes(x: Number, y: Number) {
 
   (top, bottom) = if y.top < 0 { (-y.bottom, -y.top) } else { (y.bottom, y.top) }
   prove y.top != 0
-  prove y.inverse().is_ratio(top, bottom) by { unfold y.inverse() }
-  product_of_ratios(y, y.top, y.bottom, y.inverse(), top, bottom)
   same_ratio(y.times(y.inverse()), one(), y.top * top, y.bottom * bottom)
   times_regroups(x, y, y.inverse())
 }
@@ -190,10 +188,7 @@ pub proof fn order_chains(x: Number, y: Number, z: Number) {
 proof fn sign_of_difference(x: Number, y: Number) {
   claim x.minus(y).is_negative() == (x.top * y.bottom < y.top * x.bottom)
 
-  prove y.negated().is_ratio(-y.top, y.bottom)
-
   sum_of_ratios(x, x.top, x.bottom, y.negated(), -y.top, y.bottom)
-  sign_of_ratio(x.minus(y), x.top * y.bottom - y.top * x.bottom, x.bottom * y.bottom)
 }
 
 pub proof fn powers_multiply(x: Number, m: Int, n: Int) {

@@ -82,6 +82,5 @@ proof fn power_is_settled(knowledge: Knowledge, name: Text, n: Int, moment: Poly
     }
   } by {
     knowledge.distributions.give_shape(name, point)
-    unfold has_shape(point.world, name, knowledge.distributions.by_symbol[name].at(point))
   }
 }

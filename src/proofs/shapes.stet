@@ -28,15 +28,11 @@ pub proof fn uniform_is_average(low: Number, high: Number, n: Int) {
   require n >= 0
   claim uniform_moment(low, high, n) == over(sum_of_two(low, high, n), n + 1)
 
-  unfold uniform_moment(low, high, n)
-  prove whole(n + 1) != zero()
   if low == high {
     two_alike(low, n)
-    laws.times_commutes(whole(n + 1), low.power(n))
     laws.inverse_undoes(low.power(n), whole(n + 1))
   } else {
     two_telescope(low, high, n)
-    laws.minus_undoes(high, low)
     laws.minus_undoes(sum_of_two(low, high, n).times(high.minus(low)), low.power(n + 1))
     laws.factor_cancels(sum_of_two(low, high, n), high.minus(low), whole(n + 1))
   }
@@ -49,9 +45,7 @@ pub proof fn triangular_is_average(low: Number, peak: Number, high: Number, n: I
 
   claim triangular_moment(low, peak, high, n) == over(over(whole(2).times(sum), n + 1), n + 2)
 
-  unfold triangular_moment(low, peak, high, n)
   (first, second) = (whole(n + 1), whole(n + 2))
-  prove first != zero() and second != zero()
   if low == high {
     laws.no_room_between(low, peak)
     three_alike(low, n)
@@ -60,7 +54,6 @@ pub proof fn triangular_is_average(low: Number, peak: Number, high: Number, n: I
   } else {
     width = high.minus(low)
     (up, down) = (sum_of_two(low, peak, n + 1), sum_of_two(peak, high, n + 1))
-    laws.minus_undoes(high, low)
     uniform_is_average(low, peak, n + 1)
     uniform_is_average(peak, high, n + 1)
     three_telescope(low, peak, high, n)
@@ -86,8 +79,6 @@ proof fn two_telescope(a: Number, b: Number, n: Int) {
   if n > 0 {
     two_telescope(a, b, n - 1)
     telescope_grows(sum_of_two(a, b, n - 1), a.power(n), a, b)
-    laws.times_commutes(a, a.power(n))
-    laws.times_commutes(b, b.power(n))
   }
 }
 
@@ -128,7 +119,6 @@ proof fn two_grows_by_first(a: Number, b: Number, n: Int) {
   two_telescope(a, b, n)
   laws.minus_undoes(b, a)
   laws.distributes(sum, b.minus(a), a)
-  laws.plus_commutes(sum.times(b.minus(a)), sum.times(a))
   laws.plus_regroups(sum.times(a), sum.times(b.minus(a)), a.power(n + 1))
 }
 
@@ -162,20 +152,16 @@ proof fn three_alike(a: Number, n: Int) {
       laws.times_regroups(whole(2), before, a)
       laws.times_swaps(a.power(n - 1).times(count), whole(n), a)
       laws.times_swaps(a.power(n - 1), count, a)
-      laws.times_commutes(a, a.power(n - 1))
     }
 
     laws.times_commutes(count, power)
     laws.times_commutes(whole(2), power.times(count))
     laws.distributes(power.times(count), whole(n), whole(2))
-    laws.times_swaps(power, count, whole(n + 2))
   }
 }
 
 proof fn wholes_add(m: Int, n: Int) {
   claim whole(m).plus(whole(n)) == whole(m + n), whole(1) == one()
 
-  laws.sum_of_ratios(whole(m), m, 1, whole(n), n, 1)
   laws.same_ratio(whole(m).plus(whole(n)), whole(m + n), m + n, 1)
-  laws.same_ratio(whole(1), one(), 1, 1)
 }
