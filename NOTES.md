@@ -5,7 +5,7 @@
 
 ## Rules that must always hold
 1. The formula that I get is exactly right for every distribution that fits what I declared. Nothing is rounded.
-2. However quickly it's worked out, the average of a product is split only across groups that I declared independent. Being uncorrelated, or independent in pairs, never stands in for that.
+2. However quickly it's worked out, the average of a product is split only across groups that I declared independent. Being uncorrelated, or independent in pairs, never stands in for that. In a jointly normal group a covariance of 0 gives the same moments as independence, but it's the joint distribution that gives them.
 3. Two uses of one random symbol are the same draw.
 4. A moment that I haven't given stays visible in the formula, and is never taken as zero.
 5. The moments that I'm asked for are exactly those left in the formula, so giving them finishes it.
