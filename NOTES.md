@@ -1,7 +1,8 @@
 # Notes
 
 ## Open questions
-- Should a jointly normal group be refused when its covariances are possible in pairs but not all together? Three correlations of -0.9 pass today, and the ticket adds no check for them, so they pass in a group too. The group's moments then belong to no real distribution: with three correlations of -1, the mean of X^2\*Y^2\*Z^2 comes out as -1.
+- Should there be a way to say that a constant isn't negative? A correlation is refused for variances of sigma^2 and tau^2, since the covariance has the size of sigma\*tau in it, and a formula without that would be wrong for a negative sigma (rule 1). Today she has to declare the covariance as rho\*sigma\*tau.
+- Should a formula be able to hold a square root? A correlation of 0.5 is refused for variances of 2 and 3, since the covariance isn't a fraction and nothing is rounded (rule 1). Measured variances will often be like that.
 
 ## Rules that must always hold
 1. The formula that I get is exactly right for every distribution that fits what I declared. Nothing is rounded.
@@ -16,9 +17,17 @@
 10. Every moment that my distributions and jointly normal groups settle is exactly theirs, at any power, and I'm never asked for it.
 11. Symbols are never taken as independent, or as jointly normal, just because each has a distribution. Groups that overlap are never merged.
 12. Impossible parameters that come out as numbers are refused, naming the symbol, and possible ones never are. They are a negative variance, a low limit above the high one, a peak outside the limits, and a chance below 0 or above 1.
+13. A correlation that's accepted is used, whatever the order of my declarations. It counts as a declared covariance, of the correlation times the two standard deviations.
+14. A correlation that comes out as a number below -1 or above 1 is refused, naming its symbols, even if a variance is 0.
+15. A jointly normal group whose variances and covariances all come out as numbers is refused if they're impossible together, naming symbols of that group. A possible one is never called impossible.
 
 ## Other rules
 - Uncorrelated means a covariance of 0. It settles E[X*Y], and no other moment, unless the symbols are in a jointly normal group.
+- A correlation of 0 needs no variances. Any other needs both in numbers and constants, even if one of them is 0.
+- A symbol's correlation with itself is refused, even if it's 0 or 1.
+- A correlation conflicts only through its covariance, so two different ones are accepted where a variance is 0.
+- A group with any variance or covariance left unknown is checked only in pairs, even if the known part is impossible. Declaring that part as a group too has it checked.
+- A fault in one symbol or one pair is reported before a fault of the whole group.
 - Constants have to be declared.
 - A divisor has to be a number.
 - Declarations aren't solved for other moments or for constants. A moment that independence, a distribution, a group or another declaration already settles may be declared only with the very same formula. So E[X*Y] = 6 is refused for independent symbols unless their means are given, and so are E[X^2] and Var[X] together without E[X].
