@@ -4,6 +4,7 @@ part proofs/condition
 
 import ./distribution { Margin }
 import ./fact { Fact, centered_text }
+import ./group
 import ./knowledge { Knowledge }
 import ./polynomial { Monomial, Polynomial, are_true_values, true_values_change_nothing }
 import ./problem { Problem }
@@ -80,10 +81,15 @@ fn number_from(statistic: Polynomial, values: Map<Monomial, Polynomial>) -> Rati
 
 // The conditions on a model's declarations that values could still break. `using` has the places
 // of those that each constant or unknown moment is in, so that a call on a large model only checks
-// what its own values reach.
-pub type Conditions { open: List<Condition>, using: Map<Monomial, List<Size>> }
+// what its own values reach. `groups_using` does that for the jointly normal groups that couldn't
+// be checked yet. It goes by just one unknown statistic of each, since a check needs them all.
+pub type Conditions {
+  open: List<Condition>,
+  using: Map<Monomial, List<Size>>,
+  groups_using: Map<Monomial, List<Size>>,
+}
 
-pub fn Conditions.new() -> Conditions { Conditions { open: [], using: Map() } }
+pub fn Conditions.new() -> Conditions { Conditions { open: [], using: Map(), groups_using: Map() } }
 
 // Takes in the distributions and the facts, all of which `knowledge` has learned. Returns what
 // makes them impossible.
@@ -107,6 +113,19 @@ pub fn Conditions.add_declared(edit self, facts: [Fact], knowledge: Knowledge) -
   for fact in facts {
     conditions = conditions_on(fact.product, fact.is_central, knowledge)
     if @add(conditions, knowledge) is some(problem) { return problem }
+  }
+
+  // Groups come last, since a fault in one symbol or one pair says more.
+  for place, members in knowledge.distributions.groups {
+    match group.check(members.keys(), Map(), knowledge) {
+      :possible => {}
+      :impossible(problem) => return problem
+      :unknown(statistic) => {
+        for variable in statistic.variables() {
+          @groups_using.get_or_insert(variable, []).push(place)
+        }
+      }
+    }
   }
 
   none
@@ -142,9 +161,10 @@ pub fn Conditions.fault(self, values: Map<Monomial, Polynomial>, knowledge: Know
     }
   }
 
-  var reached = Set<Size>()
+  var reached = Set<Size>(), reached_groups = Set<Size>()
   for variable, _ in values {
     if @using.get(variable) is some(places) { reached.extend(places) }
+    if @groups_using.get(variable) is some(places) { reached_groups.extend(places) }
     for given in variable.moments.factors {
       for condition in conditions_on(given.base.product, false, knowledge) {
         if condition.fault(values) is some(problem) { return problem }
@@ -154,6 +174,11 @@ pub fn Conditions.fault(self, values: Map<Monomial, Polynomial>, knowledge: Know
 
   for place in reached {
     if @open[place].fault(values) is some(problem) { return problem }
+  }
+
+  for place in reached_groups {
+    names = knowledge.distributions.groups[place].keys()
+    if group.check(names, values, knowledge) is :impossible(problem) { return problem }
   }
 
   none

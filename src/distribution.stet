@@ -263,7 +263,7 @@ fn table_moment(rows: [Row], n: Int) -> Polynomial {
 // of the groups that each symbol is in.
 pub type Distributions {
   pub readonly by_symbol: Map<Text, Distribution>,
-  groups: List<Set<Text>>,
+  pub readonly groups: List<Set<Text>>,
   groups_of: Map<Text, List<Size>>,
 }
 

@@ -190,6 +190,11 @@ fn Knowledge.mean_of_terms(self, polynomial: Polynomial, settled: Moments) -> Po
   total
 }
 
+// Whether one declaration makes these two products independent of each other.
+pub fn Knowledge.are_independent(self, left: Product<Text>, right: Product<Text>) -> Bool {
+  are_independent(left, right, @independence)
+}
+
 // Whether one declaration puts each list's symbols in groups that no other list uses.
 pub fn Knowledge.are_mutually_independent(self, lists: [List<Text>]) -> Bool {
   claim result == any independence in @independence { independence.is_apart(lists) }

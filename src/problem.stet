@@ -20,6 +20,7 @@ pub type Problem =
   | negative_variance(Text)
   | negative_square(Text)
   | covariance_too_large(Text, Text)
+  | impossible_together(List<Text>)
   | two_distributions(Text)
   | not_normal(Text)
   | chances_not_one(Text)
@@ -54,6 +55,8 @@ Problem is Shown {
       :negative_square(square) => "the moments are impossible, since they make E[{square}] negative"
       :covariance_too_large(x, y) => "the moments are impossible, since they make "
         + "the square of Cov[{x}, {y}] more than Var[{x}] times Var[{y}]"
+      :impossible_together(names) =>
+        "the variances and covariances of {names.join(", ")} are impossible together"
       :two_distributions(name) => "{name} is given two distributions"
       :not_normal(name) => "{name} is in a jointly normal group, but isn't declared as normal"
       :chances_not_one(name) => "the chances of {name} don't add up to exactly 1"

@@ -6,6 +6,12 @@ pub fn model_with(declarations: [Declaration]) -> Model {
   Model(symbols + declarations)
 }
 
+// X, Y and Z are each normal (0, 1).
+pub fn standard(more: [Declaration]) -> List<Declaration> {
+  normals: List<Declaration> = ["X", "Y", "Z"].map(name => Declaration.normal(name, "0", "1"))
+  normals + more
+}
+
 pub fn mean(text: Str, declarations: [Declaration] = []) -> Text {
   "{model_with(declarations).mean(text)}"
 }

@@ -1,14 +1,8 @@
 // A jointly normal group's moments follow from its means, variances and covariances.
 
 import moments { Declaration, Model }
-import ./helpers { mean, model_with, needs, refusal }
+import ./helpers { mean, model_with, needs, refusal, standard }
 import ./world { Small, names, product_text }
-
-// X, Y and Z are each normal (0, 1).
-fn standard(more: [Declaration]) -> List<Declaration> {
-  normals: List<Declaration> = ["X", "Y", "Z"].map(name => Declaration.normal(name, "0", "1"))
-  normals + more
-}
 
 const pair: Declaration = :jointly_normal(["X", "Y"])
 const trio: Declaration = :jointly_normal(["X", "Y", "Z"])
@@ -34,20 +28,6 @@ test "a variance or a covariance needs only the unknown covariances" {
   expect model.variance("X^3*Y") == model.mean("15 + 81*E[X*Y]^2")
   expect model.covariance("X^3*Y", "X^4") == model.mean("96*E[X*Y]")
   expect needs(model.variance("X^3*Y + X^4")) == "E[X*Y]"
-}
-
-// NOTES.md asks whether these should be refused.
-test "a group's covariances are checked only in pairs" {
-  opposed = standard([
-    trio,
-    :covariance("X", "Y", "-1"),
-    :covariance("Y", "Z", "-1"),
-    :covariance("X", "Z", "-1"),
-  ])
-
-  expect mean("X^2*Y^2*Z^2", opposed) == "-1"
-  expect model_with(opposed + [Declaration.mean("X^2*Y^2*Z^2", "-1")]) fails :negative_variance(_)
-  expect model_with(opposed).variance("X + Y + Z") fails :negative_variance(_)
 }
 
 test "groups may overlap, but are never merged" {
