@@ -6,6 +6,7 @@ part src/spec/declarations, src/proofs/model
 
 import ./src/averaging
 import ./src/condition { Conditions }
+import ./src/correlation { Correlation }
 import ./src/distribution { Distribution, Distributions, Row, chances_at }
 import ./src/fact { Fact }
 import ./src/factored { Factored, product_at, product_of, sum_at, sum_of }
@@ -20,7 +21,7 @@ import ./src/proofs/powers
 import ./src/rational
 import ./src/spec/meaning
 import ./src/spec/number { Number, sum_over, zero }
-import ./src/spec/shape { Chance, Shape, are_jointly_normal, has_shape }
+import ./src/spec/shape { Chance, Shape, are_jointly_normal, has_correlation, has_shape }
 import ./src/spec/world { Outcome, Point, Values, World, covariance_of }
 import ./src/symbols { Symbols }
 import ./src/syntax { Expression }
@@ -47,6 +48,9 @@ pub type Declaration =
   | variance(Text, Text)
   // Two symbols' covariance, as in :covariance("X", "Y", "c").
   | covariance(Text, Text, Text)
+  // Two symbols' covariance is this times their standard deviations, as in
+  // :correlation("X", "Y", "-0.4"). Unless it's 0, other declarations have to give the variances.
+  | correlation(Text, Text, Text)
   // A moment about the means, so :central_moment("X^3", "0") says that E[(X - E[X])^3] is 0.
   | central_moment(Text, Text)
   // Each two of these symbols have a covariance of 0. That doesn't make them independent.
@@ -102,8 +106,16 @@ pub fn Model.new(declarations: [Declaration]) -> Model fails Problem {
   knowledge = Knowledge.new(declared_independence(declarations, symbols))
   var model = Model { symbols, knowledge, conditions: Conditions.new() }
   facts = model.declared_facts(declarations)
+  correlations = model.declared_correlations(declarations)
   model.knowledge.learn_distributions(model.declared_distributions(declarations))
-  model.knowledge.learn_all(facts)
+
+  // A correlation needs the variances, and the higher moments may need its covariance.
+  model.knowledge.learn_all(facts.filter(fact => fact.product.degree() <= 2))
+  covariances = model.covariances_of(correlations)
+  model.knowledge.learn_margins(correlations.flat_map(correlation => correlation.margins()))
+  model.knowledge.learn_all(covariances + facts.filter(fact => fact.product.degree() > 2))
+
+  // The margins already keep those covariances from being too large.
   if model.conditions.add_declared(facts, model.knowledge) is some(fault) { fail fault }
   model
 }
@@ -229,7 +241,7 @@ fn Model.facts_in(self, declaration: Declaration) -> List<Fact> {
   match declaration {
     :constants(_) | :random(_) | :independent(_) => []
     :normal(_, _, _) | :uniform(_, _, _) | :triangular(_, _, _, _) | :table(_, _) => []
-    :jointly_normal(_) => []
+    :jointly_normal(_) | :correlation(_, _, _) => []
     :mean(product, value) => [Fact.raw(@read_product(product), @read_value(value))]
     :variance(name, value) => [Fact.central(@pair(name, name), @read_value(value))]
     :covariance(left, right, value) => [Fact.central(@pair(left, right), @read_value(value))]
@@ -269,6 +281,23 @@ fn Model.zero_covariances(self, names: [Text]) -> List<Fact> {
   }
 
   facts
+}
+
+fn Model.declared_correlations(self, declarations: [Declaration]) -> List<Correlation> {
+  var correlations = List<Correlation>()
+  for declaration in declarations {
+    :correlation(left, right, value) = declaration else continue
+    @symbols.check_random(left)
+    @symbols.check_random(right)
+    if left == right { fail Problem.self_correlation(left) }
+    correlations.push(Correlation { left, right, value: @read_value(value) })
+  }
+
+  correlations
+}
+
+fn Model.covariances_of(self, correlations: [Correlation]) -> List<Fact> {
+  correlations.map(each => Fact.central(@pair(each.left, each.right), each.covariance(@knowledge)))
 }
 
 fn Model.pair(self, left: Str, right: Str) -> Product<Text> {

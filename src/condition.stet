@@ -22,7 +22,7 @@ type Condition =
   | mean_square(Text, Polynomial)
   // The square of a covariance is at most the product of the two variances.
   | covariance(Spread, Spread, Polynomial)
-  // A declared distribution's parameters are within their bounds.
+  // A distribution's parameter, or a correlation, is within its bounds.
   | parameter(Margin)
 
 data Spread { name: Text, variance: Polynomial }
@@ -101,6 +101,9 @@ pub fn Conditions.add_declared(edit self, facts: [Fact], knowledge: Knowledge) -
   claim if succeeds and result is not none {
     every point: Point { not (point.world.is_real() and knowledge.fits(point.world)) }
   }
+
+  margins = knowledge.margins.map(margin => Condition.parameter(margin))
+  if @add(margins, knowledge) is some(problem) { return problem }
 
   for name, _ in knowledge.distributions.by_symbol {
     if @add(parameter_conditions(name, knowledge), knowledge) is some(problem) { return problem }

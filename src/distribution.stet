@@ -67,7 +67,8 @@ fn table_margins(rows: [Row], name: Str) -> List<Margin> {
   margins
 }
 
-fn gap(low: Polynomial, high: Polynomial, take problem: Problem) -> Margin {
+// The margin by which `low` is at most `high`.
+pub fn gap(low: Polynomial, high: Polynomial, take problem: Problem) -> Margin {
   claim every point: Point {
     result.amount.at(point) == high.at(point).minus(low.at(point))
   }

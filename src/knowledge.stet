@@ -2,7 +2,7 @@
 
 part settling, proofs/knowledge, proofs/covariance, proofs/facts, proofs/settling
 
-import ./distribution { Distributions }
+import ./distribution { Distributions, Margin }
 import ./fact { Fact }
 import ./independence {
   Independence, are_independent, hold_in, independent_parts, product_of_moments, splits_lists,
@@ -23,10 +23,12 @@ import ./spec/world { Point, Values, World, covariance_of, powers_of }
 type Moments = Map<Product<Text>, Polynomial>
 
 // `known` only has products that independence doesn't split. It has the mean and the mean square of
-// each symbol that has a distribution, since those are used all the time.
+// each symbol that has a distribution, since those are used all the time. `margins` keep the
+// declared correlations between -1 and 1, which their covariances don't where a variance is 0.
 pub type Knowledge {
   independence: List<Independence>,
   pub readonly distributions: Distributions,
+  pub readonly margins: List<Margin>,
   known: Moments,
 }
 
@@ -56,7 +58,7 @@ pub fn Knowledge.new(take independence: List<Independence>) -> Knowledge {
 
   claim result.has_only_independence()
 
-  Knowledge { independence, distributions: Distributions.new(), known: Map() }
+  Knowledge { independence, distributions: Distributions.new(), margins: [], known: Map() }
 }
 
 // These come before any fact, so that each fact is checked against them.
@@ -74,8 +76,10 @@ pub fn Knowledge.learn_distributions(edit self, take distributions: Distribution
   @known = @settled(products)
 }
 
-// Takes in all the facts at once. Each is checked against the facts about its product's divisors,
-// and this order puts those first.
+pub fn Knowledge.learn_margins(edit self, take margins: List<Margin>) { @margins.append(margins) }
+
+// Each fact is checked against the facts about its product's divisors, and this order puts those
+// first. So a later call mustn't bring facts of a lower degree.
 pub fn Knowledge.learn_all(edit self, take facts: List<Fact>) {
   // Nothing is made up, and nothing is dropped: the worlds that fit afterward are just those that
   // fitted before and in which every fact is true.

@@ -21,6 +21,10 @@ pub type Problem =
   | negative_square(Text)
   | covariance_too_large(Text, Text)
   | impossible_together(List<Text>)
+  | self_correlation(Text)
+  | impossible_correlation(Text, Text)
+  | unknown_variance(Text, Text)
+  | inexact_covariance(Text, Text)
   | two_distributions(Text)
   | not_normal(Text)
   | chances_not_one(Text)
@@ -57,6 +61,11 @@ Problem is Shown {
         + "the square of Cov[{x}, {y}] more than Var[{x}] times Var[{y}]"
       :impossible_together(names) =>
         "the variances and covariances of {names.join(", ")} are impossible together"
+      :self_correlation(name) => "{name} can't be given a correlation with itself"
+      :impossible_correlation(x, y) => "the correlation of {x} and {y} is below -1 or above 1"
+      :unknown_variance(x, y) => "the correlation of {x} and {y} needs both of their variances"
+      :inexact_covariance(x, y) => "the correlation of {x} and {y} gives no exact covariance, "
+        + "since that needs the square root of Var[{x}] times Var[{y}]"
       :two_distributions(name) => "{name} is given two distributions"
       :not_normal(name) => "{name} is in a jointly normal group, but isn't declared as normal"
       :chances_not_one(name) => "the chances of {name} don't add up to exactly 1"

@@ -148,6 +148,14 @@ pub fn Rational.reciprocal(self) -> Rational? {
   Rational { numerator: @denominator, denominator: @numerator }
 }
 
+// Returns none unless this is the square of a fraction.
+internal fn Rational.square_root(self) -> Rational? {
+  top = Rational.from_integer(@numerator.magnitude.sqrt().to_integer())
+  bottom = Rational.from_integer(@denominator.magnitude.sqrt().to_integer())
+  root = top.mul(try bottom.reciprocal())
+  if root.mul(root) == self { root } else { none }
+}
+
 fn reduced(take top: Integer, take bottom: Integer) -> Rational {
   proved require bottom.value() > 0
   claim result.is_ratio((old top).value(), (old bottom).value())

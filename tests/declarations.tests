@@ -31,6 +31,7 @@ fn question_and_answer(declaration: Declaration) -> (Text, Text)? {
     :mean(product, value) => (product, value)
     :variance(name, value) => ("Var[{name}]", value)
     :covariance(left, right, value) => ("Cov[{left}, {right}]", value)
+    :correlation(x, y, value) => ("Cov[{x}, {y}]^2", "({value})^2*Var[{x}]*Var[{y}]")
     :central_moment(product, value) => (centered(product), value)
     :uncorrelated(pair) => ("Cov[{pair.join(", ")}]", "0")
     :normal(name, _, value) => ("Var[{name}]", value)

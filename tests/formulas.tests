@@ -150,6 +150,7 @@ fn reworded(declaration: Declaration, reword: fn(Str) -> Text) -> Declaration {
     :mean(product, value) => :mean(product, reword(value))
     :variance(name, value) => :variance(name, reword(value))
     :covariance(left, right, value) => :covariance(left, right, reword(value))
+    :correlation(left, right, value) => :correlation(left, right, reword(value))
     :central_moment(product, value) => :central_moment(product, reword(value))
     :normal(_, _, _) | :uniform(_, _, _) | :triangular(_, _, _, _) | :table(_, _) => declaration
   }

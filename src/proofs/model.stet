@@ -102,7 +102,7 @@ spec fn normal_groups_hold(declarations: [Declaration], world: World) -> Bool {
 }
 
 spec fn Declaration.has_facts(self) -> Bool {
-  not (@is_shape() or self is :independent(_) | :jointly_normal(_))
+  not (@is_shape() or self is :independent(_) | :jointly_normal(_) | :correlation(_, _, _))
 }
 
 spec fn moments_hold(declarations: [Declaration], symbols: Symbols, world: World) -> Bool {

@@ -12,6 +12,9 @@ spec fn Declaration.is_true(self, symbols: Symbols, world: World) -> Bool {
     :variance(name, value) => says(value, covariance_of(name, name, world), symbols, world)
     :covariance(left, right, value) =>
       says(value, covariance_of(left, right, world), symbols, world)
+    :correlation(left, right, value) => every draw: Values {
+      has_correlation(world, left, right, worth(value, symbols, Point { world, draw }))
+    }
     :central_moment(text, value) => product_in(text) is some(product)
       and says(value, world.central_moment(product), symbols, world)
     :uncorrelated(names) => are_uncorrelated(names, world)

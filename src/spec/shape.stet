@@ -1,4 +1,5 @@
-// What it means for a symbol to have a distribution, and for several to be jointly normal.
+// What it means for a symbol to have a distribution, for several to be jointly normal, and for two
+// to have a correlation.
 
 import ./number { Number, one, sum_over, whole, zero }
 import ./world { World, covariance_of, powers_of }
@@ -97,4 +98,24 @@ pub spec fn stein_terms(world: World, x: Text, rest: Product<Text>, count: Int) 
     else return world.moment(Product<Text>.of(x)).times(world.moment(rest))
   weight = whole(y.exponent).times(covariance_of(x, y.base, world))
   stein_terms(world, x, rest, count - 1).plus(weight.times(world.moment(rest.lowered(count - 1))))
+}
+
+// Whether the covariance is the correlation times the two standard deviations. Those needn't be
+// fractions, so this gives the covariance's square and its sign. The sign is the correlation's,
+// unless negative chances make the variances negative.
+pub spec fn is_covariance_for(
+  covariance: Number,
+  correlation: Number,
+  x_variance: Number,
+  y_variance: Number,
+) -> Bool {
+  covariance.times(covariance) == correlation.times(correlation).times(x_variance.times(y_variance))
+    and not covariance.times(correlation).times(x_variance).is_negative()
+}
+
+pub spec fn has_correlation(world: World, x: Text, y: Text, correlation: Number) -> Bool {
+  (x_variance, y_variance) = (covariance_of(x, x, world), covariance_of(y, y, world))
+  is_at_most(one().negated(), correlation)
+    and is_at_most(correlation, one())
+    and is_covariance_for(covariance_of(x, y, world), correlation, x_variance, y_variance)
 }

@@ -1,0 +1,209 @@
+// A correlation counts as a declared covariance, of itself times the two standard deviations.
+
+import moments { Declaration, Model }
+import ./helpers { covariance, mean, model_with, needs, refusal, standard, variance }
+
+// Tries every order.
+fn shuffled(take rest: List<Declaration>) -> List<Declaration> {
+  var order = List<Declaration>()
+  while not rest.is_empty() { order.push(rest.remove(each(0..rest.size))) }
+  order
+}
+
+const job: List<Declaration> = [
+  :random(["Hours", "Rate"]),
+  :normal("Hours", "10", "2.25"),
+  :normal("Rate", "50", "25"),
+  :correlation("Hours", "Rate", "-0.4"),
+]
+
+test "long jobs have lower rates, in any order of the declarations" {
+  model = Model(shuffled(job + [Declaration.jointly_normal(["Hours", "Rate"])]))
+  expect "{model.mean("Hours*Rate")}" == "497"
+  expect "{model.variance("Hours*Rate")}" == "20761/4"
+}
+
+test "a correlation doesn't make normal symbols jointly normal" {
+  model = Model(job)
+  expect "{model.mean("Hours*Rate")}" == "497"
+  expect needs(model.variance("Hours*Rate")) == "E[Hours^2*Rate^2]"
+}
+
+test "a correlation can be a constant, which is checked once it has a value" {
+  model = Model([
+    :constants(["rho"]),
+    :random(["A", "B"]),
+    :correlation("A", "B", "rho"),
+    :variance("A", "0.04"),
+    :variance("B", "0.09"),
+  ])
+
+  expect model.mean("A*B") == model.mean("E[A]*E[B] + 3/50*rho")
+  spread = model.variance("A - B")
+  expect spread == model.mean("13/100 - 3/25*rho") and needs(spread) == ""
+  expect "{model.evaluate(spread, [("rho", "0.5")])}" == "7/100"
+  expect "{model.evaluate(spread, [("rho", "1")])}" == "1/100"
+  expect "{model.evaluate(spread, [("rho", "-1")])}" == "1/4"
+
+  values: List<(Text, Text)> = [("rho", each("1.2", "-1 - 1e-40"))]
+  expect model.substitute(spread, values) fails :impossible_correlation("A", "B")
+  expect model.evaluate(spread, values) fails :impossible_correlation("A", "B")
+}
+
+fn fault_model(more: [Declaration]) -> Model {
+  known: List<Declaration> = [
+    :random(["F", "G"]),
+    :correlation("F", "G", "0.3"),
+    :table("F", [("0", "0.5"), ("10", "0.5")]),
+    :mean("G", "1"),
+    :mean("G^2", "5"),
+  ]
+
+  Model(each(known + more, (known + more).reversed()))
+}
+
+test "the variances can come from a table and from raw moments" {
+  more: List<Declaration> =
+    each([], [:covariance("F", "G", "3")], [:correlation("G", "F", "0.3")], [:mean("F*G", "8")])
+  expect "{fault_model(more).mean("F*G")}" == "8"
+}
+
+test "another value for the covariance is a conflict" {
+  other: Declaration = each(
+    :covariance("F", "G", "2"),
+    :correlation("F", "G", "0.4"),
+    :independent([["F"], ["G"]]),
+    :uncorrelated(["F", "G"]),
+    :mean("F*G", "7"),
+  )
+
+  expect fault_model([other]) fails :conflict(_)
+}
+
+test "each way to give a variance serves" {
+  source: Declaration = each(
+    :variance("X", "3"),
+    :covariance("X", "X", "3"),
+    :central_moment("X^2", "3"),
+    :uniform("X", "a - 3", "a + 3"),
+    :triangular("X", "0", "3", "3"),
+  )
+
+  expected = if source is :triangular(_, _, _, _) { "1/2" } else { "3" }
+  declarations = shuffled([source, :variance("Y", "4*{expected}"), :correlation("X", "Y", "0.5")])
+  expect covariance("X", "Y", declarations) == expected
+}
+
+test "a higher moment is checked against the correlation, whichever comes first" {
+  together = standard([:jointly_normal(["X", "Y"])])
+  value = each("3/2", "1")
+  declarations = together + shuffled([:mean("X^2*Y^2", value), :correlation("X", "Y", "0.5")])
+  expect (refusal(declarations) == "accepted") == (value == "3/2")
+}
+
+test "a higher central moment uses the correlation, whichever comes first" {
+  declarations = shuffled([
+    :central_moment("X^2*Y", "0"),
+    :correlation("X", "Y", "0.5"),
+    :normal("X", "1", "4"),
+    :normal("Y", "0", "9"),
+  ])
+
+  expect mean("X^2*Y", declarations) == "6"
+}
+
+test "a correlation of 0 is the same as uncorrelated, and needs no variances" {
+  zero: List<Declaration> = [:correlation("X", "Y", each("0", "a - a"))]
+  expect mean("X*Y", zero) == "E[X]*E[Y]"
+  expect mean("X^2*Y", zero) == "E[X^2*Y]"
+  expect covariance("X", "Y", zero + spreads("2", "3")) == "0"
+}
+
+test "any other correlation needs both variances" {
+  known: List<Declaration> =
+    each([], [:variance("X", "1")], [:variance("Y", "0")], [:variance("X", "1"), :mean("Y^2", "1")])
+
+  expect refusal(known + [Declaration.correlation("X", "Y", each("0.5", "a"))])
+    == "the correlation of X and Y needs both of their variances"
+}
+
+fn spreads(x: Str, y: Str) -> List<Declaration> { [:variance("X", x), :variance("Y", y)] }
+
+fn correlated(x: Str, y: Str, value: Str = "0.5") -> List<Declaration> {
+  spreads(x, y) + [Declaration.correlation("X", "Y", value)]
+}
+
+test "a variance of 0 makes the covariance 0, and excuses no correlation" {
+  expect covariance("X", "Y", correlated("0", "4")) == "0"
+  expect refusal(correlated("0", "4", each("1.5", "-1.5")))
+    == "the correlation of X and Y is below -1 or above 1"
+
+  model = model_with(correlated("0", "4", "a"))
+  formula = model.mean("1")
+  expect model.substitute(formula, [("a", "1.5")]) fails :impossible_correlation("X", "Y")
+  expect model.evaluate(formula, [("a", "2*b"), ("b", "1")]) fails :impossible_correlation("X", "Y")
+}
+
+test "a symbol has no correlation with itself" {
+  expect refusal(spreads("0", "4") + [Declaration.correlation("Y", "Y", each("1", "0"))])
+    == "Y can't be given a correlation with itself"
+}
+
+test "the product of the standard deviations has to be exact, though they needn't be" {
+  expect covariance("X", "Y", correlated("2", "8")) == "2"
+  expect covariance("X", "Y", correlated("1/3", "3e100")) == mean("1e50/2")
+  expect model_with(correlated("1", each("1/2", "1e100 + 1"))) fails :inexact_covariance("X", "Y")
+  expect refusal(correlated("2", "3"))
+    == "the correlation of X and Y gives no exact covariance, "
+      + "since that needs the square root of Var[X] times Var[Y]"
+}
+
+test "a negative variance is named, and not the correlation that needs it" {
+  expect model_with(correlated("-1", each("4", "-4"))) fails :negative_variance("X")
+}
+
+test "a correlation is between random symbols, and uses only numbers and constants" {
+  expect model_with([:correlation("X", "a", "0")]) fails :not_random("a")
+  expect model_with([:correlation("Q", "X", "0")]) fails :undeclared("Q")
+  expect model_with(correlated("1", "1", each("Z", "Var[X]"))) fails :not_constant(_)
+}
+
+const trio: List<Declaration> = [:jointly_normal(["X", "Y", "Z"])]
+
+fn three(xy: Str, xz: Str, yz: Str) -> List<Declaration> {
+  standard([:correlation("X", "Y", xy), :correlation("X", "Z", xz), :correlation("Y", "Z", yz)])
+}
+
+test "a group's correlations have to be possible together" {
+  expect model_with(three("0.9", "0.9", "-0.9") + trio) fails :impossible_together(["X", "Y", "Z"])
+  expect refusal(three("0.9", "0.9", "-0.9")) == "accepted"
+  expect variance("X + Y + Z", three("-0.5", "-0.5", "-0.5") + trio) == "0"
+  expect mean("X^2*Y^2*Z^2", three("1", "1", "1") + trio) == "15"
+}
+
+test "a group's last moment has to fit its correlations" {
+  model =
+    model_with(standard([:correlation("X", "Y", "0.9"), :correlation("X", "Z", "0.9")]) + trio)
+  spread = model.variance("X + Y + Z")
+  expect "{spread}" == "33/5 + 2*E[Y*Z]"
+  expect "{model.evaluate(spread, [("E[Y*Z]", "0.62")])}" == "196/25"
+  expect model.substitute(spread, [("E[Y*Z]", "0.6")]) fails :impossible_together(["X", "Y", "Z"])
+  expect model.evaluate(spread, [("E[Y*Z]", "0.6")]) fails :impossible_together(["X", "Y", "Z"])
+}
+
+fn variance_of_fifty(correlation: Str) -> Text {
+  names = List.filled_by(50, index => "X{index}")
+  var declarations: List<Declaration> = [:random(names), :jointly_normal(names)]
+  for at, name in names {
+    declarations.push(:normal(name, "0", "1"))
+    for earlier in names[..at] { declarations.push(:correlation(earlier, name, correlation)) }
+  }
+
+  "{Model(declarations).variance(names.join(" + "))}"
+}
+
+test "fifty symbols can't all be very opposed" {
+  expect variance_of_fifty("0.5") == "1275"
+  expect variance_of_fifty("-0.02") == "1"
+  expect variance_of_fifty("-0.03") fails :impossible_together(_)
+}
