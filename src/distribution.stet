@@ -53,6 +53,18 @@ pub fn Distribution.margins(self, name: Str) -> List<Margin> {
   }
 }
 
+// Returns how far the high limit is above the low one, if there are limits.
+pub fn Distribution.width(self) -> Polynomial? {
+  match self {
+    :uniform(low, high) | :triangular(low, _, high) => {
+      var width = copy high
+      width.subtract(low)
+      width
+    }
+    :normal(_, _) | :table(_) => none
+  }
+}
+
 fn table_margins(rows: [Row], name: Str) -> List<Margin> {
   claim every point: Point {
     if Shape.table(chances_at(rows, point)).is_possible() { are_kept(result, point) }

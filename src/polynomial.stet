@@ -192,6 +192,15 @@ pub fn Polynomial.to_variable(self) -> Monomial? {
   if is_variable and @terms[monomial] == Rational.from_int(1) { monomial } else { none }
 }
 
+// Returns the number by which another polynomial is multiplied to make this one. It's none if there
+// isn't one, or if the other is zero.
+pub fn Polynomial.ratio_to(self, other: Polynomial) -> Rational? {
+  monomial = try other.terms.keys().first()
+  coefficient = @terms.get(monomial) else Rational.from_int(0)
+  ratio = coefficient.mul(try other.terms[monomial].reciprocal())
+  if Polynomial.number(ratio).mul(other) == self { ratio } else { none }
+}
+
 // Whether this has only numbers and constants.
 pub fn Polynomial.is_constant(self) -> Bool {
   @terms.all((monomial, _) => monomial.moments.is_one() and monomial.random.is_one())

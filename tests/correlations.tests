@@ -158,6 +158,63 @@ test "the product of the standard deviations has to be exact, though they needn'
       + "since that needs the square root of Var[X] times Var[Y]"
 }
 
+test "variances may have constants, if one is a square number times the other" {
+  expect covariance("X", "Y", correlated("a", "a", "c")) == "a*c"
+  expect covariance("X", "Y", correlated("2*a^2", "8*a^2")) == "2*a^2"
+  expect covariance("X", "Y", correlated("a - a^2", "(a - a^2)/9")) == mean("(a - a^2)/6")
+  expect covariance("X", "Y", correlated("-a", "-4*a")) == "-a"
+  expect covariance("X", "Y", correlated("0", "a")) == "0"
+  expect covariance("X", "Y", correlated("a", "0")) == "0"
+}
+
+test "a standard deviation may be a multiple of a width, or of an even power" {
+  tolerance: List<Declaration> = [:correlation("X", "Y", "c"), :uniform("X", "5 - a", "5 + a")]
+  expect covariance("X", "Y", tolerance + [Declaration.uniform("Y", "0", "b")]) == "1/6*a*b*c"
+  expect covariance("X", "Y", tolerance + [Declaration.variance("Y", "3")]) == "a*c"
+  expect covariance("X", "Y", correlated("a^4", "4*b^8")) == "a^2*b^4"
+
+  peaks: List<Declaration> = [:triangular("X", "a", "0", "-a"), :triangular("Y", "-b", "0", "b")]
+  expect covariance("X", "Y", peaks + [Declaration.correlation("X", "Y", "1")]) == "-1/6*a*b"
+}
+
+test "a root is refused if it isn't a polynomial, or if a constant's sign would change it" {
+  (x, y) = each(("a", "b"), ("a", "1"), ("a", "2*a"), ("a", "-a"), ("a^2", "b^2"), ("4", "a^2"))
+  expect model_with(correlated(x, y)) fails :inexact_covariance("X", "Y")
+}
+
+type Spread = number | constant | square | fourth_power | uniform | triangular | table
+
+fn spread_of(name: Text, spread: Spread, constant: Str) -> Declaration {
+  match spread {
+    :number => :variance(name, "3")
+    :constant => :normal(name, "1", "12*{constant}")
+    :square => :variance(name, "3*{constant}^2")
+    :fourth_power => :variance(name, "27*{constant}^4")
+    :uniform => :uniform(name, constant, "1")
+    :triangular => :triangular(name, "0", "0", constant)
+    :table => :table(name, [("0", "1/4"), (constant, "3/4")])
+  }
+}
+
+test "whatever values the constants get, an accepted correlation is the real one" {
+  (x, y) = (spread_of("X", each(Spread.all), "a"), spread_of("Y", each(Spread.all), each("a", "b")))
+  model = model_with([x, y, :correlation("X", "Y", "-0.5")]) catch :inexact_covariance(_, _) {
+    return
+  }
+
+  spreads_only = model_with([x, y])
+  for code in 0..25 {
+    values: List<(Text, Text)> = [("a", "{code % 5 - 2}"), ("b", "{code / 5 - 2}")]
+    square = spreads_only.evaluate(spreads_only.mean("Var[X]*Var[Y]/4"), values) catch _ {
+      expect model.evaluate(model.mean("1"), values) fails _
+      continue
+    }
+
+    value = model.evaluate(model.covariance("X", "Y"), values)
+    expect value.mul(value) == square and not value.neg().is_negative()
+  }
+}
+
 test "a negative variance is named, and not the correlation that needs it" {
   expect model_with(correlated("-1", each("4", "-4"))) fails :negative_variance("X")
 }
