@@ -14,6 +14,11 @@ pub type Verdict =
   | unknown(Polynomial)
 
 pub fn check(names: [Text], values: Map<Monomial, Polynomial>, knowledge: Knowledge) -> Verdict {
+  // These have nothing to check together, and there may be thousands.
+  if knowledge.are_mutually_independent(names.map(name => List.filled(1, name))) {
+    return :possible
+  }
+
   symbols = names.map(name => Product<Text>.of(name))
   var rows = List<Row>()
   for at, left in names {

@@ -12,6 +12,7 @@ pub type Row = List<Rational>
 // enough to leave them uncorrelated with it. The rows are possible unless what's left of some
 // quantity has a negative variance, or has a covariance without any variance.
 pub fn impossible_places(take rows: List<Row>) -> List<Int>? {
+  if is_clearly_possible(rows) { return none }
   for at in 0..rows.size {
     variance = rows[at].first() else continue
     if variance.is_negative() { return with_sources([at], rows[..at]) }
@@ -48,4 +49,36 @@ fn with_sources(take places: List<Int>, eliminated: [Row]) -> List<Int> {
   }
 
   places.sorted()
+}
+
+// The exact fractions grow with each step, which takes a minute for a few hundred quantities. So
+// this first tries the same elimination in floats, and is true only if rounding can't be the
+// reason.
+//
+// With n rows, all the rounding amounts to moving each correlation by less than (n + 10)*epsilon
+// (Higham, Accuracy and Stability of Numerical Algorithms, section 10.1). Shrinking each variance
+// by n times that share makes up for it, and `margin` is several times as much.
+fn is_clearly_possible(exact: [Row]) -> Bool {
+  margin = 8.0 * F64(exact.size + 10).powi(2) * F64.epsilon()
+  var rows = exact.map(row => row.map(entry => entry.to_float() else F64.infinity()))
+  for edit row in rows {
+    // Within these limits an underflow is too small to matter, and an overflow fails the test
+    // below.
+    if row.is_empty() or not (1e-100 < row[0] < 1e100) { return false }
+    row[0] *= 1.0 - margin
+  }
+
+  for at in 0..rows.size {
+    pivot = copy rows[at]
+    if not (pivot[0] > 0.0) { return false }
+    for offset in 1..pivot.size {
+      if pivot[offset] == 0.0 { continue }
+      factor = pivot[offset] / pivot[0]
+      edit row = rows[at + offset]
+      row.grow_to(pivot.size - offset, 0.0)
+      for index, entry in pivot[offset..] { row[index] -= factor * entry }
+    }
+  }
+
+  true
 }

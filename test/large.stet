@@ -92,8 +92,43 @@ fn check_distributions() {
   })
 }
 
+// Each symbol is normal (0, 1). The model's variance of their sum is returned, or else "refused".
+fn group_variance(count: Size, correlation: fn(Int, Int) -> Text) -> Text {
+  names = numbered(count)
+  var declarations: List<Declaration> = [:random(names), :jointly_normal(names)]
+  for j, name in names {
+    declarations.push(:normal(name, "0", "1"))
+    for i in 0..j {
+      declarations.push(:correlation(names[i], name, correlation(i, j)))
+    }
+  }
+
+  model = Model(declarations) catch :impossible_together(_) { return "refused" }
+  "{model.variance(names.join(" + "))}"
+}
+
+// Like an estimate from data, this is small, irregular and has 17 digits.
+fn noise(i: Int, j: Int) -> Text { "{(i * 7919 + j * 104_729).pow(2) % 9_999_991}123456789e-18" }
+
+fn check_groups() {
+  for (value, expected) in [("0.5", "1275"), ("-0.02", "1"), ("-1/49", "0"), ("-0.03", "refused")] {
+    check("group of 50 with correlations of {value}", expected, () => {
+      group_variance(50, (_, _) => value)
+    })
+  }
+
+  check("group of 50 whose last three are impossible", "refused", () => {
+    group_variance(50, (i, j) => if i >= 47 { "-0.6" } else { noise(i, j) })
+  })
+
+  check("group of 300 with irregular correlations", "true", () => {
+    "{group_variance(300, noise) != "refused"}"
+  })
+}
+
 fn main() {
   check_distributions()
+  check_groups()
 
   check("variance of 5,000 independent terms", "5000*v", () => {
     names = numbered(5000)

@@ -1,0 +1,43 @@
+import big { Integer }
+
+type Weight = Int where -99 <= it <= 99
+type Scale = Int where -250 <= it <= 250
+
+fn power_of_ten(exponent: Int) -> Rational {
+  power = Rational.from_integer(Integer.from_int(10).pow(exponent.abs()))
+  if exponent < 0 { power.reciprocal() else panic("a power of ten isn't zero") } else { power }
+}
+
+// Six mixtures of five sources are at the very edge of what's possible, since some sum of them
+// doesn't vary. Each variance is then moved by `shift`, and each mixture is scaled.
+fn rows_of(weights: [[Weight; 5]; 6], shift: Rational, scales: [Rational]) -> List<Row> {
+  List.filled_by(6, i => List.filled_by(6 - i, offset => {
+    j = i + offset
+    mixed = Rational.from_int([0, 1, 2, 3, 4].sum(k => Int(weights[i][k]) * weights[j][k]))
+    (if i == j { mixed.add(shift) } else { mixed }).mul(scales[i]).mul(scales[j])
+  }))
+}
+
+test "rounding never decides, however near the edge and at whatever scale" (
+  weights: [[Weight; 5]; 6],
+  exponents: [Scale; 6],
+  is_extreme: Bool,
+) {
+  scales = exponents.map(exponent => power_of_ten(if is_extreme { exponent } else { exponent / 8 }))
+  expect impossible_places(rows_of(weights, Rational.from_int(0), scales)) is none
+  for digits in [0, 6, 9, 11, 12, 13, 14, 16, 30] {
+    shift = power_of_ten(-digits)
+    expect impossible_places(rows_of(weights, shift, scales)) is none
+    expect impossible_places(rows_of(weights, shift.neg(), scales)) is not none
+  }
+}
+
+test "floats are enough for rows that aren't near the edge" (weights: [[Weight; 5]; 6]) {
+  expect is_clearly_possible(rows_of(weights, power_of_ten(-3), List.filled(6, power_of_ten(-9))))
+}
+
+test "a covariance that's too large or too small for a float still counts" {
+  one = Rational.from_int(1)
+  expect impossible_places([[one, power_of_ten(each(200, 400))], [one]]) is some([0, 1])
+  expect impossible_places([[one, power_of_ten(-400)], []]) is some([0, 1])
+}
