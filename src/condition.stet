@@ -6,7 +6,7 @@ import ./distribution { Margin }
 import ./fact { Fact, centered_text }
 import ./group
 import ./knowledge { Knowledge }
-import ./polynomial { Monomial, Polynomial, are_true_values, true_values_change_nothing }
+import ./polynomial { Monomial, Polynomial, are_true_values }
 import ./problem { Problem }
 import ./product { Product }
 import ./proofs/averages
@@ -44,16 +44,16 @@ fn Condition.fault(self, values: Map<Monomial, Polynomial>) -> Problem? {
 
   match self {
     :variance(of, value) => {
-      variance = try number_from(value, values)
+      variance = try value.number_given(values)
       if variance.is_negative() { :negative_variance(of) } else { none }
     }
     :mean_square(square, value) => {
-      mean = try number_from(value, values)
+      mean = try value.number_given(values)
       if mean.is_negative() { :negative_square(square) } else { none }
     }
     :covariance(left, right, value) => {
-      (x, y) = (try number_from(left.variance, values), try number_from(right.variance, values))
-      covariance = try number_from(value, values)
+      (x, y) = (try left.variance.number_given(values), try right.variance.number_given(values))
+      covariance = try value.number_given(values)
 
       // A negative variance has a condition of its own, which names the real fault.
       if x.is_negative() or y.is_negative() { return none }
@@ -61,22 +61,10 @@ fn Condition.fault(self, values: Map<Monomial, Polynomial>) -> Problem? {
       if slack.is_negative() { :covariance_too_large(left.name, right.name) } else { none }
     }
     :parameter(margin) => {
-      amount = try number_from(margin.amount, values)
+      amount = try margin.amount.number_given(values)
       if amount.is_negative() { margin.problem } else { none }
     }
   }
-}
-
-fn number_from(statistic: Polynomial, values: Map<Monomial, Polynomial>) -> Rational? {
-  claim if succeeds and result is some(number) {
-    every point: Point {
-      if are_true_values(values, point) { statistic.at(point) == number.value() }
-    }
-  } by {
-    true_values_change_nothing(statistic, values, point)
-  }
-
-  statistic.substitute(values).to_number()
 }
 
 // The conditions on a model's declarations that values could still break. `using` has the places

@@ -26,7 +26,7 @@ pub fn Correlation.covariance(self, knowledge: Knowledge) -> Polynomial {
 }
 
 fn Correlation.variance_of(self, name: Text, knowledge: Knowledge) -> Polynomial {
-  variance = knowledge.covariance(Polynomial.random(name), Polynomial.random(name))
+  variance = knowledge.symbol_covariance(name, name)
   if not variance.is_constant() { fail Problem.unknown_variance(@left, @right) }
   if variance.to_number() is some(number) and number.is_negative() {
     fail Problem.negative_variance(name)

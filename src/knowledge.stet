@@ -196,6 +196,10 @@ fn Knowledge.mean_of_terms(self, polynomial: Polynomial, settled: Moments) -> Po
 
 // Whether one declaration makes these two products independent of each other.
 pub fn Knowledge.are_independent(self, left: Product<Text>, right: Product<Text>) -> Bool {
+  claim every world: World {
+    if result and @fits(world) { world.splits(powers_of(left), powers_of(right)) }
+  }
+
   are_independent(left, right, @independence)
 }
 

@@ -1,6 +1,13 @@
 // Decides whether some variances and covariances are possible together.
 
+part proofs/matrix
+
+import ./proofs/averages
+import ./proofs/bounds
+import ./proofs/laws
 import ./rational { Rational }
+import ./spec/number { Number, zero }
+import ./spec/world { Values, World, covariance_of }
 
 // One quantity's variance, and then its covariance with each later quantity in turn. Zeros at the
 // end may be left off, so that a large group with few covariances stays small.
@@ -12,8 +19,14 @@ pub type Row = List<Rational>
 // enough to leave them uncorrelated with it. The rows are possible unless what's left of some
 // quantity has a negative variance, or has a covariance without any variance.
 pub fn impossible_places(take rows: List<Row>) -> List<Int>? {
+  proved require is_triangle(rows)
+  claim if are_real(old rows, 0) { result is none }
+
   if is_clearly_possible(rows) { return none }
   for at in 0..rows.size {
+    invariant is_triangle(rows), if are_real(old rows, 0) { are_real(rows, at) }
+
+    proof first_row_is_bounded(rows, at)
     variance = rows[at].first() else continue
     if variance.is_negative() { return with_sources([at], rows[..at]) }
     if variance.reciprocal() is some(inverse) {
@@ -28,14 +41,31 @@ pub fn impossible_places(take rows: List<Row>) -> List<Int>? {
 
 // Subtracts one quantity from the later ones. `inverse` is 1 over its variance.
 fn eliminate(edit rows: List<Row>, at: Int, inverse: Rational) {
+  proved require is_triangle(rows), 0 <= at < rows.size, entry_in(rows[at], 0) != zero()
+  proved require inverse.value() == entry_in(rows[at], 0).inverse()
+  claim is_triangle(rows)
+  claim if are_real(old rows, at) { are_real(rows, at + 1) } by {
+    elimination_keeps_real(old rows, rows, at)
+  }
+
   pivot = copy rows[at]
   for offset in 1..pivot.size {
+    invariant is_triangle(rows), rows.size == (old rows).size
+    invariant every i in at + 1..at + offset { has_multiple(rows[i], (old rows)[i], pivot, i - at) }
+    invariant every i in at + offset..rows.size { identical(rows[i], (old rows)[i]) }
+
     if pivot[offset].is_zero() { continue }
     add_multiple(edit rows[at + offset], pivot[offset].mul(inverse).neg(), pivot[offset..])
   }
 }
 
 fn add_multiple(edit row: Row, factor: Rational, other: [Rational]) {
+  claim row.size == max((old row).size, other.size)
+  claim every offset: Int {
+    entry_in(row, offset)
+      == entry_in(old row, offset).plus(factor.value().times(entry_in(other, offset)))
+  }
+
   row.grow_to(other.size, Rational.from_int(0))
   for offset, entry in other { row[offset] = row[offset].add(factor.mul(entry)) }
 }

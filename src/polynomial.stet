@@ -404,6 +404,19 @@ pub fn Polynomial.substitute(self, values: Map<Monomial, Polynomial>) -> Polynom
   total
 }
 
+// Returns none unless these values leave just a number.
+pub fn Polynomial.number_given(self, values: Map<Monomial, Polynomial>) -> Rational? {
+  claim if succeeds and result is some(number) {
+    every point: Point {
+      if are_true_values(values, point) { @at(point) == number.value() }
+    }
+  } by {
+    true_values_change_nothing(self, values, point)
+  }
+
+  @substitute(values).to_number()
+}
+
 fn substitute_term(
   monomial: Monomial,
   coefficient: Rational,

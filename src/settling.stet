@@ -163,6 +163,17 @@ fn Knowledge.pair_covariance(
   }
 
   if covariances.get((left, right)) is some(covariance) { return covariance }
+  covariance = @symbol_covariance(left, right)
+  covariances[(left, right)] = covariance
+  covariance
+}
+
+pub fn Knowledge.symbol_covariance(self, left: Text, right: Text) -> Polynomial {
+  claim if succeeds {
+    every point: Point {
+      if @fits(point.world) { result.at(point) == covariance_of(left, right, point.world) }
+    }
+  }
 
   (x, y) = (Product<Text>.of(left), Product<Text>.of(right))
   pair = x.mul(y)
@@ -176,6 +187,5 @@ fn Knowledge.pair_covariance(
     covariance_from_moments(left, right, pair, point.world)
   }
 
-  covariances[(left, right)] = covariance
   covariance
 }

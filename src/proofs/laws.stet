@@ -37,6 +37,13 @@ pub proof fn signs(x: Number, y: Number) {
     or not (x.plus(y).is_negative() or x.times(y).is_negative())
 }
 
+pub proof fn sign_of_product(x: Number, y: Number) {
+  claim x.times(y).top.sign() == x.top.sign() * y.top.sign()
+  claim (x.top == 0) == (x == zero())
+}
+
+pub proof fn sign_of_negation(x: Number) { claim x.negated().top.sign() == -x.top.sign() }
+
 pub proof fn plus_commutes(x: Number, y: Number) { claim x.plus(y) == y.plus(x) }
 
 pub proof fn times_commutes(x: Number, y: Number) { claim x.times(y) == y.times(x) }

@@ -1,0 +1,254 @@
+// Why elimination never refuses the covariances of a real distribution.
+
+part of matrix
+
+// A symbol, or one quantity plus a multiple of another.
+pub spec type Quantity = symbol(Text) | sum(Quantity, Number, Quantity)
+
+spec fn Quantity.at(self, draw: Values) -> Number {
+  match self {
+    :symbol(name) => draw.of(name)
+    :sum(first, factor, second) => first.at(draw).plus(factor.times(second.at(draw)))
+  }
+}
+
+spec fn Quantity.covariance(self, other: Quantity, world: World) -> Number {
+  opaque
+  world.covariance(draw => @at(draw), draw => other.at(draw))
+}
+
+pub spec fn entry_in(row: [Rational], offset: Int) -> Number {
+  if 0 <= offset < row.size { row[offset].value() } else { zero() }
+}
+
+pub spec fn is_triangle(rows: [Row]) -> Bool {
+  every at, row in rows { row.size <= rows.size - at }
+}
+
+// Whether the rows from `first` on have the covariances of these quantities.
+spec fn describe(rows: [Row], first: Int, quantities: [Quantity], world: World) -> Bool {
+  quantities.size == rows.size and first >= 0 and every i in first..rows.size {
+    every j in i..rows.size {
+      entry_in(rows[i], j - i) == quantities[i].covariance(quantities[j], world)
+    }
+  }
+}
+
+// Whether some real distribution has the rows from `first` on.
+pub spec fn are_real(rows: [Row], first: Int) -> Bool {
+  opaque
+  any world: World {
+    any quantities: List<Quantity> { world.is_real() and describe(rows, first, quantities, world) }
+  }
+}
+
+pub proof fn symbols_are_real(rows: [Row], names: [Text], world: World) {
+  require world.is_real(), rows.size == names.size
+  require every i in 0..rows.size {
+    every j in i..rows.size {
+      entry_in(rows[i], j - i) == covariance_of(names[i], names[j], world)
+    }
+  }
+
+  claim are_real(rows, 0)
+
+  quantities = names.map(name => Quantity.symbol(name))
+  prove every i in 0..rows.size {
+    every j in i..rows.size {
+      quantities[i].covariance(quantities[j], world) == covariance_of(names[i], names[j], world)
+    }
+  } by {
+    symbols_covary(names[i], names[j], world)
+  }
+
+  prove describe(rows, 0, quantities, world)
+  unfold are_real(rows, 0)
+}
+
+proof fn symbols_covary(x: Text, y: Text, world: World) {
+  claim Quantity.symbol(x).covariance(Quantity.symbol(y), world) == covariance_of(x, y, world)
+
+  (a, b) = (Quantity.symbol(x), Quantity.symbol(y))
+  averages.covariance_same(
+    world,
+    draw => a.at(draw),
+    draw => b.at(draw),
+    draw => draw.of(x),
+    draw => draw.of(y),
+  )
+}
+
+// A variance isn't negative, and one of 0 leaves no room for a covariance.
+proof fn first_row_is_bounded(rows: [Row], at: Int) {
+  require 0 <= at < rows.size, is_triangle(rows)
+  claim if are_real(rows, at) {
+    are_real(rows, at + 1)
+      and not entry_in(rows[at], 0).is_negative()
+      and (entry_in(rows[at], 0) != zero() or every entry in rows[at] { entry.value() == zero() })
+  }
+
+  unfold are_real(rows, at)
+  unfold are_real(rows, at + 1)
+  prove every world: World {
+    every quantities: List<Quantity> {
+      if world.is_real() and describe(rows, at, quantities, world) {
+        describe(rows, at + 1, quantities, world)
+          and not entry_in(rows[at], 0).is_negative()
+          and (entry_in(rows[at], 0) != zero()
+            or every entry in rows[at] { entry.value() == zero() })
+      }
+    }
+  } by {
+    if world.is_real() and describe(rows, at, quantities, world) {
+      pair_is_bounded(quantities[at], quantities[at], world)
+      prove every offset in 0..rows[at].size {
+        entry_in(rows[at], 0) != zero() or rows[at][offset].value() == zero()
+      } by {
+        pair_is_bounded(quantities[at], quantities[at + offset], world)
+        prove entry_in(rows[at], at + offset - at)
+          == quantities[at].covariance(quantities[at + offset], world)
+      }
+    }
+  }
+}
+
+proof fn pair_is_bounded(x: Quantity, y: Quantity, world: World) {
+  require world.is_real()
+  claim not x.covariance(x, world).is_negative()
+  claim x.covariance(x, world) != zero() or x.covariance(y, world) == zero()
+
+  bounds.variance_is_not_negative(world, draw => x.at(draw))
+  bounds.covariance_is_bounded(world, draw => x.at(draw), draw => y.at(draw))
+  laws.sign_of_product(x.covariance(y, world), x.covariance(y, world))
+  laws.sign_of_negation(x.covariance(y, world).times(x.covariance(y, world)))
+}
+
+// The multiple of the pivot's quantity that's added to the one `offset` places after it.
+spec fn factor_for(pivot: [Rational], offset: Int) -> Number {
+  entry_in(pivot, offset).times(entry_in(pivot, 0).inverse()).negated()
+}
+
+spec fn has_multiple(
+  after: [Rational],
+  before: [Rational],
+  pivot: [Rational],
+  offset: Int,
+) -> Bool {
+  every index: Int {
+    if index >= 0 {
+      entry_in(after, index) == entry_in(before, index)
+        .plus(factor_for(pivot, offset).times(entry_in(pivot, offset + index)))
+    }
+  }
+}
+
+spec fn is_eliminated(before: [Row], after: [Row], at: Int) -> Bool {
+  0 <= at < before.size
+    and after.size == before.size
+    and every i in at + 1..before.size { has_multiple(after[i], before[i], before[at], i - at) }
+}
+
+proof fn elimination_keeps_real(before: [Row], after: [Row], at: Int) {
+  require is_eliminated(before, after, at), entry_in(before[at], 0) != zero()
+  claim if are_real(before, at) { are_real(after, at + 1) }
+
+  unfold are_real(before, at)
+  prove every world: World {
+    every quantities: List<Quantity> {
+      if world.is_real() and describe(before, at, quantities, world) { are_real(after, at + 1) }
+    }
+  } by {
+    if world.is_real() and describe(before, at, quantities, world) {
+      rests_are_real(before, after, at, quantities, world)
+    }
+  }
+}
+
+// The new rows describe what's left of each quantity.
+proof fn rests_are_real(
+  before: [Row],
+  after: [Row],
+  at: Int,
+  quantities: [Quantity],
+  world: World,
+) {
+  require is_eliminated(before, after, at), entry_in(before[at], 0) != zero()
+  require world.is_real(), describe(before, at, quantities, world)
+  claim are_real(after, at + 1)
+
+  rests = range_list(0, quantities.size)
+    .map(i => Quantity.sum(quantities[i], factor_for(before[at], i - at), quantities[at]))
+  prove every i in at + 1..after.size {
+    every j in i..after.size {
+      entry_in(after[i], j - i) == rests[i].covariance(rests[j], world)
+    }
+  } by {
+    prove has_multiple(after[i], before[i], before[at], i - at)
+    prove entry_in(after[i], j - i) == entry_in(before[i], j - i)
+      .plus(factor_for(before[at], i - at).times(entry_in(before[at], j - at)))
+    prove entry_in(before[at], at - at) == quantities[at].covariance(quantities[at], world)
+    rests_covary(
+      quantities[at],
+      quantities[i],
+      factor_for(before[at], i - at),
+      quantities[j],
+      factor_for(before[at], j - at),
+      world,
+    )
+  }
+
+  prove describe(after, at + 1, rests, world)
+  unfold are_real(after, at + 1)
+}
+
+// What's left of x is uncorrelated with the pivot, so it doesn't matter how much y has of that.
+proof fn rests_covary(
+  pivot: Quantity,
+  x: Quantity,
+  s: Number,
+  y: Quantity,
+  t: Number,
+  world: World,
+) {
+  spec variance = pivot.covariance(pivot, world)
+
+  require variance != zero(), s == pivot.covariance(x, world).times(variance.inverse()).negated()
+
+  claim Quantity.sum(x, s, pivot).covariance(Quantity.sum(y, t, pivot), world)
+    == x.covariance(y, world).plus(s.times(pivot.covariance(y, world)))
+
+  shared = pivot.covariance(x, world)
+  sum_covaries(x, s, pivot, pivot, world)
+  sum_covaries(x, s, pivot, y, world)
+  sum_covaries(y, t, pivot, Quantity.sum(x, s, pivot), world)
+  laws.negation_distributes(shared.times(variance.inverse()), variance)
+  laws.times_swaps(shared, variance, variance.inverse())
+  laws.inverse_undoes(shared, variance)
+  laws.minus_itself(shared)
+}
+
+proof fn sum_covaries(x: Quantity, factor: Number, y: Quantity, other: Quantity, world: World) {
+  spec sum = Quantity.sum(x, factor, y)
+
+  claim sum.covariance(other, world)
+    == x.covariance(other, world).plus(factor.times(y.covariance(other, world)))
+  claim other.covariance(sum, world) == sum.covariance(other, world)
+  claim other.covariance(x, world) == x.covariance(other, world)
+
+  averages.covariance_scales(
+    world,
+    factor,
+    draw => y.at(draw),
+    draw => factor.times(y.at(draw)),
+    draw => other.at(draw),
+  )
+  averages.covariance_adds(
+    world,
+    draw => x.at(draw),
+    draw => factor.times(y.at(draw)),
+    draw => sum.at(draw),
+    draw => other.at(draw),
+  )
+  averages.covariance_commutes(world, draw => sum.at(draw), draw => other.at(draw))
+  averages.covariance_commutes(world, draw => x.at(draw), draw => other.at(draw))
+}
