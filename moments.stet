@@ -6,7 +6,7 @@ part src/spec/declarations, src/proofs/model
 
 import ./src/averaging
 import ./src/condition { Conditions }
-import ./src/correlation { Correlation }
+import ./src/correlation { Correlation, margins_of }
 import ./src/distribution { Distribution, Distributions, Row, chances_at }
 import ./src/fact { Fact }
 import ./src/factored { Factored, product_at, product_of, sum_at, sum_of }
@@ -108,12 +108,12 @@ pub fn Model.new(declarations: [Declaration]) -> Model fails Problem {
   facts = model.declared_facts(declarations)
   correlations = model.declared_correlations(declarations)
   model.knowledge.learn_distributions(model.declared_distributions(declarations))
+  model.knowledge.learn_margins(margins_of(correlations))
 
   // A correlation needs the variances, and the higher moments may need its covariance.
   model.knowledge.learn_all(facts.filter(fact => fact.product.degree() <= 2))
-  covariances = model.covariances_of(correlations)
-  model.knowledge.learn_margins(correlations.flat_map(correlation => correlation.margins()))
-  model.knowledge.learn_all(covariances + facts.filter(fact => fact.product.degree() > 2))
+  model.knowledge.learn_all(model.covariances_of(correlations))
+  model.knowledge.learn_all(facts.filter(fact => fact.product.degree() > 2))
 
   // The margins already keep those covariances from being too large.
   if model.conditions.add_declared(facts, model.knowledge) is some(fault) { fail fault }
@@ -284,20 +284,63 @@ fn Model.zero_covariances(self, names: [Text]) -> List<Fact> {
 }
 
 fn Model.declared_correlations(self, declarations: [Declaration]) -> List<Correlation> {
+  claim if succeeds {
+    every world: World {
+      if @fits(world) {
+        (every declared in result { declared.holds_in(world) })
+          == correlations_hold(declarations, @symbols, world)
+      }
+    }
+  }
+
   var correlations = List<Correlation>()
   for declaration in declarations {
     :correlation(left, right, value) = declaration else continue
-    @symbols.check_random(left)
-    @symbols.check_random(right)
-    if left == right { fail Problem.self_correlation(left) }
-    correlations.push(Correlation { left, right, value: @read_value(value) })
+    correlations.push(@read_correlation(left, right, value))
   }
 
   correlations
 }
 
+fn Model.read_correlation(self, left: Text, right: Text, value: Text) -> Correlation {
+  claim if succeeds {
+    every world: World {
+      if @fits(world) {
+        result.holds_in(world)
+          == Declaration.correlation(left, right, value).is_true(@symbols, world)
+      }
+    }
+  }
+
+  @symbols.check_random(left)
+  @symbols.check_random(right)
+  if left == right { fail Problem.self_correlation(left) }
+  Correlation { left, right, value: @read_value(value) }
+}
+
 fn Model.covariances_of(self, correlations: [Correlation]) -> List<Fact> {
-  correlations.map(each => Fact.central(@pair(each.left, each.right), each.covariance(@knowledge)))
+  claim if succeeds {
+    every world: World {
+      if @fits(world) {
+        all_hold(result, world)
+          == every declared in correlations { declared.has_covariance_in(world) }
+      }
+    }
+  }
+
+  var facts = List<Fact>()
+  for declared in correlations { facts.push(@covariance_fact(declared)) }
+  facts
+}
+
+fn Model.covariance_fact(self, declared: Correlation) -> Fact {
+  claim if succeeds {
+    every world: World {
+      if @fits(world) { result.holds_in(world) == declared.has_covariance_in(world) }
+    }
+  }
+
+  Fact.central(@pair(declared.left, declared.right), declared.covariance(@knowledge))
 }
 
 fn Model.pair(self, left: Str, right: Str) -> Product<Text> {

@@ -90,8 +90,7 @@ pub fn Conditions.add_declared(edit self, facts: [Fact], knowledge: Knowledge) -
     every point: Point { not (point.world.is_real() and knowledge.fits(point.world)) }
   }
 
-  margins = knowledge.margins.map(margin => Condition.parameter(margin))
-  if @add(margins, knowledge) is some(problem) { return problem }
+  if @add(correlation_conditions(knowledge), knowledge) is some(problem) { return problem }
 
   for name, _ in knowledge.distributions.by_symbol {
     if @add(parameter_conditions(name, knowledge), knowledge) is some(problem) { return problem }
@@ -173,6 +172,12 @@ pub fn Conditions.fault(self, values: Map<Monomial, Polynomial>, knowledge: Know
   }
 
   none
+}
+
+fn correlation_conditions(knowledge: Knowledge) -> List<Condition> {
+  claim follow_from(result, knowledge)
+
+  knowledge.margins.map(margin => Condition.parameter(margin))
 }
 
 fn parameter_conditions(name: Text, knowledge: Knowledge) -> List<Condition> {

@@ -55,6 +55,14 @@ pub fn Distribution.margins(self, name: Str) -> List<Margin> {
 
 // Returns how far the high limit is above the low one, if there are limits.
 pub fn Distribution.width(self) -> Polynomial? {
+  claim if result is some(width) {
+    every point: Point {
+      if @at(point).is_possible() { not width.at(point).is_negative() }
+    }
+  } by {
+    if @at(point) is :triangular(low, peak, high) { laws.order_chains(low, peak, high) }
+  }
+
   match self {
     :uniform(low, high) | :triangular(low, _, high) => {
       var width = copy high

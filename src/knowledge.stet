@@ -2,7 +2,7 @@
 
 part settling, proofs/knowledge, proofs/covariance, proofs/facts, proofs/settling
 
-import ./distribution { Distributions, Margin }
+import ./distribution { Distributions, Margin, are_kept_in }
 import ./fact { Fact }
 import ./independence {
   Independence, are_independent, hold_in, independent_parts, product_of_moments, splits_lists,
@@ -37,6 +37,7 @@ pub spec fn Knowledge.fits(self, world: World) -> Bool {
   world.is_distribution()
     and hold_in(@independence, world)
     and @distributions.hold_in(world)
+    and are_kept_in(@margins, world)
     and are_true(@known, world)
 }
 
@@ -76,7 +77,13 @@ pub fn Knowledge.learn_distributions(edit self, take distributions: Distribution
   @known = @settled(products)
 }
 
-pub fn Knowledge.learn_margins(edit self, take margins: List<Margin>) { @margins.append(margins) }
+pub fn Knowledge.learn_margins(edit self, take margins: List<Margin>) {
+  claim every world: World {
+    @fits(world) == ((old self).fits(world) and are_kept_in(old margins, world))
+  }
+
+  @margins.append(margins)
+}
 
 // Each fact is checked against the facts about its product's divisors, and this order puts those
 // first. So a later call mustn't bring facts of a lower degree.

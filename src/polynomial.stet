@@ -195,10 +195,17 @@ pub fn Polynomial.to_variable(self) -> Monomial? {
 // Returns the number by which another polynomial is multiplied to make this one. It's none if there
 // isn't one, or if the other is zero.
 pub fn Polynomial.ratio_to(self, other: Polynomial) -> Rational? {
+  claim if succeeds and result is some(ratio) {
+    every point: Point { @at(point) == ratio.value().times(other.at(point)) }
+  }
+
   monomial = try other.terms.keys().first()
   coefficient = @terms.get(monomial) else Rational.from_int(0)
   ratio = coefficient.mul(try other.terms[monomial].reciprocal())
-  if Polynomial.number(ratio).mul(other) == self { ratio } else { none }
+  multiple = Polynomial.number(ratio).mul(other)
+  if multiple != self { return none }
+  proof equals_have_one_value(multiple, self)
+  ratio
 }
 
 // Whether this has only numbers and constants.

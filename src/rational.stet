@@ -150,6 +150,10 @@ pub fn Rational.reciprocal(self) -> Rational? {
 
 // Returns none unless this is the square of a fraction.
 internal fn Rational.square_root(self) -> Rational? {
+  claim if result is some(root) {
+    root.value().times(root.value()) == @value() and not root.value().is_negative()
+  }
+
   top = Rational.from_integer(@numerator.magnitude.sqrt().to_integer())
   bottom = Rational.from_integer(@denominator.magnitude.sqrt().to_integer())
   root = top.mul(try bottom.reciprocal())

@@ -72,7 +72,8 @@ proof fn fact_is_stored(
   solved: Polynomial,
 ) {
   require before.implies(fact, implied), identical(after.independence, before.independence)
-  require identical(after.distributions, before.distributions)
+  require identical(after.distributions, before.distributions),
+    identical(after.margins, before.margins)
   require identical(
     after.known.entry_list(),
     before.known.entry_list() + [MapEntry { key: fact.product, value: solved }],

@@ -24,15 +24,15 @@ proof fn independent_are_uncorrelated(
   values: Map<Monomial, Polynomial>,
   knowledge: Knowledge,
 ) {
-  spec x = Product<Text>.of(left)
-  spec y = Product<Text>.of(right)
-
   require every world: World {
-    if knowledge.fits(world) { world.splits(powers_of(x), powers_of(y)) }
+    if knowledge.fits(world) {
+      world.splits(powers_of(Product<Text>.of(left)), powers_of(Product<Text>.of(right)))
+    }
   }
 
   claim are_covariant(left, right, zero(), values, knowledge)
 
+  (x, y) = (Product<Text>.of(left), Product<Text>.of(right))
   prove every world: World {
     if knowledge.fits(world) { covariance_of(left, right, world) == zero() }
   } by {

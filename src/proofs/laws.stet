@@ -44,6 +44,30 @@ pub proof fn sign_of_product(x: Number, y: Number) {
 
 pub proof fn sign_of_negation(x: Number) { claim x.negated().top.sign() == -x.top.sign() }
 
+pub proof fn equal_squares(x: Number, y: Number) {
+  claim x.times(x) != y.times(y) or x == y or x == y.negated()
+
+  (a, b, c, d) = (x.top, x.bottom, y.top, y.bottom)
+  product_of_ratios(x, a, b, x, a, b)
+  product_of_ratios(y, c, d, y, c, d)
+  if x.times(x) == y.times(y) {
+    equal_whole_squares(a * d, c * b)
+    if a * d == c * b { same_ratio(x, y, a, b) } else { same_ratio(x, y.negated(), a, b) }
+  }
+}
+
+proof fn equal_whole_squares(m: Int, n: Int) {
+  require m * m == n * n
+  claim m == n or m == -n
+
+  zero_product(m - n, m + n)
+}
+
+proof fn zero_product(m: Int, n: Int) {
+  require m * n == 0
+  claim m == 0 or n == 0
+}
+
 pub proof fn plus_commutes(x: Number, y: Number) { claim x.plus(y) == y.plus(x) }
 
 pub proof fn times_commutes(x: Number, y: Number) { claim x.times(y) == y.times(x) }

@@ -101,6 +101,12 @@ spec fn normal_groups_hold(declarations: [Declaration], world: World) -> Bool {
   }
 }
 
+spec fn correlations_hold(declarations: [Declaration], symbols: Symbols, world: World) -> Bool {
+  every declaration in declarations {
+    if declaration is :correlation(_, _, _) { declaration.is_true(symbols, world) }
+  }
+}
+
 spec fn Declaration.has_facts(self) -> Bool {
   not (@is_shape() or self is :independent(_) | :jointly_normal(_) | :correlation(_, _, _))
 }

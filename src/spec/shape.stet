@@ -113,9 +113,12 @@ pub spec fn is_covariance_for(
     and not covariance.times(correlation).times(x_variance).is_negative()
 }
 
+pub spec fn is_correlation(number: Number) -> Bool {
+  is_at_most(one().negated(), number) and is_at_most(number, one())
+}
+
 pub spec fn has_correlation(world: World, x: Text, y: Text, correlation: Number) -> Bool {
   (x_variance, y_variance) = (covariance_of(x, x, world), covariance_of(y, y, world))
-  is_at_most(one().negated(), correlation)
-    and is_at_most(correlation, one())
+  is_correlation(correlation)
     and is_covariance_for(covariance_of(x, y, world), correlation, x_variance, y_variance)
 }
