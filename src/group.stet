@@ -36,6 +36,8 @@ pub fn check(names: [Text], values: Map<Monomial, Polynomial>, knowledge: Knowle
   var rows = List<Row>()
   for at, left in names {
     invariant rows.size == at, every i, row in rows { row.size <= names.size - i }
+
+    // Each row so far has its symbol's true covariances.
     invariant every i, row in rows {
       every j in i..names.size {
         are_covariant(names[i], names[j], entry_in(row, j - i), values, knowledge)

@@ -50,7 +50,6 @@ fn eliminate(edit rows: List<Row>, at: Int, inverse: Rational) {
 
   pivot = copy rows[at]
   for offset in 1..pivot.size {
-    invariant is_triangle(rows), rows.size == (old rows).size
     invariant every i in at + 1..at + offset { has_multiple(rows[i], (old rows)[i], pivot, i - at) }
     invariant every i in at + offset..rows.size { identical(rows[i], (old rows)[i]) }
 

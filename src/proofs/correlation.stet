@@ -68,7 +68,6 @@ proof fn root_gives_covariance(
   laws.sign_of_product(covariance.times(correlation), x)
   laws.equal_squares(covariance, expected)
   laws.sign_of_negation(expected)
-  laws.sign_of_product(expected, x)
 }
 
 proof fn ratio_gives_root(k: Number, x: Number) {
@@ -78,8 +77,6 @@ proof fn ratio_gives_root(k: Number, x: Number) {
   laws.times_exchanges(k, x, k, x)
   laws.times_regroups(k.times(k), x, x)
   laws.times_commutes(x, k.times(k).times(x))
-  laws.times_regroups(k, x, x)
-  laws.signs(x, x)
   laws.signs(k, x.times(x))
 }
 

@@ -66,14 +66,6 @@ proof fn rows_are_real(
       are_real(rows, 0)
     }
   } by {
-    prove every i in 0..rows.size {
-      every j in i..rows.size {
-        entry_in(rows[i], j - i) == covariance_of(names[i], names[j], point.world)
-      }
-    } by {
-      unfold are_covariant(names[i], names[j], entry_in(rows[i], j - i), values, knowledge)
-    }
-
     symbols_are_real(rows, names, point.world)
   }
 }

@@ -59,13 +59,6 @@ pub proof fn equal_squares(x: Number, y: Number) {
 proof fn equal_whole_squares(m: Int, n: Int) {
   require m * m == n * n
   claim m == n or m == -n
-
-  zero_product(m - n, m + n)
-}
-
-proof fn zero_product(m: Int, n: Int) {
-  require m * n == 0
-  claim m == 0 or n == 0
 }
 
 pub proof fn plus_commutes(x: Number, y: Number) { claim x.plus(y) == y.plus(x) }

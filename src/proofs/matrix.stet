@@ -60,9 +60,6 @@ pub proof fn symbols_are_real(rows: [Row], names: [Text], world: World) {
   } by {
     symbols_covary(names[i], names[j], world)
   }
-
-  prove describe(rows, 0, quantities, world)
-  unfold are_real(rows, 0)
 }
 
 proof fn symbols_covary(x: Text, y: Text, world: World) {
@@ -87,8 +84,6 @@ proof fn first_row_is_bounded(rows: [Row], at: Int) {
       and (entry_in(rows[at], 0) != zero() or every entry in rows[at] { entry.value() == zero() })
   }
 
-  unfold are_real(rows, at)
-  unfold are_real(rows, at + 1)
   prove every world: World {
     every quantities: List<Quantity> {
       if world.is_real() and describe(rows, at, quantities, world) {
@@ -152,7 +147,6 @@ proof fn elimination_keeps_real(before: [Row], after: [Row], at: Int) {
   require is_eliminated(before, after, at), entry_in(before[at], 0) != zero()
   claim if are_real(before, at) { are_real(after, at + 1) }
 
-  unfold are_real(before, at)
   prove every world: World {
     every quantities: List<Quantity> {
       if world.is_real() and describe(before, at, quantities, world) { are_real(after, at + 1) }
@@ -183,10 +177,6 @@ proof fn rests_are_real(
       entry_in(after[i], j - i) == rests[i].covariance(rests[j], world)
     }
   } by {
-    prove has_multiple(after[i], before[i], before[at], i - at)
-    prove entry_in(after[i], j - i) == entry_in(before[i], j - i)
-      .plus(factor_for(before[at], i - at).times(entry_in(before[at], j - at)))
-    prove entry_in(before[at], at - at) == quantities[at].covariance(quantities[at], world)
     rests_covary(
       quantities[at],
       quantities[i],
@@ -196,9 +186,6 @@ proof fn rests_are_real(
       world,
     )
   }
-
-  prove describe(after, at + 1, rests, world)
-  unfold are_real(after, at + 1)
 }
 
 // What's left of x is uncorrelated with the pivot, so it doesn't matter how much y has of that.
@@ -249,6 +236,5 @@ proof fn sum_covaries(x: Quantity, factor: Number, y: Quantity, other: Quantity,
     draw => sum.at(draw),
     draw => other.at(draw),
   )
-  averages.covariance_commutes(world, draw => sum.at(draw), draw => other.at(draw))
   averages.covariance_commutes(world, draw => x.at(draw), draw => other.at(draw))
 }
