@@ -2,6 +2,7 @@
 
 import moments { Declaration, Model }
 import ./helpers { covariance, mean, model_with, needs, refusal, standard, variance }
+import ./world { Small }
 
 // Tries every order.
 fn shuffled(take rest: List<Declaration>) -> List<Declaration> {
@@ -246,6 +247,55 @@ test "a group's last moment has to fit its correlations" {
   expect "{model.evaluate(spread, [("E[Y*Z]", "0.62")])}" == "196/25"
   expect model.substitute(spread, [("E[Y*Z]", "0.6")]) fails :impossible_together(["X", "Y", "Z"])
   expect model.evaluate(spread, [("E[Y*Z]", "0.6")]) fails :impossible_together(["X", "Y", "Z"])
+}
+
+// Returns the formula for a sum of many moments, or none if the declarations are refused.
+fn outcome(declarations: [Declaration]) -> Text? {
+  model = model_with(declarations) catch _ { return none }
+  "{model.mean("(a + X + 2*Y + 3*Z)^4")}"
+}
+
+type Extra = nothing | group | independence | joint_moment | higher_moment | central_moment
+
+fn extra_declarations(extra: Extra) -> List<Declaration> {
+  match extra {
+    :nothing => []
+    :group => trio
+    :independence => [:independent([["X", "Y"], ["Z"]])]
+    :joint_moment => [:mean("X*Y", "0")]
+    :higher_moment => [:mean("X^2*Y^2", "1")]
+    :central_moment => [:central_moment("X*Y*Z", "0")]
+  }
+}
+
+test "in any order, a correlation does all that the covariance worked out by hand does" (
+  deviations: [Small; 3],
+  thirds: [Small?; 3],
+  extras: [Extra; 2],
+  is_normal: Bool,
+  places: [u8; 6],
+) {
+  symbols: List<Text> = ["X", "Y", "Z"]
+  var by_hand = extras.flat_map(extra_declarations), declared = copy by_hand
+  for i, x in symbols {
+    variance_text = "2*({deviations[i]})^2"
+    spread: Declaration = if is_normal {
+      :normal(x, "{i}", variance_text)
+    } else {
+      :variance(x, variance_text)
+    }
+
+    by_hand.push(spread)
+    declared.insert(Int(places[i]) % (declared.size + 1), spread)
+
+    j = (i + 1) % 3
+    third = thirds[i] else continue
+    by_hand.push(:covariance(x, symbols[j], "{third}/3*2*{(deviations[i] * deviations[j]).abs()}"))
+    at = Int(places[3 + i]) % (declared.size + 1)
+    declared.insert(at, :correlation(symbols[j], x, "{third}/3"))
+  }
+
+  expect outcome(declared) == outcome(by_hand)
 }
 
 fn variance_of_fifty(correlation: Str) -> Text {
