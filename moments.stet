@@ -84,8 +84,8 @@ spec fn Model.is_worth(self, answer: Formula, expression: Expression) -> Bool {
   }
 }
 
-// The declarations may come in any order. It fails if they make some moments or parameters
-// impossible.
+// The declarations may come in any order. It fails if they make some moments, parameters or
+// correlations impossible.
 pub fn Model.new(declarations: [Declaration]) -> Model fails Problem {
   // The model takes nothing for granted that wasn't declared, and drops nothing that was.
   claim if succeeds {
@@ -115,7 +115,7 @@ pub fn Model.new(declarations: [Declaration]) -> Model fails Problem {
   model.knowledge.learn_all(model.covariances_of(correlations))
   model.knowledge.learn_all(facts.filter(fact => fact.product.degree() > 2))
 
-  // The margins already keep those covariances from being too large.
+  // A correlation's covariance needs no condition, since its margins keep it from being too large.
   if model.conditions.add_declared(facts, model.knowledge) is some(fault) { fail fault }
   model
 }
@@ -404,7 +404,7 @@ pub fn Model.covariance(self, left: Str, right: Str) -> Formula fails Problem {
 
 // Gives values to some constants and unknown moments, as in [("a", "2*b"), ("E[X^3]", "0.5")], and
 // leaves the rest. They're all replaced at once, and the formula needn't use every one. It fails if
-// they make some moments or parameters impossible.
+// they make some moments, parameters or correlations impossible.
 pub fn Model.substitute(self, original: Formula, values: [(Text, Text)]) -> Formula fails Problem {
   claim if succeeds {
     every point: Point {
