@@ -388,7 +388,12 @@ pub fn Model.variance(self, text: Str) -> Formula fails Problem {
     syntax.parse(text) returns parsed and @is_worth(result, :variance(parsed))
   }
 
-  formula.from_polynomial(@expand(:variance(syntax.parse(text))))
+  claim if succeeds { formula.is_variance(result) }
+
+  inner = syntax.parse(text)
+  quantity = @factored(inner)
+  proof same_covariance(self, inner, inner, quantity, quantity)
+  formula.from_variance(averaging.variance(quantity, @knowledge), quantity)
 }
 
 // Returns the covariance of two formulas, in which a shared symbol is the same draw.
@@ -415,6 +420,7 @@ pub fn Model.substitute(self, original: Formula, values: [(Text, Text)]) -> Form
   }
 
   claim if succeeds { @has_no_repeats(values) }
+  claim if succeeds { formula.is_variance(result) == formula.is_variance(original) }
 
   updated = @updated(original)
   replacements = @read_replacements(values)
@@ -435,6 +441,7 @@ pub fn Model.evaluate(self, original: Formula, values: [(Text, Text)]) -> Ration
   }
 
   claim if succeeds { @has_no_repeats(values) }
+  claim if succeeds and formula.is_variance(original) { result.numerator.value() >= 0 }
 
   updated = @updated(original)
   replacements = polynomial.resolve(@read_replacements(values))
@@ -470,6 +477,7 @@ fn Model.read_replacements(self, values: [(Text, Text)]) -> Map<Monomial, Polyno
 
 // Puts what this model knows into a formula, which may come from one that knew less.
 fn Model.updated(self, original: Formula) -> Formula {
+  claim if succeeds { formula.is_variance(result) == formula.is_variance(original) }
   claim if succeeds {
     every point: Point {
       if @fits(point.world) {

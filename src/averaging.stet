@@ -28,6 +28,7 @@ pub fn mean(formula: Factored, knowledge: Knowledge) -> Polynomial {
 
 // Fails if the declared moments make the variance a negative number.
 pub fn variance(formula: Factored, knowledge: Knowledge) -> Polynomial {
+  claim if succeeds { not result.is_negative_number() }
   claim if succeeds {
     every point: Point {
       if knowledge.fits(point.world) {
@@ -37,10 +38,7 @@ pub fn variance(formula: Factored, knowledge: Knowledge) -> Polynomial {
   }
 
   total = factored_variance(formula, knowledge).expanded()
-  if total.to_number() is some(number) and number.is_negative() {
-    fail Problem.negative_variance(formula.text())
-  }
-
+  if total.is_negative_number() { fail Problem.negative_variance(formula.text()) }
   total
 }
 

@@ -1,14 +1,21 @@
 // The answer to a question about a model.
 
+import ./factored { Factored }
 import ./polynomial { Monomial, Polynomial, RawMoment, are_true_values, true_values_change_nothing }
 import ./rational { Rational }
 import ./spec/number { Number }
 import ./spec/world { Point }
 
 // An exact formula in constants and unknown moments. It prints in the notation that a model reads.
-pub type Formula { polynomial: Polynomial }
+// If it was asked for as a variance, `variance_of` is the quantity whose variance it is.
+pub type Formula { polynomial: Polynomial, variance_of: Frozen<Factored>? }
+  // However it was made, a variance is never a negative number.
+  claim not (@variance_of is not none and @polynomial.is_negative_number())
 
-Formula is Equal
+// It doesn't matter which question a formula answers.
+Formula is Equal {
+  fn equals(self, other: Formula) -> Bool { @polynomial == other.polynomial }
+}
 
 Formula is Shown {
   fn text(self) -> Text { "{@polynomial}" }
@@ -16,9 +23,20 @@ Formula is Shown {
 
 pub spec fn value(formula: Formula, point: Point) -> Number { formula.polynomial.at(point) }
 
-pub fn from_polynomial(take polynomial: Polynomial) -> Formula { Formula { polynomial } }
+pub spec fn is_variance(formula: Formula) -> Bool { formula.variance_of is not none }
+
+pub fn from_polynomial(take polynomial: Polynomial) -> Formula {
+  Formula { polynomial, variance_of: none }
+}
+
+pub fn from_variance(take polynomial: Polynomial, take quantity: Factored) -> Formula {
+  proved require not polynomial.is_negative_number()
+
+  Formula { polynomial, variance_of: Frozen.of(quantity) }
+}
 
 pub fn substitute(formula: Formula, values: Map<Monomial, Polynomial>) -> Formula {
+  claim if succeeds { is_variance(result) == is_variance(formula) }
   claim if succeeds {
     every point: Point {
       if are_true_values(values, point) { value(result, point) == value(formula, point) }
@@ -27,11 +45,12 @@ pub fn substitute(formula: Formula, values: Map<Monomial, Polynomial>) -> Formul
     true_values_change_nothing(formula.polynomial, values, point)
   }
 
-  Formula { polynomial: formula.polynomial.substitute(values) }
+  Formula { polynomial: formula.polynomial.substitute(values), variance_of: formula.variance_of }
 }
 
 // Returns none if any constant or unknown moment is left.
 pub fn Formula.to_number(self) -> Rational? {
+  claim if is_variance(self) and result is some(number) { number.numerator.value() >= 0 }
   claim if result is some(number) {
     every point: Point {
       value(self, point).is_ratio(number.numerator.value(), number.denominator.value())

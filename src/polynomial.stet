@@ -174,6 +174,10 @@ pub fn Polynomial.to_number(self) -> Rational? {
   try @terms.get(Monomial {})
 }
 
+pub fn Polynomial.is_negative_number(self) -> Bool {
+  @to_number() is some(number) and number.is_negative()
+}
+
 // Returns none unless this is just one constant or one unknown moment.
 pub fn Polynomial.to_variable(self) -> Monomial? {
   claim if result is some(variable) {

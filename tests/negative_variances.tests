@@ -2,6 +2,7 @@
 
 import moments { Declaration, Formula, Model }
 import ./helpers { model_with, standard }
+import ./world { Small }
 
 const symmetric: List<Declaration> = [
   :mean("X", "10"),
@@ -58,4 +59,58 @@ test "the sentence for a negative variance doesn't blame the declarations for a 
   model = model_with([:variance("X", "a")])
   expect model.evaluate(model.variance("X"), [("a", "-1")]) fails problem
     and "{problem}" == "the moments are impossible, since they make Var[X] negative"
+}
+
+// How a covariance gets its value. The first two come before the last call.
+type Route = substituted | through_constant | declared_later | given_last
+
+// Three symbols with means of 0 and variances of 3. Any two of them could have these covariances,
+// so no other check refuses them, but often all three can't.
+data Drawn { weights: [Small; 3], covariances: [Small; 3], routes: [Route; 3] }
+
+const pairs = [(0, 1), (0, 2), (1, 2)]
+const symbols: List<Text> = ["X", "Y", "Z"]
+
+fn Drawn.check(self) {
+  known = symbols.flat_map(name => [Declaration.mean(name, "0"), :variance(name, "3")])
+  first = model_with(known)
+  var formula = first.variance(List.filled_by(3, i => "{@weights[i]}*{symbols[i]}").join(" + "))
+  var expected = 3 * @weights.sum(weight => Int(weight) * weight)
+  var fuller = copy known, last = List<(Text, Text)>(), earlier = List<(Text, Text)>()
+  for at, (i, j) in pairs {
+    (product, value) = ("{symbols[i]}*{symbols[j]}", "{@covariances[at]}")
+    constant = ["a", "b", "c"][at]
+    expected += 2 * @weights[i] * @weights[j] * @covariances[at]
+    match @routes[at] {
+      :substituted => earlier.push(("E[{product}]", value))
+      :through_constant => {
+        earlier.push(("E[{product}]", "{constant} + 1"))
+        last.push((constant, "{value} - 1"))
+      }
+      :declared_later => fuller.push(:mean(product, value))
+      :given_last => last.push(("E[{product}]", value))
+    }
+  }
+
+  for value in earlier {
+    formula = first.substitute(formula, [value]) catch :negative_variance(_) {
+      expect expected < 0
+      return
+    }
+  }
+
+  second = model_with(fuller)
+  if expected < 0 {
+    expect second.substitute(formula, last) fails :negative_variance(_)
+    expect second.evaluate(formula, last) fails :negative_variance(_)
+  } else {
+    expect "{second.substitute(formula, last)}" == "{expected}"
+    expect "{second.evaluate(formula, last)}" == "{expected}"
+  }
+}
+
+test "a variance is refused just when it's negative, however its values are put in" (
+  cases: [Drawn; 30],
+) {
+  for drawn in cases { drawn.check() }
 }
