@@ -20,6 +20,7 @@
 13. A correlation that's accepted is used, whatever the order of my declarations. It counts as a declared covariance, of the correlation times the two standard deviations.
 14. A correlation that comes out as a number below -1 or above 1 is refused, naming its symbols, even if a variance is 0.
 15. A jointly normal group whose variances and covariances all come out as numbers is refused if they're impossible together, naming symbols of that group. A possible one is never called impossible.
+16. A formula that I got by asking for a variance never comes out as a negative number, however its values are put in.
 
 ## Other rules
 - Uncorrelated means a covariance of 0. It settles E[X*Y], and no other moment, unless the symbols are in a jointly normal group.
@@ -39,8 +40,9 @@
 - The moments that are asked for are always raw ones, such as E[X^2], though a variance or a central moment can be declared to supply them.
 - An independent factor with a mean of 0 makes a product's average 0, and the other factors' moments aren't asked for.
 - A declared central moment of a square, such as that of X^4, is checked in its own terms too: it can't be negative, or less than the square of the central moment of X^2. A raw moment is checked only as a raw one, apart from variances and covariances.
-- `substitute` checks its values as it puts them in, all at once, so giving `a - 4` for v and 1 for a leaves v with a constant in it, which passes. A formula doesn't remember the values that were put in, so values that are impossible only together have to be given in one call to be refused.
-- The refusal of a formula's negative variance names the formula multiplied out, unless that could take more than 10,000 terms. Then it names it in factors.
+- `substitute` checks its values as it puts them in, all at once, so giving `a - 4` for v and 1 for a leaves v with a constant in it, which passes. A formula doesn't remember the values that were put in, so values that are impossible only together have to be given in one call to be refused, unless they make the formula a negative variance.
+- Only `variance` counts as asking for a variance. The mean of `Var[X + Y]` is a mean, and the covariance of a formula with itself is a covariance, so later values may make them negative.
+- The refusal of a formula's negative variance names the formula multiplied out, unless that could take more than 10,000 terms. Then it names it in factors. It's named as it was first asked for, with no later values put in, and any other fault in the values is reported first.
 - A name is letters of any script with their vowel signs and accents, the digits 0 to 9 and underscores, and begins with a letter or an underscore. Names are compared exactly, so case matters, and so does whether an accent is a separate character. E, Var and Cov can be names too.
 - Multiplication is always written out, `-X^2` is `-(X^2)`, `X^2^3` is refused, and anything to the power 0 is 1.
 - An exponent that doesn't fit in an Int is refused.

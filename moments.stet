@@ -409,7 +409,8 @@ pub fn Model.covariance(self, left: Str, right: Str) -> Formula fails Problem {
 
 // Gives values to some constants and unknown moments, as in [("a", "2*b"), ("E[X^3]", "0.5")], and
 // leaves the rest. They're all replaced at once, and the formula needn't use every one. It fails if
-// they make some moments, parameters or correlations impossible.
+// they make some moments, parameters or correlations impossible, or make a formula from `variance`
+// a negative number.
 pub fn Model.substitute(self, original: Formula, values: [(Text, Text)]) -> Formula fails Problem {
   claim if succeeds {
     every point: Point {
@@ -422,10 +423,10 @@ pub fn Model.substitute(self, original: Formula, values: [(Text, Text)]) -> Form
   claim if succeeds { @has_no_repeats(values) }
   claim if succeeds { formula.is_variance(result) == formula.is_variance(original) }
 
-  updated = @updated(original)
+  @check_symbols(original)
   replacements = @read_replacements(values)
   if @conditions.fault(replacements, @knowledge) is some(fault) { fail fault }
-  formula.substitute(updated, replacements)
+  formula.substitute(@updated(original), replacements)
 }
 
 // Like `substitute`, but the values have to leave just a number. One may use a constant that's
@@ -443,10 +444,10 @@ pub fn Model.evaluate(self, original: Formula, values: [(Text, Text)]) -> Ration
   claim if succeeds { @has_no_repeats(values) }
   claim if succeeds and formula.is_variance(original) { result.numerator.value() >= 0 }
 
-  updated = @updated(original)
+  @check_symbols(original)
   replacements = polynomial.resolve(@read_replacements(values))
   if @conditions.fault(replacements, @knowledge) is some(fault) { fail fault }
-  rest = formula.substitute(updated, replacements)
+  rest = formula.substitute(@updated(original), replacements)
   rest.to_number()
     else fail Problem.missing_values(rest.constants() + rest.needs().map(moment => "{moment}"))
 }
@@ -475,6 +476,13 @@ fn Model.read_replacements(self, values: [(Text, Text)]) -> Map<Monomial, Polyno
   replacements
 }
 
+// A formula may come from a model that has other symbols.
+fn Model.check_symbols(self, original: Formula) {
+  for moment in original.needs() {
+    for (name, _) in moment.powers() { @symbols.check_random(name) }
+  }
+}
+
 // Puts what this model knows into a formula, which may come from one that knew less.
 fn Model.updated(self, original: Formula) -> Formula {
   claim if succeeds { formula.is_variance(result) == formula.is_variance(original) }
@@ -486,12 +494,7 @@ fn Model.updated(self, original: Formula) -> Formula {
     }
   }
 
-  moments = original.needs()
-  for moment in moments {
-    for (name, _) in moment.powers() { @symbols.check_random(name) }
-  }
-
-  formula.substitute(original, @knowledge.values_of(moments))
+  formula.substitute(original, @knowledge.values_of(original.needs()))
 }
 
 fn Model.read(self, text: Str) -> Polynomial {

@@ -2,6 +2,7 @@
 
 import ./factored { Factored }
 import ./polynomial { Monomial, Polynomial, RawMoment, are_true_values, true_values_change_nothing }
+import ./problem { Problem }
 import ./rational { Rational }
 import ./spec/number { Number }
 import ./spec/world { Point }
@@ -35,6 +36,7 @@ pub fn from_variance(take polynomial: Polynomial, take quantity: Factored) -> Fo
   Formula { polynomial, variance_of: Frozen.of(quantity) }
 }
 
+// Fails if the values make a variance a negative number.
 pub fn substitute(formula: Formula, values: Map<Monomial, Polynomial>) -> Formula {
   claim if succeeds { is_variance(result) == is_variance(formula) }
   claim if succeeds {
@@ -45,7 +47,12 @@ pub fn substitute(formula: Formula, values: Map<Monomial, Polynomial>) -> Formul
     true_values_change_nothing(formula.polynomial, values, point)
   }
 
-  Formula { polynomial: formula.polynomial.substitute(values), variance_of: formula.variance_of }
+  polynomial = formula.polynomial.substitute(values)
+  if formula.variance_of is some(quantity) and polynomial.is_negative_number() {
+    fail Problem.negative_variance(quantity.text())
+  }
+
+  Formula { polynomial, variance_of: formula.variance_of }
 }
 
 // Returns none if any constant or unknown moment is left.

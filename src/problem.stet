@@ -54,8 +54,7 @@ Problem is Shown {
       :not_constant(text) => "the value \"{text}\" may only use numbers and constants"
       :conflict(Conflict { statistic, declared, implied }) =>
         "{statistic} is declared to be {declared}, but the other declarations make it {implied}"
-      :negative_variance(of) =>
-        "the declared moments are impossible, since they make Var[{of}] negative"
+      :negative_variance(of) => "the moments are impossible, since they make Var[{of}] negative"
       :negative_square(square) => "the moments are impossible, since they make E[{square}] negative"
       :covariance_too_large(x, y) => "the moments are impossible, since they make "
         + "the square of Cov[{x}, {y}] more than Var[{x}] times Var[{y}]"
