@@ -1,8 +1,7 @@
 # Notes
 
 ## Open questions
-- Should there be a way to say that a constant isn't negative? A correlation is refused for variances of sigma^2 and tau^2, since the covariance has the size of sigma\*tau in it, and a formula without that would be wrong for a negative sigma (rule 1). Today she has to declare the covariance as rho\*sigma\*tau.
-- Should a formula be able to hold a square root? A correlation of 0.5 is refused for variances of 2 and 3, since the covariance isn't a fraction and nothing is rounded (rule 1). Measured variances will often be like that.
+None.
 
 ## Rules that must always hold
 1. The formula that I get is exactly right for every distribution that fits what I declared. Nothing is rounded.
