@@ -1,6 +1,8 @@
 // A model takes a formula from another only if it agrees on which symbols are constants.
 
+import arrays
 import moments { Declaration, Formula, Model }
+import ./world { Symbol, names }
 
 fn spread() -> Formula { Model([:constants(["T"]), :random(["X"])]).variance("T*X") }
 
@@ -26,4 +28,63 @@ test "a formula is refused if this model doesn't declare its constant" {
 
 test "a formula is finished by a model that has its constant" {
   expect "{Model(with_x + [:constants(["T"])]).evaluate(spread(), ten)}" == "100"
+}
+
+type Role = constant | random | undeclared
+
+// A random symbol may have a mean of 0, which makes the constants beside it drop out.
+fn model_of(roles: [Role; 4], is_centered: [Bool; 4]) -> Model {
+  var declarations = List<Declaration>()
+  for at, name in names {
+    if roles[at] == :constant { declarations.push(:constants([name])) }
+    if roles[at] != :random { continue }
+    declarations.push(:random([name]))
+    if is_centered[at] { declarations.push(:mean(name, "0")) }
+  }
+
+  Model(declarations)
+}
+
+fn role_of(name: Text, roles: [Role; 4]) -> Role {
+  roles[names.find(name) else panic("a formula has only these names")]
+}
+
+data Drawn {
+  was_random: [Bool; 4],
+  picks: [Symbol; 3],
+  changes: [Role?; 4],
+  is_centered: [Bool; 4],
+  is_given: [Bool; 4],
+}
+
+fn Drawn.check(self) {
+  before = arrays.map(@was_random, is_random => if is_random { Role.random } else { :constant })
+  var roles = copy before
+  for at, change in @changes { roles[at] = change else before[at] }
+  p = @picks.map(pick => names[pick])
+  formula = model_of(before, [false; 4]).mean("{p[0]}*{p[1]} + {p[2]}")
+  model = model_of(roles, @is_centered)
+  values: List<(Text, Text)> = [0, 1, 2, 3].filter(at => @is_given[at]).map(at => (names[at], "2"))
+
+  strays = formula.constants().filter(name => role_of(name, roles) != :constant)
+  if not strays.is_empty() {
+    expect model.substitute(formula, values) fails problem and strays.has("{problem}".cut(' ').0)
+    expect model.evaluate(formula, values) fails problem and strays.has("{problem}".cut(' ').0)
+    return
+  }
+
+  usable = values.filter(value => role_of(value.0, roles) == :constant)
+  returned = model.substitute(formula, usable) catch problem {
+    expect problem is :not_random(name) | :undeclared(name)
+      and role_of(name, before) == :random
+      and role_of(name, roles) != :random
+    return
+  }
+
+  expect returned.constants().all(name => role_of(name, roles) == :constant)
+  expect model.mean("{returned}") == returned
+}
+
+test "a model returns only its own constants, or names one that isn't" (cases: [Drawn; 20]) {
+  for drawn in cases { drawn.check() }
 }
