@@ -20,6 +20,7 @@ None.
 14. A correlation that comes out as a number below -1 or above 1 is refused, naming its symbols, even if a variance is 0.
 15. A jointly normal group whose variances and covariances all come out as numbers is refused if they're impossible together, naming symbols of that group. A possible one is never called impossible.
 16. A formula that I got by asking for a variance never comes out as a negative number, however its values are put in.
+17. A formula that a model returns has only constants that the model declares as constants.
 
 ## Other rules
 - Uncorrelated means a covariance of 0. It settles E[X*Y], and no other moment, unless the symbols are in a jointly normal group.
@@ -45,6 +46,6 @@ None.
 - A name is letters of any script with their vowel signs and accents, the digits 0 to 9 and underscores, and begins with a letter or an underscore. Names are compared exactly, so case matters, and so does whether an accent is a separate character. E, Var and Cov can be names too.
 - Multiplication is always written out, `-X^2` is `-(X^2)`, `X^2^3` is refused, and anything to the power 0 is 1.
 - An exponent that doesn't fit in an Int is refused.
-- A formula from another model is refused if it needs a moment of a symbol that this model doesn't declare as random. What the other model had already put in isn't checked against this one.
+- A formula from another model is refused if it needs a moment of a symbol that this model doesn't declare as random. Its constants are checked before that, even one that this model's moments would cancel, and only the first at fault is named. What the other model had already put in isn't checked against this one.
 - `evaluate` refuses values that go round in a circle, such as a for b and b for a, even if the formula doesn't use them. `substitute` takes those as a swap.
 - `substitute` and `evaluate` refuse a value for a moment that the model already knows, unless it knows it as just one constant or one unknown moment, which then gets the value. A value that the formula doesn't use is checked to be possible, and is otherwise ignored.

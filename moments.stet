@@ -478,6 +478,7 @@ fn Model.read_replacements(self, values: [(Text, Text)]) -> Map<Monomial, Polyno
 
 // A formula may come from a model that has other symbols.
 fn Model.check_symbols(self, original: Formula) {
+  for name in original.constants() { @symbols.check_constant(name) }
   for moment in original.needs() {
     for (name, _) in moment.powers() { @symbols.check_random(name) }
   }

@@ -14,6 +14,7 @@ pub type Problem =
   | repeated(Text)
   | undeclared(Text)
   | not_random(Text)
+  | random_as_constant(Text)
   | not_a_product(Text)
   | not_constant(Text)
   | conflict(Conflict)
@@ -50,6 +51,7 @@ Problem is Shown {
       :repeated(name) => "{name} is listed twice"
       :undeclared(name) => "{name} isn't declared as random or as a constant"
       :not_random(name) => "{name} is a constant, where a random symbol is needed"
+      :random_as_constant(name) => "{name} is random, where a constant is needed"
       :not_a_product(text) => "\"{text}\" isn't a product of powers of symbols, such as X^2*Y"
       :not_constant(text) => "the value \"{text}\" may only use numbers and constants"
       :conflict(Conflict { statistic, declared, implied }) =>

@@ -31,3 +31,7 @@ pub fn Symbols.kind(self, name: Str) -> Kind { @kinds.get(name) else fail Proble
 pub fn Symbols.check_random(self, name: Str) {
   if @kind(name) != :random { fail Problem.not_random(name) }
 }
+
+pub fn Symbols.check_constant(self, name: Str) {
+  if @kind(name) != :constant { fail Problem.random_as_constant(name) }
+}
