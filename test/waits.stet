@@ -1,6 +1,7 @@
 // Times the built package on questions whose numbers grow very long, and checks each answer.
 
 import moments { Declaration, Model, Problem }
+import random { Rng }
 
 data WrongAnswer { question: Text }
 
@@ -45,7 +46,38 @@ fn check_daily_returns(count: Size, mean: Str, variance: Str) {
   check("variance of {count} daily returns", 5s, expected, () => model.variance(growth(names)))
 }
 
+// A small number, written as a float prints.
+fn small_float(edit rng: Rng) -> Text { "{rng.float() / 1000.0}" }
+
+// A long product or sum of fractions is quick, and gives what it does with brackets in it.
+fn check_chain(edit rng: Rng, operator: Str, link: fn(Text, Text) -> Text) {
+  names = numbered(1500 + rng.below(500))
+  var declarations: List<Declaration> = [
+    :constants(["a"]),
+    :random(names),
+    :independent(names.map(name => List.filled(1, name))),
+  ]
+  var links = List<Text>()
+  for name in names {
+    declarations.push(:normal(name, small_float(edit rng), small_float(edit rng)))
+    links.push(link(name, small_float(edit rng)))
+  }
+
+  model = Model(declarations)
+  links.insert(rng.below(links.size), "(1 + a)")
+  bracketed = links.chunks(100).map(part => "({part.join(operator)})").join(operator)
+  expected = (model.mean(bracketed), model.variance(bracketed))
+  flat = links.join(operator)
+  check("{link("X", "c")} {operator} … with {names.size} symbols", 5s, expected, () => {
+    (model.mean(flat), model.variance(flat))
+  })
+}
+
 fn main() {
+  var rng = random.new(1)
   check_daily_returns(2520, "0.0002777777777777778", "0.00010158730158730159")
   check_daily_returns(7560, "0.0003", "0.0001")
+  check_chain(edit rng, "*", (name, _) => "(1 + {name})")
+  check_chain(edit rng, "*", (name, number) => "({number} - {name})")
+  check_chain(edit rng, "+", (name, number) => "{name}/{number}")
 }
