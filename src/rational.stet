@@ -2,7 +2,10 @@
 
 import big { Integer, Nat }
 import ./proofs/laws
-import ./spec/divisors { gcd, is_lowest, lowest_is_unique, quotients_are_lowest }
+import ./spec/divisors {
+  bottoms_multiply, divisors_are_lowest, gcd, is_lowest, lowest_is_unique, product_is_lowest,
+  quotients_are_lowest, sum_is_lowest,
+}
 import ./spec/number { Number, ratio, zero }
 
 // A fraction in lowest terms, so two that have the same value are equal.
@@ -112,6 +115,7 @@ pub fn Rational.add(self, other: Rational) -> Rational {
     has_value(result, @value().plus(other.value()), a * d + c * b, b * d)
   }
 
+  if @is_long() or other.is_long() { return long_sum(self, other) }
   top = @numerator.mul(other.denominator).add(other.numerator.mul(@denominator))
   reduced(top, @denominator.mul(other.denominator))
 }
@@ -128,7 +132,55 @@ pub fn Rational.mul(self, other: Rational) -> Rational {
     has_value(result, @value().times(other.value()), a * c, b * d)
   }
 
+  if @is_long() or other.is_long() { return long_product(self, other) }
   reduced(@numerator.mul(other.numerator), @denominator.mul(other.denominator))
+}
+
+// The time for a gcd goes by its two numbers' lengths multiplied, so reducing a long answer is
+// slow. The next two cancel first instead. If one fraction is short, each of their gcds then has a
+// short number (Knuth, The Art of Computer Programming, section 4.5.1).
+fn Rational.is_long(self) -> Bool { @denominator.to_int() is none }
+
+// Over the least common denominator, only the part that both denominators have can cancel.
+fn long_sum(x: Rational, y: Rational) -> Rational {
+  spec a = x.numerator.value()
+  spec b = x.denominator.value()
+  spec c = y.numerator.value()
+  spec d = y.denominator.value()
+
+  claim result.is_ratio(a * d + c * b, b * d)
+
+  (shared, x_rest, y_rest) = cancelled(x.denominator, y.denominator)
+  (common, top, shared_rest) =
+    cancelled(x.numerator.mul(y_rest).add(y.numerator.mul(x_rest)), shared)
+  proof if library_gcd_is_right() {
+    (p, q) = (x_rest.value(), y_rest.value())
+    sum_is_lowest(a, p, c, q, shared.value())
+    divisors_are_lowest(top.value(), common.value(), p * q, 1)
+    bottoms_multiply(top.value(), p * q, shared_rest.value())
+  }
+
+  Rational { numerator: top, denominator: x_rest.mul(y_rest).mul(shared_rest) }
+}
+
+// Each numerator can only cancel with the other's denominator.
+fn long_product(x: Rational, y: Rational) -> Rational {
+  spec a = x.numerator.value()
+  spec b = x.denominator.value()
+  spec c = y.numerator.value()
+  spec d = y.denominator.value()
+
+  claim result.is_ratio(a * c, b * d)
+
+  (first, x_top, y_bottom) = cancelled(x.numerator, y.denominator)
+  (second, y_top, x_bottom) = cancelled(y.numerator, x.denominator)
+  proof if library_gcd_is_right() {
+    divisors_are_lowest(x_top.value(), first.value(), x_bottom.value(), second.value())
+    divisors_are_lowest(y_top.value(), second.value(), y_bottom.value(), first.value())
+    product_is_lowest(x_top.value(), x_bottom.value(), y_top.value(), y_bottom.value())
+  }
+
+  Rational { numerator: x_top.mul(y_top), denominator: x_bottom.mul(y_bottom) }
 }
 
 // Returns 1 divided by this number, or none for zero.
@@ -165,21 +217,33 @@ fn reduced(take top: Integer, take bottom: Integer) -> Rational {
   claim result.is_ratio((old top).value(), (old bottom).value())
 
   if bottom.to_int() == 1 { return Rational { numerator: top, denominator: bottom } }
+  (_, numerator, denominator) = cancelled(top, bottom)
+  Rational { numerator, denominator }
+}
+
+// Returns the greatest common divisor, and then each number divided by it.
+fn cancelled(top: Integer, bottom: Integer) -> (Integer, Integer, Integer) {
+  proved require bottom.value() > 0
+  claim result.0.value() > 0, result.2.value() > 0
+  claim result.1.value() * result.0.value() == top.value()
+  claim result.2.value() * result.0.value() == bottom.value()
+  claim if library_gcd_is_right() { is_lowest(result.1.value(), result.2.value()) }
+
   common = top.magnitude.gcd(bottom.magnitude).to_integer()
-  numerator = exact_quotient(top, common)
-  denominator = exact_quotient(bottom, common)
+  (new_top, new_bottom) = (exact_quotient(top, common), exact_quotient(bottom, common))
   proof if library_gcd_is_right() {
     unfold library_gcd_is_right()
-    quotients_are_lowest(top.value(), bottom.value(), numerator.value(), denominator.value())
+    quotients_are_lowest(top.value(), bottom.value(), new_top.value(), new_bottom.value())
   }
 
-  Rational { numerator, denominator }
+  (common, new_top, new_bottom)
 }
 
 // The library's gcd isn't proved, so this checks that it really is a divisor.
 fn exact_quotient(number: Integer, divisor: Integer) -> Integer {
   claim result.value() * divisor.value() == number.value()
 
+  if divisor.to_int() == 1 { return number }
   division = number.div_rem_truncated(divisor) else panic("a denominator's divisor isn't zero")
   if not division.remainder.is_zero() { panic("a common divisor leaves no remainder") }
   division.quotient

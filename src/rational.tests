@@ -46,3 +46,25 @@ test "long fractions of one value are equal, however they're reached" (a: Int, b
   inverse = y.mul(y).reciprocal() else panic("y isn't zero")
   expect x.add(y).mul(y).mul(y).mul(inverse).add(y.neg()) == x
 }
+
+// Its parts are products of a few primes, so two of these have much to cancel.
+data Smooth { exponents: [i8; 4], sign: i8 }
+
+fn Smooth.value(self) -> Rational {
+  var top = Integer.from_int(Int(@sign).sign()), bottom = Integer.from_int(1)
+  for at, prime in [2, 3, 5, 7] {
+    power = Integer.from_int(prime).pow(Int(@exponents[at]).abs())
+    if @exponents[at] < 0 { bottom = bottom.mul(power) } else { top = top.mul(power) }
+  }
+
+  reduced(top, bottom)
+}
+
+test "cancelling first gives what reducing afterward does" (first: Smooth, second: Smooth) {
+  (x, y) = (first.value(), second.value())
+  bottom = x.denominator.mul(y.denominator)
+  sum = reduced(x.numerator.mul(y.denominator).add(y.numerator.mul(x.denominator)), bottom)
+  expect long_product(x, y) == reduced(x.numerator.mul(y.numerator), bottom)
+  expect long_sum(x, y) == sum and long_sum(sum, y.neg()) == x
+  expect long_sum(x, x.neg()) == Rational.from_int(0)
+}

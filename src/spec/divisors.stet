@@ -98,3 +98,73 @@ proof fn lowest_has_least_bottom(a: Int, b: Int, c: Int, d: Int) {
   x = if a < 0 { -found.first } else { found.first }
   multiply_both_sides(x * a + found.second * b, 1, d)
 }
+
+spec fn signed_multipliers(top: Int, bottom: Int) -> Pair {
+  opaque
+
+  require is_lowest(top, bottom)
+  claim result.first * top + result.second * bottom == 1
+
+  found = multipliers(size_of(top), bottom)
+  Pair { first: if top < 0 { -found.first } else { found.first }, second: found.second }
+}
+
+proof fn lowest_by_signed_multipliers(top: Int, bottom: Int, x: Int, y: Int) {
+  require bottom > 0, x * top + y * bottom == 1
+  claim is_lowest(top, bottom)
+
+  lowest_by_multipliers(top, bottom, if top < 0 { -x } else { x }, y)
+}
+
+// A fraction stays in lowest terms when a factor is dropped from each part.
+pub proof fn divisors_are_lowest(top: Int, k: Int, bottom: Int, l: Int) {
+  require bottom > 0, is_lowest(top * k, bottom * l)
+  claim is_lowest(top, bottom)
+
+  found = signed_multipliers(top * k, bottom * l)
+  lowest_by_signed_multipliers(top, bottom, found.first * k, found.second * l)
+}
+
+pub proof fn bottoms_multiply(top: Int, b: Int, d: Int) {
+  require is_lowest(top, b), is_lowest(top, d)
+  claim is_lowest(top, b * d)
+
+  (m, n) = (signed_multipliers(top, b), signed_multipliers(top, d))
+  multiply_both_sides(n.first * top + n.second * d, 1, m.second * b)
+  lowest_by_signed_multipliers(top, b * d, m.first + m.second * b * n.first, m.second * n.second)
+}
+
+pub proof fn product_is_lowest(a: Int, b: Int, c: Int, d: Int) {
+  require is_lowest(a, b), is_lowest(a, d), is_lowest(c, b), is_lowest(c, d)
+  claim is_lowest(a * c, b * d)
+
+  bottoms_multiply(a, b, d)
+  bottoms_multiply(c, b, d)
+  (m, n) = (signed_multipliers(a, b * d), signed_multipliers(c, b * d))
+  multiply_both_sides(n.first * c + n.second * (b * d), 1, m.first * a)
+  lowest_by_signed_multipliers(a * c, b * d, m.first * n.first, m.second + m.first * a * n.second)
+}
+
+// If two denominators share just `shared`, nothing else in them cancels from the fractions' sum.
+pub proof fn sum_is_lowest(a: Int, p: Int, c: Int, q: Int, shared: Int) {
+  require p > 0, is_lowest(a, p * shared), is_lowest(c, q * shared), is_lowest(p, q)
+  claim is_lowest(a * q + c * p, p * q)
+
+  found = signed_multipliers(p, q)
+  lowest_by_signed_multipliers(q, p, found.second, found.first)
+  divisors_are_lowest(a, 1, p, shared)
+  divisors_are_lowest(c, 1, q, shared)
+  multiple_adds(a, q, c, p)
+  multiple_adds(c, p, a, q)
+  bottoms_multiply(a * q + c * p, p, q)
+}
+
+proof fn multiple_adds(a: Int, q: Int, c: Int, p: Int) {
+  require is_lowest(a, p), is_lowest(q, p)
+  claim is_lowest(a * q + c * p, p)
+
+  (m, n) = (signed_multipliers(a, p), signed_multipliers(q, p))
+  multiply_both_sides(n.first * q + n.second * p, 1, m.first * a)
+  x = m.first * n.first
+  lowest_by_signed_multipliers(a * q + c * p, p, x, m.second + m.first * a * n.second - x * c)
+}
