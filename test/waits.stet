@@ -73,6 +73,30 @@ fn check_chain(edit rng: Rng, operator: Str, link: fn(Text, Text) -> Text) {
   })
 }
 
+const monthly: List<(Text, Text)> = [("m", "0.005833333333333334"), ("v", "0.0021333333333333334")]
+
+// Putting values into a formula takes no longer than making it did.
+fn check_monthly_returns() {
+  names = numbered(240)
+  model = returns(names, "m", "v")
+  start = Clock.monotonic()
+  spread = model.variance(growth(names))
+  limit = Clock.monotonic() - start
+  expected = model.mean(growth_variance(names.size, monthly[0].1, monthly[1].1))
+  check(
+    "evaluating 240 monthly returns",
+    limit,
+    expected.to_number(),
+    () => model.evaluate(spread, monthly),
+  )
+  check(
+    "substituting in 240 monthly returns",
+    limit,
+    expected,
+    () => model.substitute(spread, monthly),
+  )
+}
+
 fn main() {
   var rng = random.new(1)
   check_daily_returns(2520, "0.0002777777777777778", "0.00010158730158730159")
@@ -80,4 +104,5 @@ fn main() {
   check_chain(edit rng, "*", (name, _) => "(1 + {name})")
   check_chain(edit rng, "*", (name, number) => "({number} - {name})")
   check_chain(edit rng, "+", (name, number) => "{name}/{number}")
+  check_monthly_returns()
 }
