@@ -97,6 +97,33 @@ fn check_monthly_returns() {
   )
 }
 
+// The same goes for any floats, whether they're for constants or moments, and however they come.
+fn check_routes(edit rng: Rng, x: Text, y: Text) {
+  power = 140 + rng.below(20)
+  (first, second) = (small_float(edit rng), small_float(edit rng))
+  model = Model([:constants(["m", "v", "a"]), :random(["X", "Y"])])
+  start = Clock.monotonic()
+  formula = model.mean(List.filled(power, "((1 - {x})^2 + {y})").join("*"))
+  limit = Clock.monotonic() - start + 1s
+  expected = model.mean("((1 - {first})^2 + {second})^{power}")
+
+  values: List<(Text, Text)> = [(x, first), (y, second)]
+  for order in [values, values.reversed()] {
+    check("{order[0].0} and then {order[1].0}", limit, expected, () => {
+      model.substitute(model.substitute(formula, order[..1]), order[1..])
+    })
+  }
+
+  check("{x} through a constant", limit, expected.to_number(), () => {
+    model.evaluate(formula, [(x, "{first}*a"), (y, second), ("a", "1")])
+  })
+
+  scaled = model.mean("((1 - {first}*a)^2 + {second})^{power}")
+  check("{x} as a multiple of a constant", limit, scaled, () => {
+    model.substitute(formula, [(x, "{first}*a"), (y, second)])
+  })
+}
+
 fn main() {
   var rng = random.new(1)
   check_daily_returns(2520, "0.0002777777777777778", "0.00010158730158730159")
@@ -104,5 +131,8 @@ fn main() {
   check_chain(edit rng, "*", (name, _) => "(1 + {name})")
   check_chain(edit rng, "*", (name, number) => "({number} - {name})")
   check_chain(edit rng, "+", (name, number) => "{name}/{number}")
+  check_routes(edit rng, "m", "v")
+  check_routes(edit rng, "E[X]", "m")
+  check_routes(edit rng, "E[Y]", "E[X]")
   check_monthly_returns()
 }
