@@ -47,6 +47,7 @@ pub fn substitute(formula: Formula, values: Map<Monomial, Polynomial>) -> Formul
     true_values_change_nothing(formula.polynomial, values, point)
   }
 
+  if values.is_empty() { return formula }
   polynomial = formula.polynomial.substitute(values)
   if formula.variance_of is some(quantity) and polynomial.is_negative_number() {
     fail Problem.negative_variance(quantity.text())

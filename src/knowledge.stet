@@ -144,7 +144,7 @@ fn Knowledge.learn(edit self, fact: Fact) {
   proof fact_is_stored(old self, self, fact, implied, solved)
 }
 
-// Returns what each of these moments comes to. One that's still unknown stands for itself.
+// Returns what each of these moments comes to. One that's still unknown is left out.
 pub fn Knowledge.values_of(self, moments: [RawMoment]) -> Map<Monomial, Polynomial> {
   claim if succeeds {
     every point: Point {
@@ -155,7 +155,9 @@ pub fn Knowledge.values_of(self, moments: [RawMoment]) -> Map<Monomial, Polynomi
   settled = @settled(moments.map(moment => moment.product))
   var values = Map<Monomial, Polynomial>()
   for moment in moments {
-    values[Monomial { moments: Product.of(moment) }] = @moment(moment.product, settled)
+    value = @moment(moment.product, settled)
+    if value == Polynomial.unknown(moment) { continue }
+    values[Monomial { moments: Product.of(moment) }] = value
   }
 
   values

@@ -3,7 +3,7 @@
 part proofs/polynomial
 
 import ./problem { Problem }
-import ./product { Exponent, Product, value_of }
+import ./product { Exponent, Factor, Product, value_of }
 import ./proofs/laws
 import ./proofs/powers
 import ./proofs/sums
@@ -398,21 +398,77 @@ pub fn Polynomial.substitute(self, values: Map<Monomial, Polynomial>) -> Polynom
     }
   }
 
+  terms = @terms.entry_list().sorted_by(term => sharing_order(term.key, values))
   var total = Polynomial.zero()
-  spec var done = 0
-  for monomial, coefficient in @terms {
-    invariant every before: Point {
-      every after: Point {
-        if @is_replaced(values, before, after) { total.at(after) == @first_terms(done, before) }
-      }
-    }
+  total.add_substituted(terms, values)
+  proof order_is_ignored(self, terms, values)
+  total
+}
 
-    total.add(substitute_term(monomial, coefficient, values))
-    proof @next_term(done)
-    spec done += 1
+type SharingOrder = (List<Factor<Text>>, List<Factor<RawMoment>>, List<Factor<Text>>)
+
+// Terms that are close in this order have nearly the same powers. Those that differ only in
+// constants which become numbers are closest, since they add up to just one term.
+fn sharing_order(monomial: Monomial, values: Map<Monomial, Polynomial>) -> SharingOrder {
+  constants = monomial.constants.factors.reversed()
+  staying = constants.filter(
+    x => values.get(Monomial { constants: Product.of(x.base) })?.to_number() is none
+  )
+  (staying, monomial.moments.factors.reversed(), constants)
+}
+
+// A high power of a value with many digits is a very long fraction. So each run of terms has what
+// they share taken outside, as in m^100*(3 + 2*m), which leaves most of the arithmetic short.
+fn Polynomial.add_substituted(edit self, terms: [Term], values: Map<Monomial, Polynomial>) {
+  decreases terms.size
+  claim if succeeds { adds_replaced(old self, self, terms, values) }
+
+  if terms.size <= 1 {
+    if terms is [term] { @add(substitute_term(term.key, term.value, values)) }
+    return
   }
 
-  total
+  half = terms.size / 2
+  if shared_part(terms) is some(shared) {
+    rests = terms.map(term => divided(term, shared))
+    var inside = Polynomial.zero()
+    proof halves_add(inside, rests, half)
+    inside.add_substituted(rests[..half], values)
+    inside.add_substituted(rests[half..], values)
+    @add_product(substitute_term(shared, Rational.from_int(1), values), inside)
+    proof shared_comes_out(terms, shared, rests, values)
+  } else {
+    @add_substituted(terms[..half], values)
+    @add_substituted(terms[half..], values)
+    proof halves_add(old self, terms, half)
+  }
+}
+
+// Returns the highest powers of constants and moments that all these terms have, if there are any.
+fn shared_part(terms: [Term]) -> Monomial? {
+  first = try terms.first()
+  var shared = Monomial { constants: first.key.constants, moments: first.key.moments }
+
+  // The last term is the likeliest to share nothing with the first.
+  for term in reverse terms {
+    shared.constants = shared.constants.shared_with(term.key.constants)
+    shared.moments = shared.moments.shared_with(term.key.moments)
+    if shared.constants.is_one() and shared.moments.is_one() { return none }
+  }
+
+  shared
+}
+
+fn divided(term: Term, shared: Monomial) -> Term {
+  claim is_quotient(result, term, shared)
+
+  rest = Monomial {
+    constants: term.key.constants.divided_by(shared.constants),
+    moments: term.key.moments.divided_by(shared.moments),
+    random: term.key.random.divided_by(shared.random),
+  }
+
+  MapEntry { key: rest, value: term.value }
 }
 
 // Returns none unless these values leave just a number.

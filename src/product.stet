@@ -77,6 +77,42 @@ pub fn Product.mul(self, other: Product<Base>) -> Product<Base> {
   Product { factors }
 }
 
+// Returns the greatest product that divides both.
+pub fn Product.shared_with(self, other: Product<Base>) -> Product<Base> {
+  var factors = List<Factor<Base>>()
+  for factor in @factors {
+    at = place_of(factor.base, other.factors) else continue
+    factors.push(Factor { ..factor, exponent: min(factor.exponent, other.factors[at].exponent) })
+  }
+
+  Product { factors }
+}
+
+// The other product has to divide this one.
+pub fn Product.divided_by(self, other: Product<Base>) -> Product<Base> {
+  claim every base: Base {
+    exponent_in(result.factors, base) + exponent_in(other.factors, base)
+      == exponent_in(@factors, base)
+  }
+
+  var factors = copy @factors
+  for factor in other.factors {
+    at = place_of(factor.base, factors) else panic("a divisor has no other base")
+    if factors[at].exponent == factor.exponent {
+      _ = factors.remove(at)
+    } else {
+      factors[at].exponent -= factor.exponent
+    }
+  }
+
+  Product { factors }
+}
+
+fn place_of<Base: Owned + Ordered>(base: Base, factors: [Factor<Base>]) -> Int? {
+  at = factors.partition_point(each => each.base < base)
+  if at < factors.size and factors[at].base == base { at } else { none }
+}
+
 // Divides by the base of one factor.
 pub fn Product.lowered(self, at: Int) -> Product<Base> {
   require 0 <= at < @factors.size

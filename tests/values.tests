@@ -136,3 +136,31 @@ test "values that go round in a circle aren't a number" {
     and "{problem}"
       == "the values of E[X], a, b can't be worked out, since one of them depends on itself"
 }
+
+type Power = Int where 0 <= it <= 5
+type Value = itself | number(i8) | long_decimal(u32) | multiple(i8) | shifted(i8)
+
+fn Value.text(self, name: Str) -> Text {
+  match self {
+    :itself => name
+    :number(number) => "{number}"
+    :long_decimal(digits) => "0.00{digits}33333333333"
+    :multiple(number) => "{number}*a/7"
+    :shifted(number) => "b + {number}"
+  }
+}
+
+test "substituting gives the formula that writing the values in does" (
+  terms: [(i8, [Power; 3]); 12],
+  values: [Value; 3],
+) {
+  names: List<Text> = ["a", "b", "E[X]"]
+  written = List.filled_by(3, at => values[at].text(names[at]))
+  given = [0, 1, 2].filter(at => values[at] is not :itself).map(at => (names[at], written[at]))
+  texts = [names, written].map(x => {
+    terms.map(((scale, p)) => "{scale}*({x[0]})^{p[0]}*({x[1]})^{p[1]}*({x[2]})^{p[2]}").join(" + ")
+  })
+
+  model = model_with([])
+  expect model.substitute(model.mean(texts[0]), given) == model.mean(texts[1])
+}

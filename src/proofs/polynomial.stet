@@ -200,6 +200,149 @@ pub proof fn Polynomial.next_term(self, done: Int) {
   }
 }
 
+spec fn are_replaced(
+  terms: [Term],
+  values: Map<Monomial, Polynomial>,
+  before: Point,
+  after: Point,
+) -> Bool {
+  every term in terms { term.key.is_replaced(values, before, after) }
+}
+
+// Whether `end` is `start` plus these terms, with the values put into them.
+spec fn adds_replaced(
+  start: Polynomial,
+  end: Polynomial,
+  terms: [Term],
+  values: Map<Monomial, Polynomial>,
+) -> Bool {
+  every before: Point {
+    every after: Point {
+      if are_replaced(terms, values, before, after) {
+        end.at(after) == start.at(after).plus(terms_at(terms, before))
+      }
+    }
+  }
+}
+
+proof fn order_is_ignored(
+  polynomial: Polynomial,
+  terms: [Term],
+  values: Map<Monomial, Polynomial>,
+) {
+  require is_permutation(terms, polynomial.terms.entry_list())
+  claim every point: Point { terms_at(terms, point) == polynomial.at(point) } by {
+    sums.sum_reorders(terms, polynomial.terms.entry_list(), term => term_at(term, point))
+  }
+
+  claim every before: Point {
+    every after: Point {
+      if polynomial.is_replaced(values, before, after) {
+        are_replaced(terms, values, before, after)
+      }
+    }
+  }
+}
+
+proof fn halves_add(start: Polynomial, terms: [Term], half: Int) {
+  require 0 <= half <= terms.size
+  claim every before: Point {
+    every after: Point {
+      start.at(after).plus(terms_at(terms[..half], before)).plus(terms_at(terms[half..], before))
+        == start.at(after).plus(terms_at(terms, before))
+    }
+  } by {
+    (low, high) = (terms[..half], terms[half..])
+    prove identical(low + high, terms)
+    sums.sum_joins(low, high, term => term_at(term, before))
+    laws.plus_regroups(start.at(after), terms_at(low, before), terms_at(high, before))
+  }
+}
+
+spec fn is_quotient(rest: Term, term: Term, shared: Monomial) -> Bool {
+  identical(rest.value, term.value)
+    and powers.is_product(term.key.constants, shared.constants, rest.key.constants)
+    and powers.is_product(term.key.moments, shared.moments, rest.key.moments)
+    and powers.is_product(term.key.random, shared.random, rest.key.random)
+}
+
+proof fn quotient_multiplies(rest: Term, term: Term, shared: Monomial, point: Point) {
+  require is_quotient(rest, term, shared)
+  claim term_at(term, point) == shared.at(point).times(term_at(rest, point))
+
+  monomials_multiply(shared, rest.key, term.key)
+  laws.times_exchanges(one(), rest.value.value(), shared.at(point), rest.key.at(point))
+  laws.times_exchanges(one(), shared.at(point), rest.value.value(), rest.key.at(point))
+}
+
+proof fn quotient_is_replaced(
+  rest: Term,
+  term: Term,
+  shared: Monomial,
+  values: Map<Monomial, Polynomial>,
+  before: Point,
+  after: Point,
+) {
+  require is_quotient(rest, term, shared), term.key.is_replaced(values, before, after)
+  claim shared.is_replaced(values, before, after), rest.key.is_replaced(values, before, after)
+
+  powers.bases_are_kept(term.key.constants, shared.constants, rest.key.constants)
+  powers.bases_are_kept(term.key.constants, rest.key.constants, shared.constants)
+  powers.bases_are_kept(term.key.moments, shared.moments, rest.key.moments)
+  powers.bases_are_kept(term.key.moments, rest.key.moments, shared.moments)
+  unfold term.key.is_replaced(values, before, after)
+  unfold shared.is_replaced(values, before, after)
+  unfold rest.key.is_replaced(values, before, after)
+}
+
+proof fn shared_comes_out(
+  terms: [Term],
+  shared: Monomial,
+  rests: [Term],
+  values: Map<Monomial, Polynomial>,
+) {
+  require terms.size > 0, rests.size == terms.size
+  require every i in 0..terms.size { is_quotient(rests[i], terms[i], shared) }
+
+  claim every point: Point {
+    terms_at(terms, point) == shared.at(point).times(terms_at(rests, point))
+  } by {
+    prove every i in 0..terms.size {
+      term_at(terms[i], point) == shared.at(point).times(term_at(rests[i], point))
+    } by {
+      quotient_multiplies(rests[i], terms[i], shared, point)
+    }
+
+    sums.sum_matches(
+      terms,
+      rests,
+      term => term_at(term, point),
+      rest => shared.at(point).times(term_at(rest, point)),
+    )
+    sums.sum_scales(
+      rests,
+      shared.at(point),
+      rest => term_at(rest, point),
+      rest => shared.at(point).times(term_at(rest, point)),
+    )
+  }
+
+  claim every before: Point {
+    every after: Point {
+      if are_replaced(terms, values, before, after) {
+        shared.is_replaced(values, before, after) and are_replaced(rests, values, before, after)
+      }
+    }
+  } by {
+    if are_replaced(terms, values, before, after) {
+      quotient_is_replaced(rests[0], terms[0], shared, values, before, after)
+      prove every i in 0..rests.size { rests[i].key.is_replaced(values, before, after) } by {
+        quotient_is_replaced(rests[i], terms[i], shared, values, before, after)
+      }
+    }
+  }
+}
+
 spec fn replaced_product(
   variables: [(Monomial, Exponent)],
   values: Map<Monomial, Polynomial>,

@@ -17,6 +17,29 @@ pub spec fn is_product<Base: Owned + Ordered + Copy>(
   }
 }
 
+pub proof fn bases_are_kept<Base: Owned + Ordered + Copy>(
+  both: Product<Base>,
+  left: Product<Base>,
+  right: Product<Base>,
+) {
+  require is_product(both, left, right)
+  claim every x in left.factors {
+    any y in both.factors { y.base == x.base }
+  } by {
+    base_is_counted(left.factors, x.base)
+    base_is_counted(right.factors, x.base)
+    base_is_counted(both.factors, x.base)
+  }
+}
+
+proof fn base_is_counted<Base: Owned + Equal + Copy>(factors: [Factor<Base>], base: Base) {
+  decreases factors.size
+  claim exponent_in(factors, base) >= 0
+  claim (exponent_in(factors, base) > 0) == any factor in factors { factor.base == base }
+
+  if factors.size > 0 { base_is_counted(factors[1..], base) }
+}
+
 pub proof fn symbols_multiply(
   left: Product<Text>,
   right: Product<Text>,
