@@ -1,4 +1,5 @@
-// Times the built package on questions whose numbers grow very long, and checks each answer.
+// Times the built package on questions whose fractions could grow very long, and checks each
+// answer.
 
 import moments { Declaration, Model, Problem }
 import random { Rng }
@@ -124,6 +125,38 @@ fn check_routes(edit rng: Rng, x: Text, y: Text) {
   })
 }
 
+// Each symbol is normal with a mean of 0. Its variance is 0 if it's `fixed`, and otherwise 1.
+// Returns the symbols that are impossible together, which are none if the group is accepted.
+fn faults(count: Size, fixed: [Int], correlation: fn(Int, Int) -> Text) -> List<Text> {
+  names = numbered(count)
+  var declarations: List<Declaration> = [:random(names), :jointly_normal(names)]
+  for j, name in names {
+    declarations.push(:normal(name, "0", if fixed.has(j) { "0" } else { "1" }))
+    for i in 0..j {
+      declarations.push(:correlation(names[i], name, correlation(i, j)))
+    }
+  }
+
+  _ = Model(declarations) catch :impossible_together(named) { return named }
+  []
+}
+
+fn bell(i: Int, j: Int) -> Text { "{F64(-(j - i).pow(2)).exp()}" }
+
+fn decay(i: Int, j: Int) -> Text { "{(F64(i - j) / 10.0).exp()}" }
+
+fn check_group(count: Size, limit: Duration, correlation: fn(Int, Int) -> Text) {
+  for fixed in [0, count - 1] {
+    check("group of {count} in which X{fixed} has no spread", limit, true, () => {
+      faults(count, [fixed], (i, j) => correlation(i, j)).is_empty()
+    })
+  }
+
+  check("group of {count} whose last three are impossible", limit, false, () => {
+    faults(count, [], (i, j) => if i >= count - 3 { "-0.6" } else { correlation(i, j) }).is_empty()
+  })
+}
+
 fn main() {
   var rng = random.new(1)
   check_daily_returns(2520, "0.0002777777777777778", "0.00010158730158730159")
@@ -135,4 +168,6 @@ fn main() {
   check_routes(edit rng, "E[X]", "m")
   check_routes(edit rng, "E[Y]", "E[X]")
   check_monthly_returns()
+  check_group(50, 1s, bell)
+  check_group(200, 5s, decay)
 }
