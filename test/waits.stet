@@ -157,6 +157,44 @@ fn check_group(count: Size, limit: Duration, correlation: fn(Int, Int) -> Text) 
   })
 }
 
+// The correlations among a few symbols, which make just those symbols impossible together.
+data Flaw { size: Size, first_pair: Text, second_pair: Text, other_pairs: Text }
+
+const flaws: List<Flaw> = [
+  Flaw { size: 3, first_pair: "-0.6", second_pair: "-0.6", other_pairs: "-0.6" },
+  Flaw { size: 3, first_pair: "1", second_pair: "0.5", other_pairs: "0.4" },
+  Flaw { size: 3, first_pair: "0.6", second_pair: "0.8", other_pairs: "-1e-30" },
+  Flaw { size: 4, first_pair: "-0.4", second_pair: "-0.4", other_pairs: "-0.4" },
+]
+
+// The same goes for any symbols without spread and any such flaw, wherever they're listed. The
+// flawed symbols are first uncorrelated with the others, and then mixed in with them.
+fn check_drawn_group(edit rng: Rng, flaw: Flaw) {
+  count = 150 + rng.below(51)
+  reach = 5.0 + 10.0 * rng.float()
+  drawn = rng.sample(List.filled_by(count, at => Int(at)), flaw.size + 1 + rng.below(3))
+  (flawed, fixed) = (drawn[..flaw.size].sorted(), drawn[flaw.size..])
+  check("group of {count} with no spread at {fixed}", 5s, true, () => {
+    faults(count, fixed, (i, j) => "{(F64(i - j) / reach).exp()}").is_empty()
+  })
+
+  for is_mixed in [false, true] {
+    question = "group of {count} with {flaw.other_pairs} at {flawed}"
+    named = timed(question, 5s, () => faults(count, fixed, (i, j) => {
+      match (flawed.find(i), flawed.find(j)) {
+        (some(0), some(1)) => flaw.first_pair
+        (some(0), some(2)) => flaw.second_pair
+        (some(_), some(_)) => flaw.other_pairs
+        (some(_), none) | (none, some(_)) if not is_mixed => "0"
+        else => "{(F64(i - j) / reach).exp()}"
+      }
+    }))
+
+    is_right = if is_mixed { not named.is_empty() } else { named == flawed.map(at => "X{at}") }
+    if not is_right { fail WrongAnswer { question } }
+  }
+}
+
 fn main() {
   var rng = random.new(1)
   check_daily_returns(2520, "0.0002777777777777778", "0.00010158730158730159")
@@ -168,6 +206,7 @@ fn main() {
   check_routes(edit rng, "E[X]", "m")
   check_routes(edit rng, "E[Y]", "E[X]")
   check_monthly_returns()
+  for flaw in flaws { check_drawn_group(edit rng, flaw) }
   check_group(50, 1s, bell)
   check_group(200, 5s, decay)
 }
