@@ -80,26 +80,50 @@ fn with_sources(take places: List<Int>, eliminated: [Row]) -> List<Int> {
   places.sorted()
 }
 
-// The exact fractions grow with each step, which takes a minute for a few hundred quantities. So
+// The exact fractions grow with each step, which takes minutes for a few hundred quantities. So
 // this first tries the same elimination in floats, and is true only if rounding can't be the
 // reason.
-//
-// With n rows, all the rounding amounts to moving each correlation by less than (n + 10)*epsilon
-// (Higham, Accuracy and Stability of Numerical Algorithms, section 10.1). Shrinking each variance
-// by n times that share makes up for it, and `margin` is several times as much.
 fn is_clearly_possible(exact: [Row]) -> Bool {
-  margin = 8.0 * F64(exact.size + 10).powi(2) * F64.epsilon()
+  var rows = rounded(exact, 1.0 - margin(exact.size)) else return false
+  eliminate_rounded(edit rows) is none
+}
+
+// With n rows, all the rounding amounts to moving each correlation by less than (n + 10)*epsilon
+// (Higham, Accuracy and Stability of Numerical Algorithms, section 10.1). Changing each variance by
+// n times that share makes up for it, and this is several times as much.
+fn margin(count: Int) -> F64 { 8.0 * F64(count + 10).powi(2) * F64.epsilon() }
+
+// Returns the rows in floats, with each variance scaled, or none if one is too large or too small.
+fn rounded(exact: [Row], scale: F64) -> List<List<F64>>? {
   var rows = exact.map(row => row.map(entry => entry.to_float() else F64.infinity()))
-  for edit row in rows {
-    // Within these limits an underflow is too small to matter, and an overflow fails the test
-    // below.
-    if row.is_empty() or not (1e-100 < row[0] < 1e100) { return false }
-    row[0] *= 1.0 - margin
+  for at, edit row in rows {
+    // It has nothing to do with the others, so any variance would give the same verdict.
+    if is_fixed(exact, at) { row = [1.0] }
+
+    // Within these limits an underflow is too small to matter, and an overflow stops the
+    // elimination.
+    if row.is_empty() or not (1e-100 < row[0] < 1e100) { return none }
+    row[0] *= scale
   }
 
+  rows
+}
+
+// Whether a quantity's variance and all of its covariances are exactly 0.
+fn is_fixed(rows: [Row], place: Int) -> Bool {
+  if not rows[place].all(entry => entry.is_zero()) { return false }
+  for at, row in rows[..place] {
+    if row.get(place - at) is some(entry) and not entry.is_zero() { return false }
+  }
+
+  true
+}
+
+// Stops at the first quantity that has no variance left, and returns its place.
+fn eliminate_rounded(edit rows: List<List<F64>>) -> Int? {
   for at in 0..rows.size {
     pivot = copy rows[at]
-    if not (pivot[0] > 0.0) { return false }
+    if not (pivot[0] > 0.0) { return at }
     for offset in 1..pivot.size {
       if pivot[offset] == 0.0 { continue }
       factor = pivot[offset] / pivot[0]
@@ -109,5 +133,5 @@ fn is_clearly_possible(exact: [Row]) -> Bool {
     }
   }
 
-  true
+  none
 }

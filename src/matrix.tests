@@ -41,3 +41,11 @@ test "a covariance that's too large or too small for a float still counts" {
   expect impossible_places([[one, power_of_ten(each(200, 400))], [one]]) is some([0, 1])
   expect impossible_places([[one, power_of_ten(-400)], []]) is some([0, 1])
 }
+
+test "a quantity with no variance is passed by floats only if it has no covariance either" {
+  (nought, one, tiny) = (Rational.from_int(0), Rational.from_int(1), power_of_ten(-400))
+  expect is_clearly_possible([[one, nought, tiny], each([], [nought, nought]), [one]])
+  expect impossible_places([[one, tiny], [], [one]]) is some([0, 1])
+  expect impossible_places([[one], [nought, tiny], [one]]) is some([1, 2])
+  expect impossible_places([[one], [tiny.neg()], [one]]) is some([1])
+}
