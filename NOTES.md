@@ -21,6 +21,7 @@ None.
 15. A jointly normal group whose variances and covariances all come out as numbers is refused if they're impossible together, naming symbols of that group. A possible one is never called impossible.
 16. A formula that I got by asking for a variance never comes out as a negative number, however its values are put in.
 17. A formula that a model returns has only constants that the model declares as constants.
+18. However quickly it's worked out, every answer is exact, and so is every verdict on a group.
 
 ## Other rules
 - Uncorrelated means a covariance of 0. It settles E[X*Y], and no other moment, unless the symbols are in a jointly normal group.
@@ -28,6 +29,7 @@ None.
 - A symbol's correlation with itself is refused, even if it's 0 or 1.
 - A correlation conflicts only through its covariance, so two different ones are accepted where a variance is 0.
 - A group with any variance or covariance left unknown is checked only in pairs, even if the known part is impossible. Declaring that part as a group too has it checked.
+- The symbols that are named as impossible together needn't be the fewest that are. Those that are listed earlier and correlated with them are named too.
 - A fault in one symbol or one pair is reported before a fault of the whole group.
 - Constants have to be declared.
 - A divisor has to be a number.

@@ -49,3 +49,45 @@ test "a quantity with no variance is passed by floats only if it has no covarian
   expect impossible_places([[one], [nought, tiny], [one]]) is some([1, 2])
   expect impossible_places([[one], [tiny.neg()], [one]]) is some([1])
 }
+
+test "a witness is found for rows that are clearly impossible, and never for possible ones" (
+  weights: [[Weight; 5]; 6],
+  exponents: [Scale; 6],
+) {
+  scales = exponents.map(exponent => power_of_ten(exponent / 8))
+  expect witnessed_places(rows_of(weights, Rational.from_int(0), scales)) is none
+  for digits in [3, 9, 11, 12, 13, 14, 16, 30] {
+    shift = power_of_ten(-digits)
+    expect witnessed_places(rows_of(weights, shift, scales)) is none
+    rows = rows_of(weights, shift.neg(), scales)
+    if witnessed_places(rows) is some(places) {
+      named =
+        List.filled_by(places.size, i => places[i..].map(j => covariance_in(rows, places[i], j)))
+      expect impossible_places(named) is not none
+    } else {
+      // A mixture of nothing is left with a negative variance, which floats don't take.
+      expect digits > 3 or weights.any(mixture => mixture.all(weight => weight == 0))
+    }
+  }
+}
+
+// The second quantity has nothing to do with the others, which have correlations of about -0.5.
+fn trio_of(exponents: [Scale; 3], gap: Rational) -> List<Row> {
+  s = exponents.map(exponent => power_of_ten(exponent / 8))
+  half = power_of_ten(-1).mul(Rational.from_int(-5))
+  [
+    [s[0].mul(s[0]), Rational.from_int(0), s[0].mul(s[1]).mul(half), s[0].mul(s[2]).mul(half)],
+    [Rational.from_int(1)],
+    [s[1].mul(s[1]), s[1].mul(s[2]).mul(half.add(gap))],
+    [s[2].mul(s[2])],
+  ]
+}
+
+test "a witness is found for a trio that's only just impossible, at any scale" (
+  exponents: [Scale; 3],
+) {
+  gap = power_of_ten(-each(14, 17, 40))
+  expect witnessed_places(trio_of(exponents, gap.neg())) is some([0, 2, 3])
+  expect witnessed_places(trio_of(exponents, Rational.from_int(0))) is none
+  expect witnessed_places(trio_of(exponents, gap)) is none
+}

@@ -1,12 +1,13 @@
-// Why elimination never refuses the covariances of a real distribution.
+// Why neither elimination nor a witness refuses the covariances of a real distribution.
 
 part of matrix
 
-// A symbol, or one quantity plus a multiple of another.
-pub spec type Quantity = symbol(Text) | sum(Quantity, Number, Quantity)
+// Zero, a symbol, or one quantity plus a multiple of another.
+pub spec type Quantity = nothing | symbol(Text) | sum(Quantity, Number, Quantity)
 
 spec fn Quantity.at(self, draw: Values) -> Number {
   match self {
+    :nothing => zero()
     :symbol(name) => draw.of(name)
     :sum(first, factor, second) => first.at(draw).plus(factor.times(second.at(draw)))
   }
@@ -237,4 +238,107 @@ proof fn sum_covaries(x: Quantity, factor: Number, y: Quantity, other: Quantity,
     draw => other.at(draw),
   )
   averages.covariance_commutes(world, draw => x.at(draw), draw => other.at(draw))
+}
+
+// The weighted sum of the quantities from `first` on.
+spec fn tail(quantities: [Quantity], weights: [Rational], first: Int) -> Quantity {
+  decreases quantities.size - first
+
+  if not (0 <= first < quantities.size) { return :nothing }
+  :sum(tail(quantities, weights, first + 1), entry_in(weights, first), quantities[first])
+}
+
+// What the rows give for one quantity's covariance with such a sum of later ones.
+spec fn tail_covariance(rows: [Row], weights: [Rational], at: Int, first: Int) -> Number {
+  decreases rows.size - first
+
+  if not (0 <= at <= first < rows.size) { return zero() }
+  tail_covariance(rows, weights, at, first + 1)
+    .plus(entry_in(weights, first).times(entry_in(rows[at], first - at)))
+}
+
+// What the rows give for such a sum's variance.
+spec fn tail_variance(rows: [Row], weights: [Rational], first: Int) -> Number {
+  decreases rows.size - first
+
+  if not (0 <= first < rows.size) { return zero() }
+  weight = entry_in(weights, first)
+  tail_variance(rows, weights, first + 1)
+    .plus(weight.times(tail_covariance(rows, weights, first, first + 1)))
+    .plus(weight.times(tail_covariance(rows, weights, first, first)))
+}
+
+proof fn nothing_covaries(other: Quantity, world: World) {
+  require world.is_real()
+  claim other.covariance(Quantity.nothing, world) == zero()
+
+  averages.covariance_of_zero(world, draw => Quantity.nothing.at(draw), draw => other.at(draw))
+}
+
+proof fn tail_covaries(
+  rows: [Row],
+  weights: [Rational],
+  at: Int,
+  first: Int,
+  quantities: [Quantity],
+  world: World,
+) {
+  require world.is_real(), describe(rows, 0, quantities, world), 0 <= at <= first <= rows.size
+  require at < rows.size
+  decreases rows.size - first
+  claim quantities[at].covariance(tail(quantities, weights, first), world)
+    == tail_covariance(rows, weights, at, first)
+
+  if first == rows.size {
+    nothing_covaries(quantities[at], world)
+  } else {
+    (later, weight) = (tail(quantities, weights, first + 1), entry_in(weights, first))
+    tail_covaries(rows, weights, at, first + 1, quantities, world)
+    sum_covaries(later, weight, quantities[first], quantities[at], world)
+    sum_covaries(quantities[first], weight, later, quantities[at], world)
+  }
+}
+
+proof fn tail_varies(
+  rows: [Row],
+  weights: [Rational],
+  first: Int,
+  quantities: [Quantity],
+  world: World,
+) {
+  spec sum = tail(quantities, weights, first)
+
+  require world.is_real(), describe(rows, 0, quantities, world), 0 <= first <= rows.size
+  decreases rows.size - first
+
+  claim sum.covariance(sum, world) == tail_variance(rows, weights, first)
+
+  if first == rows.size {
+    nothing_covaries(sum, world)
+  } else {
+    (later, weight) = (tail(quantities, weights, first + 1), entry_in(weights, first))
+    tail_varies(rows, weights, first + 1, quantities, world)
+    tail_covaries(rows, weights, first, first, quantities, world)
+    tail_covaries(rows, weights, first, first + 1, quantities, world)
+    sum_covaries(later, weight, quantities[first], sum, world)
+    sum_covaries(later, weight, quantities[first], later, world)
+  }
+}
+
+proof fn sum_has_variance(rows: [Row], weights: [Rational]) {
+  claim if are_real(rows, 0) { not tail_variance(rows, weights, 0).is_negative() }
+
+  prove every world: World {
+    every quantities: List<Quantity> {
+      if world.is_real() and describe(rows, 0, quantities, world) {
+        not tail_variance(rows, weights, 0).is_negative()
+      }
+    }
+  } by {
+    if world.is_real() and describe(rows, 0, quantities, world) {
+      sum = tail(quantities, weights, 0)
+      tail_varies(rows, weights, 0, quantities, world)
+      pair_is_bounded(sum, sum, world)
+    }
+  }
 }
