@@ -87,6 +87,9 @@ fn added(terms: [Factored]) -> Polynomial {
 fn multiplied(factors: [Factored]) -> Polynomial {
   claim if succeeds {
     every point: Point { result.at(point) == product_at(factors, point) }
+  } by {
+    // This covers the early return.
+    zero_factor(factors, point)
   }
 
   polynomials = factors.map(factor => factor.expanded())

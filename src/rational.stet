@@ -209,6 +209,9 @@ internal fn Rational.square_root(self) -> Rational? {
   top = Rational.from_integer(@numerator.magnitude.sqrt().to_integer())
   bottom = Rational.from_integer(@denominator.magnitude.sqrt().to_integer())
   root = top.mul(try bottom.reciprocal())
+
+  // Neither part's root is negative.
+  prove not root.is_negative()
   if root.mul(root) == self { root } else { none }
 }
 
