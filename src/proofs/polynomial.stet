@@ -253,7 +253,6 @@ proof fn halves_add(start: Polynomial, terms: [Term], half: Int) {
     }
   } by {
     (low, high) = (terms[..half], terms[half..])
-    prove identical(low + high, terms)
     sums.sum_joins(low, high, term => term_at(term, before))
     laws.plus_regroups(start.at(after), terms_at(low, before), terms_at(high, before))
   }
@@ -272,7 +271,6 @@ proof fn quotient_multiplies(rest: Term, term: Term, shared: Monomial, point: Po
 
   monomials_multiply(shared, rest.key, term.key)
   laws.times_exchanges(one(), rest.value.value(), shared.at(point), rest.key.at(point))
-  laws.times_exchanges(one(), shared.at(point), rest.value.value(), rest.key.at(point))
 }
 
 proof fn quotient_is_replaced(
@@ -288,6 +286,8 @@ proof fn quotient_is_replaced(
 
   powers.bases_are_kept(term.key.constants, shared.constants, rest.key.constants)
   powers.bases_are_kept(term.key.constants, rest.key.constants, shared.constants)
+
+  // The same goes for the moments.
   powers.bases_are_kept(term.key.moments, shared.moments, rest.key.moments)
   powers.bases_are_kept(term.key.moments, rest.key.moments, shared.moments)
   unfold term.key.is_replaced(values, before, after)

@@ -27,8 +27,6 @@ pub proof fn bases_are_kept<Base: Owned + Ordered + Copy>(
     any y in both.factors { y.base == x.base }
   } by {
     base_is_counted(left.factors, x.base)
-    base_is_counted(right.factors, x.base)
-    base_is_counted(both.factors, x.base)
   }
 }
 

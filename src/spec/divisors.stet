@@ -130,7 +130,6 @@ pub proof fn bottoms_multiply(top: Int, b: Int, d: Int) {
   claim is_lowest(top, b * d)
 
   (m, n) = (signed_multipliers(top, b), signed_multipliers(top, d))
-  multiply_both_sides(n.first * top + n.second * d, 1, m.second * b)
   lowest_by_signed_multipliers(top, b * d, m.first + m.second * b * n.first, m.second * n.second)
 }
 
@@ -139,9 +138,10 @@ pub proof fn product_is_lowest(a: Int, b: Int, c: Int, d: Int) {
   claim is_lowest(a * c, b * d)
 
   bottoms_multiply(a, b, d)
+
+  // Nor does c share anything with the whole denominator.
   bottoms_multiply(c, b, d)
   (m, n) = (signed_multipliers(a, b * d), signed_multipliers(c, b * d))
-  multiply_both_sides(n.first * c + n.second * (b * d), 1, m.first * a)
   lowest_by_signed_multipliers(a * c, b * d, m.first * n.first, m.second + m.first * a * n.second)
 }
 
@@ -150,8 +150,6 @@ pub proof fn sum_is_lowest(a: Int, p: Int, c: Int, q: Int, shared: Int) {
   require p > 0, is_lowest(a, p * shared), is_lowest(c, q * shared), is_lowest(p, q)
   claim is_lowest(a * q + c * p, p * q)
 
-  found = signed_multipliers(p, q)
-  lowest_by_signed_multipliers(q, p, found.second, found.first)
   divisors_are_lowest(a, 1, p, shared)
   divisors_are_lowest(c, 1, q, shared)
   multiple_adds(a, q, c, p)
@@ -164,7 +162,6 @@ proof fn multiple_adds(a: Int, q: Int, c: Int, p: Int) {
   claim is_lowest(a * q + c * p, p)
 
   (m, n) = (signed_multipliers(a, p), signed_multipliers(q, p))
-  multiply_both_sides(n.first * q + n.second * p, 1, m.first * a)
   x = m.first * n.first
   lowest_by_signed_multipliers(a * q + c * p, p, x, m.second + m.first * a * n.second - x * c)
 }
