@@ -29,7 +29,7 @@ None.
 - A symbol's correlation with itself is refused, even if it's 0 or 1.
 - A correlation conflicts only through its covariance, so two different ones are accepted where a variance is 0.
 - A group with any variance or covariance left unknown is checked only in pairs, even if the known part is impossible. Declaring that part as a group too has it checked.
-- The symbols that are named as impossible together needn't be the fewest that are. Those that are listed earlier and correlated with them are named too.
+- The symbols that are named as impossible together needn't be the fewest that are. Others that are correlated with them may be named too.
 - A fault in one symbol or one pair is reported before a fault of the whole group.
 - Constants have to be declared.
 - A divisor has to be a number.
