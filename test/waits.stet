@@ -119,9 +119,9 @@ fn check_routes(edit rng: Rng, x: Text, y: Text) {
     model.evaluate(formula, [(x, "{first}*a"), (y, second), ("a", "1")])
   })
 
-  scaled = model.mean("((1 - {first}*a)^2 + {second})^{power}")
-  check("{x} as a multiple of a constant", limit, scaled, () => {
-    model.substitute(formula, [(x, "{first}*a"), (y, second)])
+  check("{x} as a multiple of a constant", limit, expected, () => {
+    scaled = model.substitute(formula, [(x, "{first}*a/3"), (y, second)])
+    model.substitute(scaled, [("a", "3")])
   })
 }
 

@@ -1,6 +1,5 @@
 // A model takes a formula from another only if it agrees on which symbols are constants.
 
-import arrays
 import moments { Declaration, Formula, Model }
 import ./world { Symbol, names }
 
@@ -33,7 +32,7 @@ test "a formula is finished by a model that has its constant" {
 type Role = constant | random | undeclared
 
 // A random symbol may have a mean of 0, which makes the constants beside it drop out.
-fn model_of(roles: [Role; 4], is_centered: [Bool; 4]) -> Model {
+fn model_of(roles: [Role], is_centered: [Bool; 4]) -> Model {
   var declarations = List<Declaration>()
   for at, name in names {
     if roles[at] == :constant { declarations.push(:constants([name])) }
@@ -45,7 +44,7 @@ fn model_of(roles: [Role; 4], is_centered: [Bool; 4]) -> Model {
   Model(declarations)
 }
 
-fn role_of(name: Text, roles: [Role; 4]) -> Role {
+fn role_of(name: Text, roles: [Role]) -> Role {
   roles[names.find(name) else panic("a formula has only these names")]
 }
 
@@ -58,9 +57,8 @@ data Drawn {
 }
 
 fn Drawn.check(self) {
-  before = arrays.map(@was_random, is_random => if is_random { Role.random } else { :constant })
-  var roles = copy before
-  for at, change in @changes { roles[at] = change else before[at] }
+  before = @was_random.map(is_random => if is_random { Role.random } else { :constant })
+  roles = List.filled_by(4, at => @changes[at] else before[at])
   p = @picks.map(pick => names[pick])
   formula = model_of(before, [false; 4]).mean("{p[0]}*{p[1]} + {p[2]}")
   model = model_of(roles, @is_centered)
