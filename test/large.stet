@@ -1,19 +1,8 @@
 // Runs large questions through the built package, and checks each answer against a closed form.
 
 import moments { Declaration, Model }
-
-data WrongAnswer { question: Text, answer: Text }
-
-fn check(question: Str, expected: Str, work: fn() -> Text fails moments.Problem) {
-  start = Clock.monotonic()
-  answer = work()
-  if answer != expected { fail WrongAnswer { question, answer } }
-  Console.print("{question}: {Clock.monotonic() - start}")
-}
-
-fn numbered(count: Size) -> List<Text> { List.filled_by(count, index => "X{index}") }
-
-fn growth(names: [Text]) -> Text { names.map(name => "(1 + {name})").join("*") }
+import ./checks { check }
+import ./models { group_variance, growth, numbered }
 
 // Each symbol has the same mean and the same variance.
 fn alike(names: [Text], mean: Str = "m", variance: Str = "v") -> List<Declaration> {
@@ -92,19 +81,8 @@ fn check_distributions() {
   })
 }
 
-// Each symbol is normal (0, 1). The model's variance of their sum is returned, or else "refused".
-fn group_variance(count: Size, correlation: fn(Int, Int) -> Text) -> Text {
-  names = numbered(count)
-  var declarations: List<Declaration> = [:random(names), :jointly_normal(names)]
-  for j, name in names {
-    declarations.push(:normal(name, "0", "1"))
-    for i in 0..j {
-      declarations.push(:correlation(names[i], name, correlation(i, j)))
-    }
-  }
-
-  model = Model(declarations) catch :impossible_together(_) { return "refused" }
-  "{model.variance(names.join(" + "))}"
+fn variance_or_refused(count: Size, correlation: fn(Int, Int) -> Text) -> Text {
+  group_variance(count, (i, j) => correlation(i, j)) catch :impossible_together(_) { "refused" }
 }
 
 // Like an estimate from data, this is small, irregular and has 17 digits.
@@ -113,16 +91,16 @@ fn noise(i: Int, j: Int) -> Text { "{(i * 7919 + j * 104_729).pow(2) % 9_999_991
 fn check_groups() {
   for (value, expected) in [("0.5", "1275"), ("-0.02", "1"), ("-1/49", "0"), ("-0.03", "refused")] {
     check("group of 50 with correlations of {value}", expected, () => {
-      group_variance(50, (_, _) => value)
+      variance_or_refused(50, (_, _) => value)
     })
   }
 
   check("group of 50 whose last three are impossible", "refused", () => {
-    group_variance(50, (i, j) => if i >= 47 { "-0.6" } else { noise(i, j) })
+    variance_or_refused(50, (i, j) => if i >= 47 { "-0.6" } else { noise(i, j) })
   })
 
   check("group of 300 with irregular correlations", "true", () => {
-    "{group_variance(300, noise) != "refused"}"
+    "{variance_or_refused(300, noise) != "refused"}"
   })
 }
 

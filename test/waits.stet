@@ -1,29 +1,10 @@
 // Times the built package on questions whose fractions could grow very long, and checks each
 // answer.
 
-import moments { Declaration, Model, Problem }
+import moments { Declaration, Model }
 import random { Rng }
-
-data WrongAnswer { question: Text }
-
-data TooSlow { question: Text, took: Duration, limit: Duration }
-
-fn timed<T>(question: Str, limit: Duration, work: fn() -> T fails Problem) -> T {
-  start = Clock.monotonic()
-  answer = work()
-  took = Clock.monotonic() - start
-  Console.print("{question}: {took}")
-  if took > limit { fail TooSlow { question, took, limit } }
-  answer
-}
-
-fn check<T: Equal>(question: Str, limit: Duration, expected: T, work: fn() -> T fails Problem) {
-  if timed(question, limit, () => work()) != expected { fail WrongAnswer { question } }
-}
-
-fn numbered(count: Size) -> List<Text> { List.filled_by(count, index => "X{index}") }
-
-fn growth(names: [Text]) -> Text { names.map(name => "(1 + {name})").join("*") }
+import ./checks { WrongAnswer, check_within, timed }
+import ./models { growth, normal_group, numbered }
 
 // The symbols are mutually independent, and each is normal.
 fn returns(names: [Text], mean: Str, variance: Str) -> Model {
@@ -44,7 +25,12 @@ fn check_daily_returns(count: Size, mean: Str, variance: Str) {
   names = numbered(count)
   model = returns(names, mean, variance)
   expected = model.mean(growth_variance(count, mean, variance))
-  check("variance of {count} daily returns", 5s, expected, () => model.variance(growth(names)))
+  check_within(
+    "variance of {count} daily returns",
+    5s,
+    expected,
+    () => model.variance(growth(names)),
+  )
 }
 
 // A small number, written as a float prints.
@@ -69,7 +55,7 @@ fn check_chain(edit rng: Rng, operator: Str, link: fn(Text, Text) -> Text) {
   bracketed = links.chunks(100).map(part => "({part.join(operator)})").join(operator)
   expected = (model.mean(bracketed), model.variance(bracketed))
   flat = links.join(operator)
-  check("{link("X", "c")} {operator} … with {names.size} symbols", 5s, expected, () => {
+  check_within("{link("X", "c")} {operator} … with {names.size} symbols", 5s, expected, () => {
     (model.mean(flat), model.variance(flat))
   })
 }
@@ -84,13 +70,13 @@ fn check_monthly_returns() {
   spread = model.variance(growth(names))
   limit = Clock.monotonic() - start
   expected = model.mean(growth_variance(names.size, monthly[0].1, monthly[1].1))
-  check(
+  check_within(
     "evaluating 240 monthly returns",
     limit,
     expected.to_number(),
     () => model.evaluate(spread, monthly),
   )
-  check(
+  check_within(
     "substituting in 240 monthly returns",
     limit,
     expected,
@@ -110,33 +96,24 @@ fn check_routes(edit rng: Rng, x: Text, y: Text) {
 
   values: List<(Text, Text)> = [(x, first), (y, second)]
   for order in [values, values.reversed()] {
-    check("{order[0].0} and then {order[1].0}", limit, expected, () => {
+    check_within("{order[0].0} and then {order[1].0}", limit, expected, () => {
       model.substitute(model.substitute(formula, order[..1]), order[1..])
     })
   }
 
-  check("{x} through a constant", limit, expected.to_number(), () => {
+  check_within("{x} through a constant", limit, expected.to_number(), () => {
     model.evaluate(formula, [(x, "{first}*a"), (y, second), ("a", "1")])
   })
 
-  check("{x} as a multiple of a constant", limit, expected, () => {
+  check_within("{x} as a multiple of a constant", limit, expected, () => {
     scaled = model.substitute(formula, [(x, "{first}*a/3"), (y, second)])
     model.substitute(scaled, [("a", "3")])
   })
 }
 
-// Each symbol is normal with a mean of 0. Its variance is 0 if it's `fixed`, and otherwise 1.
-// Returns the symbols that are impossible together, which are none if the group is accepted.
+// Returns the symbols that a `normal_group` is refused for. The list is empty if it's accepted.
 fn faults(count: Size, fixed: [Int], correlation: fn(Int, Int) -> Text) -> List<Text> {
-  names = numbered(count)
-  var declarations: List<Declaration> = [:random(names), :jointly_normal(names)]
-  for j, name in names {
-    declarations.push(:normal(name, "0", if fixed.has(j) { "0" } else { "1" }))
-    for i in 0..j {
-      declarations.push(:correlation(names[i], name, correlation(i, j)))
-    }
-  }
-
+  declarations = normal_group(count, fixed, (i, j) => correlation(i, j))
   _ = Model(declarations) catch :impossible_together(named) { return named }
   []
 }
@@ -147,12 +124,12 @@ fn decay(i: Int, j: Int) -> Text { "{(F64(i - j) / 10.0).exp()}" }
 
 fn check_group(count: Size, limit: Duration, correlation: fn(Int, Int) -> Text) {
   for fixed in [0, count - 1] {
-    check("group of {count} in which X{fixed} has no spread", limit, true, () => {
+    check_within("group of {count} in which X{fixed} has no spread", limit, true, () => {
       faults(count, [fixed], (i, j) => correlation(i, j)).is_empty()
     })
   }
 
-  check("group of {count} whose last three are impossible", limit, false, () => {
+  check_within("group of {count} whose last three are impossible", limit, false, () => {
     faults(count, [], (i, j) => if i >= count - 3 { "-0.6" } else { correlation(i, j) }).is_empty()
   })
 }
@@ -174,7 +151,7 @@ fn check_drawn_group(edit rng: Rng, flaw: Flaw) {
   reach = 5.0 + 10.0 * rng.float()
   drawn = rng.sample(List.filled_by(count, at => Int(at)), flaw.size + 1 + rng.below(3))
   (flawed, fixed) = (drawn[..flaw.size].sorted(), drawn[flaw.size..])
-  check("group of {count} with no spread at {fixed}", 5s, true, () => {
+  check_within("group of {count} with no spread at {fixed}", 5s, true, () => {
     faults(count, fixed, (i, j) => "{(F64(i - j) / reach).exp()}").is_empty()
   })
 

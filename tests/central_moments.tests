@@ -1,5 +1,5 @@
 import moments { Declaration }
-import ./helpers { covariance, mean, model_with, needs, refusal, variance }
+import ./helpers { covariance, mean, model_with, needs, refusal, variance, x_from_y }
 
 const x_and_y: Declaration = :uncorrelated(["X", "Y"])
 
@@ -33,7 +33,6 @@ test "being uncorrelated settles one moment, and splits no product" {
 }
 
 test "independent symbols are uncorrelated, and can't have another covariance" {
-  x_from_y: Declaration = :independent([["X"], ["Y"]])
   expect refusal([x_and_y, x_from_y]) == "accepted"
   expect refusal([:covariance("X", "Y", "c"), x_from_y])
     == "Cov[X, Y] is declared to be c, but the other declarations make it 0"

@@ -1,7 +1,10 @@
 // A correlation counts as a declared covariance, of itself times the two standard deviations.
 
 import moments { Declaration, Model }
-import ./helpers { covariance, mean, model_with, needs, refusal, standard, variance }
+import ../test/models { group_variance }
+import ./helpers {
+  correlations, covariance, mean, model_with, needs, refusal, standard, trio, variance,
+}
 import ./world { Small }
 
 // Tries every order.
@@ -226,22 +229,18 @@ test "a correlation is between random symbols, and uses only numbers and constan
   expect model_with(correlated("1", "1", each("Z", "Var[X]"))) fails :not_constant(_)
 }
 
-const trio: List<Declaration> = [:jointly_normal(["X", "Y", "Z"])]
-
-fn three(xy: Str, xz: Str, yz: Str) -> List<Declaration> {
-  standard([:correlation("X", "Y", xy), :correlation("X", "Z", xz), :correlation("Y", "Z", yz)])
-}
-
 test "a group's correlations have to be possible together" {
-  expect model_with(three("0.9", "0.9", "-0.9") + trio) fails :impossible_together(["X", "Y", "Z"])
-  expect refusal(three("0.9", "0.9", "-0.9")) == "accepted"
-  expect variance("X + Y + Z", three("-0.5", "-0.5", "-0.5") + trio) == "0"
-  expect mean("X^2*Y^2*Z^2", three("1", "1", "1") + trio) == "15"
+  expect model_with(
+    standard(correlations("0.9", "0.9", "-0.9")) + [trio]
+  ) fails :impossible_together(["X", "Y", "Z"])
+  expect refusal(standard(correlations("0.9", "0.9", "-0.9"))) == "accepted"
+  expect variance("X + Y + Z", standard(correlations("-0.5", "-0.5", "-0.5")) + [trio]) == "0"
+  expect mean("X^2*Y^2*Z^2", standard(correlations("1", "1", "1")) + [trio]) == "15"
 }
 
 test "a group's last moment has to fit its correlations" {
   model =
-    model_with(standard([:correlation("X", "Y", "0.9"), :correlation("X", "Z", "0.9")]) + trio)
+    model_with(standard([:correlation("X", "Y", "0.9"), :correlation("X", "Z", "0.9")]) + [trio])
   spread = model.variance("X + Y + Z")
   expect "{spread}" == "33/5 + 2*E[Y*Z]"
   expect "{model.evaluate(spread, [("E[Y*Z]", "0.62")])}" == "196/25"
@@ -260,7 +259,7 @@ type Extra = nothing | group | independence | joint_moment | higher_moment | cen
 fn extra_declarations(extra: Extra) -> List<Declaration> {
   match extra {
     :nothing => []
-    :group => trio
+    :group => [trio]
     :independence => [:independent([["X", "Y"], ["Z"]])]
     :joint_moment => [:mean("X*Y", "0")]
     :higher_moment => [:mean("X^2*Y^2", "1")]
@@ -298,19 +297,8 @@ test "in any order, a correlation does all that the covariance worked out by han
   expect outcome(declared) == outcome(by_hand)
 }
 
-fn variance_of_fifty(correlation: Str) -> Text {
-  names = List.filled_by(50, index => "X{index}")
-  var declarations: List<Declaration> = [:random(names), :jointly_normal(names)]
-  for at, name in names {
-    declarations.push(:normal(name, "0", "1"))
-    for earlier in names[..at] { declarations.push(:correlation(earlier, name, correlation)) }
-  }
-
-  "{Model(declarations).variance(names.join(" + "))}"
-}
-
 test "fifty symbols can't all be very opposed" {
-  expect variance_of_fifty("0.5") == "1275"
-  expect variance_of_fifty("-0.02") == "1"
-  expect variance_of_fifty("-0.03") fails :impossible_together(_)
+  expect group_variance(50, (_, _) => "0.5") == "1275"
+  expect group_variance(50, (_, _) => "-0.02") == "1"
+  expect group_variance(50, (_, _) => "-0.03") fails :impossible_together(_)
 }

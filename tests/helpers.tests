@@ -1,4 +1,4 @@
-import moments { Declaration, Formula, Model }
+import moments { Declaration, Formula, Model, Problem }
 
 // A model with the constants a, b and c and the random symbols X, Y and Z.
 pub fn model_with(declarations: [Declaration]) -> Model {
@@ -10,6 +10,13 @@ pub fn model_with(declarations: [Declaration]) -> Model {
 pub fn standard(more: [Declaration]) -> List<Declaration> {
   normals: List<Declaration> = ["X", "Y", "Z"].map(name => Declaration.normal(name, "0", "1"))
   normals + more
+}
+
+pub const x_from_y: Declaration = :independent([["X"], ["Y"]])
+pub const trio: Declaration = :jointly_normal(["X", "Y", "Z"])
+
+pub fn correlations(xy: Str, xz: Str, yz: Str) -> List<Declaration> {
+  [:correlation("X", "Y", xy), :correlation("X", "Z", xz), :correlation("Y", "Z", yz)]
 }
 
 pub fn mean(text: Str, declarations: [Declaration] = []) -> Text {
@@ -28,6 +35,12 @@ pub fn covariance(left: Str, right: Str, declarations: [Declaration] = []) -> Te
 pub fn refusal(declarations: [Declaration]) -> Text {
   _ = model_with(declarations) catch problem { return "{problem}" }
   "accepted"
+}
+
+// Expects `substitute` and `evaluate` both to refuse some values.
+pub fn expect_refused(model: Model, formula: Formula, values: [(Text, Text)], expected: Problem) {
+  expect model.substitute(formula, values) fails problem and problem == expected
+  expect model.evaluate(formula, values) fails problem and problem == expected
 }
 
 pub fn needs(formula: Formula) -> Text { formula.needs().map(moment => "{moment}").join(", ") }

@@ -1,7 +1,5 @@
 import moments { Declaration }
-import ./helpers { covariance, mean, variance }
-
-const x_from_y: Declaration = :independent([["X"], ["Y"]])
+import ./helpers { covariance, mean, variance, x_from_y }
 
 test "a product is split across groups, and never inside one" {
   expect mean("X^2*Y*Z", [:independent([["X"], ["Y"], ["Z"]])]) == "E[X^2]*E[Y]*E[Z]"

@@ -1,11 +1,10 @@
 // A jointly normal group's moments follow from its means, variances and covariances.
 
 import moments { Declaration, Model }
-import ./helpers { mean, model_with, needs, refusal, standard }
+import ./helpers { mean, model_with, needs, refusal, standard, trio }
 import ./world { Small, names, product_text }
 
 const pair: Declaration = :jointly_normal(["X", "Y"])
-const trio: Declaration = :jointly_normal(["X", "Y", "Z"])
 
 test "an unknown covariance stays visible, and is all that's needed" {
   model = model_with(standard([pair]))

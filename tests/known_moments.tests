@@ -1,7 +1,5 @@
 import moments { Declaration, Model }
-import ./helpers { mean, model_with, needs, refusal, variance }
-
-const x_from_y: Declaration = :independent([["X"], ["Y"]])
+import ./helpers { mean, model_with, needs, refusal, variance, x_from_y }
 
 test "known moments are substituted, however they're written" {
   expect variance("3*X", [:mean("X", "a"), :mean("X*X", "a^2 + b")]) == "9*b"

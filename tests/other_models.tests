@@ -1,6 +1,7 @@
 // A model takes a formula from another only if it agrees on which symbols are constants.
 
-import moments { Declaration, Formula, Model }
+import moments { Declaration, Formula, Model, Problem }
+import ./helpers { expect_refused }
 import ./world { Symbol, names }
 
 fn spread() -> Formula { Model([:constants(["T"]), :random(["X"])]).variance("T*X") }
@@ -8,21 +9,18 @@ fn spread() -> Formula { Model([:constants(["T"]), :random(["X"])]).variance("T*
 const with_x: List<Declaration> = [:random(["X"]), :normal("X", "1", "1")]
 const ten: List<(Text, Text)> = [("T", "10")]
 
-fn expect_refused(model: Model, formula: Formula, values: [(Text, Text)], sentence: Str) {
-  expect model.substitute(formula, values) fails problem and "{problem}" == sentence
-  expect model.evaluate(formula, values) fails problem and "{problem}" == sentence
-}
-
 test "a formula is refused if its constant is random in this model" {
   model = Model(with_x + [:random(["T"]), :normal("T", "10", "4"), :independent([["T"], ["X"]])])
-  values = each([], ten)
-  expect_refused(model, spread(), values, "T is random, where a constant is needed")
+  problem = Problem.random_as_constant("T")
+  expect_refused(model, spread(), each([], ten), problem)
+  expect "{problem}" == "T is random, where a constant is needed"
 }
 
 test "a formula is refused if this model doesn't declare its constant" {
   model = Model(each(with_x, []))
-  values = each([], ten)
-  expect_refused(model, spread(), values, "T isn't declared as random or as a constant")
+  problem = Problem.undeclared("T")
+  expect_refused(model, spread(), each([], ten), problem)
+  expect "{problem}" == "T isn't declared as random or as a constant"
 }
 
 test "a formula is finished by a model that has its constant" {

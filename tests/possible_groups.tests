@@ -1,10 +1,9 @@
 // A jointly normal group is refused just when its numbers are impossible together.
 
 import moments { Declaration, Model, Problem }
-import ./helpers { mean, model_with, refusal, standard }
+import ./helpers { mean, model_with, refusal, standard, trio }
 import ./world { Small, names }
 
-const trio: Declaration = :jointly_normal(["X", "Y", "Z"])
 const impossible = "the variances and covariances of X, Y, Z are impossible together"
 
 fn covariances(xy: Str, xz: Str, yz: Str) -> List<Declaration> {
