@@ -57,20 +57,3 @@ test "these facts are about random symbols" {
   expect model_with([:uncorrelated(["W"])]) fails :undeclared("W")
   expect model_with([:uncorrelated(["X", "Y", "X"])]) fails :repeated("X")
 }
-
-test "a variance that comes out as a negative number is refused" {
-  expect model_with([:variance("X", "-1")]) fails :negative_variance("X")
-  expect model_with([:mean("X^2", "1"), :mean("X", "2")]) fails :negative_variance("X")
-  expect variance("X", [:mean("X^2", "4"), :mean("X", "2")]) == "0"
-
-  // Each two of these could be so opposed, but not all three.
-  opposed: List<Declaration> = [
-    :variance("X", "1"),
-    :variance("Y", "1"),
-    :variance("Z", "1"),
-    :covariance("X", "Y", "-0.9"),
-    :covariance("X", "Z", "-0.9"),
-    :covariance("Y", "Z", "-0.9"),
-  ]
-  expect variance("X + Y + Z", opposed) fails :negative_variance("X + Y + Z")
-}

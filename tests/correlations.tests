@@ -1,10 +1,7 @@
 // A correlation counts as a declared covariance, of itself times the two standard deviations.
 
 import moments { Declaration, Model }
-import ../test/models { group_variance }
-import ./helpers {
-  correlations, covariance, mean, model_with, needs, refusal, standard, trio, variance,
-}
+import ./helpers { covariance, mean, model_with, needs, refusal, standard, trio, variance }
 import ./world { Small }
 
 // Tries every order.
@@ -229,25 +226,6 @@ test "a correlation is between random symbols, and uses only numbers and constan
   expect model_with(correlated("1", "1", each("Z", "Var[X]"))) fails :not_constant(_)
 }
 
-test "a group's correlations have to be possible together" {
-  expect model_with(
-    standard(correlations("0.9", "0.9", "-0.9")) + [trio]
-  ) fails :impossible_together(["X", "Y", "Z"])
-  expect refusal(standard(correlations("0.9", "0.9", "-0.9"))) == "accepted"
-  expect variance("X + Y + Z", standard(correlations("-0.5", "-0.5", "-0.5")) + [trio]) == "0"
-  expect mean("X^2*Y^2*Z^2", standard(correlations("1", "1", "1")) + [trio]) == "15"
-}
-
-test "a group's last moment has to fit its correlations" {
-  model =
-    model_with(standard([:correlation("X", "Y", "0.9"), :correlation("X", "Z", "0.9")]) + [trio])
-  spread = model.variance("X + Y + Z")
-  expect "{spread}" == "33/5 + 2*E[Y*Z]"
-  expect "{model.evaluate(spread, [("E[Y*Z]", "0.62")])}" == "196/25"
-  expect model.substitute(spread, [("E[Y*Z]", "0.6")]) fails :impossible_together(["X", "Y", "Z"])
-  expect model.evaluate(spread, [("E[Y*Z]", "0.6")]) fails :impossible_together(["X", "Y", "Z"])
-}
-
 // Returns the formula for a sum of many moments, or none if the declarations are refused.
 fn outcome(declarations: [Declaration]) -> Text? {
   model = model_with(declarations) catch _ { return none }
@@ -295,10 +273,4 @@ test "in any order, a correlation does all that the covariance worked out by han
   }
 
   expect outcome(declared) == outcome(by_hand)
-}
-
-test "fifty symbols can't all be very opposed" {
-  expect group_variance(50, (_, _) => "0.5") == "1275"
-  expect group_variance(50, (_, _) => "-0.02") == "1"
-  expect group_variance(50, (_, _) => "-0.03") fails :impossible_together(_)
 }

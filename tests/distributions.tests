@@ -227,11 +227,6 @@ test "a settled moment takes a value only if it's just one constant" {
   expect "{model.substitute(model.mean("Y^3"), [("E[Y]", "2")])}" == "6*b + 8"
 }
 
-test "settled moments are put into a formula from another model" {
-  spread = model_with([]).variance("X^3 + Y")
-  expect needs(model_with([standard]).substitute(spread, [])) == "E[X^3*Y], E[Y], E[Y^2]"
-}
-
 test "settled variances limit a covariance" {
   normals: List<Declaration> = [standard, :normal("Y", "1", "4")]
   expect variance("2*X - Y", normals + [Declaration.covariance("X", "Y", "2")]) == "0"

@@ -1,105 +1,129 @@
-// Draws products of independent factors, with numbers and constants around and among them.
+// Long products of independent factors are averaged without multiplying them out. These are
+// examples, and long_products_drawn.tests has the generated cases.
 
 import moments { Declaration, Model }
-import ./world { Small, Topic, World, names }
+import ./helpers { mean }
 
-// What's done to the formula so far, before it gets its next factor.
-type Wrapping = nothing | brackets | scale(Small) | by_constant | divide | negate | shift(Small)
+const returns: List<Text> = List.filled_by(30, index => "R{index + 1}")
 
-// A factor, in which R and S share a group, and T has one of its own.
-type Shape = growth | loss | same_group | two_groups | two_factors
+// (1+R1)*(1+R2)*…*(1+R30)
+const growth: Text = returns.map(name => "(1+{name})").join("*")
 
-data Step { wrapping: Wrapping, shape: Shape, is_on_left: Bool }
+// The returns and Z are mutually independent, and `facts` says what's known of each return.
+fn model_of(facts: fn(Text) -> List<Declaration>, more: [Declaration] = []) -> Model {
+  names = returns + ["Z"]
+  symbols: List<Declaration> = [
+    :constants(["a", "m", "v"]),
+    :random(names),
+    :independent(names.map(name => List.filled(1, name))),
+  ]
 
-// A formula, with the averages of it and of its square, as texts that have no random symbol.
-data Quantity { text: Text, mean: Text, mean_square: Text }
-
-// Each symbol has a mean of 1 and a variance of 2, and Cov[R, S] is 1.
-fn Shape.quantity(self, n: Int) -> Quantity {
-  match self {
-    :growth => Quantity { text: "(1 + R{n})", mean: "2", mean_square: "6" }
-    :loss => Quantity { text: "(1 - a*R{n})", mean: "1 - a", mean_square: "1 - 2*a + 3*a^2" }
-    :same_group => Quantity { text: "(R{n} + S{n})", mean: "2", mean_square: "10" }
-    :two_groups => Quantity { text: "(1 + R{n}*T{n})", mean: "2", mean_square: "12" }
-    :two_factors => Quantity { text: "((2 - S{n})*(2 + T{n}))", mean: "3", mean_square: "33" }
-  }
+  Model(symbols + returns.flat_map(name => facts(name)) + more)
 }
 
-fn Quantity.scaled(self, text: Str, scale: Str) -> Quantity {
-  Quantity { text, mean: "({scale})*({@mean})", mean_square: "({scale})^2*({@mean_square})" }
+fn alike(mean_value: Str, variance_value: Str) -> Model {
+  model_of(name => [:mean(name, mean_value), :variance(name, variance_value)])
 }
 
-fn Quantity.wrapped(self, wrapping: Wrapping) -> Quantity {
-  match wrapping {
-    :nothing => self
-    :brackets => Quantity { ..self, text: "({@text})" }
-    :scale(number) => @scaled("{number}*({@text})", "{number}")
-    :by_constant => @scaled("{@text}*(a + 1)", "a + 1")
-    :divide => @scaled("{@text}/1e2", "0.01")
-    :negate => @scaled("-({@text})", "-1")
-    :shift(number) => Quantity {
-      text: "(a + {@text} - {number})",
-      mean: "{@mean} + a - {number}",
-      mean_square: "{@mean_square} + 2*({@mean})*(a - {number}) + (a - {number})^2",
-    }
-  }
+test "thirty returns stay quick when distributions supply their moments" {
+  expect model_of(name => [:normal(name, "m", "v")]).variance(growth)
+    == alike("m", "v").variance(growth)
+  expect model_of(name => [:uniform(name, "m - a", "m + a")]).variance(growth)
+    == alike("m", "a^2/3").variance(growth)
+
+  squares = returns.map(name => "(1 + {name}^2)").join("*")
+  model = model_of(name => [:normal(name, "0", "1")])
+  expect model.variance(squares) == model.mean("6^30 - 4^30")
 }
 
-fn model_of(count: Size) -> Model {
-  var declarations: List<Declaration> = [:constants(["a"])], groups = List<List<Text>>()
-  for n in 0..count {
-    symbols: List<Text> = ["R{n}", "S{n}", "T{n}"]
-    declarations.append([:random(symbols), :covariance("R{n}", "S{n}", "1")])
-    for name in symbols {
-      declarations.append([:mean(name, "1"), :variance(name, "2")])
-    }
-
-    groups.append([symbols[..2], symbols[2..]])
-  }
-
-  Model(declarations + [Declaration.independent(groups)])
+test "thirty returns compound to one fraction" {
+  model = alike("0.05", "0.01")
+  spread = "(89/80)^30 - (441/400)^30"
+  expect model.mean(growth) == model.mean("(21/20)^30")
+  expect model.variance(growth) == model.mean(spread)
+  expect model.variance("1000*{growth} - 1000") == model.mean("1e6 * ({spread})")
 }
 
-// Multiplying these out would take 2^30 terms or more, so the test would run out of time.
-test "thirty factors of any shape are quick, and right" (steps: [Step; 30]) {
-  model = model_of(steps.size)
-  var total = Quantity { text: "1", mean: "1", mean_square: "1" }
-  for n, step in steps {
-    (before, factor) = (total.wrapped(step.wrapping), step.shape.quantity(n))
-    total = Quantity {
-      text: if step.is_on_left {
-        "{factor.text}*{before.text}"
-      } else {
-        "{before.text}*{factor.text}"
-      },
-      mean: "{model.mean("({before.mean})*({factor.mean})")}",
-      mean_square: "{model.mean("({before.mean_square})*({factor.mean_square})")}",
-    }
-  }
-
-  expect model.mean(total.text) == model.mean(total.mean)
-  expect model.variance(total.text) == model.mean("{total.mean_square} - ({total.mean})^2")
+test "thirty returns compound to a formula in their constants" {
+  model = alike("m", "v")
+  spread = model.variance(growth)
+  expect spread == model.mean("(v + (1+m)^2)^30 - (1+m)^60") and spread.needs().is_empty()
 }
 
-type Pick = Int where 0 <= it < 6
+test "a product of sums is split only across the groups that were declared" {
+  standard = ["X", "Y", "Z"].flat_map(name => [Declaration.mean(name, "0"), :variance(name, "1")])
+  grouped = standard + [Declaration.independent([["X", "Y"], ["Z"]])]
+  expect mean("(1+X)*(1+Y)*(1+Z)", grouped) == "1 + E[X*Y]"
+  expect mean("(1+X)*(1+Z)*(1+X)", grouped) == "2"
 
-// A model that knows no independence has to multiply everything out. What it returns is then given
-// all that the other model knows, one moment at a time.
-test "a product has the very formula that multiplying it out gives" (
-  world: World,
-  topics: [Topic; 8],
-  picks: [Pick; 4],
-  shift: Small,
-) {
-  model = world.model(topics)
-  bare = Model([:random(names), :constants(["a"])])
-  p = picks.map(pick => (names + ["a", "0"])[pick])
-  for text in [
-    "({shift} + {p[0]})*(1 - {p[1]})*({p[2]} + {p[3]})",
-    "a*((1 + {p[0]})*(a + {p[1]}) + {shift})*({p[2]} - 1) - {p[3]}",
-    "(1 + {p[0]}*{p[1]})*{p[2]}*({shift} + {p[3]})/3 + a",
-  ] {
-    expect model.mean(text) == model.substitute(bare.mean(text), [])
-    expect model.variance(text) == model.substitute(bare.variance(text), [])
-  }
+  pairs: List<Declaration> = [
+    :independent([["X"], ["Y"]]),
+    :independent([["X"], ["Z"]]),
+    :independent([["Y"], ["Z"]]),
+  ]
+  expect mean("(1+X)*(1+Y)*(1+Z)", standard + pairs) == "1 + E[X*Y*Z]"
+}
+
+test "a product is quick inside a larger formula" {
+  model = alike("0.05", "0.01")
+  expect model.mean("Var[{growth}]/E[{growth}]^2") == model.mean("(445/441)^30 - 1")
+  expect model.variance("{growth} - E[{growth}] + Z") == model.mean("Var[{growth}] + Var[Z]")
+}
+
+// With nothing known of the returns, the mean of the growth alone has 2^30 terms.
+test "a factor that makes the answer 0 saves working out the others" {
+  model = model_of(_ => [], [:mean("Z", "2")])
+  factor = each("(Z - 2)", "0", "(a - a)")
+  text = each("{growth}*{factor}", "{factor}*({growth})", "({growth} - 1)*{factor}")
+  expect "{model.mean(text)}" == "0"
+  expect "{model.variance("0*({text}) + a")}" == "0"
+}
+
+test "so does a factor that only comes to 0 when it's multiplied out" {
+  expect "{model_of(_ => []).mean("{growth}*((1 + a)*(1 - a) + a^2 - 1)")}" == "0"
+}
+
+test "the variance is quick where the mean would be huge" {
+  fixed = model_of(name => [:variance(name, "0")])
+  expect "{fixed.variance(growth)}" == "0"
+
+  // Here the square of each factor has an average of 2, whatever its own is.
+  model = Model(
+    [Declaration.independent([["Z"]] + returns.map(name => [name, "S{name}"]))]
+      + [Declaration.random(["Z"]), :mean("Z", "0"), :variance("Z", "1")]
+      + returns.flat_map(name => [
+        Declaration.random([name, "S{name}"]),
+        :mean("{name}^2", "1"),
+        :mean("S{name}^2", "1"),
+        :mean("{name}*S{name}", "0"),
+      ])
+  )
+
+  product = returns.map(name => "({name} + S{name})").join("*")
+  expect model.variance("{product}*Z") == model.mean("2^30")
+}
+
+test "a product's negative variance is refused, however long it is" {
+  opposed: List<Declaration> = [
+    :random(["U", "V", "W"]),
+    :independent([["U", "V", "W"]] + returns.map(name => List.filled(1, name))),
+    :covariance("U", "V", "-0.9"),
+    :covariance("U", "W", "-0.9"),
+    :covariance("V", "W", "-0.9"),
+  ]
+
+  standard = ["U", "V", "W"].flat_map(name => [Declaration.mean(name, "0"), :variance(name, "1")])
+  model = model_of(name => [:mean(name, "0"), :variance(name, "1")], opposed + standard)
+  expect model.variance("(U + V + W)*(1 + R1)") fails :negative_variance(
+    "R1*U + R1*V + R1*W + U + V + W"
+  )
+  expect model.variance("(U + V + W)*{growth} - 1") fails :negative_variance(text)
+    and text.starts_with("(U + V + W)*(R1 + 1)*")
+    and text.ends_with("*(R30 + 1) + -1")
+}
+
+test "a mistake is reported even in a factor that doesn't matter" {
+  model = alike("0.05", "0.01")
+  expect model.mean("0*{growth}*(1 + R31)") fails :undeclared("R31")
+  expect model.variance("{growth} + 1/a") fails :symbolic_divisor("a")
 }

@@ -1,7 +1,7 @@
 // A formula that was asked for as a variance never comes out as a negative number.
 
 import moments { Declaration, Model }
-import ./helpers { correlations, expect_refused, model_with, standard, trio }
+import ./helpers { correlations, expect_refused, model_with, standard, trio, variance }
 import ./world { Small }
 
 const symmetric: List<Declaration> = [
@@ -9,6 +9,23 @@ const symmetric: List<Declaration> = [
   :variance("X", "1"),
   :central_moment("X^3", "0"),
 ]
+
+test "a variance that comes out as a negative number is refused" {
+  expect model_with([:variance("X", "-1")]) fails :negative_variance("X")
+  expect model_with([:mean("X^2", "1"), :mean("X", "2")]) fails :negative_variance("X")
+  expect variance("X", [:mean("X^2", "4"), :mean("X", "2")]) == "0"
+
+  // Each two of these could be so opposed, but not all three.
+  opposed: List<Declaration> = [
+    :variance("X", "1"),
+    :variance("Y", "1"),
+    :variance("Z", "1"),
+    :covariance("X", "Y", "-0.9"),
+    :covariance("X", "Z", "-0.9"),
+    :covariance("Y", "Z", "-0.9"),
+  ]
+  expect variance("X + Y + Z", opposed) fails :negative_variance("X + Y + Z")
+}
 
 test "a rounded fourth moment can't make a variance negative" {
   model = model_with(symmetric)

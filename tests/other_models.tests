@@ -1,8 +1,29 @@
-// A model takes a formula from another only if it agrees on which symbols are constants.
+// A model puts what it knows into a formula from another, if they agree on which symbols are
+// constants.
 
 import moments { Declaration, Formula, Model, Problem }
-import ./helpers { expect_refused }
+import ./helpers { expect_refused, model_with, needs }
 import ./world { Symbol, names }
+
+test "a fuller model finishes a formula that was made before it" {
+  spread = model_with([]).variance("X")
+  expect "{model_with([:mean("X", "2")]).evaluate(spread, [("E[X^2]", "5")])}" == "1"
+}
+
+test "a value isn't dropped from a formula that another model made" {
+  spread = model_with([]).variance("X")
+  expect "{model_with([:mean("X", "a")]).substitute(spread, [("E[X]", "2")])}" == "-4 + E[X^2]"
+
+  // Here "E[X]" is read as the constant X, which the formula doesn't have.
+  expect Model([:constants(["X"])]).substitute(spread, [("E[X]", "2")]) fails :not_random("X")
+  expect Model([]).substitute(spread, []) fails :undeclared("X")
+}
+
+test "settled moments are put into a formula from another model" {
+  spread = model_with([]).variance("X^3 + Y")
+  expect needs(model_with([:normal("X", "0", "1")]).substitute(spread, []))
+    == "E[X^3*Y], E[Y], E[Y^2]"
+}
 
 fn spread() -> Formula { Model([:constants(["T"]), :random(["X"])]).variance("T*X") }
 

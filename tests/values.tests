@@ -74,20 +74,6 @@ test "a moment that's known to be another one passes its value on" {
   expect substituted("X", [("E[X*Y]", "3"), ("E[X]", "4")], known) fails :repeated("E[X]")
 }
 
-test "a fuller model finishes a formula that was made before it" {
-  spread = model_with([]).variance("X")
-  expect "{model_with([:mean("X", "2")]).evaluate(spread, [("E[X^2]", "5")])}" == "1"
-}
-
-test "a value isn't dropped from a formula that another model made" {
-  spread = model_with([]).variance("X")
-  expect "{model_with([:mean("X", "a")]).substitute(spread, [("E[X]", "2")])}" == "-4 + E[X^2]"
-
-  // Here "E[X]" is read as the constant X, which the formula doesn't have.
-  expect Model([:constants(["X"])]).substitute(spread, [("E[X]", "2")]) fails :not_random("X")
-  expect Model([]).substitute(spread, []) fails :undeclared("X")
-}
-
 test "a value can use a constant that's given beside it" {
   model = model_with([])
   expect "{model.evaluate(model.mean("Y^2"), [("E[Y^2]", "b + 4"), ("b", "0.1")])}" == "41/10"

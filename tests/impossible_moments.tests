@@ -1,4 +1,5 @@
 // Moments that no distribution has are refused, whether they're declared or given as values.
+// These are examples, and impossible_moments_drawn.tests has the generated cases.
 
 import moments { Declaration, Model }
 import ./helpers { model_with, refusal, variance }

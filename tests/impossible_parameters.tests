@@ -63,7 +63,7 @@ fn Kind.declaration(self, texts: [Text]) -> Declaration {
   }
 }
 
-// The ticket's rules, where only some of the parameters may be numbers.
+// Whether some parameters are out of bounds, going by just those that are numbers.
 fn Kind.is_impossible(self, quarters: [Int?]) -> Bool {
   match self {
     :normal => is_above(0, quarters[1])

@@ -1,7 +1,8 @@
 // A jointly normal group is refused just when its numbers are impossible together.
 
 import moments { Declaration, Model, Problem }
-import ./helpers { mean, model_with, refusal, standard, trio }
+import ../test/models { group_variance }
+import ./helpers { correlations, mean, model_with, refusal, standard, trio, variance }
 import ./world { Small, names }
 
 const impossible = "the variances and covariances of X, Y, Z are impossible together"
@@ -59,6 +60,31 @@ test "a fault in one pair is named before the group's" {
   model = model_with(covariances("a", "0", "b") + [trio])
   values: List<(Text, Text)> = [("a", "0"), ("b", "2")]
   expect model.substitute(model.mean("1"), values) fails :covariance_too_large("Y", "Z")
+}
+
+test "a group's correlations have to be possible together" {
+  expect model_with(
+    standard(correlations("0.9", "0.9", "-0.9")) + [trio]
+  ) fails :impossible_together(["X", "Y", "Z"])
+  expect refusal(standard(correlations("0.9", "0.9", "-0.9"))) == "accepted"
+  expect variance("X + Y + Z", standard(correlations("-0.5", "-0.5", "-0.5")) + [trio]) == "0"
+  expect mean("X^2*Y^2*Z^2", standard(correlations("1", "1", "1")) + [trio]) == "15"
+}
+
+test "a group's last moment has to fit its correlations" {
+  model =
+    model_with(standard([:correlation("X", "Y", "0.9"), :correlation("X", "Z", "0.9")]) + [trio])
+  spread = model.variance("X + Y + Z")
+  expect "{spread}" == "33/5 + 2*E[Y*Z]"
+  expect "{model.evaluate(spread, [("E[Y*Z]", "0.62")])}" == "196/25"
+  expect model.substitute(spread, [("E[Y*Z]", "0.6")]) fails :impossible_together(["X", "Y", "Z"])
+  expect model.evaluate(spread, [("E[Y*Z]", "0.6")]) fails :impossible_together(["X", "Y", "Z"])
+}
+
+test "fifty symbols can't all be very opposed" {
+  expect group_variance(50, (_, _) => "0.5") == "1275"
+  expect group_variance(50, (_, _) => "-0.02") == "1"
+  expect group_variance(50, (_, _) => "-0.03") fails :impossible_together(_)
 }
 
 // Four symbols that are mixtures of a few sources, which puts them at the edge of what's possible.
