@@ -145,6 +145,12 @@ test "a variance of 0 makes the covariance 0, and excuses no correlation" {
   expect model.evaluate(formula, [("a", "2*b"), ("b", "1")]) fails :impossible_correlation("X", "Y")
 }
 
+test "two correlations conflict only through their covariances" {
+  second: Declaration = :correlation("X", "Y", "-0.3")
+  expect covariance("X", "Y", correlated("0", "4") + [second]) == "0"
+  expect model_with(correlated("1", "4") + [second]) fails :conflict(_)
+}
+
 test "a symbol has no correlation with itself" {
   expect refusal(spreads("0", "4") + [Declaration.correlation("Y", "Y", each("1", "0"))])
     == "Y can't be given a correlation with itself"

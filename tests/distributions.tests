@@ -179,6 +179,12 @@ test "a distribution settles no moment that has another symbol in it" {
   expect mean("X^4*Y^3*Z", normals + [Declaration.independent([["X"], ["Y"], ["Z"]])]) == "24*E[Z]"
 }
 
+test "a uniform with no spread is neither a constant nor a normal" {
+  declarations: List<Declaration> = [:uniform("X", "2", "2"), :normal("Y", "1", "1")]
+  expect mean("X*Y", declarations) == "E[X*Y]"
+  expect model_with(declarations + [:jointly_normal(["X", "Y"])]) fails :not_normal("X")
+}
+
 test "a settled moment may be declared again only with the very same formula" {
   (first, second) = (Declaration.mean("X^4", "3"), Declaration.variance("X", "1"))
   orders = [[standard, first, second], [first, standard, second], [first, second, standard]]

@@ -54,6 +54,13 @@ test "a group with an unknown is checked only in pairs" {
   expect refusal(declarations + [group, apart]) == impossible
 }
 
+test "the known part of a group is checked if it's declared as a group too" {
+  fourth: List<Declaration> = [:random(["W"]), :normal("W", "0", "1"), :jointly_normal(names)]
+  declarations = standard(correlations("-0.9", "-0.9", "-0.9")) + fourth
+  expect refusal(declarations) == "accepted"
+  expect model_with(declarations + [trio]) fails :impossible_together(["X", "Y", "Z"])
+}
+
 test "a fault in one pair is named before the group's" {
   expect model_with(covariances("0", "0", "2") + [trio]) fails :covariance_too_large("Y", "Z")
 

@@ -61,3 +61,15 @@ test "a name can be a word of any script" {
   name = each("价格", "मूल्य", "விலை", "น้ำ", "x\u{304}")
   expect "{Model([:random([name])]).mean("2*{name}")}" == "2*E[{name}]"
 }
+
+test "an accent that's a separate character makes another name" {
+  (joined, separate) = ("\u{e9}", "e\u{301}")
+  model = Model([
+    :random([joined, separate]),
+    :independent([[joined], [separate]]),
+    :variance(joined, "1"),
+    :variance(separate, "4"),
+  ])
+
+  expect "{model.variance("{joined} - {separate}")}" == "5"
+}

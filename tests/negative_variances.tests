@@ -56,6 +56,18 @@ test "correlations outside a group can't make a variance negative" {
   expect_refused(model, spread, [("c", "-0.9")], :negative_variance("X + Y + Z"))
 }
 
+test "a negative variance is named as it was first asked for, and after any other fault" {
+  variances = ["X", "Y", "Z"].map(name => Declaration.variance(name, "1"))
+  model = model_with(variances + correlations("r", "r", "r") + [:constants(["k", "r"])])
+  spread = model.variance("k*(X + Y + Z)")
+  expect "{model.evaluate(spread, [("k", "0"), ("r", "-0.9")])}" == "0"
+
+  doubled = model.substitute(spread, [("k", "2")])
+  expect "{doubled}" == "24*r + 12"
+  expect_refused(model, doubled, [("r", "-0.9")], :negative_variance("k*X + k*Y + k*Z"))
+  expect_refused(model, doubled, [("r", "-1.5")], :impossible_correlation("X", "Y"))
+}
+
 test "correlations that are given in two calls can't make a variance negative" {
   model = model_with(standard(correlations("a", "b", "c")) + [trio])
   partial = model.substitute(model.variance("X + Y + Z"), [("a", "-0.9")])

@@ -2,7 +2,7 @@
 // constants.
 
 import moments { Declaration, Formula, Model, Problem }
-import ./helpers { expect_refused, model_with, needs }
+import ./helpers { expect_refused, model_with, needs, x_from_y }
 import ./world { Symbol, names }
 
 test "a fuller model finishes a formula that was made before it" {
@@ -46,6 +46,23 @@ test "a formula is refused if this model doesn't declare its constant" {
 
 test "a formula is finished by a model that has its constant" {
   expect "{Model(with_x + [:constants(["T"])]).evaluate(spread(), ten)}" == "100"
+}
+
+test "the first constant at fault is named, even if this model's moments would cancel it" {
+  formula = Model([:constants(["S", "T"]), :random(["X"])]).mean("T*X + S*X")
+  centered: List<Declaration> = [:random(["X", "T"]), :mean("X", "0")]
+  expect_refused(Model(centered + [:constants(["S"])]), formula, [], :random_as_constant("T"))
+  expect_refused(Model(centered), formula, [], :undeclared("S"))
+}
+
+test "a formula still rests on the independence of the model that made it" {
+  formula = model_with([x_from_y]).mean("X*Y")
+  expect "{formula}" == "E[X]*E[Y]"
+
+  model =
+    model_with([:normal("X", "1", "1"), :normal("Y", "2", "1"), :correlation("X", "Y", "0.5")])
+  expect "{model.evaluate(formula, [])}" == "2"
+  expect "{model.mean("X*Y")}" == "5/2"
 }
 
 type Role = constant | random | undeclared

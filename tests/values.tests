@@ -123,6 +123,14 @@ test "values that go round in a circle aren't a number" {
       == "the values of E[X], a, b can't be worked out, since one of them depends on itself"
 }
 
+test "a circle that the formula doesn't use is a swap, but still isn't a number" {
+  model = model_with([])
+  formula = model.mean("2*c")
+  values: List<(Text, Text)> = [("c", "3"), ("a", "b"), ("b", "a")]
+  expect "{model.substitute(formula, values)}" == "6"
+  expect model.evaluate(formula, values) fails :circular(["a", "b"])
+}
+
 type Power = Int where 0 <= it <= 5
 type Value = itself | number(i8) | long_decimal(u32) | multiple(i8) | shifted(i8)
 
