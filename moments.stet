@@ -13,7 +13,7 @@ import ./src/factored { Factored, product_at, product_of, sum_at, sum_of }
 import ./src/formula
 import ./src/independence { Independence, hold_in }
 import ./src/knowledge { Knowledge }
-import ./src/polynomial { Monomial, Polynomial, are_true_values }
+import ./src/polynomial { Monomial, Polynomial }
 import ./src/problem
 import ./src/product { Product, value_of }
 import ./src/proofs/averages
@@ -23,6 +23,7 @@ import ./src/spec/meaning
 import ./src/spec/number { Number, sum_over, zero }
 import ./src/spec/shape { Chance, Shape, are_jointly_normal, has_correlation, has_shape }
 import ./src/spec/world { Outcome, Point, Values, World, covariance_of }
+import ./src/substitution { are_true_values }
 import ./src/symbols { Symbols }
 import ./src/syntax { Expression }
 
@@ -445,7 +446,7 @@ pub fn Model.evaluate(self, original: Formula, values: [(Text, Text)]) -> Ration
   claim if succeeds and formula.is_variance(original) { result.numerator.value() >= 0 }
 
   @check_symbols(original)
-  replacements = polynomial.resolve(@read_replacements(values))
+  replacements = substitution.resolve(@read_replacements(values))
   if @conditions.fault(replacements, @knowledge) is some(fault) { fail fault }
   rest = formula.substitute(@updated(original), replacements)
   rest.to_number()

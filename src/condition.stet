@@ -6,13 +6,14 @@ import ./distribution { Margin }
 import ./fact { Fact, centered_text }
 import ./group
 import ./knowledge { Knowledge }
-import ./polynomial { Monomial, Polynomial, are_true_values }
+import ./polynomial { Monomial, Polynomial }
 import ./problem { Problem }
 import ./product { Product }
 import ./proofs/averages
 import ./proofs/bounds
 import ./rational { Rational }
 import ./spec/world { Point, World }
+import ./substitution { are_true_values, number_given }
 
 // Something that's true of every distribution. Each text names the quantity whose statistic it is.
 type Condition =
@@ -44,16 +45,16 @@ fn Condition.fault(self, values: Map<Monomial, Polynomial>) -> Problem? {
 
   match self {
     :variance(of, value) => {
-      variance = try value.number_given(values)
+      variance = try number_given(value, values)
       if variance.is_negative() { :negative_variance(of) } else { none }
     }
     :mean_square(square, value) => {
-      mean = try value.number_given(values)
+      mean = try number_given(value, values)
       if mean.is_negative() { :negative_square(square) } else { none }
     }
     :covariance(left, right, value) => {
-      (x, y) = (try left.variance.number_given(values), try right.variance.number_given(values))
-      covariance = try value.number_given(values)
+      (x, y) = (try number_given(left.variance, values), try number_given(right.variance, values))
+      covariance = try number_given(value, values)
 
       // A negative variance has a condition of its own, which names the real fault.
       if x.is_negative() or y.is_negative() { return none }
@@ -61,7 +62,7 @@ fn Condition.fault(self, values: Map<Monomial, Polynomial>) -> Problem? {
       if slack.is_negative() { :covariance_too_large(left.name, right.name) } else { none }
     }
     :parameter(margin) => {
-      amount = try margin.amount.number_given(values)
+      amount = try number_given(margin.amount, values)
       if amount.is_negative() { margin.problem } else { none }
     }
   }

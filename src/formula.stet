@@ -1,11 +1,12 @@
 // The answer to a question about a model.
 
 import ./factored { Factored }
-import ./polynomial { Monomial, Polynomial, RawMoment, are_true_values, true_values_change_nothing }
+import ./polynomial { Monomial, Polynomial, RawMoment }
 import ./problem { Problem }
 import ./rational { Rational }
 import ./spec/number { Number }
 import ./spec/world { Point }
+import ./substitution { are_true_values, true_values_change_nothing }
 
 // An exact formula in constants and unknown moments. It prints in the notation that a model reads.
 // If it was asked for as a variance, `variance_of` is the quantity whose variance it is.
@@ -48,7 +49,7 @@ pub fn substitute(formula: Formula, values: Map<Monomial, Polynomial>) -> Formul
   }
 
   if values.is_empty() { return formula }
-  polynomial = formula.polynomial.substitute(values)
+  polynomial = substitution.substitute(formula.polynomial, values)
   if formula.variance_of is some(quantity) and polynomial.is_negative_number() {
     fail Problem.negative_variance(quantity.text())
   }

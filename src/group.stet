@@ -4,7 +4,7 @@ part proofs/group
 
 import ./knowledge { Knowledge }
 import ./matrix { Row, are_real, entry_in, impossible_places, symbols_are_real }
-import ./polynomial { Monomial, Polynomial, are_true_values }
+import ./polynomial { Monomial, Polynomial }
 import ./problem { Problem }
 import ./product { Product }
 import ./proofs/averages
@@ -12,6 +12,7 @@ import ./proofs/laws
 import ./rational { Rational }
 import ./spec/number { Number, zero }
 import ./spec/world { Point, World, covariance_of, powers_of }
+import ./substitution { are_true_values, number_given }
 
 pub type Verdict =
   | possible
@@ -57,7 +58,7 @@ pub fn check(names: [Text], values: Map<Monomial, Polynomial>, knowledge: Knowle
       }
 
       covariance = knowledge.symbol_covariance(left, right)
-      number = covariance.number_given(values) else return :unknown(covariance)
+      number = number_given(covariance, values) else return :unknown(covariance)
       prove are_covariant(left, right, number.value(), values, knowledge)
       if number.is_zero() { continue }
       row.grow_to(offset, Rational.from_int(0))

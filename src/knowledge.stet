@@ -7,7 +7,7 @@ import ./fact { Fact }
 import ./independence {
   Independence, are_independent, hold_in, independent_parts, product_of_moments, splits_lists,
 }
-import ./polynomial { Monomial, Polynomial, RawMoment, are_true_values, equals_have_one_value }
+import ./polynomial { Monomial, Polynomial, RawMoment, equals_have_one_value }
 import ./problem { Conflict, Problem }
 import ./product { Exponent, Product, value_of }
 import ./proofs/averages
@@ -18,6 +18,7 @@ import ./rational { Rational }
 import ./spec/number { Number, one, zero }
 import ./spec/shape { has_shape, stein_terms }
 import ./spec/world { Point, Values, World, covariance_of, powers_of }
+import ./substitution { are_true_values }
 
 // The averages of some products.
 type Moments = Map<Product<Text>, Polynomial>

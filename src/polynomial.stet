@@ -1,8 +1,7 @@
 // Polynomials in constants, unknown moments and random symbols, kept fully expanded.
 
-part proofs/polynomial
+part printing, proofs/polynomial
 
-import ./problem { Problem }
 import ./product { Exponent, Factor, Product, value_of }
 import ./proofs/laws
 import ./proofs/powers
@@ -58,8 +57,16 @@ fn Monomial.mul(self, other: Monomial) -> Monomial {
   }
 }
 
+pub spec fn constant_variable(name: Text) -> Monomial {
+  Monomial { constants: Product<Text>.of(name) }
+}
+
+pub spec fn moment_variable(moment: RawMoment) -> Monomial {
+  Monomial { moments: Product.of(moment) }
+}
+
 // Returns each constant and each unknown moment, with its exponent.
-fn Monomial.variables(self) -> List<(Monomial, Exponent)> {
+pub fn Monomial.variables(self) -> List<(Monomial, Exponent)> {
   spec count = @constants.factors.size
 
   claim result.size == count + @moments.factors.size
@@ -226,6 +233,11 @@ pub fn Polynomial.symbols(self) -> List<Text> {
   @terms.keys().flat_map(monomial => monomial.random.factors.map(factor => factor.base))
 }
 
+// Returns each constant and each unknown moment, once for every term that it's in.
+pub fn Polynomial.variables(self) -> List<Monomial> {
+  @terms.keys().flat_map(monomial => monomial.variables().map(((variable, _)) => variable))
+}
+
 // Whether some term is this moment times a number.
 pub fn Polynomial.has_term(self, moment: RawMoment) -> Bool {
   @terms.has(Monomial { moments: Product.of(moment) })
@@ -345,261 +357,4 @@ pub fn Polynomial.pow(self, exponent: Int) -> Polynomial {
   }
 
   power
-}
-
-pub spec fn constant_variable(name: Text) -> Monomial {
-  Monomial { constants: Product<Text>.of(name) }
-}
-
-pub spec fn moment_variable(moment: RawMoment) -> Monomial {
-  Monomial { moments: Product.of(moment) }
-}
-
-// A variable that isn't given a value keeps its own.
-spec fn replacement(variable: Monomial, values: Map<Monomial, Polynomial>, point: Point) -> Number {
-  if values.get(variable) is some(value) { value.at(point) } else { variable.at(point) }
-}
-
-// Whether, in `before`, each of this term's variables is worth what its replacement is in `after`.
-spec fn Monomial.is_replaced(
-  self,
-  values: Map<Monomial, Polynomial>,
-  before: Point,
-  after: Point,
-) -> Bool {
-  opaque
-  constants = every x in @constants.factors {
-    before.world.constants.of(x.base) == replacement(constant_variable(x.base), values, after)
-  }
-
-  moments = every x in @moments.factors {
-    before.world.moment(x.base.product) == replacement(moment_variable(x.base), values, after)
-  }
-
-  constants and moments and before.draw == after.draw
-}
-
-pub spec fn Polynomial.is_replaced(
-  self,
-  values: Map<Monomial, Polynomial>,
-  before: Point,
-  after: Point,
-) -> Bool {
-  every term in @terms.entry_list() { term.key.is_replaced(values, before, after) }
-}
-
-// Replaces some variables, as `to_variable` returns them, all at once.
-pub fn Polynomial.substitute(self, values: Map<Monomial, Polynomial>) -> Polynomial {
-  claim if succeeds {
-    every before: Point {
-      every after: Point {
-        if @is_replaced(values, before, after) { result.at(after) == @at(before) }
-      }
-    }
-  }
-
-  terms = @terms.entry_list().sorted_by(term => sharing_order(term.key, values))
-  var total = Polynomial.zero()
-  total.add_substituted(terms, values)
-  proof order_is_ignored(self, terms, values)
-  total
-}
-
-type SharingOrder = (List<Factor<Text>>, List<Factor<RawMoment>>, List<Factor<Text>>)
-
-// Terms that are close in this order have nearly the same powers. Those that differ only in
-// constants which become numbers are closest, since they add up to just one term.
-fn sharing_order(monomial: Monomial, values: Map<Monomial, Polynomial>) -> SharingOrder {
-  constants = monomial.constants.factors.reversed()
-  staying = constants.filter(
-    x => values.get(Monomial { constants: Product.of(x.base) })?.to_number() is none
-  )
-  (staying, monomial.moments.factors.reversed(), constants)
-}
-
-// A high power of a value with many digits is a very long fraction. So each run of terms has what
-// they share taken outside, as in m^100*(3 + 2*m), which leaves most of the arithmetic short.
-fn Polynomial.add_substituted(edit self, terms: [Term], values: Map<Monomial, Polynomial>) {
-  decreases terms.size
-  claim if succeeds { adds_replaced(old self, self, terms, values) }
-
-  if terms.size <= 1 {
-    if terms is [term] { @add(substitute_term(term.key, term.value, values)) }
-    return
-  }
-
-  half = terms.size / 2
-  if shared_part(terms) is some(shared) {
-    rests = terms.map(term => divided(term, shared))
-    var inside = Polynomial.zero()
-    proof halves_add(inside, rests, half)
-    inside.add_substituted(rests[..half], values)
-    inside.add_substituted(rests[half..], values)
-    @add_product(substitute_term(shared, Rational.from_int(1), values), inside)
-    proof shared_comes_out(terms, shared, rests, values)
-  } else {
-    @add_substituted(terms[..half], values)
-    @add_substituted(terms[half..], values)
-    proof halves_add(old self, terms, half)
-  }
-}
-
-// Returns the highest powers of constants and moments that all these terms have, if there are any.
-fn shared_part(terms: [Term]) -> Monomial? {
-  first = try terms.first()
-  var shared = Monomial { constants: first.key.constants, moments: first.key.moments }
-
-  // The last term is the likeliest to share nothing with the first.
-  for term in reverse terms {
-    shared.constants = shared.constants.shared_with(term.key.constants)
-    shared.moments = shared.moments.shared_with(term.key.moments)
-    if shared.constants.is_one() and shared.moments.is_one() { return none }
-  }
-
-  shared
-}
-
-fn divided(term: Term, shared: Monomial) -> Term {
-  claim is_quotient(result, term, shared)
-
-  rest = Monomial {
-    constants: term.key.constants.divided_by(shared.constants),
-    moments: term.key.moments.divided_by(shared.moments),
-    random: term.key.random.divided_by(shared.random),
-  }
-
-  MapEntry { key: rest, value: term.value }
-}
-
-// Returns none unless these values leave just a number.
-pub fn Polynomial.number_given(self, values: Map<Monomial, Polynomial>) -> Rational? {
-  claim if succeeds and result is some(number) {
-    every point: Point {
-      if are_true_values(values, point) { @at(point) == number.value() }
-    }
-  } by {
-    true_values_change_nothing(self, values, point)
-  }
-
-  @substitute(values).to_number()
-}
-
-fn substitute_term(
-  monomial: Monomial,
-  coefficient: Rational,
-  values: Map<Monomial, Polynomial>,
-) -> Polynomial {
-  claim if succeeds {
-    every before: Point {
-      every after: Point {
-        if monomial.is_replaced(values, before, after) {
-          result.at(after) == coefficient.value().times(monomial.at(before))
-        }
-      }
-    }
-  }
-
-  var term = Polynomial.of(Monomial { random: monomial.random }, coefficient)
-  spec start = term
-  variables = monomial.variables()
-  for done, (variable, exponent) in variables {
-    invariant every point: Point {
-      term.at(point) == start.at(point).times(replaced_product(variables[..done], values, point))
-    }
-
-    value = values.get(variable) else Polynomial.of(variable, Rational.from_int(1))
-    term = term.mul(value.pow(exponent))
-    proof next_variable_multiplies(start, variables, done, values)
-  }
-
-  proof variables_make_term(monomial, coefficient, start, variables, values)
-  term
-}
-
-// Puts some values into one another, until none of them has a variable that's given a value.
-pub fn resolve(values: Map<Monomial, Polynomial>) -> Map<Monomial, Polynomial> {
-  claim if succeeds {
-    every point: Point {
-      if are_true_values(values, point) { are_true_values(result, point) }
-    }
-  }
-
-  var resolved = Map<Monomial, Polynomial>()
-  while resolved.size < values.size {
-    size_before = resolved.size
-    for variable, value in values {
-      invariant every point: Point {
-        if are_true_values(values, point) { are_true_values(resolved, point) }
-      }
-
-      if resolved.has(variable) { continue }
-      if value.variables().any(used => values.has(used) and not resolved.has(used)) { continue }
-      prove every point: Point {
-        if are_true_values(values, point) { value.is_replaced(resolved, point, point) }
-      } by {
-        if are_true_values(values, point) { true_values_change_nothing(value, resolved, point) }
-      }
-
-      resolved[variable] = value.substitute(resolved)
-    }
-
-    if resolved.size == size_before {
-      stuck = values.keys().filter(variable => not resolved.has(variable))
-      fail Problem.circular(stuck.map(variable => term_text(Rational.from_int(1), variable)))
-    }
-  }
-
-  resolved
-}
-
-// Returns each constant and each unknown moment, once for every term that it's in.
-pub fn Polynomial.variables(self) -> List<Monomial> {
-  @terms.keys().flat_map(monomial => monomial.variables().map(((variable, _)) => variable))
-}
-
-Polynomial is Shown {
-  fn text(self) -> Text {
-    if @terms.is_empty() { return "0" }
-    var text = ""
-    for monomial in @terms.keys().sorted_by(print_order) {
-      coefficient = @terms[monomial]
-      if coefficient.is_negative() {
-        text.add(if text.is_empty() { "-" } else { " - " })
-        text.add(term_text(coefficient.neg(), monomial))
-      } else {
-        if not text.is_empty() { text.add(" + ") }
-        text.add(term_text(coefficient, monomial))
-      }
-    }
-
-    text
-  }
-}
-
-fn term_text(coefficient: Rational, monomial: Monomial) -> Text {
-  parts: List<Text> = [
-    "{coefficient}",
-    "{monomial.constants}",
-    "{monomial.moments}",
-    "{monomial.random}",
-  ]
-  shown = parts.filter(part => part != "1")
-  if shown.is_empty() { "1" } else { shown.join("*") }
-}
-
-type PowerOrder = (i128, List<(Text, Int)>)
-
-// What's known comes first, and E[X^2] comes before E[X]^2.
-fn print_order(monomial: Monomial) -> (PowerOrder, i128, Product<RawMoment>, PowerOrder) {
-  (
-    power_order(monomial.random),
-    monomial.moments.degree(),
-    monomial.moments,
-    power_order(monomial.constants),
-  )
-}
-
-// The textbook order, as in a^2 + a*b + b^2 + a + 1.
-fn power_order(product: Product<Text>) -> PowerOrder {
-  (-product.degree(), product.factors.map(factor => (factor.base, -factor.exponent)))
 }
