@@ -13,7 +13,7 @@ import ./src/factored { Factored, product_at, product_of, sum_at, sum_of }
 import ./src/formula
 import ./src/independence { Independence, hold_in }
 import ./src/knowledge { Knowledge }
-import ./src/polynomial { Monomial, Polynomial }
+import ./src/polynomial { Polynomial, Variable }
 import ./src/problem
 import ./src/product { Product, value_of }
 import ./src/proofs/averages
@@ -23,7 +23,7 @@ import ./src/spec/meaning
 import ./src/spec/number { Number, sum_over, zero }
 import ./src/spec/shape { Chance, Shape, are_jointly_normal, has_correlation, has_shape }
 import ./src/spec/world { Outcome, Point, Values, World, covariance_of }
-import ./src/substitution { are_true_values }
+import ./src/substitution { Replacements, are_true_values }
 import ./src/symbols { Symbols }
 import ./src/syntax { Expression }
 
@@ -453,7 +453,7 @@ pub fn Model.evaluate(self, original: Formula, values: [(Text, Text)]) -> Ration
     else fail Problem.missing_values(rest.constants() + rest.needs().map(moment => "{moment}"))
 }
 
-fn Model.read_replacements(self, values: [(Text, Text)]) -> Map<Monomial, Polynomial> {
+fn Model.read_replacements(self, values: [(Text, Text)]) -> Replacements {
   claim if succeeds {
     every point: Point {
       if @agrees(values, point) { are_true_values(result, point) }
@@ -462,7 +462,7 @@ fn Model.read_replacements(self, values: [(Text, Text)]) -> Map<Monomial, Polyno
 
   claim if succeeds { @has_no_repeats(values) }
 
-  var replacements = Map<Monomial, Polynomial>()
+  var replacements = Replacements()
   for done, (name, value) in values {
     invariant every pair in values[..done] {
       @variable_in(pair.0) is some(given) and replacements.has(given)

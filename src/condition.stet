@@ -6,14 +6,14 @@ import ./distribution { Margin }
 import ./fact { Fact, centered_text }
 import ./group
 import ./knowledge { Knowledge }
-import ./polynomial { Monomial, Polynomial }
+import ./polynomial { Monomial, Polynomial, Variable }
 import ./problem { Problem }
 import ./product { Product }
 import ./proofs/averages
 import ./proofs/bounds
 import ./rational { Rational }
 import ./spec/world { Point, World }
-import ./substitution { are_true_values, number_given }
+import ./substitution { Replacements, are_true_values, number_given }
 
 // Something that's true of every distribution. Each text names the quantity whose statistic it is.
 type Condition =
@@ -28,7 +28,7 @@ type Condition =
 
 data Spread { name: Text, variance: Polynomial }
 
-fn Condition.variables(self) -> List<Monomial> {
+fn Condition.variables(self) -> List<Variable> {
   match self {
     :variance(_, value) | :mean_square(_, value) => value.variables()
     :covariance(left, right, value) =>
@@ -38,7 +38,7 @@ fn Condition.variables(self) -> List<Monomial> {
 }
 
 // Returns what's wrong, given some values. Nothing is, unless each statistic comes out as a number.
-fn Condition.fault(self, values: Map<Monomial, Polynomial>) -> Problem? {
+fn Condition.fault(self, values: Replacements) -> Problem? {
   claim if succeeds and result is not none {
     every point: Point { not (are_true_values(values, point) and @holds_at(point)) }
   }
@@ -74,8 +74,8 @@ fn Condition.fault(self, values: Map<Monomial, Polynomial>) -> Problem? {
 // be checked yet. It goes by just one unknown statistic of each, since a check needs them all.
 pub type Conditions {
   open: List<Condition>,
-  using: Map<Monomial, List<Size>>,
-  groups_using: Map<Monomial, List<Size>>,
+  using: Map<Variable, List<Size>>,
+  groups_using: Map<Variable, List<Size>>,
 }
 
 pub fn Conditions.new() -> Conditions { Conditions { open: [], using: Map(), groups_using: Map() } }
@@ -142,7 +142,7 @@ fn Conditions.add(edit self, take conditions: List<Condition>, knowledge: Knowle
 }
 
 // Returns what makes the declared or the given moments impossible, once these values are put in.
-pub fn Conditions.fault(self, values: Map<Monomial, Polynomial>, knowledge: Knowledge) -> Problem? {
+pub fn Conditions.fault(self, values: Replacements, knowledge: Knowledge) -> Problem? {
   proved require @follow_from(knowledge)
 
   // Nor are values that some real distribution has.
@@ -156,10 +156,9 @@ pub fn Conditions.fault(self, values: Map<Monomial, Polynomial>, knowledge: Know
   for variable, _ in values {
     if @using.get(variable) is some(places) { reached.extend(places) }
     if @groups_using.get(variable) is some(places) { reached_groups.extend(places) }
-    for given in variable.moments.factors {
-      for condition in conditions_on(given.base.product, false, knowledge) {
-        if condition.fault(values) is some(problem) { return problem }
-      }
+    :moment(given) = variable else continue
+    for condition in conditions_on(given.product, false, knowledge) {
+      if condition.fault(values) is some(problem) { return problem }
     }
   }
 

@@ -6,7 +6,7 @@ import ./problem { Problem }
 import ./rational { Rational }
 import ./spec/number { Number }
 import ./spec/world { Point }
-import ./substitution { are_true_values, true_values_change_nothing }
+import ./substitution { Replacements, are_true_values, true_values_change_nothing }
 
 // An exact formula in constants and unknown moments. It prints in the notation that a model reads.
 // If it was asked for as a variance, `variance_of` is the quantity whose variance it is.
@@ -38,7 +38,7 @@ pub fn from_variance(take polynomial: Polynomial, take quantity: Factored) -> Fo
 }
 
 // Fails if the values make a variance a negative number.
-pub fn substitute(formula: Formula, values: Map<Monomial, Polynomial>) -> Formula {
+pub fn substitute(formula: Formula, values: Replacements) -> Formula {
   claim if succeeds { is_variance(result) == is_variance(formula) }
   claim if succeeds {
     every point: Point {

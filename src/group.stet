@@ -12,7 +12,7 @@ import ./proofs/laws
 import ./rational { Rational }
 import ./spec/number { Number, zero }
 import ./spec/world { Point, World, covariance_of, powers_of }
-import ./substitution { are_true_values, number_given }
+import ./substitution { Replacements, are_true_values, number_given }
 
 pub type Verdict =
   | possible
@@ -20,7 +20,7 @@ pub type Verdict =
   // The first variance or covariance that doesn't come out as a number.
   | unknown(Polynomial)
 
-pub fn check(names: [Text], values: Map<Monomial, Polynomial>, knowledge: Knowledge) -> Verdict {
+pub fn check(names: [Text], values: Replacements, knowledge: Knowledge) -> Verdict {
   // A group that some real distribution has is never called impossible.
   claim if succeeds and result is :impossible(_) {
     every point: Point {

@@ -7,7 +7,7 @@ import ./fact { Fact }
 import ./independence {
   Independence, are_independent, hold_in, independent_parts, product_of_moments, splits_lists,
 }
-import ./polynomial { Monomial, Polynomial, RawMoment, equals_have_one_value }
+import ./polynomial { Monomial, Polynomial, RawMoment, Variable, equals_have_one_value }
 import ./problem { Conflict, Problem }
 import ./product { Exponent, Product, value_of }
 import ./proofs/averages
@@ -18,7 +18,7 @@ import ./rational { Rational }
 import ./spec/number { Number, one, zero }
 import ./spec/shape { has_shape, stein_terms }
 import ./spec/world { Point, Values, World, covariance_of, powers_of }
-import ./substitution { are_true_values }
+import ./substitution { Replacements, are_true_values }
 
 // The averages of some products.
 type Moments = Map<Product<Text>, Polynomial>
@@ -146,7 +146,7 @@ fn Knowledge.learn(edit self, fact: Fact) {
 }
 
 // Returns what each of these moments comes to. One that's still unknown is left out.
-pub fn Knowledge.values_of(self, moments: [RawMoment]) -> Map<Monomial, Polynomial> {
+pub fn Knowledge.values_of(self, moments: [RawMoment]) -> Replacements {
   claim if succeeds {
     every point: Point {
       if @fits(point.world) { are_true_values(result, point) }
@@ -154,11 +154,11 @@ pub fn Knowledge.values_of(self, moments: [RawMoment]) -> Map<Monomial, Polynomi
   }
 
   settled = @settled(moments.map(moment => moment.product))
-  var values = Map<Monomial, Polynomial>()
+  var values = Replacements()
   for moment in moments {
     value = @moment(moment.product, settled)
     if value == Polynomial.unknown(moment) { continue }
-    values[Monomial { moments: Product.of(moment) }] = value
+    values[Variable.moment(moment)] = value
   }
 
   values

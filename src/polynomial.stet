@@ -24,6 +24,25 @@ pub fn RawMoment.powers(self) -> List<(Text, Int)> {
   @product.factors.map(factor => (factor.base, Int(factor.exponent)))
 }
 
+// What a formula can be given a value for: one constant, or one unknown moment.
+pub type Variable = constant(Text) | moment(RawMoment)
+
+Variable is Shown {
+  fn text(self) -> Text {
+    match self {
+      :constant(name) => name
+      :moment(moment) => "{moment}"
+    }
+  }
+}
+
+pub spec fn Variable.at(self, point: Point) -> Number {
+  match self {
+    :constant(name) => point.world.constants.of(name)
+    :moment(moment) => point.world.moment(moment.product)
+  }
+}
+
 // A term without its coefficient. Only `random` varies from one draw to the next, so the other two
 // can be moved outside an average.
 pub data Monomial {
@@ -43,6 +62,15 @@ pub spec fn Monomial.at(self, point: Point) -> Number {
   @outside(point.world).times(point.draw.product(@random))
 }
 
+pub fn Monomial.of(take variable: Variable) -> Monomial {
+  claim every point: Point { result.at(point) == (old variable).at(point) }
+
+  match take variable {
+    :constant(name) => Monomial { constants: Product.of(name) }
+    :moment(moment) => Monomial { moments: Product.of(moment) }
+  }
+}
+
 fn Monomial.mul(self, other: Monomial) -> Monomial {
   claim if succeeds {
     every point: Point { result.at(point) == @at(point).times(other.at(point)) }
@@ -57,26 +85,18 @@ fn Monomial.mul(self, other: Monomial) -> Monomial {
   }
 }
 
-pub spec fn constant_variable(name: Text) -> Monomial {
-  Monomial { constants: Product<Text>.of(name) }
-}
-
-pub spec fn moment_variable(moment: RawMoment) -> Monomial {
-  Monomial { moments: Product.of(moment) }
-}
-
 // Returns each constant and each unknown moment, with its exponent.
-pub fn Monomial.variables(self) -> List<(Monomial, Exponent)> {
+pub fn Monomial.variables(self) -> List<(Variable, Exponent)> {
   spec count = @constants.factors.size
 
   claim result.size == count + @moments.factors.size
-  claim every i, x in @constants.factors { result[i] == (constant_variable(x.base), x.exponent) }
+  claim every i, x in @constants.factors { result[i] == (Variable.constant(x.base), x.exponent) }
   claim every i, x in @moments.factors {
-    result[count + i] == (moment_variable(x.base), x.exponent)
+    result[count + i] == (Variable.moment(x.base), x.exponent)
   }
 
-  constants = @constants.factors.map(x => (Monomial { constants: Product.of(x.base) }, x.exponent))
-  moments = @moments.factors.map(x => (Monomial { moments: Product.of(x.base) }, x.exponent))
+  constants = @constants.factors.map(x => (Variable.constant(x.base), x.exponent))
+  moments = @moments.factors.map(x => (Variable.moment(x.base), x.exponent))
   constants + moments
 }
 
@@ -144,10 +164,16 @@ pub fn Polynomial.whole(number: Int) -> Polynomial {
   Polynomial.number(Rational.from_int(number))
 }
 
+pub fn Polynomial.variable(take variable: Variable) -> Polynomial {
+  claim every point: Point { result.at(point) == (old variable).at(point) }
+
+  Polynomial.of(Monomial.of(variable), Rational.from_int(1))
+}
+
 pub fn Polynomial.constant(name: Str) -> Polynomial {
   claim every point: Point { result.at(point) == point.world.constants.of(name) }
 
-  Polynomial.of(Monomial { constants: Product<Text>.of(name) }, Rational.from_int(1))
+  Polynomial.variable(:constant(name))
 }
 
 pub fn Polynomial.random(name: Str) -> Polynomial {
@@ -159,7 +185,7 @@ pub fn Polynomial.random(name: Str) -> Polynomial {
 pub fn Polynomial.unknown(take moment: RawMoment) -> Polynomial {
   claim every point: Point { result.at(point) == point.world.moment((old moment).product) }
 
-  Polynomial.of(Monomial { moments: Product.of(moment) }, Rational.from_int(1))
+  Polynomial.variable(:moment(moment))
 }
 
 pub fn Polynomial.is_zero(self) -> Bool {
@@ -186,21 +212,15 @@ pub fn Polynomial.is_negative_number(self) -> Bool {
 }
 
 // Returns none unless this is just one constant or one unknown moment.
-pub fn Polynomial.to_variable(self) -> Monomial? {
+pub fn Polynomial.to_variable(self) -> Variable? {
   claim if result is some(variable) {
     every point: Point { variable.at(point) == @at(point) }
   }
 
-  // Substitution looks up nothing else, so a value for anything else would be silently dropped.
-  claim if result is some(variable) {
-    (any x in variable.constants.factors { variable == constant_variable(x.base) })
-      or any x in variable.moments.factors { variable == moment_variable(x.base) }
-  }
-
   [monomial] = @terms.keys() else return none
-  is_variable =
-    monomial.random.is_one() and monomial.constants.degree() + monomial.moments.degree() == 1
-  if is_variable and @terms[monomial] == Rational.from_int(1) { monomial } else { none }
+  [(variable, _)] = monomial.variables() else return none
+  is_alone = monomial == Monomial.of(variable) and @terms[monomial] == Rational.from_int(1)
+  if is_alone { variable } else { none }
 }
 
 // Returns the number by which another polynomial is multiplied to make this one. It's none if there
@@ -234,13 +254,13 @@ pub fn Polynomial.symbols(self) -> List<Text> {
 }
 
 // Returns each constant and each unknown moment, once for every term that it's in.
-pub fn Polynomial.variables(self) -> List<Monomial> {
+pub fn Polynomial.variables(self) -> List<Variable> {
   @terms.keys().flat_map(monomial => monomial.variables().map(((variable, _)) => variable))
 }
 
 // Whether some term is this moment times a number.
 pub fn Polynomial.has_term(self, moment: RawMoment) -> Bool {
-  @terms.has(Monomial { moments: Product.of(moment) })
+  @terms.has(Monomial.of(:moment(moment)))
 }
 
 fn Polynomial.add_term(edit self, take monomial: Monomial, take coefficient: Rational) {

@@ -21,7 +21,7 @@ Polynomial is Shown {
   }
 }
 
-pub fn term_text(coefficient: Rational, monomial: Monomial) -> Text {
+fn term_text(coefficient: Rational, monomial: Monomial) -> Text {
   parts: List<Text> = [
     "{coefficient}",
     "{monomial.constants}",

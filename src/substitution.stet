@@ -3,8 +3,7 @@
 part proofs/substitution
 
 import ./polynomial {
-  Monomial, Polynomial, RawMoment, Term, constant_variable, moment_variable, monomials_multiply,
-  term_at, term_text, terms_at,
+  Monomial, Polynomial, RawMoment, Term, Variable, monomials_multiply, term_at, terms_at,
 }
 import ./problem { Problem }
 import ./product { Exponent, Factor, Product }
@@ -15,25 +14,28 @@ import ./rational { Rational }
 import ./spec/number { Number, one, product_over }
 import ./spec/world { Point }
 
+// The values that are given for some variables.
+pub type Replacements = Map<Variable, Polynomial>
+
 // A variable that isn't given a value keeps its own.
-spec fn replacement(variable: Monomial, values: Map<Monomial, Polynomial>, point: Point) -> Number {
+spec fn replacement(variable: Variable, values: Replacements, point: Point) -> Number {
   if values.get(variable) is some(value) { value.at(point) } else { variable.at(point) }
 }
 
 // Whether, in `before`, each of this term's variables is worth what its replacement is in `after`.
 spec fn is_replaced_in_term(
   monomial: Monomial,
-  values: Map<Monomial, Polynomial>,
+  values: Replacements,
   before: Point,
   after: Point,
 ) -> Bool {
   opaque
   constants = every x in monomial.constants.factors {
-    before.world.constants.of(x.base) == replacement(constant_variable(x.base), values, after)
+    before.world.constants.of(x.base) == replacement(Variable.constant(x.base), values, after)
   }
 
   moments = every x in monomial.moments.factors {
-    before.world.moment(x.base.product) == replacement(moment_variable(x.base), values, after)
+    before.world.moment(x.base.product) == replacement(Variable.moment(x.base), values, after)
   }
 
   constants and moments and before.draw == after.draw
@@ -41,7 +43,7 @@ spec fn is_replaced_in_term(
 
 spec fn is_replaced(
   polynomial: Polynomial,
-  values: Map<Monomial, Polynomial>,
+  values: Replacements,
   before: Point,
   after: Point,
 ) -> Bool {
@@ -50,8 +52,8 @@ spec fn is_replaced(
   }
 }
 
-// Replaces some variables, as `to_variable` returns them, all at once.
-pub fn substitute(polynomial: Polynomial, values: Map<Monomial, Polynomial>) -> Polynomial {
+// Replaces some variables, all at once.
+pub fn substitute(polynomial: Polynomial, values: Replacements) -> Polynomial {
   claim if succeeds {
     every before: Point {
       every after: Point {
@@ -73,17 +75,19 @@ type SharingOrder = (List<Factor<Text>>, List<Factor<RawMoment>>, List<Factor<Te
 
 // Terms that are close in this order have nearly the same powers. Those that differ only in
 // constants which become numbers are closest, since they add up to just one term.
-fn sharing_order(monomial: Monomial, values: Map<Monomial, Polynomial>) -> SharingOrder {
+//
+// A product's factors are in order of their names, and it has none for a power of 0. Comparing from
+// the last name back sorts that power as the lowest, as in b, a*b, a^2*b. From the first name on, b
+// would come after a^2*b, away from the terms that are most like it.
+fn sharing_order(monomial: Monomial, values: Replacements) -> SharingOrder {
   constants = monomial.constants.factors.reversed()
-  staying = constants.filter(
-    x => values.get(Monomial { constants: Product.of(x.base) })?.to_number() is none
-  )
+  staying = constants.filter(x => values.get(Variable.constant(x.base))?.to_number() is none)
   (staying, monomial.moments.factors.reversed(), constants)
 }
 
 // A high power of a value with many digits is a very long fraction. So each run of terms has what
 // they share taken outside, as in m^100*(3 + 2*m), which leaves most of the arithmetic short.
-fn add_substituted(edit total: Polynomial, terms: [Term], values: Map<Monomial, Polynomial>) {
+fn add_substituted(edit total: Polynomial, terms: [Term], values: Replacements) {
   decreases terms.size
   claim if succeeds { adds_replaced(old total, total, terms, values) }
 
@@ -136,7 +140,7 @@ fn divided(term: Term, shared: Monomial) -> Term {
 }
 
 // Returns none unless these values leave just a number.
-pub fn number_given(polynomial: Polynomial, values: Map<Monomial, Polynomial>) -> Rational? {
+pub fn number_given(polynomial: Polynomial, values: Replacements) -> Rational? {
   claim if succeeds and result is some(number) {
     every point: Point {
       if are_true_values(values, point) { polynomial.at(point) == number.value() }
@@ -148,11 +152,7 @@ pub fn number_given(polynomial: Polynomial, values: Map<Monomial, Polynomial>) -
   substitute(polynomial, values).to_number()
 }
 
-fn substitute_term(
-  monomial: Monomial,
-  coefficient: Rational,
-  values: Map<Monomial, Polynomial>,
-) -> Polynomial {
+fn substitute_term(monomial: Monomial, coefficient: Rational, values: Replacements) -> Polynomial {
   claim if succeeds {
     every before: Point {
       every after: Point {
@@ -171,7 +171,7 @@ fn substitute_term(
       term.at(point) == start.at(point).times(replaced_product(variables[..done], values, point))
     }
 
-    value = values.get(variable) else Polynomial.of(variable, Rational.from_int(1))
+    value = values.get(variable) else Polynomial.variable(variable)
     term = term.mul(value.pow(exponent))
     proof next_variable_multiplies(start, variables, done, values)
   }
@@ -181,14 +181,14 @@ fn substitute_term(
 }
 
 // Puts some values into one another, until none of them has a variable that's given a value.
-pub fn resolve(values: Map<Monomial, Polynomial>) -> Map<Monomial, Polynomial> {
+pub fn resolve(values: Replacements) -> Replacements {
   claim if succeeds {
     every point: Point {
       if are_true_values(values, point) { are_true_values(result, point) }
     }
   }
 
-  var resolved = Map<Monomial, Polynomial>()
+  var resolved = Replacements()
   while resolved.size < values.size {
     size_before = resolved.size
     for variable, value in values {
@@ -209,7 +209,7 @@ pub fn resolve(values: Map<Monomial, Polynomial>) -> Map<Monomial, Polynomial> {
 
     if resolved.size == size_before {
       stuck = values.keys().filter(variable => not resolved.has(variable))
-      fail Problem.circular(stuck.map(variable => term_text(Rational.from_int(1), variable)))
+      fail Problem.circular(stuck.map(variable => "{variable}"))
     }
   }
 

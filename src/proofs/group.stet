@@ -7,7 +7,7 @@ spec fn are_covariant(
   left: Text,
   right: Text,
   covariance: Number,
-  values: Map<Monomial, Polynomial>,
+  values: Replacements,
   knowledge: Knowledge,
 ) -> Bool {
   opaque
@@ -21,7 +21,7 @@ spec fn are_covariant(
 proof fn independent_are_uncorrelated(
   left: Text,
   right: Text,
-  values: Map<Monomial, Polynomial>,
+  values: Replacements,
   knowledge: Knowledge,
 ) {
   require every world: World {
@@ -48,12 +48,7 @@ proof fn independent_are_uncorrelated(
   }
 }
 
-proof fn rows_are_real(
-  rows: [Row],
-  names: [Text],
-  values: Map<Monomial, Polynomial>,
-  knowledge: Knowledge,
-) {
+proof fn rows_are_real(rows: [Row], names: [Text], values: Replacements, knowledge: Knowledge) {
   require rows.size == names.size,
     every i, row in rows {
       every j in i..names.size {

@@ -2,12 +2,7 @@
 
 part of substitution
 
-spec fn are_replaced(
-  terms: [Term],
-  values: Map<Monomial, Polynomial>,
-  before: Point,
-  after: Point,
-) -> Bool {
+spec fn are_replaced(terms: [Term], values: Replacements, before: Point, after: Point) -> Bool {
   every term in terms { is_replaced_in_term(term.key, values, before, after) }
 }
 
@@ -16,7 +11,7 @@ spec fn adds_replaced(
   start: Polynomial,
   end: Polynomial,
   terms: [Term],
-  values: Map<Monomial, Polynomial>,
+  values: Replacements,
 ) -> Bool {
   every before: Point {
     every after: Point {
@@ -27,11 +22,7 @@ spec fn adds_replaced(
   }
 }
 
-proof fn order_is_ignored(
-  polynomial: Polynomial,
-  terms: [Term],
-  values: Map<Monomial, Polynomial>,
-) {
+proof fn order_is_ignored(polynomial: Polynomial, terms: [Term], values: Replacements) {
   require is_permutation(terms, polynomial.terms.entry_list())
   claim every point: Point { terms_at(terms, point) == polynomial.at(point) } by {
     sums.sum_reorders(terms, polynomial.terms.entry_list(), term => term_at(term, point))
@@ -79,7 +70,7 @@ proof fn quotient_is_replaced(
   rest: Term,
   term: Term,
   shared: Monomial,
-  values: Map<Monomial, Polynomial>,
+  values: Replacements,
   before: Point,
   after: Point,
 ) {
@@ -98,12 +89,7 @@ proof fn quotient_is_replaced(
   unfold is_replaced_in_term(rest.key, values, before, after)
 }
 
-proof fn shared_comes_out(
-  terms: [Term],
-  shared: Monomial,
-  rests: [Term],
-  values: Map<Monomial, Polynomial>,
-) {
+proof fn shared_comes_out(terms: [Term], shared: Monomial, rests: [Term], values: Replacements) {
   require terms.size > 0, rests.size == terms.size
   require every i in 0..terms.size { is_quotient(rests[i], terms[i], shared) }
 
@@ -150,8 +136,8 @@ proof fn shared_comes_out(
 }
 
 spec fn replaced_product(
-  variables: [(Monomial, Exponent)],
-  values: Map<Monomial, Polynomial>,
+  variables: [(Variable, Exponent)],
+  values: Replacements,
   point: Point,
 ) -> Number {
   product_over(variables, pair => replacement(pair.0, values, point).power(pair.1))
@@ -159,9 +145,9 @@ spec fn replaced_product(
 
 proof fn next_variable_multiplies(
   start: Polynomial,
-  variables: [(Monomial, Exponent)],
+  variables: [(Variable, Exponent)],
   done: Int,
-  values: Map<Monomial, Polynomial>,
+  values: Replacements,
 ) {
   require 0 <= done < variables.size
   claim every point: Point {
@@ -179,19 +165,19 @@ proof fn next_variable_multiplies(
   }
 }
 
-spec fn lists_variables(variables: [(Monomial, Exponent)], monomial: Monomial) -> Bool {
+spec fn lists_variables(variables: [(Variable, Exponent)], monomial: Monomial) -> Bool {
   (constants, moments) = (monomial.constants.factors, monomial.moments.factors)
   variables.size == constants.size + moments.size
-    and (every i, x in constants { variables[i] == (constant_variable(x.base), x.exponent) })
+    and (every i, x in constants { variables[i] == (Variable.constant(x.base), x.exponent) })
     and every i, x in moments {
-      variables[constants.size + i] == (moment_variable(x.base), x.exponent)
+      variables[constants.size + i] == (Variable.moment(x.base), x.exponent)
     }
 }
 
 proof fn variables_make_outside(
   monomial: Monomial,
-  variables: [(Monomial, Exponent)],
-  values: Map<Monomial, Polynomial>,
+  variables: [(Variable, Exponent)],
+  values: Replacements,
   before: Point,
   after: Point,
 ) {
@@ -226,8 +212,8 @@ proof fn variables_make_term(
   monomial: Monomial,
   coefficient: Rational,
   start: Polynomial,
-  variables: [(Monomial, Exponent)],
-  values: Map<Monomial, Polynomial>,
+  variables: [(Variable, Exponent)],
+  values: Replacements,
 ) {
   require lists_variables(variables, monomial)
   require every point: Point {
@@ -249,13 +235,13 @@ proof fn variables_make_term(
 }
 
 // Whether each variable is worth what it would be replaced with.
-pub spec fn are_true_values(values: Map<Monomial, Polynomial>, point: Point) -> Bool {
+pub spec fn are_true_values(values: Replacements, point: Point) -> Bool {
   every variable, value in values { variable.at(point) == value.at(point) }
 }
 
 pub proof fn true_values_change_nothing(
   polynomial: Polynomial,
-  values: Map<Monomial, Polynomial>,
+  values: Replacements,
   point: Point,
 ) {
   require are_true_values(values, point)

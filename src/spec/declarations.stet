@@ -98,6 +98,6 @@ spec fn Model.has_no_repeats(self, values: [(Text, Text)]) -> Bool {
 }
 
 // The constant or the unknown moment that a text stands for, however it's written.
-spec fn Model.variable_in(self, text: Str) -> Monomial? {
+spec fn Model.variable_in(self, text: Str) -> Variable? {
   if @read(text) returns polynomial { polynomial.to_variable() } else { none }
 }
