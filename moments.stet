@@ -13,7 +13,8 @@ import ./src/factored { Factored, product_at, product_of, sum_at, sum_of }
 import ./src/formula
 import ./src/independence { Independence, hold_in }
 import ./src/knowledge { Knowledge }
-import ./src/polynomial { Polynomial, Variable }
+import ./src/monomial { Variable }
+import ./src/polynomial { Polynomial }
 import ./src/problem
 import ./src/product { Product, value_of }
 import ./src/proofs/averages
@@ -31,7 +32,7 @@ pub type Conflict = problem.Conflict
 pub type Formula = formula.Formula
 pub type Problem = problem.Problem
 pub type Rational = rational.Rational
-pub type RawMoment = polynomial.RawMoment
+pub type RawMoment = monomial.RawMoment
 pub type SyntaxError = problem.SyntaxError
 
 // One thing that's known.

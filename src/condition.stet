@@ -6,7 +6,8 @@ import ./distribution { Margin }
 import ./fact { Fact, centered_text }
 import ./group
 import ./knowledge { Knowledge }
-import ./polynomial { Monomial, Polynomial, Variable }
+import ./monomial { Monomial, Variable }
+import ./polynomial { Polynomial }
 import ./problem { Problem }
 import ./product { Product }
 import ./proofs/averages

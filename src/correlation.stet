@@ -4,7 +4,8 @@ part proofs/correlation
 
 import ./distribution { Margin, are_kept_in, gap }
 import ./knowledge { Knowledge }
-import ./polynomial { Monomial, Polynomial }
+import ./monomial { Monomial }
+import ./polynomial { Polynomial }
 import ./problem { Problem }
 import ./proofs/laws
 import ./rational { Rational }

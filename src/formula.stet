@@ -1,7 +1,8 @@
 // The answer to a question about a model.
 
 import ./factored { Factored }
-import ./polynomial { Monomial, Polynomial, RawMoment }
+import ./monomial { Monomial, RawMoment }
+import ./polynomial { Polynomial }
 import ./problem { Problem }
 import ./rational { Rational }
 import ./spec/number { Number }

@@ -4,7 +4,7 @@ part proofs/group
 
 import ./knowledge { Knowledge }
 import ./matrix { Row, are_real, entry_in, impossible_places, symbols_are_real }
-import ./polynomial { Monomial, Polynomial }
+import ./polynomial { Polynomial }
 import ./problem { Problem }
 import ./product { Product }
 import ./proofs/averages

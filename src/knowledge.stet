@@ -7,7 +7,8 @@ import ./fact { Fact }
 import ./independence {
   Independence, are_independent, hold_in, independent_parts, product_of_moments, splits_lists,
 }
-import ./polynomial { Monomial, Polynomial, RawMoment, Variable, equals_have_one_value }
+import ./monomial { Monomial, RawMoment, Variable }
+import ./polynomial { Polynomial, equals_have_one_value }
 import ./problem { Conflict, Problem }
 import ./product { Exponent, Product, value_of }
 import ./proofs/averages
@@ -16,7 +17,7 @@ import ./proofs/powers
 import ./proofs/sums
 import ./rational { Rational }
 import ./spec/number { Number, one, zero }
-import ./spec/shape { has_shape, stein_terms }
+import ./spec/shape { stein_terms }
 import ./spec/world { Point, Values, World, covariance_of, powers_of }
 import ./substitution { Replacements, are_true_values }
 

@@ -2,11 +2,10 @@
 
 part proofs/substitution
 
-import ./polynomial {
-  Monomial, Polynomial, RawMoment, Term, Variable, monomials_multiply, term_at, terms_at,
-}
+import ./monomial { Monomial, RawMoment, Variable, monomials_multiply }
+import ./polynomial { Polynomial, Term, term_at, terms_at }
 import ./problem { Problem }
-import ./product { Exponent, Factor, Product }
+import ./product { Exponent, Factor }
 import ./proofs/laws
 import ./proofs/powers
 import ./proofs/sums
