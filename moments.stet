@@ -7,7 +7,7 @@ part src/spec/declarations, src/proofs/model
 import ./src/averaging
 import ./src/condition { Conditions }
 import ./src/correlation { Correlation, margins_of }
-import ./src/distribution { Distribution, Distributions, Row, chances_at }
+import ./src/distribution { Distribution, Distributions, TableRow, chances_at }
 import ./src/fact { Fact }
 import ./src/factored { Factored, product_at, product_of, sum_at, sum_of }
 import ./src/formula
@@ -203,7 +203,7 @@ fn Model.distribution_in(self, declaration: Declaration) -> (Text, Distribution)
   }
 }
 
-fn Model.read_rows(self, rows: [(Text, Text)]) -> List<Row> {
+fn Model.read_rows(self, rows: [(Text, Text)]) -> List<TableRow> {
   claim if succeeds {
     every point: Point {
       if @fits(point.world) {
@@ -212,7 +212,7 @@ fn Model.read_rows(self, rows: [(Text, Text)]) -> List<Row> {
     }
   }
 
-  rows.map(((value, chance)) => Row { value: @read_value(value), chance: @read_value(chance) })
+  rows.map(((value, chance)) => TableRow { value: @read_value(value), chance: @read_value(chance) })
 }
 
 fn Model.declared_facts(self, declarations: [Declaration]) -> List<Fact> {

@@ -24,9 +24,9 @@ pub type Distribution =
   | uniform(Polynomial, Polynomial)
   // The low limit, the peak and the high limit.
   | triangular(Polynomial, Polynomial, Polynomial)
-  | table(List<Row>)
+  | table(List<TableRow>)
 
-pub data Row { value: Polynomial, chance: Polynomial }
+pub data TableRow { value: Polynomial, chance: Polynomial }
 
 // An amount that can't be negative, and what's wrong if it is.
 pub data Margin { amount: Polynomial, problem: Problem }
@@ -73,7 +73,7 @@ pub fn Distribution.width(self) -> Polynomial? {
   }
 }
 
-fn table_margins(rows: [Row], name: Str) -> List<Margin> {
+fn table_margins(rows: [TableRow], name: Str) -> List<Margin> {
   claim every point: Point {
     if Shape.table(chances_at(rows, point)).is_possible() { are_kept(result, point) }
   }
@@ -249,7 +249,7 @@ fn divided(sum: Polynomial, count: Int) -> Polynomial {
   sum.mul(Polynomial.number(Rational.from_int(count).reciprocal() else panic("a count isn't 0")))
 }
 
-fn table_moments(rows: [Row], powers: Set<Exponent>) -> Map<Exponent, Polynomial> {
+fn table_moments(rows: [TableRow], powers: Set<Exponent>) -> Map<Exponent, Polynomial> {
   claim if succeeds {
     Distribution.table(rows).has_moments(result) and every n in powers { result.has(n) }
   }
@@ -259,7 +259,7 @@ fn table_moments(rows: [Row], powers: Set<Exponent>) -> Map<Exponent, Polynomial
   moments
 }
 
-fn table_moment(rows: [Row], n: Int) -> Polynomial {
+fn table_moment(rows: [TableRow], n: Int) -> Polynomial {
   require n >= 0
   claim if succeeds {
     every point: Point {

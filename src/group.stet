@@ -3,7 +3,7 @@
 part proofs/group
 
 import ./knowledge { Knowledge }
-import ./matrix { Row, are_real, entry_in, impossible_places, symbols_are_real }
+import ./matrix { CovarianceRow, are_real, entry_in, impossible_places, symbols_are_real }
 import ./polynomial { Polynomial }
 import ./problem { Problem }
 import ./product { Product }
@@ -34,7 +34,7 @@ pub fn check(names: [Text], values: Replacements, knowledge: Knowledge) -> Verdi
   }
 
   symbols = names.map(name => Product<Text>.of(name))
-  var rows = List<Row>()
+  var rows = List<CovarianceRow>()
   for at, left in names {
     invariant rows.size == at, every i, row in rows { row.size <= names.size - i }
 

@@ -10,12 +10,21 @@ fn power_of_ten(exponent: Int) -> Rational {
 
 // Six mixtures of five sources are at the very edge of what's possible, since some sum of them
 // doesn't vary. Each variance is then moved by `shift`, and each mixture is scaled.
-fn rows_of(weights: [[Weight; 5]; 6], shift: Rational, scales: [Rational]) -> List<Row> {
+fn rows_of(weights: [[Weight; 5]; 6], shift: Rational, scales: [Rational]) -> List<CovarianceRow> {
   List.filled_by(6, i => List.filled_by(6 - i, offset => {
     j = i + offset
     mixed = Rational.from_int([0, 1, 2, 3, 4].sum(k => Int(weights[i][k]) * weights[j][k]))
     (if i == j { mixed.add(shift) } else { mixed }).mul(scales[i]).mul(scales[j])
   }))
+}
+
+fn is_clearly_possible(rows: [CovarianceRow]) -> Bool {
+  trial_with_less_variance(rows) is some(trial) and trial.is_finished()
+}
+
+// Seeks a witness, however few the rows are.
+fn witness_for(rows: [CovarianceRow]) -> List<Int>? {
+  witnessed_places(rows, try trial_with_less_variance(rows))
 }
 
 test "rounding never decides, however near the edge and at whatever scale" (
@@ -55,12 +64,12 @@ test "a witness is found for rows that are clearly impossible, and never for pos
   exponents: [Scale; 6],
 ) {
   scales = exponents.map(exponent => power_of_ten(exponent / 8))
-  expect witnessed_places(rows_of(weights, Rational.from_int(0), scales)) is none
+  expect witness_for(rows_of(weights, Rational.from_int(0), scales)) is none
   for digits in [3, 9, 11, 12, 13, 14, 16, 30] {
     shift = power_of_ten(-digits)
-    expect witnessed_places(rows_of(weights, shift, scales)) is none
+    expect witness_for(rows_of(weights, shift, scales)) is none
     rows = rows_of(weights, shift.neg(), scales)
-    if witnessed_places(rows) is some(places) {
+    if witness_for(rows) is some(places) {
       named =
         List.filled_by(places.size, i => places[i..].map(j => covariance_in(rows, places[i], j)))
       expect impossible_places(named) is not none
@@ -72,7 +81,7 @@ test "a witness is found for rows that are clearly impossible, and never for pos
 }
 
 // The second quantity has nothing to do with the others, which have correlations of about -0.5.
-fn trio_of(exponents: [Scale; 3], gap: Rational) -> List<Row> {
+fn trio_of(exponents: [Scale; 3], gap: Rational) -> List<CovarianceRow> {
   s = exponents.map(exponent => power_of_ten(exponent / 8))
   half = power_of_ten(-1).mul(Rational.from_int(-5))
   [
@@ -87,7 +96,7 @@ test "a witness is found for a trio that's only just impossible, at any scale" (
   exponents: [Scale; 3],
 ) {
   gap = power_of_ten(-each(14, 17, 40))
-  expect witnessed_places(trio_of(exponents, gap.neg())) is some([0, 2, 3])
-  expect witnessed_places(trio_of(exponents, Rational.from_int(0))) is none
-  expect witnessed_places(trio_of(exponents, gap)) is none
+  expect witness_for(trio_of(exponents, gap.neg())) is some([0, 2, 3])
+  expect witness_for(trio_of(exponents, Rational.from_int(0))) is none
+  expect witness_for(trio_of(exponents, gap)) is none
 }

@@ -12,7 +12,7 @@ pub spec fn Distribution.at(self, point: Point) -> Shape {
   }
 }
 
-pub spec fn chances_at(rows: [Row], point: Point) -> [Chance] {
+pub spec fn chances_at(rows: [TableRow], point: Point) -> [Chance] {
   rows.map(row => Chance { value: row.value.at(point), chance: row.chance.at(point) })
 }
 
@@ -34,11 +34,11 @@ spec fn Distribution.has_moments(self, moments: Map<Exponent, Polynomial>) -> Bo
   }
 }
 
-spec fn table_sum(rows: [Row], n: Int, point: Point) -> Number {
+spec fn table_sum(rows: [TableRow], n: Int, point: Point) -> Number {
   sum_over(rows, row => row.chance.at(point).times(row.value.at(point).power(n)))
 }
 
-proof fn next_row_adds(rows: [Row], done: Int, n: Int) {
+proof fn next_row_adds(rows: [TableRow], done: Int, n: Int) {
   require 0 <= done < rows.size
   claim every point: Point {
     table_sum(rows[..done + 1], n, point) == table_sum(rows[..done], n, point)
@@ -48,7 +48,7 @@ proof fn next_row_adds(rows: [Row], done: Int, n: Int) {
   }
 }
 
-proof fn table_sum_is_moment(rows: [Row], n: Int, point: Point) {
+proof fn table_sum_is_moment(rows: [TableRow], n: Int, point: Point) {
   claim table_sum(rows, n, point) == Shape.table(chances_at(rows, point)).moment(n)
 
   sums.sum_matches(

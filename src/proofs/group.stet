@@ -48,7 +48,12 @@ proof fn independent_are_uncorrelated(
   }
 }
 
-proof fn rows_are_real(rows: [Row], names: [Text], values: Replacements, knowledge: Knowledge) {
+proof fn rows_are_real(
+  rows: [CovarianceRow],
+  names: [Text],
+  values: Replacements,
+  knowledge: Knowledge,
+) {
   require rows.size == names.size,
     every i, row in rows {
       every j in i..names.size {

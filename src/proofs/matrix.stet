@@ -22,12 +22,12 @@ pub spec fn entry_in(row: [Rational], offset: Int) -> Number {
   if 0 <= offset < row.size { row[offset].value() } else { zero() }
 }
 
-pub spec fn is_triangle(rows: [Row]) -> Bool {
+pub spec fn is_triangle(rows: [CovarianceRow]) -> Bool {
   every at, row in rows { row.size <= rows.size - at }
 }
 
 // Whether the rows from `first` on have the covariances of these quantities.
-spec fn describe(rows: [Row], first: Int, quantities: [Quantity], world: World) -> Bool {
+spec fn describe(rows: [CovarianceRow], first: Int, quantities: [Quantity], world: World) -> Bool {
   quantities.size == rows.size and first >= 0 and every i in first..rows.size {
     every j in i..rows.size {
       entry_in(rows[i], j - i) == quantities[i].covariance(quantities[j], world)
@@ -36,14 +36,14 @@ spec fn describe(rows: [Row], first: Int, quantities: [Quantity], world: World) 
 }
 
 // Whether some real distribution has the rows from `first` on.
-pub spec fn are_real(rows: [Row], first: Int) -> Bool {
+pub spec fn are_real(rows: [CovarianceRow], first: Int) -> Bool {
   opaque
   any world: World {
     any quantities: List<Quantity> { world.is_real() and describe(rows, first, quantities, world) }
   }
 }
 
-pub proof fn symbols_are_real(rows: [Row], names: [Text], world: World) {
+pub proof fn symbols_are_real(rows: [CovarianceRow], names: [Text], world: World) {
   require world.is_real(), rows.size == names.size
   require every i in 0..rows.size {
     every j in i..rows.size {
@@ -77,7 +77,7 @@ proof fn symbols_covary(x: Text, y: Text, world: World) {
 }
 
 // A variance isn't negative, and one of 0 leaves no room for a covariance.
-proof fn first_row_is_bounded(rows: [Row], at: Int) {
+proof fn first_row_is_bounded(rows: [CovarianceRow], at: Int) {
   require 0 <= at < rows.size, is_triangle(rows)
   claim if are_real(rows, at) {
     are_real(rows, at + 1)
@@ -138,13 +138,13 @@ spec fn has_multiple(
   }
 }
 
-spec fn is_eliminated(before: [Row], after: [Row], at: Int) -> Bool {
+spec fn is_eliminated(before: [CovarianceRow], after: [CovarianceRow], at: Int) -> Bool {
   0 <= at < before.size
     and after.size == before.size
     and every i in at + 1..before.size { has_multiple(after[i], before[i], before[at], i - at) }
 }
 
-proof fn elimination_keeps_real(before: [Row], after: [Row], at: Int) {
+proof fn elimination_keeps_real(before: [CovarianceRow], after: [CovarianceRow], at: Int) {
   require is_eliminated(before, after, at), entry_in(before[at], 0) != zero()
   claim if are_real(before, at) { are_real(after, at + 1) }
 
@@ -161,8 +161,8 @@ proof fn elimination_keeps_real(before: [Row], after: [Row], at: Int) {
 
 // The new rows describe what's left of each quantity.
 proof fn rests_are_real(
-  before: [Row],
-  after: [Row],
+  before: [CovarianceRow],
+  after: [CovarianceRow],
   at: Int,
   quantities: [Quantity],
   world: World,
@@ -249,7 +249,7 @@ spec fn tail(quantities: [Quantity], weights: [Rational], first: Int) -> Quantit
 }
 
 // What the rows give for one quantity's covariance with such a sum of later ones.
-spec fn tail_covariance(rows: [Row], weights: [Rational], at: Int, first: Int) -> Number {
+spec fn tail_covariance(rows: [CovarianceRow], weights: [Rational], at: Int, first: Int) -> Number {
   decreases rows.size - first
 
   if not (0 <= at <= first < rows.size) { return zero() }
@@ -258,7 +258,7 @@ spec fn tail_covariance(rows: [Row], weights: [Rational], at: Int, first: Int) -
 }
 
 // What the rows give for such a sum's variance.
-spec fn tail_variance(rows: [Row], weights: [Rational], first: Int) -> Number {
+spec fn tail_variance(rows: [CovarianceRow], weights: [Rational], first: Int) -> Number {
   decreases rows.size - first
 
   if not (0 <= first < rows.size) { return zero() }
@@ -276,7 +276,7 @@ proof fn nothing_covaries(other: Quantity, world: World) {
 }
 
 proof fn tail_covaries(
-  rows: [Row],
+  rows: [CovarianceRow],
   weights: [Rational],
   at: Int,
   first: Int,
@@ -300,7 +300,7 @@ proof fn tail_covaries(
 }
 
 proof fn tail_varies(
-  rows: [Row],
+  rows: [CovarianceRow],
   weights: [Rational],
   first: Int,
   quantities: [Quantity],
@@ -325,7 +325,7 @@ proof fn tail_varies(
   }
 }
 
-proof fn sum_has_variance(rows: [Row], weights: [Rational]) {
+proof fn sum_has_variance(rows: [CovarianceRow], weights: [Rational]) {
   claim if are_real(rows, 0) { not tail_variance(rows, weights, 0).is_negative() }
 
   prove every world: World {
