@@ -173,10 +173,7 @@ pub fn Model.substitute(self, original: Formula, values: [(Text, Text)]) -> Form
   claim if succeeds { @has_no_repeats(values) }
   claim if succeeds { formula.is_variance(result) == formula.is_variance(original) }
 
-  @check_symbols(original)
-  replacements = @read_replacements(values)
-  if @conditions.fault(replacements, @knowledge) is some(fault) { fail fault }
-  formula.substitute(@updated(original), replacements)
+  @with_values(original, values, :as_written)
 }
 
 // Like `substitute`, but the values have to leave just a number. One may use a constant that's
@@ -194,10 +191,7 @@ pub fn Model.evaluate(self, original: Formula, values: [(Text, Text)]) -> Ration
   claim if succeeds { @has_no_repeats(values) }
   claim if succeeds and formula.is_variance(original) { result.numerator.value() >= 0 }
 
-  @check_symbols(original)
-  replacements = substitution.resolve(@read_replacements(values))
-  if @conditions.fault(replacements, @knowledge) is some(fault) { fail fault }
-  rest = formula.substitute(@updated(original), replacements)
+  rest = @with_values(original, values, :resolved)
   rest.to_number()
     else fail Problem.missing_values(rest.constants() + rest.needs().map(moment => "{moment}"))
 }

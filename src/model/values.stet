@@ -2,6 +2,29 @@
 
 part of moments
 
+// Whether the values are used as they're written, or are first put into one another.
+type Reading = as_written | resolved
+
+// The order of these steps decides which fault is reported, if there are several.
+fn Model.with_values(self, original: Formula, values: [(Text, Text)], reading: Reading) -> Formula {
+  claim if succeeds {
+    every point: Point {
+      if @agrees(values, point) {
+        formula.value(result, point) == formula.value(original, point)
+      }
+    }
+  }
+
+  claim if succeeds { @has_no_repeats(values) }
+  claim if succeeds { formula.is_variance(result) == formula.is_variance(original) }
+
+  @check_symbols(original)
+  var replacements = @read_replacements(values)
+  if reading == :resolved { replacements = substitution.resolve(replacements) }
+  if @conditions.fault(replacements, @knowledge) is some(fault) { fail fault }
+  formula.substitute(@updated(original), replacements)
+}
+
 fn Model.read_replacements(self, values: [(Text, Text)]) -> Replacements {
   claim if succeeds {
     every point: Point {
