@@ -13,7 +13,7 @@ import ./product { Product }
 import ./proofs/averages
 import ./proofs/bounds
 import ./rational { Rational }
-import ./spec/world { Point, World }
+import ./spec/world { Point, World, covariance_of }
 import ./substitution { Replacements, are_true_values, number_given }
 
 // Something that's true of every distribution. Each text names the quantity whose statistic it is.
@@ -98,13 +98,12 @@ pub fn Conditions.add_declared(edit self, facts: [Fact], knowledge: Knowledge) -
     if @add(parameter_conditions(name, knowledge), knowledge) is some(problem) { return problem }
 
     // These can come out as numbers where the parameters don't.
-    squares = conditions_on(Product<Text>.of(name, 2), false, knowledge)
+    squares = moment_conditions(Product<Text>.of(name, 2), knowledge)
     if @add(squares, knowledge) is some(problem) { return problem }
   }
 
   for fact in facts {
-    conditions = conditions_on(fact.product, fact.is_central, knowledge)
-    if @add(conditions, knowledge) is some(problem) { return problem }
+    if @add(fact_conditions(fact, knowledge), knowledge) is some(problem) { return problem }
   }
 
   // Groups come last, since a fault in one symbol or one pair says more.
@@ -158,7 +157,7 @@ pub fn Conditions.fault(self, values: Replacements, knowledge: Knowledge) -> Pro
     if @using.get(variable) is some(places) { reached.extend(places) }
     if @groups_using.get(variable) is some(places) { reached_groups.extend(places) }
     :moment(given) = variable else continue
-    for condition in conditions_on(given.product, false, knowledge) {
+    for condition in moment_conditions(given.product, knowledge) {
       if condition.fault(values) is some(problem) { return problem }
     }
   }
@@ -195,12 +194,25 @@ fn parameter_conditions(name: Text, knowledge: Knowledge) -> List<Condition> {
   distribution.margins(name).map(margin => Condition.parameter(margin))
 }
 
-// Returns the conditions that apply once a moment of this product is declared or given.
-fn conditions_on(
-  product: Product<Text>,
-  is_central: Bool,
-  knowledge: Knowledge,
-) -> List<Condition> {
+// A central moment is checked in its own terms, as well as by the raw moment that it settles.
+fn fact_conditions(fact: Fact, knowledge: Knowledge) -> List<Condition> {
+  claim if succeeds { follow_from(result, knowledge) }
+
+  raw = moment_conditions(fact.product, knowledge)
+
+  // A second central moment is a variance or a covariance, which is there already.
+  if not fact.is_central or fact.product.degree() == 2 { return raw }
+  root = fact.product.square_root() else return raw
+  raw + square_conditions(
+    knowledge.centered(root),
+    centered_text(root),
+    centered_text(fact.product),
+    knowledge,
+  )
+}
+
+// Returns the conditions that apply once this product's raw moment is settled or given.
+fn moment_conditions(product: Product<Text>, knowledge: Knowledge) -> List<Condition> {
   claim if succeeds { follow_from(result, knowledge) }
 
   if product.factors is [x, y] and product.degree() == 2 {
@@ -209,16 +221,7 @@ fn conditions_on(
 
   root = product.square_root() else return []
   base = Polynomial.of(Monomial { random: root }, Rational.from_int(1))
-  raw = square_conditions(base, "{root}", "{product}", knowledge)
-
-  // A symbol's second central moment is its variance, which is there already.
-  if not is_central or product.degree() == 2 { return raw }
-  raw + square_conditions(
-    knowledge.centered(root),
-    centered_text(root),
-    centered_text(product),
-    knowledge,
-  )
+  square_conditions(base, "{root}", "{product}", knowledge)
 }
 
 fn square_conditions(
@@ -237,16 +240,16 @@ fn square_conditions(
   ]
 }
 
-fn pair_conditions(left: Str, right: Str, knowledge: Knowledge) -> List<Condition> {
+fn pair_conditions(left: Text, right: Text, knowledge: Knowledge) -> List<Condition> {
   claim if succeeds { follow_from(result, knowledge) }
 
-  (x, y) = (Polynomial.random(left), Polynomial.random(right))
-  covariance = knowledge.covariance(x, y)
-
-  // Any two variances allow this, and a large model has many such pairs.
+  // Any two variances allow a covariance of 0, and a large model has many such pairs. Asking about
+  // independence first saves multiplying their means.
+  if knowledge.are_independent(Product<Text>.of(left), Product<Text>.of(right)) { return [] }
+  covariance = knowledge.symbol_covariance(left, right)
   if covariance.is_zero() { return [] }
-  first = Spread { name: left, variance: knowledge.covariance(x, x) }
-  second = Spread { name: right, variance: knowledge.covariance(y, y) }
-  proof pair_is_bounded(x, y)
+  first = Spread { name: left, variance: knowledge.symbol_covariance(left, left) }
+  second = Spread { name: right, variance: knowledge.symbol_covariance(right, right) }
+  proof pair_is_bounded(left, right)
   [:covariance(first, second, covariance)]
 }

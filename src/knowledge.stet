@@ -290,6 +290,29 @@ fn Knowledge.averaged_term(
   AveragedTerm { random: monomial.random, mean: @mean_of_terms(value, settled), value }
 }
 
+// This is `covariance` for two symbols, without making polynomials of them.
+pub fn Knowledge.symbol_covariance(self, left: Text, right: Text) -> Polynomial {
+  claim if succeeds {
+    every point: Point {
+      if @fits(point.world) { result.at(point) == covariance_of(left, right, point.world) }
+    }
+  }
+
+  (x, y) = (Product<Text>.of(left), Product<Text>.of(right))
+  pair = x.mul(y)
+  var covariance = @moment(pair, Map())
+  covariance.subtract(@moment(x, Map()).mul(@moment(y, Map())))
+  prove every point: Point {
+    if @fits(point.world) {
+      covariance.at(point) == covariance_of(left, right, point.world)
+    }
+  } by {
+    covariance_from_moments(left, right, pair, point.world)
+  }
+
+  covariance
+}
+
 fn Knowledge.central_moment(self, product: Product<Text>) -> Polynomial {
   claim if succeeds {
     every point: Point {

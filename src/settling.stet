@@ -167,25 +167,3 @@ fn Knowledge.pair_covariance(
   covariances[(left, right)] = covariance
   covariance
 }
-
-pub fn Knowledge.symbol_covariance(self, left: Text, right: Text) -> Polynomial {
-  claim if succeeds {
-    every point: Point {
-      if @fits(point.world) { result.at(point) == covariance_of(left, right, point.world) }
-    }
-  }
-
-  (x, y) = (Product<Text>.of(left), Product<Text>.of(right))
-  pair = x.mul(y)
-  var covariance = @moment(pair, Map())
-  covariance.subtract(@moment(x, Map()).mul(@moment(y, Map())))
-  prove every point: Point {
-    if @fits(point.world) {
-      covariance.at(point) == covariance_of(left, right, point.world)
-    }
-  } by {
-    covariance_from_moments(left, right, pair, point.world)
-  }
-
-  covariance
-}

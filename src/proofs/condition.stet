@@ -45,19 +45,15 @@ proof fn square_is_bounded(base: Polynomial, square: Polynomial) {
   }
 }
 
-proof fn pair_is_bounded(x: Polynomial, y: Polynomial) {
+proof fn pair_is_bounded(x: Text, y: Text) {
   claim every world: World {
-    product = x.covariance(x, world).times(y.covariance(y, world))
+    product = covariance_of(x, x, world).times(covariance_of(y, y, world))
     if world.is_real() {
-      not product.minus(x.covariance(y, world).times(x.covariance(y, world))).is_negative()
+      not product.minus(covariance_of(x, y, world).times(covariance_of(x, y, world))).is_negative()
     }
   } by {
     if world.is_real() {
-      bounds.covariance_is_bounded(
-        world,
-        draw => x.at(Point { world, draw }),
-        draw => y.at(Point { world, draw }),
-      )
+      bounds.covariance_is_bounded(world, draw => draw.of(x), draw => draw.of(y))
     }
   }
 }

@@ -279,3 +279,22 @@ proof fn rows_are_done(left: Polynomial, right: Polynomial) {
     )
   }
 }
+
+proof fn covariance_from_moments(left: Text, right: Text, pair: Product<Text>, world: World) {
+  require powers.is_product(pair, Product<Text>.of(left), Product<Text>.of(right))
+  claim covariance_of(left, right, world) == world.moment(pair)
+    .minus(world.moment(Product<Text>.of(left)).times(world.moment(Product<Text>.of(right))))
+
+  (x, y) = (Product<Text>.of(left), Product<Text>.of(right))
+  prove every draw: Values { draw.product(pair) == draw.of(left).times(draw.of(right)) } by {
+    powers.symbols_multiply(x, y, pair, draw)
+  }
+
+  averages.average_same(
+    world,
+    draw => draw.product(pair),
+    draw => draw.of(left).times(draw.of(right)),
+  )
+  averages.average_same(world, draw => draw.product(x), draw => draw.of(left))
+  averages.average_same(world, draw => draw.product(y), draw => draw.of(right))
+}
