@@ -7,9 +7,9 @@ part src/spec/declarations, src/proofs/model
 
 import ./src/averaging
 import ./src/condition { Conditions }
-import ./src/correlation { Correlation, margins_of }
+import ./src/correlation { Correlation }
 import ./src/distribution { Distribution, Distributions, TableRow, chances_at }
-import ./src/fact { Fact }
+import ./src/fact { Fact, symbol_pair }
 import ./src/factored { Factored, product_at, product_of, sum_at, sum_of }
 import ./src/formula
 import ./src/independence { Independence, hold_in }
@@ -17,14 +17,12 @@ import ./src/knowledge { Knowledge }
 import ./src/monomial { Variable }
 import ./src/polynomial { Polynomial }
 import ./src/problem
-import ./src/product { Product, value_of }
-import ./src/proofs/averages
-import ./src/proofs/powers
+import ./src/product { Product }
 import ./src/rational
 import ./src/spec/meaning
 import ./src/spec/number { Number, sum_over, zero }
 import ./src/spec/shape { Chance, Shape, are_jointly_normal, has_correlation, has_shape }
-import ./src/spec/world { Outcome, Point, Values, World, covariance_of }
+import ./src/spec/world { Point, Values, World, covariance_of }
 import ./src/substitution { Replacements, are_true_values }
 import ./src/symbols { Symbols }
 import ./src/syntax { Expression }
@@ -111,11 +109,10 @@ pub fn Model.new(declarations: [Declaration]) -> Model fails Problem {
   facts = model.declared_facts(declarations)
   correlations = model.declared_correlations(declarations)
   model.knowledge.learn_distributions(model.declared_distributions(declarations))
-  model.knowledge.learn_margins(margins_of(correlations))
 
   // A correlation needs the variances, and the higher moments may need its covariance.
   model.knowledge.learn_all(facts.filter(fact => fact.product.degree() <= 2))
-  model.knowledge.learn_all(model.covariances_of(correlations))
+  model.knowledge.learn_correlations(correlations)
   model.knowledge.learn_all(facts.filter(fact => fact.product.degree() > 2))
 
   // A correlation's covariance needs no condition, since its margins keep it from being too large.

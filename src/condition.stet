@@ -2,10 +2,11 @@
 
 part proofs/condition
 
-import ./distribution { Margin }
+import ./correlation { Correlation }
 import ./fact { Fact, centered_text }
 import ./group
 import ./knowledge { Knowledge }
+import ./margin { Margin }
 import ./monomial { Monomial, Variable }
 import ./polynomial { Polynomial }
 import ./problem { Problem }
@@ -25,7 +26,7 @@ type Condition =
   // The square of a covariance is at most the product of the two variances.
   | covariance(Spread, Spread, Polynomial)
   // A distribution's parameter, or a correlation, is within its bounds.
-  | parameter(Margin)
+  | margin(Margin)
 
 data Spread { name: Text, variance: Polynomial }
 
@@ -34,7 +35,7 @@ fn Condition.variables(self) -> List<Variable> {
     :variance(_, value) | :mean_square(_, value) => value.variables()
     :covariance(left, right, value) =>
       left.variance.variables() + right.variance.variables() + value.variables()
-    :parameter(margin) => margin.amount.variables()
+    :margin(margin) => margin.amount.variables()
   }
 }
 
@@ -62,7 +63,7 @@ fn Condition.fault(self, values: Replacements) -> Problem? {
       slack = x.mul(y).add(covariance.mul(covariance).neg())
       if slack.is_negative() { :covariance_too_large(left.name, right.name) } else { none }
     }
-    :parameter(margin) => {
+    :margin(margin) => {
       amount = try number_given(margin.amount, values)
       if amount.is_negative() { margin.problem } else { none }
     }
@@ -92,7 +93,11 @@ pub fn Conditions.add_declared(edit self, facts: [Fact], knowledge: Knowledge) -
     every point: Point { not (point.world.is_real() and knowledge.fits(point.world)) }
   }
 
-  if @add(correlation_conditions(knowledge), knowledge) is some(problem) { return problem }
+  for declared in knowledge.correlations {
+    if @add(correlation_conditions(declared, knowledge), knowledge) is some(problem) {
+      return problem
+    }
+  }
 
   for name, _ in knowledge.distributions.by_symbol {
     if @add(parameter_conditions(name, knowledge), knowledge) is some(problem) { return problem }
@@ -174,10 +179,14 @@ pub fn Conditions.fault(self, values: Replacements, knowledge: Knowledge) -> Pro
   none
 }
 
-fn correlation_conditions(knowledge: Knowledge) -> List<Condition> {
+fn correlation_conditions(declared: Correlation, knowledge: Knowledge) -> List<Condition> {
+  proved require every world: World {
+    if knowledge.fits(world) { declared.is_bounded_in(world) }
+  }
+
   claim follow_from(result, knowledge)
 
-  knowledge.margins.map(margin => Condition.parameter(margin))
+  declared.margins().map(margin => Condition.margin(margin))
 }
 
 fn parameter_conditions(name: Text, knowledge: Knowledge) -> List<Condition> {
@@ -191,7 +200,7 @@ fn parameter_conditions(name: Text, knowledge: Knowledge) -> List<Condition> {
     knowledge.distributions.give_shape(name, point)
   }
 
-  distribution.margins(name).map(margin => Condition.parameter(margin))
+  distribution.margins(name).map(margin => Condition.margin(margin))
 }
 
 // A central moment is checked in its own terms, as well as by the raw moment that it settles.

@@ -2,8 +2,8 @@
 
 part proofs/correlation
 
-import ./distribution { Margin, are_kept_in, gap }
-import ./knowledge { Knowledge }
+import ./distribution { Distributions }
+import ./margin { Margin, are_kept_in, gap }
 import ./monomial { Monomial }
 import ./polynomial { Polynomial }
 import ./problem { Problem }
@@ -16,49 +16,40 @@ import ./spec/world { Point, Values, World, covariance_of }
 // The value has only numbers and constants.
 pub data Correlation { left: Text, right: Text, value: Polynomial }
 
-// The correlations are between -1 and 1 if none of these is negative.
-pub fn margins_of(correlations: [Correlation]) -> List<Margin> {
-  claim every world: World {
-    are_kept_in(result, world) == every declared in correlations { declared.is_bounded_in(world) }
-  }
-
-  var margins = List<Margin>()
-  for declared in correlations { margins.append(declared.margins()) }
-  margins
-}
-
-fn Correlation.margins(self) -> List<Margin> {
+// The correlation is between -1 and 1 if neither of these is negative.
+pub fn Correlation.margins(self) -> List<Margin> {
   claim every world: World { are_kept_in(result, world) == @is_bounded_in(world) }
 
   problem = Problem.impossible_correlation(@left, @right)
   [gap(Polynomial.one().neg(), @value, problem), gap(@value, Polynomial.one(), problem)]
 }
 
-// Returns the correlation times the two standard deviations. `knowledge` has to have the variances.
-pub fn Correlation.covariance(self, knowledge: Knowledge) -> Polynomial {
+// Returns the correlation times the two standard deviations, where x and y are the variances.
+pub fn Correlation.covariance(
+  self,
+  x: Polynomial,
+  y: Polynomial,
+  distributions: Distributions,
+) -> Polynomial {
   // The symbols have this correlation just where they have that covariance.
   claim if succeeds {
     every point: Point {
-      if knowledge.fits(point.world) { @means(result, point) }
+      if distributions.hold_in(point.world) and @has_variances(x, y, point) {
+        @means(result, point)
+      }
     }
-  } by {
-    zero_is_uncorrelated(
-      covariance_of(@left, @right, point.world),
-      covariance_of(@left, @left, point.world),
-      covariance_of(@right, @right, point.world),
-    )
   }
 
-  if @value.is_zero() { return Polynomial.zero() }
-  (x, y) = (@variance_of(@left, knowledge), @variance_of(@right, knowledge))
   deviations = root_by_ratio(x, y)
-    else root_by_widths(x, width_of(@left, x, knowledge), y, width_of(@right, y, knowledge))
+    else root_by_widths(x, width_of(@left, x, distributions), y, width_of(@right, y, distributions))
     else fail Problem.inexact_covariance(@left, @right)
   covariance = @value.mul(deviations)
   prove every point: Point {
-    if knowledge.fits(point.world) { @means(covariance, point) }
+    if distributions.hold_in(point.world) and @has_variances(x, y, point) {
+      @means(covariance, point)
+    }
   } by {
-    if knowledge.fits(point.world) {
+    if distributions.hold_in(point.world) and @has_variances(x, y, point) {
       actual = covariance_of(@left, @right, point.world)
       root_gives_covariance(
         actual,
@@ -71,18 +62,6 @@ pub fn Correlation.covariance(self, knowledge: Knowledge) -> Polynomial {
   }
 
   covariance
-}
-
-fn Correlation.variance_of(self, name: Text, knowledge: Knowledge) -> Polynomial {
-  claim if succeeds { is_variance(result, name, knowledge) }
-
-  variance = knowledge.symbol_covariance(name, name)
-  if not variance.is_constant() { fail Problem.unknown_variance(@left, @right) }
-  if variance.to_number() is some(number) and number.is_negative() {
-    fail Problem.negative_variance(name)
-  }
-
-  variance
 }
 
 // The next two find the square root of two variances' product. Not just any root will do, since
@@ -140,18 +119,18 @@ fn root_by_widths(
 
 // Guesses what a standard deviation is a multiple of, among formulas that can't be negative. That's
 // the distance between the symbol's limits, or else a square, such as s^2 for a variance of s^4.
-fn width_of(name: Text, variance: Polynomial, knowledge: Knowledge) -> Polynomial {
+fn width_of(name: Text, variance: Polynomial, distributions: Distributions) -> Polynomial {
   claim if succeeds {
     every point: Point {
-      if knowledge.fits(point.world) { not result.at(point).is_negative() }
+      if distributions.hold_in(point.world) { not result.at(point).is_negative() }
     }
   } by {
-    if knowledge.fits(point.world) and knowledge.distributions.by_symbol.has(name) {
-      knowledge.distributions.give_shape(name, point)
+    if distributions.hold_in(point.world) and distributions.by_symbol.has(name) {
+      distributions.give_shape(name, point)
     }
   }
 
-  if knowledge.distributions.by_symbol.get(name)?.width() is some(width) { return width }
+  if distributions.by_symbol.get(name)?.width() is some(width) { return width }
   [term] = variance.terms.keys() else return Polynomial.one()
   constants = term.constants.square_root()?.square_root() else return Polynomial.one()
   base = Polynomial.of(Monomial { constants }, Rational.from_int(1))

@@ -2,6 +2,7 @@
 
 part proofs/distribution
 
+import ./margin { Margin, are_kept, gap }
 import ./polynomial { Polynomial }
 import ./problem { Problem }
 import ./product { Exponent, Product }
@@ -9,7 +10,7 @@ import ./proofs/laws
 import ./proofs/shapes { over, sum_of_three, sum_of_two }
 import ./proofs/sums
 import ./rational { Rational }
-import ./spec/number { Number, sum_over, whole, zero }
+import ./spec/number { Number, sum_over, whole }
 import ./spec/shape {
   Chance, Shape, are_jointly_normal, has_shape, is_at_most, normal_moment, obeys_stein,
   triangular_moment, uniform_moment,
@@ -27,9 +28,6 @@ pub type Distribution =
   | table(List<TableRow>)
 
 pub data TableRow { value: Polynomial, chance: Polynomial }
-
-// An amount that can't be negative, and what's wrong if it is.
-pub data Margin { amount: Polynomial, problem: Problem }
 
 // The parameters are possible if none of these is negative.
 pub fn Distribution.margins(self, name: Str) -> List<Margin> {
@@ -85,17 +83,6 @@ fn table_margins(rows: [TableRow], name: Str) -> List<Margin> {
   }
 
   margins
-}
-
-// The margin by which `low` is at most `high`.
-pub fn gap(low: Polynomial, high: Polynomial, take problem: Problem) -> Margin {
-  claim every point: Point {
-    result.amount.at(point) == high.at(point).minus(low.at(point))
-  }
-
-  var amount = copy high
-  amount.subtract(low)
-  Margin { amount, problem }
 }
 
 // Returns the average of each of these powers. They're asked for together, since one pass up to the

@@ -1,9 +1,13 @@
 // A declared value for one moment.
 
+part proofs/fact
+
 import ./polynomial { Polynomial }
-import ./product { Product, power_text }
+import ./product { Product, power_text, value_of }
+import ./proofs/averages
+import ./proofs/powers
 import ./spec/number { Number }
-import ./spec/world { Point, Values, World }
+import ./spec/world { Point, Values, World, covariance_of }
 
 // The average of a product. If it's central, each symbol has its mean subtracted first, so the
 // central fact about X^2 is a variance, and the one about X*Y is a covariance.
@@ -25,6 +29,21 @@ pub fn Fact.raw(take product: Product<Text>, take value: Polynomial) -> Fact {
 
 pub fn Fact.central(take product: Product<Text>, take value: Polynomial) -> Fact {
   Fact { product, is_central: true, value }
+}
+
+// The product whose central moment is two symbols' covariance.
+pub fn symbol_pair(left: Str, right: Str) -> Product<Text> {
+  claim if succeeds {
+    every world: World {
+      if world.is_distribution() {
+        world.central_moment(result) == covariance_of(left, right, world)
+      }
+    }
+  } by {
+    pair_is_covariance(left, right, result, world)
+  }
+
+  Product<Text>.of(left).mul(Product<Text>.of(right))
 }
 
 // What the fact gives the value of, as a formula would write it.

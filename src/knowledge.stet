@@ -2,8 +2,9 @@
 
 part settling, proofs/knowledge, proofs/covariance, proofs/facts, proofs/settling
 
-import ./distribution { Distributions, Margin, are_kept_in }
-import ./fact { Fact }
+import ./correlation { Correlation, are_bounded_in, zero_is_uncorrelated }
+import ./distribution { Distributions }
+import ./fact { Fact, symbol_pair }
 import ./independence {
   Independence, are_independent, hold_in, independent_parts, product_of_moments, splits_lists,
 }
@@ -25,12 +26,13 @@ import ./substitution { Replacements, are_true_values }
 type Moments = Map<Product<Text>, Polynomial>
 
 // `known` only has products that independence doesn't split. It has the mean and the mean square of
-// each symbol that has a distribution, since those are used all the time. `margins` keep the
-// declared correlations between -1 and 1, which their covariances don't where a variance is 0.
+// each symbol that has a distribution, since those are used all the time. It also has what
+// the `correlations` say of covariances. They're kept for their bounds of -1 and 1, which a
+// covariance doesn't show where a variance is 0.
 pub type Knowledge {
   independence: List<Independence>,
   pub readonly distributions: Distributions,
-  pub readonly margins: List<Margin>,
+  pub readonly correlations: List<Correlation>,
   known: Moments,
 }
 
@@ -39,7 +41,7 @@ pub spec fn Knowledge.fits(self, world: World) -> Bool {
   world.is_distribution()
     and hold_in(@independence, world)
     and @distributions.hold_in(world)
-    and are_kept_in(@margins, world)
+    and are_bounded_in(@correlations, world)
     and are_true(@known, world)
 }
 
@@ -61,7 +63,7 @@ pub fn Knowledge.new(take independence: List<Independence>) -> Knowledge {
 
   claim result.has_only_independence()
 
-  Knowledge { independence, distributions: Distributions.new(), margins: [], known: Map() }
+  Knowledge { independence, distributions: Distributions.new(), correlations: [], known: Map() }
 }
 
 // These come before any fact, so that each fact is checked against them.
@@ -79,12 +81,74 @@ pub fn Knowledge.learn_distributions(edit self, take distributions: Distribution
   @known = @settled(products)
 }
 
-pub fn Knowledge.learn_margins(edit self, take margins: List<Margin>) {
-  claim every world: World {
-    @fits(world) == ((old self).fits(world) and are_kept_in(old margins, world))
+// The variances have to be known already.
+pub fn Knowledge.learn_correlations(edit self, take correlations: List<Correlation>) {
+  claim if succeeds {
+    every world: World {
+      @fits(world)
+        == ((old self).fits(world)
+          and every declared in old correlations { declared.holds_in(world) })
+    }
   }
 
-  @margins.append(margins)
+  @learn_all(@covariance_facts(correlations))
+  @correlations.append(correlations)
+}
+
+fn Knowledge.covariance_facts(self, correlations: [Correlation]) -> List<Fact> {
+  claim if succeeds {
+    every world: World {
+      if @fits(world) {
+        (every fact in result { fact.holds_in(world) })
+          == every declared in correlations { declared.has_covariance_in(world) }
+      }
+    }
+  }
+
+  var facts = List<Fact>()
+  for declared in correlations { facts.push(@covariance_fact(declared)) }
+  facts
+}
+
+fn Knowledge.covariance_fact(self, declared: Correlation) -> Fact {
+  claim if succeeds {
+    every world: World {
+      if @fits(world) { result.holds_in(world) == declared.has_covariance_in(world) }
+    }
+  }
+
+  Fact.central(symbol_pair(declared.left, declared.right), @covariance_for(declared))
+}
+
+fn Knowledge.covariance_for(self, declared: Correlation) -> Polynomial {
+  spec left = declared.left
+  spec right = declared.right
+
+  claim if succeeds {
+    every point: Point {
+      if @fits(point.world) { declared.means(result, point) }
+    }
+  } by {
+    zero_is_uncorrelated(
+      covariance_of(left, right, point.world),
+      covariance_of(left, left, point.world),
+      covariance_of(right, right, point.world),
+    )
+  }
+
+  // This needs no variances.
+  if declared.value.is_zero() { return Polynomial.zero() }
+  (x, y) = (@variance_for(declared, declared.left), @variance_for(declared, declared.right))
+  declared.covariance(x, y, @distributions)
+}
+
+fn Knowledge.variance_for(self, declared: Correlation, name: Text) -> Polynomial {
+  claim if succeeds { @is_covariance(name, name, result) }
+
+  variance = @symbol_covariance(name, name)
+  if not variance.is_constant() { fail Problem.unknown_variance(declared.left, declared.right) }
+  if variance.is_negative_number() { fail Problem.negative_variance(name) }
+  variance
 }
 
 // Each fact is checked against the facts about its product's divisors, and this order puts those

@@ -200,31 +200,6 @@ fn Model.read_correlation(self, left: Text, right: Text, value: Text) -> Correla
   Correlation { left, right, value: @read_value(value) }
 }
 
-fn Model.covariances_of(self, correlations: [Correlation]) -> List<Fact> {
-  claim if succeeds {
-    every world: World {
-      if @fits(world) {
-        all_hold(result, world)
-          == every declared in correlations { declared.has_covariance_in(world) }
-      }
-    }
-  }
-
-  var facts = List<Fact>()
-  for declared in correlations { facts.push(@covariance_fact(declared)) }
-  facts
-}
-
-fn Model.covariance_fact(self, declared: Correlation) -> Fact {
-  claim if succeeds {
-    every world: World {
-      if @fits(world) { result.holds_in(world) == declared.has_covariance_in(world) }
-    }
-  }
-
-  Fact.central(@pair(declared.left, declared.right), declared.covariance(@knowledge))
-}
-
 fn Model.pair(self, left: Str, right: Str) -> Product<Text> {
   claim if succeeds {
     every world: World {
@@ -232,13 +207,11 @@ fn Model.pair(self, left: Str, right: Str) -> Product<Text> {
         world.central_moment(result) == covariance_of(left, right, world)
       }
     }
-  } by {
-    pair_is_covariance(left, right, result, world)
   }
 
   @symbols.check_random(left)
   @symbols.check_random(right)
-  Product<Text>.of(left).mul(Product<Text>.of(right))
+  symbol_pair(left, right)
 }
 
 fn Model.read_product(self, text: Str) -> Product<Text> {

@@ -9,7 +9,7 @@ spec fn Condition.holds_at(self, point: Point) -> Bool {
       product = left.variance.at(point).times(right.variance.at(point))
       not product.minus(value.at(point).times(value.at(point))).is_negative()
     }
-    :parameter(margin) => not margin.amount.at(point).is_negative()
+    :margin(margin) => not margin.amount.at(point).is_negative()
   }
 }
 

@@ -11,6 +11,11 @@ pub spec fn Correlation.is_bounded_in(self, world: World) -> Bool {
   every draw: Values { is_correlation(@value.at(Point { world, draw })) }
 }
 
+pub spec fn are_bounded_in(correlations: [Correlation], world: World) -> Bool {
+  opaque
+  every declared in correlations { declared.is_bounded_in(world) }
+}
+
 pub spec fn Correlation.has_covariance_in(self, world: World) -> Bool {
   opaque
   every draw: Values { @has_covariance_at(Point { world, draw }) }
@@ -27,10 +32,9 @@ pub spec fn Correlation.means(self, covariance: Polynomial, point: Point) -> Boo
   @has_covariance_at(point) == (covariance.at(point) == covariance_of(@left, @right, point.world))
 }
 
-spec fn is_variance(variance: Polynomial, name: Text, knowledge: Knowledge) -> Bool {
-  every point: Point {
-    if knowledge.fits(point.world) { variance.at(point) == covariance_of(name, name, point.world) }
-  }
+pub spec fn Correlation.has_variances(self, x: Polynomial, y: Polynomial, point: Point) -> Bool {
+  x.at(point) == covariance_of(@left, @left, point.world)
+    and y.at(point) == covariance_of(@right, @right, point.world)
 }
 
 // Whether this is the product of the standard deviations, for variances of x and y.
@@ -42,7 +46,7 @@ spec fn is_root_of(root: Polynomial, x: Polynomial, y: Polynomial, point: Point)
   is_root(root.at(point), x.at(point), y.at(point))
 }
 
-proof fn zero_is_uncorrelated(covariance: Number, x: Number, y: Number) {
+pub proof fn zero_is_uncorrelated(covariance: Number, x: Number, y: Number) {
   claim is_covariance_for(covariance, zero(), x, y) == (covariance == zero())
 
   laws.sign_of_product(covariance, covariance)

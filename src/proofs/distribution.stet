@@ -16,15 +16,6 @@ pub spec fn chances_at(rows: [TableRow], point: Point) -> [Chance] {
   rows.map(row => Chance { value: row.value.at(point), chance: row.chance.at(point) })
 }
 
-pub spec fn are_kept(margins: [Margin], point: Point) -> Bool {
-  every margin in margins { not margin.amount.at(point).is_negative() }
-}
-
-pub spec fn are_kept_in(margins: [Margin], world: World) -> Bool {
-  opaque
-  every draw: Values { are_kept(margins, Point { world, draw }) }
-}
-
 // Whether these are a distribution's moments, wherever its parameters are possible.
 spec fn Distribution.has_moments(self, moments: Map<Exponent, Polynomial>) -> Bool {
   every n, moment in moments {

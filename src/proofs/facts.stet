@@ -73,7 +73,7 @@ proof fn fact_is_stored(
 ) {
   require before.implies(fact, implied), identical(after.independence, before.independence)
   require identical(after.distributions, before.distributions),
-    identical(after.margins, before.margins)
+    identical(after.correlations, before.correlations)
   require identical(
     after.known.entry_list(),
     before.known.entry_list() + [MapEntry { key: fact.product, value: solved }],

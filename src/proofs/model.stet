@@ -64,7 +64,7 @@ proof fn same_shares(
   a: Factored,
   b: Factored,
   world: World,
-  outcomes: [Outcome],
+  outcomes: [world.Outcome],
 ) {
   require model.fits(world), model.factors_to(left, a), model.factors_to(right, b)
   decreases outcomes.size
@@ -119,26 +119,4 @@ spec fn moments_hold(declarations: [Declaration], symbols: Symbols, world: World
 
 spec fn all_hold(facts: [Fact], world: World) -> Bool {
   every fact in facts { fact.holds_in(world) }
-}
-
-proof fn pair_is_covariance(left: Text, right: Text, pair: Product<Text>, world: World) {
-  require world.is_distribution()
-  require powers.is_product(pair, Product<Text>.of(left), Product<Text>.of(right))
-  claim world.central_moment(pair) == covariance_of(left, right, world)
-
-  prove every draw: Values {
-    value_of(pair.factors, name => world.deviation(name, draw))
-      == world.deviation(left, draw).times(world.deviation(right, draw))
-  } by {
-    (x, y) = (Product<Text>.of(left), Product<Text>.of(right))
-    powers.values_multiply(x.factors, y.factors, pair.factors, name => world.deviation(name, draw))
-  }
-
-  averages.average_same(
-    world,
-    draw => value_of(pair.factors, name => world.deviation(name, draw)),
-    draw => world.deviation(left, draw).times(world.deviation(right, draw)),
-  )
-
-  averages.deviations_covary(world, left, right)
 }
