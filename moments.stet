@@ -108,12 +108,8 @@ pub fn Model.new(declarations: [Declaration]) -> Model fails Problem {
   var model = Model { symbols, knowledge, conditions: Conditions.new() }
   facts = model.declared_facts(declarations)
   correlations = model.declared_correlations(declarations)
-  model.knowledge.learn_distributions(model.declared_distributions(declarations))
-
-  // A correlation needs the variances, and the higher moments may need its covariance.
-  model.knowledge.learn_all(facts.filter(fact => fact.product.degree() <= 2))
-  model.knowledge.learn_correlations(correlations)
-  model.knowledge.learn_all(facts.filter(fact => fact.product.degree() > 2))
+  distributions = model.declared_distributions(declarations)
+  model.knowledge.learn_declared(distributions, facts, correlations)
 
   // A correlation's covariance needs no condition, since its margins keep it from being too large.
   if model.conditions.add_declared(facts, model.knowledge) is some(fault) { fail fault }
