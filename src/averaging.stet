@@ -5,8 +5,8 @@
 
 part proofs/averaging
 
-import ./factored { Factored, part_is_apart, product_at, product_of, squared, sum_at, sum_of }
-import ./independence { joined, splits_lists }
+import ./factored { Factored, part_splits, product_at, product_of, squared, sum_at, sum_of }
+import ./independence { joined, lists_split_mutually }
 import ./knowledge { Knowledge }
 import ./polynomial { Polynomial }
 import ./problem { Problem }
@@ -64,7 +64,7 @@ fn factored_mean(formula: Factored, knowledge: Knowledge) -> Factored {
       proof sum_has_mean(formula, terms, means, knowledge)
       sum_of(means)
     }
-    :product(factors) if are_independent(factors, knowledge) => {
+    :product(factors) if are_mutually_independent(factors, knowledge) => {
       means = factors.map(factor => factored_mean(factor, knowledge))
       proof product_has_mean(formula, factors, means, knowledge)
       product_of(means)
@@ -81,12 +81,12 @@ fn factored_variance(formula: Factored, knowledge: Knowledge) -> Factored {
   claim if succeeds { has_variance(formula, result, knowledge) }
 
   match formula {
-    :sum(terms) if are_independent(terms, knowledge) => {
+    :sum(terms) if are_mutually_independent(terms, knowledge) => {
       variances = terms.map(term => factored_variance(term, knowledge))
       proof sum_has_variance(formula, terms, variances, knowledge)
       sum_of(variances)
     }
-    :product(factors) if are_independent(factors, knowledge) => {
+    :product(factors) if are_mutually_independent(factors, knowledge) => {
       prove every world: World {
         formula.covariance(formula, world) == product_variance(factors, world)
       } by {
@@ -107,7 +107,7 @@ fn factored_variance(formula: Factored, knowledge: Knowledge) -> Factored {
 // where factors don't vary, so those are moved outside, and a lone one that varies isn't squared.
 fn variance_of_product(factors: [Factored], knowledge: Knowledge) -> Factored {
   proved require every world: World {
-    if knowledge.fits(world) { are_apart(factors, world) }
+    if knowledge.fits(world) { parts_split_mutually(factors, world) }
   }
 
   claim if succeeds {
@@ -144,12 +144,12 @@ fn variance_of_product(factors: [Factored], knowledge: Knowledge) -> Factored {
   product_of([product_of(outside), inside])
 }
 
-fn are_independent(parts: [Factored], knowledge: Knowledge) -> Bool {
+fn are_mutually_independent(parts: [Factored], knowledge: Knowledge) -> Bool {
   claim every world: World {
-    if result and knowledge.fits(world) { are_apart(parts, world) }
+    if result and knowledge.fits(world) { parts_split_mutually(parts, world) }
   }
 
   lists = parts.map(part => part.symbols())
-  proof names_keep_parts_apart(parts, lists)
+  proof parts_split_as_names_do(parts, lists)
   knowledge.are_mutually_independent(lists)
 }

@@ -254,7 +254,7 @@ fn pair_conditions(left: Text, right: Text, knowledge: Knowledge) -> List<Condit
 
   // Any two variances allow a covariance of 0, and a large model has many such pairs. Asking about
   // independence first saves multiplying their means.
-  if knowledge.are_independent(Product<Text>.of(left), Product<Text>.of(right)) { return [] }
+  if knowledge.is_independent_pair(Product<Text>.of(left), Product<Text>.of(right)) { return [] }
   covariance = knowledge.symbol_covariance(left, right)
   if covariance.is_zero() { return [] }
   first = Spread { name: left, variance: knowledge.symbol_covariance(left, left) }

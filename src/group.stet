@@ -52,7 +52,7 @@ pub fn check(names: [Text], values: Replacements, knowledge: Knowledge) -> Verdi
         are_covariant(left, names[j], entry_in(row, j - at), values, knowledge)
       }
 
-      if knowledge.are_independent(symbols[at], symbols[at + offset]) {
+      if knowledge.is_independent_pair(symbols[at], symbols[at + offset]) {
         proof independent_are_uncorrelated(left, right, values, knowledge)
         continue
       }

@@ -1,4 +1,13 @@
 // Decides where the average of a product may be split.
+//
+// There are two questions, and each name says which it's about. A *pair* is two products that are
+// independent of each other. *Mutually* independent parts are each independent of all the others
+// together, which doesn't follow from their being independent in pairs.
+//
+// The code asks whether they're *independent*. In a claim, a declaration *separates* them if it
+// lists them in different groups, and they *split* in a world if their averages multiply there.
+
+part proofs/independence
 
 import ./problem { Problem }
 import ./product { Product, exponent_in }
@@ -28,7 +37,7 @@ pub fn Independence.new(groups: [List<Text>]) -> Independence {
   } by {
     prove every left: Powers {
       every right: Powers {
-        result.separates(left, right) == are_in_other_groups(left, right, groups)
+        result.separates_pair(left, right) == are_in_other_groups(left, right, groups)
       }
     }
   }
@@ -44,68 +53,13 @@ pub fn Independence.new(groups: [List<Text>]) -> Independence {
   Independence { group_of }
 }
 
-// Whether this declaration lists every symbol of both products, and no group has one of each.
-spec fn Independence.separates(self, left: Powers, right: Powers) -> Bool {
-  every a in left.factors {
-    every b in right.factors {
-      @group_of.has(a.base) and @group_of.has(b.base) and @group_of[a.base] != @group_of[b.base]
-    }
-  }
-}
-
-pub spec fn Independence.holds_in(self, world: World) -> Bool {
-  opaque
-  every left: Powers {
-    every right: Powers {
-      if @separates(left, right) { world.splits(left, right) }
-    }
-  }
-}
-
-// Whether these declarations are all true of a world.
-pub spec fn hold_in(declared: [Independence], world: World) -> Bool {
-  opaque
-  every independence in declared { independence.holds_in(world) }
-}
-
-pub spec fn product_of_moments(parts: [Product<Text>], world: World) -> Number {
-  product_over(parts, part => world.moment(part))
-}
-
-// Whether this declaration lists every symbol of a product, and not all in one group.
-spec fn Independence.can_split(self, product: Product<Text>) -> Bool {
-  (every factor in product.factors { @group_of.has(factor.base) })
-    and any factor in product.factors {
-      @group_of[factor.base] != @group_of[product.factors[0].base]
-    }
-}
-
-// Splits the first symbol's group from the rest of a product, if this declaration allows it.
-fn Independence.split(self, product: Product<Text>) -> (Product<Text>, Product<Text>)? {
-  claim if result is some((left, right)) {
-    @separates(powers_of(left), powers_of(right))
-      and not left.is_one()
-      and not right.is_one()
-      and is_permutation(left.factors + right.factors, product.factors)
-  }
-
-  claim (result is not none) == @can_split(product)
-
-  // A symbol that isn't listed may depend on several groups at once, so it holds them together.
-  if not product.factors.all(factor => @group_of.has(factor.base)) { return none }
-  first = try product.factors.first()
-  group = @group_of[first.base]
-  if product.factors.all(factor => @group_of[factor.base] == group) { return none }
-  product.partition(name => @group_of[name] == group)
-}
-
 // Whether one declaration makes these two products independent of each other.
-pub fn are_independent(
+pub fn is_independent_pair(
   left: Product<Text>,
   right: Product<Text>,
   declared: [Independence],
 ) -> Bool {
-  claim result == are_apart(left, right, declared)
+  claim result == is_separated_pair(left, right, declared)
   claim every world: World {
     if result and hold_in(declared, world) { world.splits(powers_of(left), powers_of(right)) }
   }
@@ -117,49 +71,13 @@ pub fn are_independent(
   })))
 }
 
-// Whether this declaration lists every symbol, and no group has symbols from two of the lists.
-pub spec fn Independence.is_apart(self, lists: [List<Text>]) -> Bool {
-  (every names in lists {
-    every name in names { @group_of.has(name) }
-  })
-    and every j in 0..lists.size {
-      every i in 0..j {
-        every a in lists[i] {
-          every b in lists[j] { @group_of.get(a) != @group_of.get(b) }
-        }
-      }
-    }
-}
-
-spec fn Independence.is_used_by(self, group: Size, names: [Text]) -> Bool {
-  any name in names { @group_of.get(name) == group }
-}
-
-// Whether each list's symbols are independent of all the earlier lists' together.
-pub spec fn splits_lists(lists: [List<Text>], world: World) -> Bool {
-  every at in 0..lists.size { world.splits_names(joined(lists[..at]), lists[at]) }
-}
-
-pub spec fn joined(lists: [List<Text>]) -> [Text] {
-  claim every name in result {
-    any names in lists { names.has(name) }
-  }
-
-  claim every names in lists {
-    every name in names { result.has(name) }
-  }
-
-  last = lists.last() else return []
-  joined(lists[..lists.size - 1]) + last
-}
-
 // Whether each list uses only groups of this declaration that no other list does.
-pub fn Independence.keeps_apart(self, lists: [List<Text>]) -> Bool {
-  claim result == @is_apart(lists)
+pub fn Independence.are_mutually_independent(self, lists: [List<Text>]) -> Bool {
+  claim result == @separates_mutually(lists)
   claim every world: World {
-    if result and @holds_in(world) { splits_lists(lists, world) }
+    if result and @holds_in(world) { lists_split_mutually(lists, world) }
   } by {
-    if result and @holds_in(world) { apart_lists_split(self, lists, world) }
+    if result and @holds_in(world) { separated_lists_split(self, lists, world) }
   }
 
   var user_of = Map<Size, Size>()
@@ -192,6 +110,25 @@ pub fn Independence.keeps_apart(self, lists: [List<Text>]) -> Bool {
   true
 }
 
+// Splits the first symbol's group from the rest of a product, if this declaration allows it.
+fn Independence.split(self, product: Product<Text>) -> (Product<Text>, Product<Text>)? {
+  claim if result is some((left, right)) {
+    @separates_pair(powers_of(left), powers_of(right))
+      and not left.is_one()
+      and not right.is_one()
+      and is_permutation(left.factors + right.factors, product.factors)
+  }
+
+  claim (result is not none) == @can_split(product)
+
+  // A symbol that isn't listed may depend on several groups at once, so it holds them together.
+  if not product.factors.all(factor => @group_of.has(factor.base)) { return none }
+  first = try product.factors.first()
+  group = @group_of[first.base]
+  if product.factors.all(factor => @group_of[factor.base] == group) { return none }
+  product.partition(name => @group_of[name] == group)
+}
+
 // Returns the parts whose averages multiply to give this product's. A declaration that splits a
 // product also covers its parts, so it doesn't matter which one is tried first.
 pub fn independent_parts(product: Product<Text>, declared: [Independence]) -> List<Product<Text>> {
@@ -199,7 +136,7 @@ pub fn independent_parts(product: Product<Text>, declared: [Independence]) -> Li
     total_exponent(result, name) == exponent_in(product.factors, name)
   }
 
-  claim are_all_apart(result, declared)
+  claim are_separated_in_pairs(result, declared)
   claim every part in result {
     every independence in declared { not independence.can_split(part) }
   }
@@ -226,7 +163,7 @@ pub fn independent_parts(product: Product<Text>, declared: [Independence]) -> Li
     }
 
     if split_by_any(parts[done], declared) is some((left, right)) {
-      proof split_keeps_parts_apart(parts, done, left, right, declared)
+      proof split_keeps_separation(parts, done, left, right, declared)
       proof split_keeps_average(parts, done, left, right, declared)
       parts[done] = left
       parts.push(right)
@@ -244,7 +181,7 @@ fn split_by_any(
 ) -> (Product<Text>, Product<Text>)? {
   claim (result is not none) == declared.any(independence => independence.can_split(product))
   claim if result is some((left, right)) {
-    are_apart(left, right, declared)
+    is_separated_pair(left, right, declared)
       and is_permutation(left.factors + right.factors, product.factors)
   }
 
@@ -253,82 +190,4 @@ fn split_by_any(
   }
 
   none
-}
-
-spec fn total_exponent(parts: [Product<Text>], name: Text) -> Int {
-  parts.sum(part => exponent_in(part.factors, name))
-}
-
-spec fn are_apart(left: Product<Text>, right: Product<Text>, declared: [Independence]) -> Bool {
-  any independence in declared { independence.separates(powers_of(left), powers_of(right)) }
-}
-
-spec fn are_all_apart(parts: [Product<Text>], declared: [Independence]) -> Bool {
-  every i in 0..parts.size {
-    every j in 0..parts.size { i == j or are_apart(parts[i], parts[j], declared) }
-  }
-}
-
-proof fn split_keeps_parts_apart(
-  parts: [Product<Text>],
-  at: Size,
-  left: Product<Text>,
-  right: Product<Text>,
-  declared: [Independence],
-) {
-  require at < parts.size, are_all_apart(parts, declared), are_apart(left, right, declared)
-  require is_permutation(left.factors + right.factors, parts[at].factors)
-  claim are_all_apart(parts.with_item_at(at, left) + [right], declared)
-
-  prove every i in 0..parts.size {
-    i == at or (are_apart(left, parts[i], declared) and are_apart(parts[i], left, declared))
-  } by {
-    if i != at { piece_stays_apart(left, parts[at], parts[i], declared) }
-  }
-
-  prove every i in 0..parts.size {
-    i == at or (are_apart(right, parts[i], declared) and are_apart(parts[i], right, declared))
-  } by {
-    // The right half is a piece of the same part, so the same reason applies.
-    if i != at { piece_stays_apart(right, parts[at], parts[i], declared) }
-  }
-}
-
-proof fn piece_stays_apart(
-  piece: Product<Text>,
-  whole: Product<Text>,
-  other: Product<Text>,
-  declared: [Independence],
-) {
-  require are_apart(whole, other, declared)
-  require every factor in piece.factors { whole.factors.has(factor) }
-  claim are_apart(piece, other, declared) and are_apart(other, piece, declared)
-}
-
-proof fn split_keeps_average(
-  parts: [Product<Text>],
-  at: Size,
-  left: Product<Text>,
-  right: Product<Text>,
-  declared: [Independence],
-) {
-  require at < parts.size, are_apart(left, right, declared)
-  require is_permutation(left.factors + right.factors, parts[at].factors)
-  claim every world: World {
-    if hold_in(declared, world) {
-      product_of_moments(parts.with_item_at(at, left) + [right], world)
-        == product_of_moments(parts, world)
-    }
-  } by {
-    averages.moment_splits(world, left, right, parts[at])
-    changed = parts.with_item_at(at, left)
-    others = parts[..at] + parts[at + 1..]
-    sums.product_without(changed, at, part => world.moment(part))
-    laws.times_regroups(product_of_moments(others, world), world.moment(left), world.moment(right))
-  }
-}
-
-proof fn apart_lists_split(independence: Independence, lists: [List<Text>], world: World) {
-  require independence.is_apart(lists), independence.holds_in(world)
-  claim splits_lists(lists, world)
 }

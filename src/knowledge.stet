@@ -6,7 +6,8 @@ import ./correlation { Correlation, are_bounded_in, zero_is_uncorrelated }
 import ./distribution { Distributions }
 import ./fact { Fact, symbol_pair }
 import ./independence {
-  Independence, are_independent, hold_in, independent_parts, product_of_moments, splits_lists,
+  Independence, hold_in, independent_parts, is_independent_pair, lists_split_mutually,
+  product_of_moments,
 }
 import ./monomial { Monomial, RawMoment, Variable }
 import ./polynomial { Polynomial, equals_have_one_value }
@@ -126,22 +127,22 @@ fn Knowledge.mean_of_terms(self, polynomial: Polynomial, settled: Moments) -> Po
 }
 
 // Whether one declaration makes these two products independent of each other.
-pub fn Knowledge.are_independent(self, left: Product<Text>, right: Product<Text>) -> Bool {
+pub fn Knowledge.is_independent_pair(self, left: Product<Text>, right: Product<Text>) -> Bool {
   claim every world: World {
     if result and @fits(world) { world.splits(powers_of(left), powers_of(right)) }
   }
 
-  are_independent(left, right, @independence)
+  is_independent_pair(left, right, @independence)
 }
 
 // Whether one declaration puts each list's symbols in groups that no other list uses.
 pub fn Knowledge.are_mutually_independent(self, lists: [List<Text>]) -> Bool {
-  claim result == any independence in @independence { independence.is_apart(lists) }
+  claim result == any independence in @independence { independence.separates_mutually(lists) }
   claim every world: World {
-    if result and @fits(world) { splits_lists(lists, world) }
+    if result and @fits(world) { lists_split_mutually(lists, world) }
   }
 
-  @independence.any(independence => independence.keeps_apart(lists))
+  @independence.any(independence => independence.are_mutually_independent(lists))
 }
 
 // Adds up E[s*t] - E[s]*E[t] for each term s on the left and t on the right. Independent pairs add
@@ -161,7 +162,7 @@ pub fn Knowledge.covariance(self, left: Polynomial, right: Polynomial) -> Polyno
       // The two sums differ by the covariance of the pairs so far.
       invariant @has_pairs(products, products_of_means, left, row, right, column)
 
-      if are_independent(s.random, t.random, @independence) {
+      if is_independent_pair(s.random, t.random, @independence) {
         proof pair_is_skipped(self, products, products_of_means, left, row, right, column)
         continue
       }

@@ -2,27 +2,30 @@
 
 part of averaging
 
-spec fn are_apart(parts: [Factored], world: World) -> Bool {
-  every at in 0..parts.size { parts[at].is_apart_from(parts[..at], world) }
+// Whether each part splits from all the earlier ones together.
+spec fn parts_split_mutually(parts: [Factored], world: World) -> Bool {
+  every at in 0..parts.size { parts[at].splits_from(parts[..at], world) }
 }
 
-proof fn names_keep_parts_apart(parts: [Factored], lists: [List<Text>]) {
+proof fn parts_split_as_names_do(parts: [Factored], lists: [List<Text>]) {
   require lists.size == parts.size
   require every at in 0..parts.size {
     every world: World { uses_only(parts[at].terms(world), lists[at]) }
   }
 
   claim every world: World {
-    if world.is_distribution() and splits_lists(lists, world) { are_apart(parts, world) }
+    if world.is_distribution() and lists_split_mutually(lists, world) {
+      parts_split_mutually(parts, world)
+    }
   } by {
-    if world.is_distribution() and splits_lists(lists, world) {
-      prove every at in 0..parts.size { parts[at].is_apart_from(parts[..at], world) } by {
+    if world.is_distribution() and lists_split_mutually(lists, world) {
+      prove every at in 0..parts.size { parts[at].splits_from(parts[..at], world) } by {
         names = joined(lists[..at])
         prove every i in 0..at { uses_only(parts[i].terms(world), names) } by {
           prove every name in lists[i] { names.has(name) }
         }
 
-        part_is_apart(parts[..at], names, parts[at], lists[at], world)
+        part_splits(parts[..at], names, parts[at], lists[at], world)
       }
     }
   }
@@ -153,7 +156,7 @@ proof fn means_add(terms: [Factored], means: [Factored], point: Point) {
 proof fn variances_add(terms: [Factored], variances: [Factored], point: Point) {
   spec world = point.world
 
-  require world.is_distribution(), are_apart(terms, world), variances.size == terms.size
+  require world.is_distribution(), parts_split_mutually(terms, world), variances.size == terms.size
   require every i in 0..terms.size {
     variances[i].at(point) == terms[i].covariance(terms[i], world)
   }
@@ -203,7 +206,7 @@ proof fn last_factor_splits(
     product_at(factors, point) == product_at(earlier, point).times(last.at(point))
   }
 
-  require last.is_apart_from(earlier, world)
+  require last.splits_from(earlier, world)
 
   claim product_mean(factors, world) == product_mean(earlier, world).times(last.average(world))
   claim product_mean_square(factors, world) == product_mean_square(earlier, world)
@@ -247,7 +250,7 @@ proof fn last_factor_splits(
 proof fn means_multiply(factors: [Factored], means: [Factored], point: Point) {
   spec world = point.world
 
-  require world.is_distribution(), are_apart(factors, world), means.size == factors.size
+  require world.is_distribution(), parts_split_mutually(factors, world), means.size == factors.size
   require every i in 0..factors.size { means[i].at(point) == factors[i].average(world) }
   decreases factors.size
 
@@ -288,7 +291,7 @@ proof fn sum_has_variance(
 ) {
   require every point: Point { formula.at(point) == sum_at(terms, point) }
   require every world: World {
-    if knowledge.fits(world) { are_apart(terms, world) }
+    if knowledge.fits(world) { parts_split_mutually(terms, world) }
   }
 
   require variances.size == terms.size,
@@ -311,7 +314,7 @@ proof fn product_has_mean(
 ) {
   require every point: Point { formula.at(point) == product_at(factors, point) }
   require every world: World {
-    if knowledge.fits(world) { are_apart(factors, world) }
+    if knowledge.fits(world) { parts_split_mutually(factors, world) }
   }
 
   require means.size == factors.size,
@@ -386,7 +389,7 @@ proof fn factor_is_gathered(
 ) {
   require 0 <= done < factors.size
   require every world: World {
-    if knowledge.fits(world) { are_apart(factors, world) }
+    if knowledge.fits(world) { parts_split_mutually(factors, world) }
   }
 
   require are_gathered(factors[..done], knowledge, outside, mean_squares, squared_means)

@@ -87,7 +87,7 @@ proof fn parts_keep_names(parts: [Factored], names: [Text], world: World) {
 pub spec fn squared(number: Number) -> Number { number.times(number) }
 
 // What the averaging needs of a part that's independent of the earlier ones.
-pub spec fn Factored.is_apart_from(self, earlier: [Factored], world: World) -> Bool {
+pub spec fn Factored.splits_from(self, earlier: [Factored], world: World) -> Bool {
   opaque
   world.covariance(
     draw => sum_at(earlier, Point { world, draw }),
@@ -123,7 +123,7 @@ proof fn values_are_uncorrelated(
   averages.covariance_same(world, draw => worth(left, draw), draw => worth(right, draw), f, g)
 }
 
-pub proof fn part_is_apart(
+pub proof fn part_splits(
   earlier: [Factored],
   earlier_names: [Text],
   part: Factored,
@@ -133,7 +133,7 @@ pub proof fn part_is_apart(
   require world.is_distribution(), world.splits_names(earlier_names, names)
   require every each in earlier { uses_only(each.terms(world), earlier_names) }
   require uses_only(part.terms(world), names)
-  claim part.is_apart_from(earlier, world)
+  claim part.splits_from(earlier, world)
 
   (sum, product, own) =
     (sum_terms(earlier, world), product_terms(earlier, world), part.terms(world))

@@ -10,11 +10,6 @@ pub proof fn same_ratio(x: Number, y: Number, top: Int, bottom: Int) {
   lowest_is_unique(x.top, x.bottom, y.top, y.bottom)
 }
 
-pub proof fn other_ratio(x: Number, a: Int, b: Int, c: Int, d: Int) {
-  require x.is_ratio(a, b), d > 0, a * d == c * b
-  claim x.is_ratio(c, d)
-}
-
 pub proof fn sum_of_ratios(x: Number, a: Int, b: Int, y: Number, c: Int, d: Int) {
   require x.is_ratio(a, b), y.is_ratio(c, d)
   claim x.plus(y).is_ratio(a * d + c * b, b * d)
