@@ -125,6 +125,7 @@ fn width_of(name: Text, variance: Polynomial, distributions: Distributions) -> P
       if distributions.hold_in(point.world) { not result.at(point).is_negative() }
     }
   } by {
+    // A world has a distribution only if its limits are in order there.
     if distributions.hold_in(point.world) and distributions.by_symbol.has(name) {
       distributions.give_shape(name, point)
     }

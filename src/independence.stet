@@ -82,12 +82,6 @@ pub fn Independence.are_mutually_independent(self, lists: [List<Text>]) -> Bool 
 
   var user_of = Map<Size, Size>()
   for index, names in lists {
-    invariant every i in 0..index {
-      every name in lists[i] {
-        @group_of.get(name) is some(group) and user_of.get(group) == i
-      }
-    }
-
     for done, name in names {
       // Each group that's been met is noted with the one list that uses it.
       invariant every group, user in user_of { user <= index and @is_used_by(group, lists[user]) }

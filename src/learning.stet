@@ -62,14 +62,7 @@ fn Knowledge.learn_facts(edit self, facts: [Fact]) {
     }
   }
 
-  for done, fact in facts {
-    invariant every world: World {
-      @fits(world)
-        == ((old self).fits(world) and every earlier in facts[..done] { earlier.holds_in(world) })
-    }
-
-    @learn(fact)
-  }
+  for fact in facts { @learn(fact) }
 }
 
 // A fact settles the average of its own product, and no other. Where that's already settled, by

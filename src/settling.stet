@@ -126,6 +126,8 @@ fn Knowledge.lower_terms(
   // products, and not n^2.
   at = Int(product.factors is [first, second, ..] and second.exponent > first.exponent)
   (x, rest) = (product.factors[at].base, product.lowered(at))
+
+  // Taking a symbol out, once or twice, leaves a product in the same group.
   proof @distributions.cover_lower(product)
   proof @distributions.cover_lower(rest)
 

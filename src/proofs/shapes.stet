@@ -163,5 +163,6 @@ proof fn three_alike(a: Number, n: Int) {
 proof fn wholes_add(m: Int, n: Int) {
   claim whole(m).plus(whole(n)) == whole(m + n), whole(1) == one()
 
+  // Both sides are the fraction (m + n)/1.
   laws.same_ratio(whole(m).plus(whole(n)), whole(m + n), m + n, 1)
 }

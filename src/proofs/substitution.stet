@@ -78,6 +78,7 @@ proof fn quotient_is_replaced(
   claim is_replaced_in_term(shared, values, before, after),
     is_replaced_in_term(rest.key, values, before, after)
 
+  // Neither factor has a constant that the term lacks.
   powers.bases_are_kept(term.key.constants, shared.constants, rest.key.constants)
   powers.bases_are_kept(term.key.constants, rest.key.constants, shared.constants)
 
@@ -186,7 +187,6 @@ proof fn variables_make_outside(
 
   count = monomial.constants.factors.size
   unfold is_replaced_in_term(monomial, values, before, after)
-  prove identical(variables[..count] + variables[count..], variables)
   sums.product_joins(
     variables[..count],
     variables[count..],
